@@ -1,0 +1,61 @@
+// A room is a group of friends, with the lines that each has yet to be sent.
+import ./command { Command }
+import ./words { listed, refusal }
+
+const max_members = 12
+
+// Identifies one connection, and is never used for another.
+pub type Session = distinct Int
+
+type Member { name: Text, session: Session, outbox: Text = "" }
+
+pub type Room { code: Text, members: List<Member> = [] }
+
+pub fn Room.new(code: Str) -> Room { Room { code } }
+
+pub fn Room.is_empty(self) -> Bool { @members.is_empty() }
+
+fn Room.find(self, session: Session) -> Int? {
+  @members.find_where(member => member.session == session)
+}
+
+fn Room.tell(edit self, at: Int, text: Str) { @members[at].outbox.add("{text}\n") }
+
+fn Room.tell_everyone(edit self, text: Str) {
+  for at in 0..@members.size { @tell(at, text) }
+}
+
+pub fn Room.join(edit self, name: Str, session: Session) {
+  if @members.any(member => member.name == name) { fail refusal("that name is taken.") }
+  if @members.size >= max_members { fail refusal("that room is full.") }
+
+  @tell_everyone("{name} has joined.")
+  @members.push(Member { name, session })
+  @tell(@members.size - 1, "Welcome, {name}. Friends can come in by typing: join {@code} NAME")
+}
+
+pub fn Room.disconnect(edit self, session: Session) {
+  member = @members.remove(@find(session) else return)
+  @tell_everyone("{member.name} has left.")
+}
+
+// Carries out a member's command. If it's refused, nothing has changed.
+pub fn Room.obey(edit self, session: Session, command: Command) {
+  at = @find(session) else return
+  match command {
+    :say(text) => @tell_everyone("<{@members[at].name}> {text}")
+    :who => @tell(at, "Here: {listed(@members.map(member => member.name))}.")
+    :quit => @disconnect(session)
+  }
+}
+
+// Returns true if the session has lines to send, or has lost its place.
+pub fn Room.has_news(self, session: Session) -> Bool {
+  at = @find(session) else return true
+  not @members[at].outbox.is_empty()
+}
+
+// Returns none if the session has lost its place.
+pub fn Room.take_outbox(edit self, session: Session) -> Text? {
+  replace(edit @members[try @find(session)].outbox, "")
+}

@@ -1,0 +1,89 @@
+// The rooms, which all connections share. A change runs on a draft, so if it's refused or panics,
+// the state stays as it was and the other connections carry on.
+import shared_state { SharedState, Table, Visitor }
+import tasks
+import ./command { Command }
+import ./room { Room, Session }
+import ./words { refusal }
+
+const code_letters = "bcdfghjkmnpqrstvwxz"  // With no vowels, a code never spells a word.
+const code_size = 6
+const room_changed = tasks.Notify.new()
+
+pub shared port Shared = SharedState<State>
+
+pub type State { rooms: Table<Text, Room> = Table(), session_count: Int = 0 }
+
+// Where a connection's player is.
+pub data Place { code: Text, session: Session }
+
+fn State.visit_tables(edit self, edit visitor: Visitor) { @rooms.visit(edit visitor) }
+
+pub fn new() -> SharedState<State> { shared_state.new(State {}, State.visit_tables) }
+
+// The connections in a room wait on this for lines to send.
+pub fn changes_to(code: Str) -> tasks.Notify { room_changed.derive_from_text(code) }
+
+fn State.unused_code(self) -> Text {
+  loop {
+    var code = ""
+    for _ in 0..code_size {
+      code.push_char(Char(code_letters[Random.below(code_letters.size)]))
+    }
+
+    if not @rooms.has(code) { return code }
+  }
+}
+
+fn State.join(edit self, code: Str, name: Str) -> Place {
+  @session_count += 1
+  session = Session(@session_count)
+  edit room = @rooms.get_to_edit(code) else fail refusal("there is no such room.")
+  room.join(name, session)
+  Place { code, session }
+}
+
+pub fn host(name: Str) -> Place {
+  shared_state.change(Shared, (state, _) => {
+    code = state.unused_code()
+    state.rooms.put(code, Room(code))
+    state.join(code, name)
+  })
+}
+
+pub fn join(code: Str, name: Str) -> Place {
+  shared_state.change(Shared, (state, tx) => {
+    tx.wake_all(changes_to(code))
+    state.join(code, name)
+  })
+}
+
+// Changes a room if it's still open, and closes it if that leaves it empty.
+fn change_room(code: Str, change: pure fn(edit Room)) {
+  shared_state.change(Shared, (state, tx) => {
+    edit room = state.rooms.get_to_edit(code) else return
+    change(edit room)
+    if room.is_empty() { state.rooms.remove(code) }
+    tx.wake_all(changes_to(code))
+  })
+}
+
+pub fn obey(place: Place, command: Command) {
+  change_room(place.code, room => room.obey(place.session, command))
+}
+
+pub fn disconnect(place: Place) {
+  change_room(place.code, room => room.disconnect(place.session))
+}
+
+pub fn has_news(place: Place) -> Bool {
+  shared_state.read(Shared, state => state.rooms.get(place.code)?.has_news(place.session) else true)
+}
+
+// Returns none if the connection has lost its place.
+pub fn take_outbox(place: Place) -> Text? {
+  shared_state.change(Shared, (state, _) => {
+    edit room = try state.rooms.get_to_edit(place.code)
+    room.take_outbox(place.session)
+  })
+}

@@ -1,0 +1,97 @@
+// Handles one connection: it reads the player's lines, and sends what the room has for them.
+import net
+import tasks
+import server/listener
+import ./command
+import ./state { Place }
+import ./words { Refusal }
+
+const max_line_size = 500
+
+const greeting = """
+  Night at the Stables: someone keeps letting the ponies out.
+  Type "host NAME" to open a room, or "join ROOM NAME" to join your friends.
+
+  """
+
+pub const options: listener.Options = listener.Options {
+  idle_timeout: 10m,
+  shutdown_timeout: 4s,
+  files_per_connection: 0,
+  limits: tasks.Limits { cpu: :per_slice(10s), memory: 16 << 20 },
+}
+
+// However the connection ends, even in a panic, its Visit is dropped, and the room is told.
+unique type Visit { place: Place } cleanup state.disconnect(place)
+
+pub fn handle_connection(edit connection: listener.Connection) {
+  connection.send(greeting)
+  visit = enter(edit connection) else return connection.send("Goodbye.\n")
+  connection.idle_timeout = forever  // A player may only listen. TCP keepalive drops a dead one.
+  play(edit connection, visit.place)
+}
+
+// Reads lines until one gets the player into a room. Returns none if they quit.
+fn enter(edit connection: listener.Connection) -> Visit? {
+  loop {
+    connection.mark_idle()
+    line = connection.read_line(max_line_size) catch :too_long {
+      skip_long_line(edit connection)
+      continue
+    }
+
+    if line.trim().is_empty() { continue }
+    place = match command.parse_entrance(line) {
+      :host(name) => state.host(name)
+      :join(code, name) => state.join(code, name)
+      :quit => return none
+    } catch Refusal(refusal) {
+      apologize(edit connection, refusal.reason)
+      continue
+    }
+
+    return Visit { place }
+  }
+}
+
+fn play(edit connection: listener.Connection, place: Place) {
+  while state.take_outbox(place) is some(text) {
+    connection.send(text)
+    connection.mark_idle()
+    arrived = connection.read_line_or(
+      max_line_size,
+      state.changes_to(place.code),
+      () => state.has_news(place),
+    ) catch :too_long {
+      skip_long_line(edit connection)
+      continue
+    }
+
+    line = arrived else continue
+    if line.trim().is_empty() { continue }
+    state.obey(place, command.parse(line)) catch Refusal(refusal) {
+      apologize(edit connection, refusal.reason)
+    }
+  }
+
+  connection.send("Goodbye.\n")
+}
+
+fn apologize(edit connection: listener.Connection, reason: Str) {
+  connection.send("Sorry, {reason}\n")
+}
+
+fn skip_long_line(edit connection: listener.Connection) {
+  connection.skip_line()
+  apologize(edit connection, "a line can have at most {max_line_size} bytes.")
+}
+
+// The listener calls this whenever a connection ends, unless handle_connection returned normally.
+pub fn send_goodbye(socket: net.Conn, reason: listener.EndReason) {
+  match reason {
+    :full => _ = Net.write(socket, "Sorry, the server is full.\n")
+    :draining => _ = Net.write(socket, "The server is shutting down. Goodbye.\n")
+    :idle => _ = Net.write(socket, "You were silent for too long. Goodbye.\n")
+    :too_long | :stopped(_) | :closed | :aborted => {}
+  }
+}
