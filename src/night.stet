@@ -1,0 +1,129 @@
+// The referee: it takes everyone's plans for a night, and settles what came of each.
+//
+// Every player has a stall with their name on its sign. An errand goes to whichever stall has the
+// sign that it's aimed at, so a swap of signs redirects it.
+import ./order { Links, Order, Seat, max_seats, seats }
+
+pub type Power = unlatch | guard | distract | swap | follow | watch | search
+
+pub type Errand = Power where it != :swap
+
+pub type Plan = sleep | swap(Seat, Seat) | visit(Errand, sign: Seat)
+
+pub type Outcome =
+  | slept
+  | tangled  // It was part of a circle.
+  | distracted
+  | swapped
+  | arrived(stall: Seat)
+  | turned_away(stall: Seat)  // It was to unlatch a stall that had a guard.
+
+// Both lists have an item for each seat, and `sequence` is the order in which they were settled.
+pub type Night {
+  pub readonly plans: List<Plan>,
+  pub readonly outcomes: List<Outcome>,
+  pub readonly sequence: List<Seat>,
+  pub readonly order: Order,
+}
+
+// Returns where a plan would hang a sign, or none if it would leave that sign alone.
+pub fn Plan.moves(self, sign: Seat) -> Seat? {
+  :swap(first, second) = self else return none
+  if sign == first { second } else if sign == second { first } else { none }
+}
+
+// Returns true if an errand to this sign could end at this stall, whichever swaps succeed.
+fn could_lead_to(plans: [Plan], sign: Seat, stall: Seat) -> Bool {
+  sign == stall or plans.any(plan => plan.moves(sign) == stall)
+}
+
+fn could_distract(plans: [Plan], plan: Plan, seat: Seat) -> Bool {
+  plan is :visit(:distract, sign) and could_lead_to(plans, sign, seat)
+}
+
+fn could_turn_away(plans: [Plan], guard: Plan, intruder: Plan) -> Bool {
+  :visit(:guard, guarded) = guard else return false
+  :visit(:unlatch, wanted) = intruder else return false
+  seats(max_seats)
+    .any(stall => could_lead_to(plans, guarded, stall) and could_lead_to(plans, wanted, stall))
+}
+
+fn could_redirect(swap: Plan, plan: Plan) -> Bool {
+  match plan {
+    :sleep => false
+    :swap(first, second) => swap.moves(first) is not none or swap.moves(second) is not none
+    :visit(_, sign) => swap.moves(sign) is not none
+  }
+}
+
+// Returns true if the other seat's action could block or redirect this seat's.
+pub fn depends_on(plans: [Plan], seat: Seat, other: Seat) -> Bool {
+  if seat == other or seat >= plans.size or other >= plans.size { return false }
+  if plans[seat] is :sleep { return false }
+  could_distract(plans, plans[other], seat)
+    or could_turn_away(plans, plans[other], plans[seat])
+    or could_redirect(plans[other], plans[seat])
+}
+
+fn links_of(plans: [Plan]) -> Links {
+  var links = [[false; max_seats]; max_seats]
+  for seat in 0..max_seats {
+    for other in 0..max_seats { links[seat][other] = depends_on(plans, seat, other) }
+  }
+
+  links
+}
+
+// Each seat has one plan, so nothing here can tell who handed theirs in first.
+pub fn resolve(plans: [Plan]) -> Night {
+  require plans.size <= max_seats
+
+  order = Order(links_of(plans))
+  sequence = order.sequence(plans.size)
+
+  // Until its turn comes, an action affects nothing, just as if its player slept.
+  var night = Night { plans, outcomes: List.filled(plans.size, Outcome.slept), sequence, order }
+  for seat in sequence {
+    outcome = if order.is_in_circle(seat) { :tangled } else { night.settle(seat) }
+    night.outcomes[seat] = outcome
+  }
+
+  night
+}
+
+fn Night.settle(self, seat: Seat) -> Outcome {
+  is_distracted = @doers(:distract, seat).any(other => other != seat)
+  match @plans[seat] {
+    :sleep => :slept
+    _ if is_distracted => :distracted
+    :swap(_, _) => :swapped
+    :visit(errand, sign) => {
+      stall = @stall_with(sign)
+      is_stopped = errand == :unlatch and not @doers(:guard, stall).is_empty()
+      if is_stopped { :turned_away(stall) } else { :arrived(stall) }
+    }
+  }
+}
+
+// Two swaps of one sign are a circle, so at most one swap has moved it.
+fn Night.stall_with(self, sign: Seat) -> Seat {
+  for seat, plan in @plans {
+    if @outcomes[seat] is :swapped and plan.moves(sign) is some(stall) { return stall }
+  }
+
+  sign
+}
+
+// Returns the players who carried out this errand at this stall.
+pub fn Night.doers(self, errand: Errand, stall: Seat) -> List<Seat> {
+  seats(@plans.size).filter(
+    seat => @plans[seat] is :visit(planned, _)
+      and planned == errand
+      and @outcomes[seat] == :arrived(stall)
+  )
+}
+
+// Returns the stalls whose ponies were let out.
+pub fn Night.opened_stalls(self) -> List<Seat> {
+  seats(@plans.size).filter(stall => not @doers(:unlatch, stall).is_empty())
+}
