@@ -2,7 +2,9 @@
 //
 // Every player has a stall with their name on its sign. An errand goes to whichever stall has the
 // sign that it's aimed at, so a swap of signs redirects it.
-import ./order { Links, Order, Seat, max_seats, seats }
+part night_rules, proofs/night
+
+import ./order { Links, Order, Seat, has_chain, max_seats, seats }
 
 pub type Power = unlatch | guard | distract | swap | follow | watch | search
 
@@ -25,6 +27,7 @@ pub type Night {
   pub readonly sequence: List<Seat>,
   pub readonly order: Order,
 }
+  claim @plans.size <= max_seats and @outcomes.size == @plans.size
 
 // Returns where a plan would hang a sign, or none if it would leave that sign alone.
 pub fn Plan.moves(self, sign: Seat) -> Seat? {
@@ -66,6 +69,8 @@ pub fn depends_on(plans: [Plan], seat: Seat, other: Seat) -> Bool {
 }
 
 fn links_of(plans: [Plan]) -> Links {
+  claim every seat: Seat, other: Seat { result[seat][other] == depends_on(plans, seat, other) }
+
   var links = [[false; max_seats]; max_seats]
   for seat in 0..max_seats {
     for other in 0..max_seats { links[seat][other] = depends_on(plans, seat, other) }
@@ -77,14 +82,44 @@ fn links_of(plans: [Plan]) -> Links {
 // Each seat has one plan, so nothing here can tell who handed theirs in first.
 pub fn resolve(plans: [Plan]) -> Night {
   require plans.size <= max_seats
+  claim result.plans == plans and result.outcomes.size == plans.size
+
+  // Every action is settled once, and after all that it depends on, unless the two share a circle.
+  claim is_permutation(result.sequence, seats(plans.size))
+  claim every i, seat in result.sequence {
+    every j, other in result.sequence {
+      if depends_on(plans, seat, other) and not has_chain(links_of(plans), other, seat) { j < i }
+    }
+  }
+
+  // An action is tangled exactly when a chain of dependence leads from it back to itself.
+  claim every seat in 0..plans.size {
+    (result.outcomes[seat] is :tangled) == has_chain(links_of(plans), seat, seat)
+  }
+
+  // No action was settled too early: each agrees with how the whole night turned out.
+  claim every seat in 0..plans.size { fits_the_night(plans, result.outcomes, seat) }
 
   order = Order(links_of(plans))
   sequence = order.sequence(plans.size)
 
   // Until its turn comes, an action affects nothing, just as if its player slept.
   var night = Night { plans, outcomes: List.filled(plans.size, Outcome.slept), sequence, order }
-  for seat in sequence {
+  proof each_seat_once(sequence, plans.size)
+  for turn, seat in sequence {
+    invariant night.plans == plans and night.sequence == sequence
+    invariant every i in turn..sequence.size { night.outcomes[sequence[i]] is :slept }
+    invariant every i in 0..turn { fits_the_night(plans, night.outcomes, sequence[i]) }
+    invariant every i in 0..turn {
+      (night.outcomes[sequence[i]] is :tangled) == order.is_in_circle(sequence[i])
+    }
+
+    invariant every other in 0..plans.size {
+      if night.outcomes[other] is :swapped { plans[other] is :swap(_, _) }
+    }
+
     outcome = if order.is_in_circle(seat) { :tangled } else { night.settle(seat) }
+    proof settling_disturbs_nothing(plans, night.outcomes, seat, outcome)
     night.outcomes[seat] = outcome
   }
 
@@ -92,10 +127,13 @@ pub fn resolve(plans: [Plan]) -> Night {
 }
 
 fn Night.settle(self, seat: Seat) -> Outcome {
-  is_distracted = @doers(:distract, seat).any(other => other != seat)
+  require seat < @plans.size
+  claim result is not :tangled and is_due(@plans, @outcomes, seat, result)
+
+  is_waylaid = @doers(:distract, seat).any(other => other != seat)
   match @plans[seat] {
     :sleep => :slept
-    _ if is_distracted => :distracted
+    _ if is_waylaid => :distracted
     :swap(_, _) => :swapped
     :visit(errand, sign) => {
       stall = @stall_with(sign)
@@ -107,6 +145,8 @@ fn Night.settle(self, seat: Seat) -> Outcome {
 
 // Two swaps of one sign are a circle, so at most one swap has moved it.
 fn Night.stall_with(self, sign: Seat) -> Seat {
+  claim leads_to(@plans, @outcomes, sign, result)
+
   for seat, plan in @plans {
     if @outcomes[seat] is :swapped and plan.moves(sign) is some(stall) { return stall }
   }
@@ -125,5 +165,9 @@ pub fn Night.doers(self, errand: Errand, stall: Seat) -> List<Seat> {
 
 // Returns the stalls whose ponies were let out.
 pub fn Night.opened_stalls(self) -> List<Seat> {
+  claim every stall: Seat {
+    result.has(stall) == (stall < @plans.size and is_unlatched(@plans, @outcomes, stall))
+  }
+
   seats(@plans.size).filter(stall => not @doers(:unlatch, stall).is_empty())
 }
