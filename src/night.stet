@@ -29,6 +29,14 @@ pub type Night {
 }
   claim @plans.size <= max_seats and @outcomes.size == @plans.size
 
+pub fn Plan.power(self) -> Power? {
+  match self {
+    :sleep => none
+    :swap(_, _) => :swap
+    :visit(errand, _) => errand
+  }
+}
+
 // Returns where a plan would hang a sign, or none if it would leave that sign alone.
 pub fn Plan.moves(self, sign: Seat) -> Seat? {
   :swap(first, second) = self else return none

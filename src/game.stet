@@ -1,0 +1,127 @@
+// One match: its nights and days, who is still in, and who wins.
+import ./cast { Role }
+import ./night { Night, Plan, Power }
+import ./order { Seat, max_seats, seats }
+import ./vote { Ballot }
+import ./words { refusal }
+
+// A match is drawn once this many rounds in a row have put nobody out.
+pub const max_quiet_rounds = 3
+
+pub data Player { name: Text, role: Role, is_in: Bool = true }
+
+pub type Ending = honest_win | culprits_win | draw
+
+pub type Phase = night | day | over(Ending)
+
+// A night and the day after it. `day` is none until the votes are counted.
+pub data Round { night: Night, day: Day? = none }
+
+// `ballots` has an item for each seat, which is none for a player who didn't vote.
+pub data Day { ballots: List<Ballot?>, sent_home: Seat? }
+
+pub type Game {
+  pub readonly players: List<Player>,
+  pub readonly phase: Phase = :night,
+  pub readonly rounds: List<Round> = [],
+  pub readonly ballots: List<Ballot?>,  // Today's, by seat.
+  plans: List<Plan?>,                   // Tonight's, by seat.
+}
+
+// Players are seated by name, so that nothing depends on who joined first.
+pub fn Game.new(names: [Text], roles: [Role]) -> Game {
+  require names.size == roles.size, names.size <= max_seats
+
+  var players = List<Player>()
+  for seat, name in names.sorted() { players.push(Player { name, role: roles[seat] }) }
+  Game { players, ballots: List.filled(names.size, none), plans: List.filled(names.size, none) }
+}
+
+pub fn Game.names(self) -> List<Text> { @players.map(player => player.name) }
+
+pub fn Game.seat_of(self, name: Str) -> Seat? {
+  Seat(try @players.find_where(player => player.name == name))
+}
+
+pub fn Game.seats_in_play(self) -> List<Seat> {
+  seats(@players.size).filter(seat => @players[seat].is_in)
+}
+
+// Finds a player whom a plan or a vote may name.
+pub fn Game.target(self, name: Str) -> Seat {
+  seat = @seat_of(name) else fail refusal("nobody in this match is called {name}.")
+  if not @players[seat].is_in { fail refusal("{name} is out of the match.") }
+  seat
+}
+
+// Returns true if the player has yet to hand in this night's plan or this day's vote.
+pub fn Game.awaits(self, seat: Seat) -> Bool {
+  match @phase {
+    :night => @players[seat].is_in and @plans[seat] is none
+    :day => @players[seat].is_in and @ballots[seat] is none
+    :over(_) => false
+  }
+}
+
+// Records a player's plan, in place of any that they handed in earlier tonight.
+pub fn Game.hand_in(edit self, seat: Seat, plan: Plan) {
+  if not @players[seat].is_in { fail refusal("you are out of the match.") }
+  if @phase is not :night { fail refusal("that has to wait for the night.") }
+  if plan.power() is some(power) and not @players[seat].role.powers.has(power) {
+    fail refusal("your role can't {power.name}.")
+  }
+
+  if plan is :swap(first, second) and first == second { fail refusal("a swap takes two signs.") }
+  if plan is :visit(errand, sign) and sign == seat and errand != :watch {
+    fail refusal("you can only name yourself to swap or to watch.")
+  }
+
+  @plans[seat] = plan
+}
+
+// Records a player's vote, in place of any that they cast earlier today.
+pub fn Game.vote(edit self, seat: Seat, ballot: Ballot) {
+  if not @players[seat].is_in { fail refusal("you are out of the match.") }
+  if @phase is not :day { fail refusal("voting has to wait for the day.") }
+  @ballots[seat] = ballot
+}
+
+// A player who handed in nothing sleeps.
+pub fn Game.end_night(edit self) {
+  require @phase is :night
+
+  settled = night.resolve(@plans.map(plan => plan else :sleep))
+  @plans = List.filled(@players.size, none)
+  for stall in settled.opened_stalls() { @players[stall].is_in = false }
+  @rounds.push(Round { night: settled })
+  @phase = if winner(@players) is some(ending) { :over(ending) } else { :day }
+}
+
+// A player who is in and didn't vote counts as voting for nobody.
+pub fn Game.end_day(edit self) {
+  require @phase is :day
+
+  sent_home = vote.sent_home(@seats_in_play().map(seat => @ballots[seat] else :nobody))
+  ballots = replace(edit @ballots, List.filled(@players.size, none))
+  @rounds[@rounds.size - 1].day = Day { ballots, sent_home }
+  if sent_home is some(seat) { @players[seat].is_in = false }
+  @phase = match winner(@players) {
+    some(ending) => :over(ending)
+    none if has_stalled(@rounds) => :over(:draw)
+    none => :night
+  }
+}
+
+fn winner(players: [Player]) -> Ending? {
+  culprits = players.count(player => player.is_in and player.role.side == :culprit)
+  honest = players.count(player => player.is_in and player.role.side == :honest)
+  if culprits == 0 { :honest_win } else if culprits >= honest { :culprits_win } else { none }
+}
+
+fn Round.is_quiet(self) -> Bool {
+  @night.opened_stalls().is_empty() and @day?.sent_home is none
+}
+
+fn has_stalled(rounds: [Round]) -> Bool {
+  rounds.last_items(max_quiet_rounds).count(round => round.is_quiet()) == max_quiet_rounds
+}

@@ -1,0 +1,102 @@
+import ./words { Refusal }
+
+const ann = 0
+const bob = 1
+const cat = 2
+const dan = 3
+const eve = 4
+const fay = 5
+
+// Ann is the only culprit, and Bob the only guard.
+fn new_game() -> Game {
+  thief = Role { name: "Thief", side: :culprit, powers: [:unlatch, :swap, :watch] }
+  groom = Role { name: "Groom", side: :honest, powers: [:guard] }
+  rider = Role { name: "Rider", side: :honest }
+  Game(["Fay", "Ann", "Eve", "Bob", "Dan", "Cat"], [thief, groom, rider, rider, rider, rider])
+}
+
+fn Game.let_out(edit self, stall: Seat) {
+  @hand_in(ann, :visit(:unlatch, stall))
+  @end_night()
+}
+
+fn Game.send_home(edit self, seat: Seat) {
+  for voter in @seats_in_play() { @vote(voter, :against(seat)) }
+  @end_day()
+}
+
+test "the honest win by sending the last culprit home" {
+  var game = new_game()
+  game.let_out(fay)
+  expect game.phase == :day and game.seats_in_play() == [ann, bob, cat, dan, eve]
+  game.send_home(ann)
+  expect game.phase == :over(:honest_win)
+}
+
+test "the culprits win once they are as many as the honest" {
+  var game = new_game()
+  game.let_out(fay)
+  game.send_home(eve)
+  game.let_out(dan)
+  expect game.phase == :day
+  game.send_home(cat)
+  expect game.phase == :over(:culprits_win)
+}
+
+test "three quiet rounds in a row are a draw" {
+  var game = new_game()
+  for round in 1..=6 {
+    expect game.phase == :night
+    if round == 3 { game.let_out(fay) } else { game.end_night() }
+    game.end_day()
+  }
+
+  expect game.phase == :over(:draw)
+}
+
+test "a later plan replaces an earlier one, and none is kept for the next night" {
+  var game = new_game()
+  game.hand_in(bob, :visit(:guard, eve))
+  game.hand_in(bob, :visit(:guard, fay))
+  expect not game.awaits(bob) and game.awaits(cat)
+  game.let_out(fay)
+  expect game.players[fay].is_in
+  game.end_day()
+
+  expect game.awaits(bob)
+  game.let_out(fay)
+  expect not game.players[fay].is_in
+}
+
+test "those who don't vote count for nobody, unless they are out" {
+  var game = new_game()
+  game.let_out(fay)
+  votes = each(2, 3)
+  for voter in 0..votes { game.vote(voter, :against(eve)) }
+  game.end_day()
+  expect game.players[eve].is_in == (votes == 2)
+}
+
+test "a move that the rules don't allow is refused" {
+  var game = new_game()
+  expect game.hand_in(bob, :visit(:unlatch, ann)) fails Refusal {
+    reason: "your role can't unlatch.",
+  }
+
+  expect game.hand_in(bob, :swap(ann, cat)) fails Refusal { reason: "your role can't swap." }
+  expect game.hand_in(bob, :visit(:guard, bob)) fails Refusal { .. }
+  expect game.hand_in(ann, :swap(cat, cat)) fails Refusal { reason: "a swap takes two signs." }
+  expect game.vote(ann, :nobody) fails Refusal { reason: "voting has to wait for the day." }
+  game.hand_in(ann, :visit(:watch, ann))
+  game.hand_in(ann, :swap(ann, cat))
+
+  game.let_out(fay)
+  expect game.hand_in(ann, :sleep) fails Refusal { reason: "that has to wait for the night." }
+  expect game.vote(fay, :nobody) fails Refusal { reason: "you are out of the match." }
+  expect game.target("Fay") fails Refusal { reason: "Fay is out of the match." }
+  expect game.target("Zed") fails Refusal { .. }
+
+  game.end_day()
+  expect game.hand_in(fay, :sleep) fails Refusal { reason: "you are out of the match." }
+  expect not game.awaits(fay)
+}
