@@ -35,6 +35,8 @@ const house_roles: List<Role> = [
 // A role is listed once for each player who is to have it.
 pub type Cast { roles: List<Role> = [] }
 
+pub fn Cast.new() -> Cast { Cast {} }
+
 pub fn Cast.is_composed(self) -> Bool { not @roles.is_empty() }
 
 // Adds a role, in place of any that has the same name.

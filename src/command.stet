@@ -1,13 +1,19 @@
 // Turns a line from a player into a command. Only what a player says keeps its case.
+import ./cast { Role, RoleCount, Side }
+import ./night { Power }
+import ./order { max_seats }
 import ./words { refusal }
 
 const max_name_size = 16
 
 // What a client may send before it's in a room.
-pub type Entrance = host(name: Text) | join(code: Text, name: Text) | quit
+pub type Entrance = host(name: Text) | join(code: Text, name: Text) | help | quit
 
 // What a member of a room may send.
-pub type Command = say(Text) | who | quit
+pub type Command = say(Text) | who | roles | powers | help | quit | set_up(Setup)
+
+// What only the host may do, and only between matches.
+pub type Setup = define(Role, RoleCount) | drop(role_name: Text)
 
 // With a control character, such as CR, a message could pass for someone else's.
 fn printable(line: [u8]) -> Str {
@@ -33,6 +39,7 @@ pub fn parse_entrance(line: [u8]) -> Entrance {
   match lowered.words().list() {
     ["host", name] => :host(parse_name(name))
     ["join", code, name] => :join(code, parse_name(name))
+    ["help"] => :help
     ["quit"] => :quit
     else => fail refusal("type \"host NAME\" or \"join ROOM NAME\" first.")
   }
@@ -41,12 +48,33 @@ pub fn parse_entrance(line: [u8]) -> Entrance {
 pub fn parse(line: [u8]) -> Command {
   text = printable(line)
   lowered = text.lower_ascii()
-  match lowered.words().list() {
+  parts = lowered.words().list()
+  match parts {
     ["say", _, ..] => :say(after_first_word(text))
     ["who"] => :who
+    ["roles"] => :roles
+    ["powers"] => :powers
+    ["help"] => :help
     ["quit"] => :quit
-    else => fail refusal("I don't know that command.")
+    ["role", name, _, ..] => :set_up(parse_role(parse_name(name), parts[2..]))
+    ["drop", name] => :set_up(:drop(parse_name(name)))
+    else => fail refusal("I didn't follow that. Type \"help\" to see the commands.")
   }
+}
+
+// Reads what follows a role's name: a count if it isn't 1, a side, and any powers.
+fn parse_role(name: Str, parts: [Str]) -> Setup {
+  number = parts[0].to_int()
+  count = RoleCount.of(number else 1) else fail refusal("a role is for 1 to {max_seats} players.")
+  rest = if number is none { parts } else { parts[1..] }
+  side = Side.from_name(rest.first() else "") else fail refusal("a role is honest or culprit.")
+
+  var powers = List<Power>()
+  for word in rest[1..] {
+    powers.push_unique(Power.from_name(word) else fail refusal("\"{word}\" isn't a power."))
+  }
+
+  :define(Role { name, side, powers }, count)
 }
 
 fn after_first_word(text: Str) -> Str { text[text.find_or_end(' ')..].trim() }

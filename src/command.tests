@@ -21,3 +21,12 @@ test "any bytes are either parsed or refused" (line: List<u8>) {
   _ = parse(line) catch _ {}
   _ = parse_entrance(line) catch _ {}
 }
+
+expect parse("role vet 2 honest guard watch guard")
+  == :set_up(:define(Role { name: "Vet", side: :honest, powers: [:guard, :watch] }, 2))
+
+expect parse("role Mole culprit") == :set_up(:define(Role { name: "Mole", side: :culprit }, 1))
+expect parse("role vet 0 honest") fails Refusal { reason: "a role is for 1 to 12 players." }
+expect parse("role vet 13 honest") fails Refusal { reason: "a role is for 1 to 12 players." }
+expect parse("role vet 2") fails Refusal { reason: "a role is honest or culprit." }
+expect parse("role vet honest fly") fails Refusal { reason: "\"fly\" isn't a power." }

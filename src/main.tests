@@ -89,3 +89,24 @@ test "a shutdown says goodbye, and doesn't wait for an idle player" with scenari
     expect since.exit_codes() == [0]
   })
 }
+
+test "only the host composes roles, and the next to have joined takes over" with scenarios {
+  with_server(() => {
+    _ = gather(3)
+    expect send("Bob", "roles").starts_with("The house's roles for 6 players:\n  1 x Chatterbox")
+    expect send("Bob", "role thief culprit unlatch") == "Sorry, only the host, Ann, can do that.\n"
+    _ = send("Ann", "role thief 2 culprit unlatch swap\nrole dog honest guard\ndrop dog\nquit")
+    expect send("Cat", "roles") == """
+      The host has composed 2 x Thief (culprit, unlatch and swap).
+      The host has composed 1 x Dog (honest, guard).
+      The host has dropped the Dog.
+      Ann has left.
+      Bob is now the host.
+      The host's roles for 6 players:
+        4 x Stablehand (honest, no powers)
+        2 x Thief (culprit, unlatch and swap)
+
+      """
+    expect send("Bob", "drop thief").ends_with("The host has dropped the Thief.\n")
+  })
+}

@@ -1,15 +1,20 @@
 // A room is a group of friends, with the lines that each has yet to be sent.
-import ./command { Command }
+import ./cast { Cast, min_players }
+import ./command { Command, Setup }
+import ./help
+import ./order { max_seats }
 import ./words { listed, refusal }
-
-const max_members = 12
 
 // Identifies one connection, and is never used for another.
 pub type Session = distinct Int
 
 type Member { name: Text, session: Session, outbox: Text = "" }
 
-pub type Room { code: Text, members: List<Member> = [] }
+pub type Room {
+  code: Text,
+  members: List<Member> = [],  // They are in the order that they joined, and the first is the host.
+  cast: Cast = Cast(),
+}
 
 pub fn Room.new(code: Str) -> Room { Room { code } }
 
@@ -27,7 +32,7 @@ fn Room.tell_everyone(edit self, text: Str) {
 
 pub fn Room.join(edit self, name: Str, session: Session) {
   if @members.any(member => member.name == name) { fail refusal("that name is taken.") }
-  if @members.size >= max_members { fail refusal("that room is full.") }
+  if @members.size >= max_seats { fail refusal("that room is full.") }
 
   @tell_everyone("{name} has joined.")
   @members.push(Member { name, session })
@@ -35,8 +40,10 @@ pub fn Room.join(edit self, name: Str, session: Session) {
 }
 
 pub fn Room.disconnect(edit self, session: Session) {
-  member = @members.remove(@find(session) else return)
+  at = @find(session) else return
+  member = @members.remove(at)
   @tell_everyone("{member.name} has left.")
+  if at == 0 and not @is_empty() { @tell_everyone("{@members[0].name} is now the host.") }
 }
 
 // Carries out a member's command. If it's refused, nothing has changed.
@@ -45,8 +52,35 @@ pub fn Room.obey(edit self, session: Session, command: Command) {
   match command {
     :say(text) => @tell_everyone("<{@members[at].name}> {text}")
     :who => @tell(at, "Here: {listed(@members.map(member => member.name))}.")
+    :roles => @tell(at, @describe_roles())
+    :powers => @tell(at, help.powers)
+    :help => @tell(at, help.commands)
     :quit => @disconnect(session)
+    :set_up(setup) => @set_up(at, setup)
   }
+}
+
+fn Room.set_up(edit self, at: Int, setup: Setup) {
+  if at != 0 {
+    fail refusal("only the host, {@members[0].name}, can do that.")
+  }
+
+  match setup {
+    :define(role, count) => {
+      @cast.define(role, count)
+      @tell_everyone("The host has composed {count} x {role.describe()}.")
+    }
+    :drop(role_name) => {
+      @cast.remove(role_name)
+      @tell_everyone("The host has dropped the {role_name}.")
+    }
+  }
+}
+
+fn Room.describe_roles(self) -> Text {
+  roles = @cast.filled_to(max(@members.size, min_players))
+  whose = if @cast.is_composed() { "host's" } else { "house's" }
+  "The {whose} roles for {roles.size} players:\n{cast.describe_all(roles)}"
 }
 
 // Returns true if the session has lines to send, or has lost its place.

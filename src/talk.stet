@@ -3,6 +3,7 @@ import net
 import tasks
 import server/listener
 import ./command
+import ./help
 import ./state { Place }
 import ./words { Refusal }
 
@@ -11,6 +12,7 @@ const max_line_size = 500
 const greeting = """
   Night at the Stables: someone keeps letting the ponies out.
   Type "host NAME" to open a room, or "join ROOM NAME" to join your friends.
+  "help" lists the commands.
 
   """
 
@@ -44,6 +46,10 @@ fn enter(edit connection: listener.Connection) -> Visit? {
     place = match command.parse_entrance(line) {
       :host(name) => state.host(name)
       :join(code, name) => state.join(code, name)
+      :help => {
+        connection.send("{help.commands}\n")
+        continue
+      }
       :quit => return none
     } catch Refusal(refusal) {
       apologize(edit connection, refusal.reason)

@@ -1,0 +1,30 @@
+// What `help` and `powers` print.
+
+pub const commands = """
+  To get in:
+    host NAME              open a room
+    join ROOM NAME         join your friends
+  At any time:
+    say TEXT               talk to the room
+    who                    list the players
+    roles                  list the roles in the match
+    powers                 explain the powers that roles are made of
+    quit                   leave
+  For the host, between matches:
+    role NAME [COUNT] honest|culprit [POWER ...]
+                           compose a role, as in: role Vet 2 honest guard watch
+    drop NAME              remove a role
+  """
+
+pub const powers = """
+  Each night you sleep, or use one of your role's powers on a player's stall:
+    unlatch NAME           let their pony out, which puts them out of the match
+    guard NAME             turn away anyone who comes to unlatch it
+    distract NAME          keep them talking, so that their own action fails
+    swap NAME NAME         swap two signs, so that whoever makes for one stall finds the other
+    follow NAME            learn where their footprints lead
+    watch NAME             learn who else comes to their stall
+    search NAME            learn whether they are honest or a culprit
+  You can only name yourself to swap or to watch. An action is settled after all that could
+  block or redirect it, and actions that depend on each other in a circle all fail.
+  """
