@@ -14,8 +14,9 @@ pub type Ending = honest_win | culprits_win | draw
 
 pub type Phase = night | day | over(Ending)
 
-// A night and the day after it. `day` is none until the votes are counted.
-pub data Round { night: Night, day: Day? = none }
+// A night and the day after it. `seats_in_play` is as the night began, and `day` is none until the
+// votes are counted.
+pub data Round { seats_in_play: List<Seat>, night: Night, day: Day? = none }
 
 // `ballots` has an item for each seat, which is none for a player who didn't vote.
 pub data Day { ballots: List<Ballot?>, sent_home: Seat? }
@@ -92,8 +93,8 @@ pub fn Game.end_night(edit self) {
 
   settled = night.resolve(@plans.map(plan => plan else :sleep))
   @plans = List.filled(@players.size, none)
+  @rounds.push(Round { seats_in_play: @seats_in_play(), night: settled })
   for stall in settled.opened_stalls() { @players[stall].is_in = false }
-  @rounds.push(Round { night: settled })
   @phase = if winner(@players) is some(ending) { :over(ending) } else { :day }
 }
 

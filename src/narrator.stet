@@ -1,0 +1,97 @@
+// Words what happens during a match. A function that takes a seat is for that player's eyes only,
+// and the others say just what everyone may know.
+import ./cast
+import ./game { Day, Ending, Game, Player, Round, max_quiet_rounds }
+import ./morning
+import ./night { Power }
+import ./order { Seat }
+import ./vote { Ballot }
+import ./words { listed }
+
+pub fn roles(game: Game) -> Text {
+  "The roles in this match:\n{cast.describe_all(game.players.map(player => player.role))}"
+}
+
+pub fn opening(game: Game) -> Text {
+  "\nThe match begins, with {listed(game.names())}.\n{roles(game)}"
+}
+
+pub fn secret_role(game: Game, seat: Seat) -> Text {
+  me = game.players[seat]
+  text = "Your role: {me.role.describe()}."
+  if me.role.side == :honest { return "{text} Find the culprits, and vote them home." }
+
+  allies = game.players.filter(player => player.role.side == :culprit and player.name != me.name)
+  if allies.is_empty() { return "{text} You work alone." }
+  "{text} You can \"whisper\" to {listed(allies.map(ally => ally.name))}, on your side."
+}
+
+fn usage(power: Power) -> Text {
+  if power == :swap { "\"swap NAME NAME\"" } else { "\"{power.name} NAME\"" }
+}
+
+// Says what time it is, and what the player can do.
+pub fn prompt(game: Game, seat: Seat) -> Text {
+  me = game.players[seat]
+  (time, advice) = match game.phase {
+    :night => {
+      choices = me.role.powers.map(usage) + ["\"sleep\""]
+      ("Night {game.rounds.size + 1}", "Type {choices.join(" or ")}.")
+    }
+    :day =>
+      ("Day {game.rounds.size}", "Debate with \"say\", then \"vote NAME\" or \"vote nobody\".")
+    :over(ending) => return verdict(ending)
+  }
+
+  in_play = listed(game.seats_in_play().map(other => game.players[other].name))
+  "{time}, with {in_play}. {if me.is_in { advice } else { "You are out, but you can listen." }}"
+}
+
+fn unmasked(player: Player) -> Text { "{player.name}'s role was {player.role.describe()}." }
+
+// The news of a night, which is the same for everyone.
+pub fn dawn(game: Game, round: Round) -> Text {
+  losers = round.night.opened_stalls().map(stall => game.players[stall])
+  if losers.is_empty() { return "The sun is up, and every pony is in its stall." }
+  losers
+    .map(
+      loser => "{loser.name}'s pony is loose! {loser.name} runs after it, and is out. {unmasked(loser)}"
+    )
+    .join("\n")
+}
+
+// `number` counts the nights from 1.
+pub fn morning_report(game: Game, number: Int, seat: Seat) -> Text {
+  round = game.rounds[number - 1]
+  if not round.seats_in_play.has(seat) { return "Report {number}: You were out of the match." }
+  report = morning.report_for(round.night, game.players.map(player => player.role.side), seat)
+  "Report {number}: {report.describe(game.names())}"
+}
+
+pub fn choice(game: Game, ballot: Ballot) -> Text {
+  match ballot {
+    :nobody => "nobody"
+    :against(seat) => game.players[seat].name
+  }
+}
+
+pub fn dusk(game: Game, day: Day) -> Text {
+  var voters = Map<Text, List<Text>>()
+  for seat, ballot in day.ballots {
+    voters.get_or_insert(choice(game, ballot else continue), []).push(game.players[seat].name)
+  }
+
+  tally = voters.map((name, names) => "{names.size} for {name} ({listed(names)})").join(", ")
+  count = if voters.is_empty() { "No votes were cast." } else { "Votes: {tally}." }
+  seat = day.sent_home else return "{count}\nNobody is sent home."
+  "{count}\n{game.players[seat].name} is sent home. {unmasked(game.players[seat])}"
+}
+
+pub fn verdict(ending: Ending) -> Text {
+  match ending {
+    :honest_win => "The match is over. No culprit is left, so the honest riders win!"
+    :culprits_win =>
+      "The match is over. The honest riders have lost their majority, so the culprits win!"
+    :draw => "The match is over. Nobody has gone out for {max_quiet_rounds} rounds, so it's a draw."
+  }
+}

@@ -1,0 +1,44 @@
+import ./cast { Role }
+
+const thief = Role { name: "Thief", side: :culprit, powers: [:unlatch, :swap] }
+const rider = Role { name: "Rider", side: :honest }
+
+fn new_game() -> Game {
+  Game(["Ann", "Bob", "Cat", "Dan", "Eve", "Fay"], [thief, rider, rider, thief, rider, rider])
+}
+
+test "only the culprits are told who the culprits are" {
+  expect secret_role(new_game(), 0)
+    == "Your role: Thief (culprit, unlatch and swap). You can \"whisper\" to Dan, on your side."
+  expect secret_role(new_game(), 1)
+    == "Your role: Rider (honest, no powers). Find the culprits, and vote them home."
+}
+
+test "a player is offered just their own powers" {
+  night = "Night 1, with Ann, Bob, Cat, Dan, Eve and Fay."
+  expect prompt(new_game(), 0)
+    == "{night} Type \"unlatch NAME\" or \"swap NAME NAME\" or \"sleep\"."
+  expect prompt(new_game(), 1) == "{night} Type \"sleep\"."
+}
+
+test "those who go out are unmasked, and still get a report" {
+  var game = new_game()
+  game.hand_in(0, :visit(:unlatch, 3))
+  game.end_night()
+  expect dawn(game, game.rounds[0])
+    == "Dan's pony is loose! Dan runs after it, and is out. Dan's role was Thief (culprit, unlatch and swap)."
+  expect morning_report(game, 1, 3) == "Report 1: You slept soundly."
+
+  for voter in [0, 1, 2] { game.vote(voter, :against(5)) }
+  game.vote(5, :nobody)
+  game.end_day()
+  expect dusk(game, game.rounds[0].day else panic("no day")) == """
+    Votes: 3 for Fay (Ann, Bob and Cat), 1 for nobody (Fay).
+    Fay is sent home. Fay's role was Rider (honest, no powers).
+    """
+
+  game.end_night()
+  expect dawn(game, game.rounds[1]) == "The sun is up, and every pony is in its stall."
+  expect morning_report(game, 2, 3) == "Report 2: You were out of the match."
+  expect prompt(game, 3) == "Day 2, with Ann, Bob, Cat and Eve. You are out, but you can listen."
+}
