@@ -1,6 +1,6 @@
 // Turns a line from a player into a command. Only what a player says keeps its case.
 import ./cast { Role, RoleCount, Side }
-import ./night { Power }
+import ./night { Errand, Power }
 import ./order { max_seats }
 import ./words { refusal }
 
@@ -10,10 +10,25 @@ const max_name_size = 16
 pub type Entrance = host(name: Text) | join(code: Text, name: Text) | help | quit
 
 // What a member of a room may send.
-pub type Command = say(Text) | who | roles | powers | help | quit | set_up(Setup)
+pub type Command =
+  | say(Text)
+  | whisper(Text)
+  | who
+  | roles
+  | powers
+  | help
+  | quit
+  | set_up(Setup)
+  | play(Move)
 
 // What only the host may do, and only between matches.
-pub type Setup = define(Role, RoleCount) | drop(role_name: Text)
+pub type Setup = define(Role, RoleCount) | drop(role_name: Text) | start
+
+// A vote with no name is for nobody.
+pub type Move = plan(Intent) | vote(name: Text?)
+
+// A plan whose names have yet to be looked up.
+pub type Intent = sleep | swap(Text, Text) | visit(Errand, Text)
 
 // With a control character, such as CR, a message could pass for someone else's.
 fn printable(line: [u8]) -> Str {
@@ -31,6 +46,7 @@ fn parse_name(word: Str) -> Text {
     fail refusal("a name is 1 to {max_name_size} letters, from A to Z.")
   }
 
+  if word == "nobody" { fail refusal("\"nobody\" can't be used as a name.") }
   word[..1].upper_ascii() + word[1..].lower_ascii()
 }
 
@@ -51,6 +67,7 @@ pub fn parse(line: [u8]) -> Command {
   parts = lowered.words().list()
   match parts {
     ["say", _, ..] => :say(after_first_word(text))
+    ["whisper", _, ..] => :whisper(after_first_word(text))
     ["who"] => :who
     ["roles"] => :roles
     ["powers"] => :powers
@@ -58,6 +75,14 @@ pub fn parse(line: [u8]) -> Command {
     ["quit"] => :quit
     ["role", name, _, ..] => :set_up(parse_role(parse_name(name), parts[2..]))
     ["drop", name] => :set_up(:drop(parse_name(name)))
+    ["start"] => :set_up(:start)
+    ["vote", "nobody"] => :play(:vote(none))
+    ["vote", name] => :play(:vote(parse_name(name)))
+    ["sleep"] => :play(:plan(:sleep))
+    ["swap", first, second] => :play(:plan(:swap(parse_name(first), parse_name(second))))
+    [verb, name] if Power.from_name(verb) is some(power) and power != :swap => {
+      :play(:plan(:visit(power, parse_name(name))))
+    }
     else => fail refusal("I didn't follow that. Type \"help\" to see the commands.")
   }
 }

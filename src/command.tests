@@ -30,3 +30,8 @@ expect parse("role vet 0 honest") fails Refusal { reason: "a role is for 1 to 12
 expect parse("role vet 13 honest") fails Refusal { reason: "a role is for 1 to 12 players." }
 expect parse("role vet 2") fails Refusal { reason: "a role is honest or culprit." }
 expect parse("role vet honest fly") fails Refusal { reason: "\"fly\" isn't a power." }
+
+expect parse("guard BOB") == :play(:plan(:visit(:guard, "Bob")))
+expect parse("vote Nobody") == :play(:vote(none))
+expect parse("swap bob") fails Refusal { .. }
+expect parse_entrance("host Nobody") fails Refusal { .. }

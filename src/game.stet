@@ -99,18 +99,20 @@ pub fn Game.end_night(edit self) {
 }
 
 // A player who is in and didn't vote counts as voting for nobody.
-pub fn Game.end_day(edit self) {
+pub fn Game.end_day(edit self) -> Day {
   require @phase is :day
 
   sent_home = vote.sent_home(@seats_in_play().map(seat => @ballots[seat] else :nobody))
-  ballots = replace(edit @ballots, List.filled(@players.size, none))
-  @rounds[@rounds.size - 1].day = Day { ballots, sent_home }
+  day = Day { ballots: replace(edit @ballots, List.filled(@players.size, none)), sent_home }
+  @rounds[@rounds.size - 1].day = day
   if sent_home is some(seat) { @players[seat].is_in = false }
   @phase = match winner(@players) {
     some(ending) => :over(ending)
     none if has_stalled(@rounds) => :over(:draw)
     none => :night
   }
+
+  day
 }
 
 fn winner(players: [Player]) -> Ending? {

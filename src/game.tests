@@ -22,7 +22,7 @@ fn Game.let_out(edit self, stall: Seat) {
 
 fn Game.send_home(edit self, seat: Seat) {
   for voter in @seats_in_play() { @vote(voter, :against(seat)) }
-  @end_day()
+  _ = @end_day()
 }
 
 test "the honest win by sending the last culprit home" {
@@ -48,7 +48,7 @@ test "three quiet rounds in a row are a draw" {
   for round in 1..=6 {
     expect game.phase == :night
     if round == 3 { game.let_out(fay) } else { game.end_night() }
-    game.end_day()
+    _ = game.end_day()
   }
 
   expect game.phase == :over(:draw)
@@ -61,7 +61,7 @@ test "a later plan replaces an earlier one, and none is kept for the next night"
   expect not game.awaits(bob) and game.awaits(cat)
   game.let_out(fay)
   expect game.players[fay].is_in
-  game.end_day()
+  _ = game.end_day()
 
   expect game.awaits(bob)
   game.let_out(fay)
@@ -73,7 +73,7 @@ test "those who don't vote count for nobody, unless they are out" {
   game.let_out(fay)
   votes = each(2, 3)
   for voter in 0..votes { game.vote(voter, :against(eve)) }
-  game.end_day()
+  _ = game.end_day()
   expect game.players[eve].is_in == (votes == 2)
 }
 
@@ -96,7 +96,7 @@ test "a move that the rules don't allow is refused" {
   expect game.target("Fay") fails Refusal { reason: "Fay is out of the match." }
   expect game.target("Zed") fails Refusal { .. }
 
-  game.end_day()
+  _ = game.end_day()
   expect game.hand_in(fay, :sleep) fails Refusal { reason: "you are out of the match." }
   expect not game.awaits(fay)
 }

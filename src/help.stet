@@ -14,6 +14,11 @@ pub const commands = """
     role NAME [COUNT] honest|culprit [POWER ...]
                            compose a role, as in: role Vet 2 honest guard watch
     drop NAME              remove a role
+    start                  deal the roles, and begin
+  In a match:
+    POWER NAME, or sleep   hand in your secret plan for the night
+    vote NAME|nobody       vote, by day, for who is to be sent home
+    whisper TEXT           talk to the other culprits, if you are one
   """
 
 pub const powers = """

@@ -1,7 +1,7 @@
 // These tests run the real main on a simulated network and clock, so a wait takes no time and a
 // race can be repeated. Each player's connection has the player's name.
 import tasks
-import server/scenarios { checkpoint, close, send_sigterm, write_bytes }
+import server/scenarios { checkpoint, close, send_sigterm, wait, write_bytes }
 
 const names: List<Text> = [
   "Ann", "Bob", "Cat", "Dan", "Eve", "Fay", "Gus", "Hal", "Ivy", "Jon", "Kit", "Lou", "Max",
@@ -108,5 +108,140 @@ test "only the host composes roles, and the next to have joined takes over" with
 
       """
     expect send("Bob", "drop thief").ends_with("The host has dropped the Thief.\n")
+  })
+}
+
+// Who was dealt each of the house's roles for six.
+data Six {
+  prankster: Text,
+  groom: Text,
+  chatterbox: Text,
+  signwriter: Text,
+  tracker: Text,
+  stablehand: Text,
+}
+
+// Starts a match, and returns each player's role.
+fn start(count: Int) -> List<Text> {
+  _ = receive("Ann")
+  names[..count].map(
+    name => word_after(send(name, if name == "Ann" { "start" } else { "" }), "Your role: ")
+  )
+}
+
+fn start_six() -> Six {
+  roles = start(6)
+  Six {
+    prankster: holder(roles, "Prankster"),
+    groom: holder(roles, "Groom"),
+    chatterbox: holder(roles, "Chatterbox"),
+    signwriter: holder(roles, "Signwriter"),
+    tracker: holder(roles, "Tracker"),
+    stablehand: holder(roles, "Stablehand"),
+  }
+}
+
+fn holder(roles: [Text], role: Str) -> Text { names[roles.find(role) else panic("no {role}")] }
+
+// Sends each player's line in turn, and returns all that each has been sent by the end.
+fn take_turns(moves: [(Text, Text)]) -> List<Text> {
+  var heard = moves.map(((name, line)) => send(name, line))
+  for at, (name, _) in moves { heard[at].add(receive(name)) }
+  heard
+}
+
+fn reports_in(text: Str) -> List<Text> {
+  text.lines().filter(line => line.starts_with("Report ")).map(line => "{line}")
+}
+
+// The Chatterbox frees the way to the Stablehand's stall, but the Signwriter has moved its sign.
+fn first_night(six: Six) -> List<(Text, Text)> {
+  [
+    (six.prankster, "unlatch {six.stablehand}"),
+    (six.groom, "guard {six.stablehand}"),
+    (six.chatterbox, "distract {six.groom}"),
+    (six.signwriter, "swap {six.stablehand} {six.signwriter}"),
+    (six.tracker, "follow {six.prankster}"),
+    (six.stablehand, "sleep"),
+  ]
+}
+
+fn first_reports(six: Six) -> List<List<Text>> {
+  [
+    ["Report 1: You unlatched the stall marked {six.stablehand}."],
+    ["Report 1: Someone kept you talking all night, and you got nothing done."],
+    ["Report 1: You chattered all night at the stall marked {six.groom}."],
+    ["Report 1: You swapped the signs of {six.stablehand} and {six.signwriter}."],
+    ["Report 1: Footprints led from the stall marked {six.prankster} to {six.signwriter}'s stall."],
+    ["Report 1: You slept soundly."],
+  ]
+}
+
+test "a match is played from the deal to the verdict, and then another can start" with scenarios {
+  with_server(() => {
+    code = gather(6)
+    six = start_six()
+    expect send("Gus", "join {code} gus")
+      .ends_with("Sorry, that room is in the middle of a match.\n")
+    expect send("Ann", "start") == "Sorry, that has to wait until the match is over.\n"
+
+    heard = take_turns(first_night(six))
+    expect heard.map(text => reports_in(text)) == first_reports(six)
+    expect heard.all(text => text.contains("{six.signwriter}'s pony is loose!"))
+
+    voters = names[..6].filter(name => name != six.signwriter)
+    for text in take_turns(voters.map(name => (name, "vote {six.prankster}"))) {
+      expect text.contains("{six.prankster} is sent home.") and text.contains("honest riders win!")
+    }
+
+    expect start(6).count(role => role == "Prankster") == 1
+  })
+}
+
+test "everyone gets one report, and the same one, whoever types first" with scenarios {
+  with_server(() => {
+    _ = gather(6)
+    six = start_six()
+    moves = first_night(six)
+    var heard = simulate(only: [], () => tasks.map(moves, ((name, line)) => send(name, line)))
+    wait(5s)
+    for at, (name, _) in moves { heard[at].add(receive(name)) }
+    expect heard.map(text => reports_in(text)) == first_reports(six)
+  })
+}
+
+test "plans and whispers are secret, and those who are out aren't heard" with scenarios {
+  with_server(() => {
+    _ = gather(6)
+    _ = send("Ann", "role thief 2 culprit unlatch")
+    roles = start(6)
+    thieves = names[..6].filter(name => roles[names.find(name) else 0] == "Thief")
+    honest = names[..6].filter(name => not thieves.has(name))
+
+    expect send(thieves[0], "whisper you or me?") == "<{thieves[0]}, whispering> you or me?\n"
+    expect send(thieves[0], "unlatch {thieves[1]}")
+      == "Your plan is to unlatch {thieves[1]}'s stall.\n"
+    expect receive(thieves[1]) == "<{thieves[0]}, whispering> you or me?\n"
+    expect send(honest[0], "whisper hi") == "Sorry, only culprits who are still in can whisper.\n"
+    expect send(honest[1], "say hi") == "Sorry, the stables are quiet until morning.\n"
+    expect honest.all(name => receive(name) == "")
+
+    _ = take_turns((honest + [thieves[1]]).map(name => (name, "sleep")))
+    _ = receive(thieves[0])
+    expect send(thieves[0], "whisper oops") == "<{thieves[0]}, whispering> oops\n"
+    expect send(thieves[1], "say traitor!") == "<{thieves[1]}, out> traitor!\n"
+    expect send(thieves[1], "whisper hi") == "Sorry, only culprits who are still in can whisper.\n"
+    expect send(thieves[1], "vote {thieves[0]}") == "Sorry, you are out of the match.\n"
+    expect (honest + [thieves[0]]).all(name => receive(name) == "")
+  })
+}
+
+test "a player who quits isn't waited for" with scenarios {
+  with_server(() => {
+    _ = gather(6)
+    _ = start(6)
+    for name in names[..5] { expect send(name, "sleep") == "Your plan is to sleep.\n" }
+    _ = send("Fay", "quit")
+    expect reports_in(receive("Ann")) == ["Report 1: You slept soundly."]
   })
 }

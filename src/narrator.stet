@@ -3,7 +3,7 @@
 import ./cast
 import ./game { Day, Ending, Game, Player, Round, max_quiet_rounds }
 import ./morning
-import ./night { Power }
+import ./night { Plan, Power }
 import ./order { Seat }
 import ./vote { Ballot }
 import ./words { listed }
@@ -45,6 +45,19 @@ pub fn prompt(game: Game, seat: Seat) -> Text {
 
   in_play = listed(game.seats_in_play().map(other => game.players[other].name))
   "{time}, with {in_play}. {if me.is_in { advice } else { "You are out, but you can listen." }}"
+}
+
+// Words a plan as a verb, as in "guard Ann's stall".
+pub fn intention(game: Game, plan: Plan) -> Text {
+  names = game.names()
+  match plan {
+    :sleep => "sleep"
+    :swap(first, second) => "swap the signs of {names[first]} and {names[second]}"
+    :visit(errand, sign) => match errand {
+      :distract | :follow => "{errand.name} {names[sign]}"
+      else => "{errand.name} {names[sign]}'s stall"
+    }
+  }
 }
 
 fn unmasked(player: Player) -> Text { "{player.name}'s role was {player.role.describe()}." }

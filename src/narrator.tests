@@ -31,8 +31,8 @@ test "those who go out are unmasked, and still get a report" {
 
   for voter in [0, 1, 2] { game.vote(voter, :against(5)) }
   game.vote(5, :nobody)
-  game.end_day()
-  expect dusk(game, game.rounds[0].day else panic("no day")) == """
+  day = game.end_day()
+  expect dusk(game, day) == """
     Votes: 3 for Fay (Ann, Bob and Cat), 1 for nobody (Fay).
     Fay is sent home. Fay's role was Rider (honest, no powers).
     """

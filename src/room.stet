@@ -1,19 +1,29 @@
 // A room is a group of friends, with the lines that each has yet to be sent.
+part room_play
+
+import random
 import ./cast { Cast, min_players }
-import ./command { Command, Setup }
+import ./command { Command, Intent, Move, Setup }
+import ./game { Game, Player }
 import ./help
-import ./order { max_seats }
+import ./narrator
+import ./night { Plan }
+import ./order { Seat, max_seats }
+import ./vote { Ballot }
 import ./words { listed, refusal }
 
 // Identifies one connection, and is never used for another.
 pub type Session = distinct Int
 
-type Member { name: Text, session: Session, outbox: Text = "" }
+type Member { name: Text, session: Session, seat: Seat? = none, outbox: Text = "" }
+
+fn Member.tell(edit self, text: Str) { @outbox.add("{text}\n") }
 
 pub type Room {
   code: Text,
   members: List<Member> = [],  // They are in the order that they joined, and the first is the host.
   cast: Cast = Cast(),
+  game: Game? = none,  // The latest match, which may be over.
 }
 
 pub fn Room.new(code: Str) -> Room { Room { code } }
@@ -24,13 +34,14 @@ fn Room.find(self, session: Session) -> Int? {
   @members.find_where(member => member.session == session)
 }
 
-fn Room.tell(edit self, at: Int, text: Str) { @members[at].outbox.add("{text}\n") }
+fn Room.tell(edit self, at: Int, text: Str) { @members[at].tell(text) }
 
 fn Room.tell_everyone(edit self, text: Str) {
-  for at in 0..@members.size { @tell(at, text) }
+  for edit member in @members { member.tell(text) }
 }
 
 pub fn Room.join(edit self, name: Str, session: Session) {
+  if @is_playing() { fail refusal("that room is in the middle of a match.") }
   if @members.any(member => member.name == name) { fail refusal("that name is taken.") }
   if @members.size >= max_seats { fail refusal("that room is full.") }
 
@@ -44,19 +55,22 @@ pub fn Room.disconnect(edit self, session: Session) {
   member = @members.remove(at)
   @tell_everyone("{member.name} has left.")
   if at == 0 and not @is_empty() { @tell_everyone("{@members[0].name} is now the host.") }
+  @advance_if_ready()
 }
 
 // Carries out a member's command. If it's refused, nothing has changed.
 pub fn Room.obey(edit self, session: Session, command: Command) {
   at = @find(session) else return
   match command {
-    :say(text) => @tell_everyone("<{@members[at].name}> {text}")
+    :say(text) => @say(at, text)
+    :whisper(text) => @whisper(at, text)
     :who => @tell(at, "Here: {listed(@members.map(member => member.name))}.")
     :roles => @tell(at, @describe_roles())
     :powers => @tell(at, help.powers)
     :help => @tell(at, help.commands)
     :quit => @disconnect(session)
     :set_up(setup) => @set_up(at, setup)
+    :play(move) => @play(at, move)
   }
 }
 
@@ -65,7 +79,9 @@ fn Room.set_up(edit self, at: Int, setup: Setup) {
     fail refusal("only the host, {@members[0].name}, can do that.")
   }
 
+  if @is_playing() { fail refusal("that has to wait until the match is over.") }
   match setup {
+    :start => @start()
     :define(role, count) => {
       @cast.define(role, count)
       @tell_everyone("The host has composed {count} x {role.describe()}.")
@@ -78,6 +94,7 @@ fn Room.set_up(edit self, at: Int, setup: Setup) {
 }
 
 fn Room.describe_roles(self) -> Text {
+  if @running_game() is some(game) { return narrator.roles(game) }
   roles = @cast.filled_to(max(@members.size, min_players))
   whose = if @cast.is_composed() { "host's" } else { "house's" }
   "The {whose} roles for {roles.size} players:\n{cast.describe_all(roles)}"

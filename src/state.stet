@@ -59,7 +59,7 @@ pub fn join(code: Str, name: Str) -> Place {
 }
 
 // Changes a room if it's still open, and closes it if that leaves it empty.
-fn change_room<E>(code: Str, change: pure fn(edit Room) fails E) {
+fn change_room<E>(code: Str, change: fn(edit Room) fails E) {
   shared_state.change(Shared, (state, tx) => {
     edit room = state.rooms.get_to_edit(code) else return
     change(edit room)

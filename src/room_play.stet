@@ -1,0 +1,115 @@
+// A room while a match is on: it passes the players' moves to the game, and tells them the news.
+part of room
+
+fn Room.running_game(self) -> read Game? {
+  game = try @game
+  if game.phase is :over(_) { none } else { game }
+}
+
+fn Room.is_playing(self) -> Bool { @running_game() is not none }
+
+// Nobody can join during a match, so every member has a seat in it.
+fn Member.own_seat(self) -> Seat { @seat else panic("a member has no seat in the match") }
+
+fn Room.start(edit self) {
+  var rng = random.new(Random.bytes(8).load_le64(0))
+  game = Game(@members.map(member => member.name), @cast.deal(@members.size, edit rng))
+  for edit member in @members {
+    member.seat = game.seat_of(member.name)
+    member.tell(narrator.opening(game))
+    member.tell(narrator.secret_role(game, member.own_seat()))
+  }
+
+  @game = game
+  @announce_phase()
+}
+
+fn Room.play(edit self, at: Int, move: Move) {
+  if not @is_playing() { fail refusal("no match is being played.") }
+  edit game = @game else panic("a match is being played")
+  seat = @members[at].own_seat()
+  match move {
+    :plan(intent) => {
+      plan = plan_of(game, intent)
+      game.hand_in(seat, plan)
+      @tell(at, "Your plan is to {narrator.intention(game, plan)}.")
+    }
+    :vote(name) => {
+      ballot: Ballot = if name is some(chosen) { :against(game.target(chosen)) } else { :nobody }
+      game.vote(seat, ballot)
+      @tell_everyone("{@members[at].name} votes for {narrator.choice(game, ballot)}.")
+    }
+  }
+
+  @advance_if_ready()
+}
+
+fn plan_of(game: Game, intent: Intent) -> Plan {
+  match intent {
+    :sleep => :sleep
+    :swap(first, second) => :swap(game.target(first), game.target(second))
+    :visit(errand, name) => :visit(errand, game.target(name))
+  }
+}
+
+// Those who have left the room aren't waited for.
+fn Room.advance_if_ready(edit self) {
+  while @running_game() is some(game)
+      and not @members.any(member => game.awaits(member.own_seat())) {
+    @advance()
+  }
+}
+
+fn Room.advance(edit self) {
+  edit game = @game else panic("there is no match to advance")
+  match game.phase {
+    :night => {
+      game.end_night()
+      number = game.rounds.size
+      news = narrator.dawn(game, game.rounds[number - 1])
+      for edit member in @members {
+        member.tell("\n{news}\n{narrator.morning_report(game, number, member.own_seat())}")
+      }
+    }
+    :day => {
+      day = game.end_day()
+      @tell_everyone("\n{narrator.dusk(game, day)}")
+    }
+    :over(_) => panic("the match is already over")
+  }
+
+  @announce_phase()
+}
+
+fn Room.announce_phase(edit self) {
+  game = @game else panic("there is no match to announce")
+  for edit member in @members { member.tell("\n{narrator.prompt(game, member.own_seat())}") }
+}
+
+// Those who are out can only be heard by each other, since they may know too much.
+fn Room.say(edit self, at: Int, text: Str) {
+  name = @members[at].name
+  game = @running_game() else return @tell_everyone("<{name}> {text}")
+  if game.players[@members[at].own_seat()].is_in {
+    if game.phase is :night { fail refusal("the stables are quiet until morning.") }
+    return @tell_everyone("<{name}> {text}")
+  }
+
+  @tell_players(player => not player.is_in, "<{name}, out> {text}")
+}
+
+fn Room.whisper(edit self, at: Int, text: Str) {
+  game = @running_game() else fail refusal("no match is being played.")
+  speaker = game.players[@members[at].own_seat()]
+  if not can_whisper(speaker) { fail refusal("only culprits who are still in can whisper.") }
+  @tell_players(can_whisper, "<{speaker.name}, whispering> {text}")
+}
+
+fn can_whisper(player: Player) -> Bool { player.is_in and player.role.side == :culprit }
+
+fn Room.tell_players(edit self, should_hear: fn(Player) -> Bool, text: Str) {
+  game = @game else panic("there are no players to tell")
+  for edit member in @members {
+    if should_hear(game.players[member.own_seat()]) { member.tell(text) }
+  }
+}
