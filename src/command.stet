@@ -15,6 +15,7 @@ pub type Command =
   | whisper(Text)
   | who
   | roles
+  | story
   | powers
   | help
   | quit
@@ -70,6 +71,7 @@ pub fn parse(line: [u8]) -> Command {
     ["whisper", _, ..] => :whisper(after_first_word(text))
     ["who"] => :who
     ["roles"] => :roles
+    ["story"] => :story
     ["powers"] => :powers
     ["help"] => :help
     ["quit"] => :quit

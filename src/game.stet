@@ -1,5 +1,5 @@
 // One match: its nights and days, who is still in, and who wins.
-import ./cast { Role }
+import ./cast { Role, Side }
 import ./night { Night, Plan, Power }
 import ./order { Seat, max_seats, seats }
 import ./vote { Ballot }
@@ -39,6 +39,8 @@ pub fn Game.new(names: [Text], roles: [Role]) -> Game {
 }
 
 pub fn Game.names(self) -> List<Text> { @players.map(player => player.name) }
+
+pub fn Game.sides(self) -> List<Side> { @players.map(player => player.role.side) }
 
 pub fn Game.seat_of(self, name: Str) -> Seat? {
   Seat(try @players.find_where(player => player.name == name))

@@ -9,6 +9,7 @@ pub const commands = """
     who                    list the players
     roles                  list the roles in the match
     powers                 explain the powers that roles are made of
+    story                  hear the last match explained again
     quit                   leave
   For the host, between matches:
     role NAME [COUNT] honest|culprit [POWER ...]

@@ -184,6 +184,7 @@ test "a match is played from the deal to the verdict, and then another can start
     expect send("Gus", "join {code} gus")
       .ends_with("Sorry, that room is in the middle of a match.\n")
     expect send("Ann", "start") == "Sorry, that has to wait until the match is over.\n"
+    expect send("Ann", "story") == "Sorry, that has to wait until the match is over.\n"
 
     heard = take_turns(first_night(six))
     expect heard.map(text => reports_in(text)) == first_reports(six)
@@ -192,8 +193,10 @@ test "a match is played from the deal to the verdict, and then another can start
     voters = names[..6].filter(name => name != six.signwriter)
     for text in take_turns(voters.map(name => (name, "vote {six.prankster}"))) {
       expect text.contains("{six.prankster} is sent home.") and text.contains("honest riders win!")
+      expect text.contains("but was distracted by {six.chatterbox}.")
     }
 
+    expect receive(six.signwriter).contains(send(six.groom, "story"))
     expect start(6).count(role => role == "Prankster") == 1
   })
 }

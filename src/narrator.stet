@@ -77,7 +77,7 @@ pub fn dawn(game: Game, round: Round) -> Text {
 pub fn morning_report(game: Game, number: Int, seat: Seat) -> Text {
   round = game.rounds[number - 1]
   if not round.seats_in_play.has(seat) { return "Report {number}: You were out of the match." }
-  report = morning.report_for(round.night, game.players.map(player => player.role.side), seat)
+  report = morning.report_for(round.night, game.sides(), seat)
   "Report {number}: {report.describe(game.names())}"
 }
 

@@ -9,6 +9,7 @@ import ./help
 import ./narrator
 import ./night { Plan }
 import ./order { Seat, max_seats }
+import ./story
 import ./vote { Ballot }
 import ./words { listed, refusal }
 
@@ -66,6 +67,7 @@ pub fn Room.obey(edit self, session: Session, command: Command) {
     :whisper(text) => @whisper(at, text)
     :who => @tell(at, "Here: {listed(@members.map(member => member.name))}.")
     :roles => @tell(at, @describe_roles())
+    :story => @tell(at, @last_story())
     :powers => @tell(at, help.powers)
     :help => @tell(at, help.commands)
     :quit => @disconnect(session)

@@ -84,6 +84,15 @@ fn Room.advance(edit self) {
 fn Room.announce_phase(edit self) {
   game = @game else panic("there is no match to announce")
   for edit member in @members { member.tell("\n{narrator.prompt(game, member.own_seat())}") }
+  if game.phase is :over(_) {
+    @tell_everyone("\n{story.tell(game)}\n\nThe host can type \"start\" to play again.")
+  }
+}
+
+fn Room.last_story(self) -> Text {
+  game = @game else fail refusal("no match has been played here yet.")
+  if game.phase is not :over(_) { fail refusal("that has to wait until the match is over.") }
+  story.tell(game)
 }
 
 // Those who are out can only be heard by each other, since they may know too much.

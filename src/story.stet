@@ -1,0 +1,110 @@
+// Explains a finished match: who had which role, and each night in the order that it was settled.
+import ./game { Game, Round }
+import ./morning
+import ./narrator
+import ./night { Errand, Night, depends_on }
+import ./order { Seat }
+import ./words { listed }
+
+pub fn tell(game: Game) -> Text {
+  proved require game.phase is :over(_)  // The story gives away every secret.
+
+  var lines: List<Text> = ["Who was who:"]
+  for player in game.players { lines.push("  {player.name}: {player.role.describe()}") }
+  for at, round in game.rounds {
+    lines.push("Night {at + 1}, as it really happened:")
+    for line in explain_night(game, round) { lines.push("  {line}") }
+    day = round.day else continue
+    lines.push("Day {at + 1}:")
+    for line in narrator.dusk(game, day).lines() { lines.push("  {line}") }
+  }
+
+  lines.join("\n")
+}
+
+fn names_of(game: Game, seats: [Seat]) -> Text {
+  listed(seats.map(seat => game.players[seat].name))
+}
+
+fn explain_night(game: Game, round: Round) -> List<Text> {
+  night = round.night
+  var lines = List<Text>()
+  for seat in night.sequence {
+    aim = "{game.players[seat].name} set out to {narrator.intention(game, night.plans[seat])}"
+    match night.outcomes[seat] {
+      :slept => {}
+      :tangled => {
+        circle = night.sequence.filter(other => night.order.share_a_circle(seat, other))
+        if circle[0] == seat { lines.append(explain_circle(game, night, circle)) }
+      }
+      :distracted => {
+        talkers = night.doers(:distract, seat)
+        lines.push("{aim}, but was distracted by {names_of(game, talkers)}.")
+      }
+      :swapped => lines.push("{aim}, and did.")
+      :arrived(stall) | :turned_away(stall) => {
+        lines.push("{aim}{detour(game, night, seat, stall)}. {result_at(game, night, seat, stall)}")
+      }
+    }
+  }
+
+  sleepers = round.seats_in_play.filter(seat => night.outcomes[seat] is :slept)
+  if not sleepers.is_empty() { lines.push("{names_of(game, sleepers)} slept.") }
+  lines
+}
+
+fn explain_circle(game: Game, night: Night, circle: [Seat]) -> List<Text> {
+  var lines: List<Text> = [
+    "{names_of(game, circle)} depended on each other in a circle, and failed:",
+  ]
+  for seat in circle {
+    threats = circle.filter(other => depends_on(night.plans, seat, other)).map(other => {
+      verb = if night.plans[other] is :swap(_, _) { "redirect" } else { "block" }
+      "{game.players[other].name} could {verb}"
+    })
+
+    aim = narrator.intention(game, night.plans[seat])
+    lines.push("  {game.players[seat].name} set out to {aim}, which {listed(threats)}.")
+  }
+
+  lines
+}
+
+fn errand_of(night: Night, seat: Seat) -> (Errand, Seat) {
+  :visit(errand, sign) = night.plans[seat] else panic("only an errand ends at a stall")
+  (errand, sign)
+}
+
+// Says why an errand ended at this stall, if that isn't the one that it was meant for.
+fn detour(game: Game, night: Night, seat: Seat, stall: Seat) -> Text {
+  (_, sign) = errand_of(night, seat)
+  if sign == stall { return "" }
+  swappers = night.sequence.filter(
+    other => night.outcomes[other] is :swapped and night.plans[other].moves(sign) == stall
+  )
+  ", but the swap by {names_of(game, swappers)} led to {game.players[stall].name}'s stall"
+}
+
+fn result_at(game: Game, night: Night, seat: Seat, stall: Seat) -> Text {
+  (errand, _) = errand_of(night, seat)
+  owner = game.players[stall].name
+  if night.outcomes[seat] is :turned_away(_) {
+    return "It was guarded by {names_of(game, night.doers(:guard, stall))}."
+  }
+
+  match errand {
+    :unlatch => "{owner}'s pony got out."
+    :guard if night.outcomes.has(:turned_away(stall)) => "That saved {owner}'s pony."
+    :guard => "Nobody tried the latch."
+    :distract if stall == seat => "There was nobody else to talk to."
+    :distract => match night.outcomes[stall] {
+      :slept => "{owner} was asleep anyway."
+      :tangled => "{owner}'s plan was tangled anyway."
+      else => "It worked on {owner}."
+    }
+    else => {
+      report = morning.report_for(night, game.sides(), seat)
+      "The report said: \"{report.describe(game.names())}\""
+    }
+  }
+}
