@@ -5,6 +5,8 @@ import ./order { max_seats }
 import ./words { refusal }
 
 const max_name_size = 16
+const min_phase_seconds = 30
+const max_phase_seconds = 3600
 
 // What a client may send before it's in a room.
 pub type Entrance = host(name: Text) | join(code: Text, name: Text) | help | quit
@@ -23,7 +25,11 @@ pub type Command =
   | play(Move)
 
 // What only the host may do, and only between matches.
-pub type Setup = define(Role, RoleCount) | drop(role_name: Text) | start
+pub type Setup =
+  | define(Role, RoleCount)
+  | drop(role_name: Text)
+  | clock(night: Duration, day: Duration)
+  | start
 
 // A vote with no name is for nobody.
 pub type Move = plan(Intent) | vote(name: Text?)
@@ -77,6 +83,7 @@ pub fn parse(line: [u8]) -> Command {
     ["quit"] => :quit
     ["role", name, _, ..] => :set_up(parse_role(parse_name(name), parts[2..]))
     ["drop", name] => :set_up(:drop(parse_name(name)))
+    ["clock", night, day] => :set_up(:clock(parse_length(night), parse_length(day)))
     ["start"] => :set_up(:start)
     ["vote", "nobody"] => :play(:vote(none))
     ["vote", name] => :play(:vote(parse_name(name)))
@@ -87,6 +94,14 @@ pub fn parse(line: [u8]) -> Command {
     }
     else => fail refusal("I didn't follow that. Type \"help\" to see the commands.")
   }
+}
+
+fn parse_length(word: Str) -> Duration {
+  if word.to_int() is some(seconds) and min_phase_seconds <= seconds <= max_phase_seconds {
+    return Duration.from_seconds(seconds)
+  }
+
+  fail refusal("a night or a day lasts {min_phase_seconds} to {max_phase_seconds} seconds.")
 }
 
 // Reads what follows a role's name: a count if it isn't 1, a side, and any powers.

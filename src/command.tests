@@ -35,3 +35,7 @@ expect parse("guard BOB") == :play(:plan(:visit(:guard, "Bob")))
 expect parse("vote Nobody") == :play(:vote(none))
 expect parse("swap bob") fails Refusal { .. }
 expect parse_entrance("host Nobody") fails Refusal { .. }
+
+expect parse("clock 30 3600") == :set_up(:clock(30s, 1h))
+expect parse("clock 29 60") fails Refusal { .. }
+expect parse("clock 60 3601") fails Refusal { .. }

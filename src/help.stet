@@ -15,6 +15,7 @@ pub const commands = """
     role NAME [COUNT] honest|culprit [POWER ...]
                            compose a role, as in: role Vet 2 honest guard watch
     drop NAME              remove a role
+    clock NIGHT DAY        set how many seconds a night and a day may last
     start                  deal the roles, and begin
   In a match:
     POWER NAME, or sleep   hand in your secret plan for the night

@@ -248,3 +248,44 @@ test "a player who quits isn't waited for" with scenarios {
     expect reports_in(receive("Ann")) == ["Report 1: You slept soundly."]
   })
 }
+
+test "the clock gives a warning, and then ends the night with the plans that are in"
+    with scenarios {
+  with_server(() => {
+    _ = gather(6)
+    _ = send("Ann", "clock 60 30")
+    six = start_six()
+    _ = send(six.prankster, "unlatch {six.groom}")
+    wait(50s)
+    expect receive(six.tracker) == "15 seconds are left.\n"
+
+    wait(11s)
+    morning = receive(six.tracker)
+    expect morning.contains("{six.groom}'s pony is loose!")
+    expect reports_in(morning) == ["Report 1: You slept soundly."]
+    expect morning.ends_with("It ends in 30 seconds, or when everyone has chosen.\n")
+  })
+}
+
+test "a night that ends early doesn't end again at its deadline" with scenarios {
+  with_server(() => {
+    _ = gather(6)
+    _ = take_turns(first_night(start_six()))
+    wait(4m)
+    expect receive("Ann") == ""
+  })
+}
+
+test "a match in which nobody does anything is drawn, with one report for each night"
+    with scenarios {
+  with_server(() => {
+    _ = gather(6)
+    _ = start(6)
+    wait(30m)
+    for name in names[..6] {
+      heard = receive(name)
+      expect reports_in(heard) == [1, 2, 3].map(number => "Report {number}: You slept soundly.")
+      expect heard.contains("it's a draw")
+    }
+  })
+}

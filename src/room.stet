@@ -13,6 +13,8 @@ import ./story
 import ./vote { Ballot }
 import ./words { listed, refusal }
 
+const warning_time = 15s
+
 // Identifies one connection, and is never used for another.
 pub type Session = distinct Int
 
@@ -20,11 +22,17 @@ type Member { name: Text, session: Session, seat: Seat? = none, outbox: Text = "
 
 fn Member.tell(edit self, text: Str) { @outbox.add("{text}\n") }
 
+// Each night and day has a warning, and then a deadline.
+type Alarm { at: MonotonicTime, is_warning: Bool }
+
 pub type Room {
   code: Text,
   members: List<Member> = [],  // They are in the order that they joined, and the first is the host.
   cast: Cast = Cast(),
   game: Game? = none,  // The latest match, which may be over.
+  night_length: Duration = 2m,
+  day_length: Duration = 5m,
+  alarm: Alarm? = none,  // It's set while a match is on.
 }
 
 pub fn Room.new(code: Str) -> Room { Room { code } }
@@ -87,6 +95,13 @@ fn Room.set_up(edit self, at: Int, setup: Setup) {
     :define(role, count) => {
       @cast.define(role, count)
       @tell_everyone("The host has composed {count} x {role.describe()}.")
+    }
+    :clock(night, day) => {
+      @night_length = night
+      @day_length = day
+      @tell_everyone(
+        "A night now lasts up to {night.seconds()} seconds, and a day {day.seconds()}."
+      )
     }
     :drop(role_name) => {
       @cast.remove(role_name)

@@ -84,9 +84,33 @@ fn Room.advance(edit self) {
 fn Room.announce_phase(edit self) {
   game = @game else panic("there is no match to announce")
   for edit member in @members { member.tell("\n{narrator.prompt(game, member.own_seat())}") }
-  if game.phase is :over(_) {
-    @tell_everyone("\n{story.tell(game)}\n\nThe host can type \"start\" to play again.")
+  match game.phase {
+    :night => @start_clock(@night_length)
+    :day => @start_clock(@day_length)
+    :over(_) => {
+      @alarm = none
+      @tell_everyone("\n{story.tell(game)}\n\nThe host can type \"start\" to play again.")
+    }
   }
+}
+
+fn Room.start_clock(edit self, length: Duration) {
+  @alarm = Alarm { at: Clock.monotonic() + length - warning_time, is_warning: true }
+  @tell_everyone("It ends in {length.seconds()} seconds, or when everyone has chosen.")
+}
+
+pub fn Room.is_due(self, now: MonotonicTime) -> Bool { @alarm is some(alarm) and alarm.at <= now }
+
+pub fn Room.tick(edit self, now: MonotonicTime) {
+  alarm = @alarm else return
+  if now < alarm.at { return }
+  if alarm.is_warning {
+    @alarm = Alarm { at: alarm.at + warning_time, is_warning: false }
+    return @tell_everyone("{warning_time.seconds()} seconds are left.")
+  }
+
+  @advance()
+  @advance_if_ready()
 }
 
 fn Room.last_story(self) -> Text {

@@ -76,6 +76,27 @@ pub fn disconnect(place: Place) {
   change_room(place.code, room => room.disconnect(place.session))
 }
 
+// Ends the nights and days that have run out of time. A panic closes only the room that it's in.
+pub fn keep_time() {
+  while tasks.sleep(1s) is :woke {
+    now = Clock.monotonic()
+    due = shared_state.read(Shared, state => state.rooms.keys_where((_, room) => room.is_due(now)))
+    for code in due {
+      tasks.isolated(() => change_room(code, room => room.tick(now))) catch why {
+        Log.line("closing a room whose clock failed: {why}")
+        close_room(code)
+      }
+    }
+  }
+}
+
+fn close_room(code: Str) {
+  shared_state.change(Shared, (state, tx) => {
+    state.rooms.remove(code)
+    tx.wake_all(changes_to(code))
+  })
+}
+
 pub fn has_news(place: Place) -> Bool {
   shared_state.read(Shared, state => state.rooms.get(place.code)?.has_news(place.session) else true)
 }
