@@ -9,7 +9,12 @@ const min_phase_seconds = 30
 const max_phase_seconds = 3600
 
 // What a client may send before it's in a room.
-pub type Entrance = host(name: Text) | join(code: Text, name: Text) | help | quit
+pub type Entrance =
+  | host(name: Text)
+  | join(code: Text, name: Text)
+  | rejoin(code: Text, key: Text)
+  | help
+  | quit
 
 // What a member of a room may send.
 pub type Command =
@@ -17,6 +22,7 @@ pub type Command =
   | whisper(Text)
   | who
   | roles
+  | notes
   | story
   | powers
   | help
@@ -62,6 +68,7 @@ pub fn parse_entrance(line: [u8]) -> Entrance {
   match lowered.words().list() {
     ["host", name] => :host(parse_name(name))
     ["join", code, name] => :join(code, parse_name(name))
+    ["rejoin", code, key] => :rejoin(code, key)
     ["help"] => :help
     ["quit"] => :quit
     else => fail refusal("type \"host NAME\" or \"join ROOM NAME\" first.")
@@ -77,6 +84,7 @@ pub fn parse(line: [u8]) -> Command {
     ["whisper", _, ..] => :whisper(after_first_word(text))
     ["who"] => :who
     ["roles"] => :roles
+    ["notes"] => :notes
     ["story"] => :story
     ["powers"] => :powers
     ["help"] => :help

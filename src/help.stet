@@ -4,13 +4,14 @@ pub const commands = """
   To get in:
     host NAME              open a room
     join ROOM NAME         join your friends
+    rejoin ROOM KEY        take your place again, after losing the connection
   At any time:
     say TEXT               talk to the room
     who                    list the players
     roles                  list the roles in the match
     powers                 explain the powers that roles are made of
     story                  hear the last match explained again
-    quit                   leave
+    quit                   leave for good
   For the host, between matches:
     role NAME [COUNT] honest|culprit [POWER ...]
                            compose a role, as in: role Vet 2 honest guard watch
@@ -20,6 +21,7 @@ pub const commands = """
   In a match:
     POWER NAME, or sleep   hand in your secret plan for the night
     vote NAME|nobody       vote, by day, for who is to be sent home
+    notes                  see your role and your reports again
     whisper TEXT           talk to the other culprits, if you are one
   """
 

@@ -289,3 +289,58 @@ test "a match in which nobody does anything is drawn, with one report for each n
     }
   })
 }
+
+// Brings Fay into a room of five, and returns the line with which she can rejoin it.
+fn add_fay(code: Str) -> Text {
+  "rejoin {code} {word_after(send("Fay", "join {code} fay"), "rejoin {code} ")}"
+}
+
+test "a player who is cut off is waited for, and comes back to just one report" with scenarios {
+  with_server(() => {
+    code = gather(5)
+    rejoin = add_fay(code)
+    _ = start(6)
+    close("Fay")
+    heard = take_turns(names[..5].map(name => (name, "sleep")))
+    expect heard.all(text => text.contains("Fay has been cut off.") and reports_in(text) == [])
+
+    wait(2m)
+    expect send("thief", "rejoin {code} {"0".repeat(32)}").ends_with("that key doesn't fit.\n")
+    expect send("thief", "join {code} fay") == "Sorry, that room is in the middle of a match.\n"
+    expect reports_in(send("Fay", rejoin)) == ["Report 1: You slept soundly."]
+
+    // A second connection takes over from the first, and isn't sent the report again.
+    expect reports_in(send("phone", rejoin)) == []
+    expect receive("Fay") == "This connection no longer has a place in the room. Goodbye.\n"
+    expect send("phone", "notes").ends_with("\n  Report 1: You slept soundly.\n")
+    expect send("phone", "vote nobody") == "Fay votes for nobody.\n"
+  })
+}
+
+test "a deserted room is kept for ten minutes" with scenarios {
+  with_server(() => {
+    rejoin = add_fay(gather(5))
+    _ = start(6)
+    for name in names[..6] { close(name) }
+    minutes = each(9, 11)
+    wait(1m * minutes)
+    expect send("Fay", rejoin).contains(if minutes == 9 { "Fay is back." } else { "no such room" })
+  })
+}
+
+test "after a match, those who are away can hear the story, or give up their place" with scenarios {
+  with_server(() => {
+    code = gather(5)
+    rejoin = add_fay(code)
+    _ = start(6)
+    close("Fay")
+    wait(30m)
+    _ = receive("Ann")
+    match each("rejoin", "join", "start") {
+      "rejoin" => expect send("Fay", rejoin).contains("Night 3, as it really happened")
+      "join" => expect send("Fay", "join {code} fay").contains("Welcome, Fay.")
+      else =>
+        expect send("Ann", "start") == "Sorry, a match needs 6 to 12 players, and there are 5.\n"
+    }
+  })
+}

@@ -81,6 +81,13 @@ pub fn morning_report(game: Game, number: Int, seat: Seat) -> Text {
   "Report {number}: {report.describe(game.names())}"
 }
 
+// All that a player has been told in private by the referee.
+pub fn notes(game: Game, seat: Seat) -> Text {
+  var text = secret_role(game, seat)
+  for number in 1..=game.rounds.size { text.add("\n  {morning_report(game, number, seat)}") }
+  text
+}
+
 pub fn choice(game: Game, ballot: Ballot) -> Text {
   match ballot {
     :nobody => "nobody"

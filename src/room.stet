@@ -1,7 +1,9 @@
 // A room is a group of friends, with the lines that each has yet to be sent.
 part room_play
 
+import codec
 import random
+import sha256
 import ./cast { Cast, min_players }
 import ./command { Command, Intent, Move, Setup }
 import ./game { Game, Player }
@@ -14,11 +16,20 @@ import ./vote { Ballot }
 import ./words { listed, refusal }
 
 const warning_time = 15s
+const max_deserted_time = 10m
 
 // Identifies one connection, and is never used for another.
 pub type Session = distinct Int
 
-type Member { name: Text, session: Session, seat: Seat? = none, outbox: Text = "" }
+type Member {
+  name: Text,
+  key: Text,           // The secret that lets them rejoin.
+  session: Session?,   // It's none while they are away, and their outbox waits for them.
+  seat: Seat? = none,  // Their seat in the latest match.
+  outbox: Text = "",
+}
+
+fn Member.is_away(self) -> Bool { @session is none }
 
 fn Member.tell(edit self, text: Str) { @outbox.add("{text}\n") }
 
@@ -27,17 +38,23 @@ type Alarm { at: MonotonicTime, is_warning: Bool }
 
 pub type Room {
   code: Text,
-  members: List<Member> = [],  // They are in the order that they joined, and the first is the host.
+  members: List<Member> = [],  // They are in the order that they joined.
   cast: Cast = Cast(),
   game: Game? = none,  // The latest match, which may be over.
   night_length: Duration = 2m,
   day_length: Duration = 5m,
   alarm: Alarm? = none,  // It's set while a match is on.
+  last_disconnect: MonotonicTime = MonotonicTime.distant_past(),
 }
 
 pub fn Room.new(code: Str) -> Room { Room { code } }
 
-pub fn Room.is_empty(self) -> Bool { @members.is_empty() }
+pub fn Room.should_close(self, now: MonotonicTime) -> Bool {
+  @members.is_empty() or (@host() is none and now - @last_disconnect >= max_deserted_time)
+}
+
+// The host is the earliest to have joined, of those who are connected.
+fn Room.host(self) -> Text? { @members.first_where(member => not member.is_away())?.name }
 
 fn Room.find(self, session: Session) -> Int? {
   @members.find_where(member => member.session == session)
@@ -51,20 +68,60 @@ fn Room.tell_everyone(edit self, text: Str) {
 
 pub fn Room.join(edit self, name: Str, session: Session) {
   if @is_playing() { fail refusal("that room is in the middle of a match.") }
+
+  // Between matches, someone who is away gives up their name or their place if it's wanted.
+  if @members.find_where(member => member.is_away() and member.name == name) is some(at) {
+    @remove(at)
+  }
+
+  if @members.size == max_seats and @members.find_where(member => member.is_away()) is some(at) {
+    @remove(at)
+  }
+
   if @members.any(member => member.name == name) { fail refusal("that name is taken.") }
   if @members.size >= max_seats { fail refusal("that room is full.") }
 
   @tell_everyone("{name} has joined.")
-  @members.push(Member { name, session })
-  @tell(@members.size - 1, "Welcome, {name}. Friends can come in by typing: join {@code} NAME")
+  var member = Member { name, key: codec.hex(Random.bytes(16)), session }
+  member.tell("Welcome, {name}. Friends can come in by typing: join {@code} NAME")
+  member.tell("Keep this secret, in case you're cut off in a match: rejoin {@code} {member.key}")
+  @members.push(member)
 }
 
+// This also takes the place of a connection that the server hasn't yet found to be dead.
+pub fn Room.rejoin(edit self, key: Str, session: Session) {
+  at = @members.find_where(member => sha256.constant_time_eq(member.key, key))
+    else fail refusal("that key doesn't fit.")
+  old_host = @host()
+  @members[at].session = session
+  @tell_everyone("{@members[at].name} is back.")
+  @announce_new_host(old_host)
+  if @running_game() is some(game) { @tell(at, narrator.prompt(game, @members[at].own_seat())) }
+}
+
+// Someone who has a seat keeps it, so that they can come back to the match or to its story.
 pub fn Room.disconnect(edit self, session: Session) {
   at = @find(session) else return
+  if @members[at].seat is none { return @remove(at) }
+
+  old_host = @host()
+  @members[at].session = none
+  @last_disconnect = Clock.monotonic()
+  @tell_everyone("{@members[at].name} has been cut off.")
+  @announce_new_host(old_host)
+}
+
+fn Room.remove(edit self, at: Int) {
+  old_host = @host()
   member = @members.remove(at)
+  @last_disconnect = Clock.monotonic()
   @tell_everyone("{member.name} has left.")
-  if at == 0 and not @is_empty() { @tell_everyone("{@members[0].name} is now the host.") }
+  @announce_new_host(old_host)
   @advance_if_ready()
+}
+
+fn Room.announce_new_host(edit self, old_host: Text?) {
+  if @host() is some(host) and host != old_host { @tell_everyone("{host} is now the host.") }
 }
 
 // Carries out a member's command. If it's refused, nothing has changed.
@@ -75,19 +132,19 @@ pub fn Room.obey(edit self, session: Session, command: Command) {
     :whisper(text) => @whisper(at, text)
     :who => @tell(at, "Here: {listed(@members.map(member => member.name))}.")
     :roles => @tell(at, @describe_roles())
+    :notes => @tell(at, @notes(at))
     :story => @tell(at, @last_story())
     :powers => @tell(at, help.powers)
     :help => @tell(at, help.commands)
-    :quit => @disconnect(session)
+    :quit => @remove(at)
     :set_up(setup) => @set_up(at, setup)
     :play(move) => @play(at, move)
   }
 }
 
 fn Room.set_up(edit self, at: Int, setup: Setup) {
-  if at != 0 {
-    fail refusal("only the host, {@members[0].name}, can do that.")
-  }
+  host = @host() else panic("whoever sent this is connected")
+  if @members[at].name != host { fail refusal("only the host, {host}, can do that.") }
 
   if @is_playing() { fail refusal("that has to wait until the match is over.") }
   match setup {

@@ -12,6 +12,8 @@ fn Room.is_playing(self) -> Bool { @running_game() is not none }
 fn Member.own_seat(self) -> Seat { @seat else panic("a member has no seat in the match") }
 
 fn Room.start(edit self) {
+  while @members.find_where(member => member.is_away()) is some(at) { @remove(at) }
+
   var rng = random.new(Random.bytes(8).load_le64(0))
   game = Game(@members.map(member => member.name), @cast.deal(@members.size, edit rng))
   for edit member in @members {
@@ -52,7 +54,7 @@ fn plan_of(game: Game, intent: Intent) -> Plan {
   }
 }
 
-// Those who have left the room aren't waited for.
+// Those who are away are waited for until the deadline, but those who have quit aren't.
 fn Room.advance_if_ready(edit self) {
   while @running_game() is some(game)
       and not @members.any(member => game.awaits(member.own_seat())) {
@@ -99,7 +101,9 @@ fn Room.start_clock(edit self, length: Duration) {
   @tell_everyone("It ends in {length.seconds()} seconds, or when everyone has chosen.")
 }
 
-pub fn Room.is_due(self, now: MonotonicTime) -> Bool { @alarm is some(alarm) and alarm.at <= now }
+pub fn Room.is_due(self, now: MonotonicTime) -> Bool {
+  @should_close(now) or (@alarm is some(alarm) and alarm.at <= now)
+}
 
 pub fn Room.tick(edit self, now: MonotonicTime) {
   alarm = @alarm else return
@@ -111,6 +115,11 @@ pub fn Room.tick(edit self, now: MonotonicTime) {
 
   @advance()
   @advance_if_ready()
+}
+
+fn Room.notes(self, at: Int) -> Text {
+  seat = @members[at].seat else fail refusal("you haven't played here yet.")
+  narrator.notes(@game else panic("a seat is in a match"), seat)
 }
 
 fn Room.last_story(self) -> Text {

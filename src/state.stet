@@ -1,6 +1,7 @@
 // The rooms, which all connections share. A change runs on a draft, so if it's refused or panics,
 // the state stays as it was and the other connections carry on.
-import shared_state { SharedState, Table, Visitor }
+import clock { random_id }
+import shared_state { SharedState, Table, Tx, Visitor }
 import tasks
 import ./command { Command }
 import ./room { Room, Session }
@@ -28,42 +29,55 @@ fn State.unused_code(self) -> Text {
   loop {
     var code = ""
     for _ in 0..code_size {
-      code.push_char(Char(code_letters[Random.below(code_letters.size)]))
+      code.push_char(Char(code_letters[random_id(code_letters.size)]))
     }
 
     if not @rooms.has(code) { return code }
   }
 }
 
-fn State.join(edit self, code: Str, name: Str) -> Place {
+fn State.admit<E>(
+  edit self,
+  edit tx: Tx,
+  code: Str,
+  enter: fn(edit Room, Session) fails E,
+) -> Place {
   @session_count += 1
   session = Session(@session_count)
   edit room = @rooms.get_to_edit(code) else fail refusal("there is no such room.")
-  room.join(name, session)
+  enter(edit room, session)
+  tx.wake_all(changes_to(code))
   Place { code, session }
 }
 
 pub fn host(name: Str) -> Place {
-  shared_state.change(Shared, (state, _) => {
+  shared_state.change(Shared, (state, tx) => {
     code = state.unused_code()
     state.rooms.put(code, Room(code))
-    state.join(code, name)
+    state.admit(edit tx, code, (room, session) => room.join(name, session))
   })
 }
 
 pub fn join(code: Str, name: Str) -> Place {
-  shared_state.change(Shared, (state, tx) => {
-    tx.wake_all(changes_to(code))
-    state.join(code, name)
-  })
+  shared_state.change(
+    Shared,
+    (state, tx) => state.admit(edit tx, code, (room, session) => room.join(name, session)),
+  )
 }
 
-// Changes a room if it's still open, and closes it if that leaves it empty.
+pub fn rejoin(code: Str, key: Str) -> Place {
+  shared_state.change(
+    Shared,
+    (state, tx) => state.admit(edit tx, code, (room, session) => room.rejoin(key, session)),
+  )
+}
+
+// Changes a room if it's still open, and closes it if everyone has gone.
 fn change_room<E>(code: Str, change: fn(edit Room) fails E) {
   shared_state.change(Shared, (state, tx) => {
     edit room = state.rooms.get_to_edit(code) else return
     change(edit room)
-    if room.is_empty() { state.rooms.remove(code) }
+    if room.should_close(Clock.monotonic()) { state.rooms.remove(code) }
     tx.wake_all(changes_to(code))
   })
 }

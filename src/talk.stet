@@ -46,6 +46,7 @@ fn enter(edit connection: listener.Connection) -> Visit? {
     place = match command.parse_entrance(line) {
       :host(name) => state.host(name)
       :join(code, name) => state.join(code, name)
+      :rejoin(code, key) => state.rejoin(code, key)
       :help => {
         connection.send("{help.commands}\n")
         continue
@@ -75,12 +76,16 @@ fn play(edit connection: listener.Connection, place: Place) {
 
     line = arrived else continue
     if line.trim().is_empty() { continue }
-    state.obey(place, command.parse(line)) catch Refusal(refusal) {
+    {
+      parsed = command.parse(line)
+      state.obey(place, parsed)
+      if parsed is :quit { return connection.send("Goodbye.\n") }
+    } catch Refusal(refusal) {
       apologize(edit connection, refusal.reason)
     }
   }
 
-  connection.send("Goodbye.\n")
+  connection.send("This connection no longer has a place in the room. Goodbye.\n")
 }
 
 fn apologize(edit connection: listener.Connection, reason: Str) {
