@@ -35,6 +35,7 @@ pub type Setup =
   | define(Role, RoleCount)
   | drop(role_name: Text)
   | clock(night: Duration, day: Duration)
+  | kick(name: Text)
   | start
 
 // A vote with no name is for nobody.
@@ -92,6 +93,7 @@ pub fn parse(line: [u8]) -> Command {
     ["role", name, _, ..] => :set_up(parse_role(parse_name(name), parts[2..]))
     ["drop", name] => :set_up(:drop(parse_name(name)))
     ["clock", night, day] => :set_up(:clock(parse_length(night), parse_length(day)))
+    ["kick", name] => :set_up(:kick(parse_name(name)))
     ["start"] => :set_up(:start)
     ["vote", "nobody"] => :play(:vote(none))
     ["vote", name] => :play(:vote(parse_name(name)))

@@ -7,7 +7,7 @@ pub const commands = """
     rejoin ROOM KEY        take your place again, after losing the connection
   At any time:
     say TEXT               talk to the room
-    who                    list the players
+    who                    list the players, their votes and the time left
     roles                  list the roles in the match
     powers                 explain the powers that roles are made of
     story                  hear the last match explained again
@@ -17,6 +17,7 @@ pub const commands = """
                            compose a role, as in: role Vet 2 honest guard watch
     drop NAME              remove a role
     clock NIGHT DAY        set how many seconds a night and a day may last
+    kick NAME              remove a player from the room
     start                  deal the roles, and begin
   In a match:
     POWER NAME, or sleep   hand in your secret plan for the night

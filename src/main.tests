@@ -344,3 +344,34 @@ test "after a match, those who are away can hear the story, or give up their pla
     }
   })
 }
+
+test "the host can remove a player, whose key then doesn't work" with scenarios {
+  with_server(() => {
+    code = gather(2)
+    rejoin = add_fay(code)
+    expect send("Bob", "kick fay").ends_with("Sorry, only the host, Ann, can do that.\n")
+    expect send("Ann", "kick fay\nwho")
+      .ends_with("Fay has left.\nIn room {code}:\n  Ann is the host\n  Bob\n")
+    expect receive("Fay") == "This connection no longer has a place in the room. Goodbye.\n"
+    expect send("phone", rejoin).ends_with("Sorry, that key doesn't fit.\n")
+  })
+}
+
+test "the roll call shows who is out and how each has voted, but nothing of the plans"
+    with scenarios {
+  with_server(() => {
+    _ = gather(6)
+    six = start_six()
+    before = send(six.groom, "who").lines()[..7].join("\n")
+    _ = send(six.prankster, "unlatch {six.stablehand}")
+    expect send(six.groom, "who").starts_with("{before}\nSeconds left: 11")
+
+    _ = take_turns(first_night(six)[1..])
+    lines = send(six.groom, "vote {six.tracker}\nwho")
+    expect lines.lines()
+      .any(line => line.starts_with("  {six.signwriter} is") and line.ends_with(" out"))
+    expect lines.lines().any(
+      line => line.starts_with("  {six.groom} is") and line.ends_with(" voting for {six.tracker}")
+    )
+  })
+}

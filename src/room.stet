@@ -130,7 +130,7 @@ pub fn Room.obey(edit self, session: Session, command: Command) {
   match command {
     :say(text) => @say(at, text)
     :whisper(text) => @whisper(at, text)
-    :who => @tell(at, "Here: {listed(@members.map(member => member.name))}.")
+    :who => @tell(at, @roll_call())
     :roles => @tell(at, @describe_roles())
     :notes => @tell(at, @notes(at))
     :story => @tell(at, @last_story())
@@ -160,11 +160,45 @@ fn Room.set_up(edit self, at: Int, setup: Setup) {
         "A night now lasts up to {night.seconds()} seconds, and a day {day.seconds()}."
       )
     }
+    :kick(name) => {
+      @remove(
+        @members.find_where(member => member.name == name)
+          else fail refusal("nobody here is called {name}.")
+      )
+    }
     :drop(role_name) => {
       @cast.remove(role_name)
       @tell_everyone("The host has dropped the {role_name}.")
     }
   }
+}
+
+// It doesn't say who has handed in a plan, since a quick answer can betray a role with no powers.
+fn Room.roll_call(self) -> Text {
+  var lines: List<Text> = ["In room {@code}:"]
+  for member in @members {
+    var facts = List<Text>()
+    if @host() == member.name { facts.push("the host") }
+    if member.is_away() { facts.push("cut off") }
+    if @running_game() is some(game) {
+      seat = member.own_seat()
+      if not game.players[seat].is_in { facts.push("out") }
+      if game.ballots[seat] is some(ballot) {
+        facts.push("voting for {narrator.choice(game, ballot)}")
+      }
+    }
+
+    lines.push(
+      if facts.is_empty() { "  {member.name}" } else { "  {member.name} is {listed(facts)}" }
+    )
+  }
+
+  if @alarm is some(alarm) {
+    deadline = if alarm.is_warning { alarm.at + warning_time } else { alarm.at }
+    lines.push("Seconds left: {max((deadline - Clock.monotonic()).seconds(), 0)}.")
+  }
+
+  lines.join("\n")
 }
 
 fn Room.describe_roles(self) -> Text {
