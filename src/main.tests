@@ -375,3 +375,40 @@ test "the roll call shows who is out and how each has voted, but nothing of the 
     )
   })
 }
+
+test "a flood is slowed, and doesn't cost a player who is away their report" with scenarios {
+  with_server(() => {
+    rejoin = add_fay(gather(5))
+    _ = start(6)
+    close("Fay")
+    wait(121s)
+    _ = receive("Bob")
+    _ = send("Ann", List.filled(60, "say {"neigh ".repeat(80)}").join("\n"))
+    early = receive("Bob").count("<Ann>")
+    expect 40 <= early < 45
+    wait(5s)
+    expect early + receive("Bob").count("<Ann>") == 60
+
+    wait(7m)
+    missed = send("Fay", rejoin)
+    expect missed.contains("Some talk was skipped")
+    expect reports_in(missed) == ["Report 1: You slept soundly.", "Report 2: You slept soundly."]
+  })
+}
+
+test "one address can't open all the rooms" with scenarios {
+  with_server(() => {
+    for number in 0..20 { expect send("host-{number}", "host ann").contains("Welcome") }
+    expect send("late", "host ann").ends_with("Sorry, your address has too many rooms open.\n")
+    _ = send("host-0", "quit")
+    expect send("late", "host ann").contains("Welcome")
+  })
+}
+
+test "a web page can't post commands" with scenarios {
+  with_server(() => {
+    code = gather(1)
+    _ = send("browser", "POST / HTTP/1.1\r\nHost: localhost\r\n\r\njoin {code} spy")
+    expect receive("Ann") == ""
+  })
+}

@@ -11,12 +11,14 @@ import ./help
 import ./narrator
 import ./night { Plan }
 import ./order { Seat, max_seats }
+import ./outbox { Outbox }
 import ./story
 import ./vote { Ballot }
 import ./words { listed, refusal }
 
 const warning_time = 15s
 const max_deserted_time = 10m
+const max_backlog_size = 256 << 10  // This is more than the longest match has to tell.
 
 // Identifies one connection, and is never used for another.
 pub type Session = distinct Int
@@ -26,18 +28,22 @@ type Member {
   key: Text,           // The secret that lets them rejoin.
   session: Session?,   // It's none while they are away, and their outbox waits for them.
   seat: Seat? = none,  // Their seat in the latest match.
-  outbox: Text = "",
+  outbox: Outbox = Outbox(),
 }
 
 fn Member.is_away(self) -> Bool { @session is none }
 
-fn Member.tell(edit self, text: Str) { @outbox.add("{text}\n") }
+// Dropping these members at each start keeps news from piling up over many matches.
+fn Member.is_out_of_touch(self) -> Bool { @is_away() or @outbox.text.size > max_backlog_size }
+
+fn Member.tell(edit self, text: Str) { @outbox.add_news(text) }
 
 // Each night and day has a warning, and then a deadline.
 type Alarm { at: MonotonicTime, is_warning: Bool }
 
 pub type Room {
   code: Text,
+  pub readonly opener: u64,    // Stands for the address that it was opened from.
   members: List<Member> = [],  // They are in the order that they joined.
   cast: Cast = Cast(),
   game: Game? = none,  // The latest match, which may be over.
@@ -47,7 +53,7 @@ pub type Room {
   last_disconnect: MonotonicTime = MonotonicTime.distant_past(),
 }
 
-pub fn Room.new(code: Str) -> Room { Room { code } }
+pub fn Room.new(code: Str, opener: u64) -> Room { Room { code, opener } }
 
 pub fn Room.should_close(self, now: MonotonicTime) -> Bool {
   @members.is_empty() or (@host() is none and now - @last_disconnect >= max_deserted_time)
@@ -66,6 +72,11 @@ fn Room.tell_everyone(edit self, text: Str) {
   for edit member in @members { member.tell(text) }
 }
 
+// Like tell_everyone, for what a player can cause again and again.
+fn Room.mention(edit self, text: Str) {
+  for edit member in @members { member.outbox.add_chatter(text) }
+}
+
 pub fn Room.join(edit self, name: Str, session: Session) {
   if @is_playing() { fail refusal("that room is in the middle of a match.") }
 
@@ -81,7 +92,7 @@ pub fn Room.join(edit self, name: Str, session: Session) {
   if @members.any(member => member.name == name) { fail refusal("that name is taken.") }
   if @members.size >= max_seats { fail refusal("that room is full.") }
 
-  @tell_everyone("{name} has joined.")
+  @mention("{name} has joined.")
   var member = Member { name, key: codec.hex(Random.bytes(16)), session }
   member.tell("Welcome, {name}. Friends can come in by typing: join {@code} NAME")
   member.tell("Keep this secret, in case you're cut off in a match: rejoin {@code} {member.key}")
@@ -94,7 +105,7 @@ pub fn Room.rejoin(edit self, key: Str, session: Session) {
     else fail refusal("that key doesn't fit.")
   old_host = @host()
   @members[at].session = session
-  @tell_everyone("{@members[at].name} is back.")
+  @mention("{@members[at].name} is back.")
   @announce_new_host(old_host)
   if @running_game() is some(game) { @tell(at, narrator.prompt(game, @members[at].own_seat())) }
 }
@@ -107,7 +118,7 @@ pub fn Room.disconnect(edit self, session: Session) {
   old_host = @host()
   @members[at].session = none
   @last_disconnect = Clock.monotonic()
-  @tell_everyone("{@members[at].name} has been cut off.")
+  @mention("{@members[at].name} has been cut off.")
   @announce_new_host(old_host)
 }
 
@@ -115,13 +126,13 @@ fn Room.remove(edit self, at: Int) {
   old_host = @host()
   member = @members.remove(at)
   @last_disconnect = Clock.monotonic()
-  @tell_everyone("{member.name} has left.")
+  @mention("{member.name} has left.")
   @announce_new_host(old_host)
   @advance_if_ready()
 }
 
 fn Room.announce_new_host(edit self, old_host: Text?) {
-  if @host() is some(host) and host != old_host { @tell_everyone("{host} is now the host.") }
+  if @host() is some(host) and host != old_host { @mention("{host} is now the host.") }
 }
 
 // Carries out a member's command. If it's refused, nothing has changed.
@@ -151,14 +162,12 @@ fn Room.set_up(edit self, at: Int, setup: Setup) {
     :start => @start()
     :define(role, count) => {
       @cast.define(role, count)
-      @tell_everyone("The host has composed {count} x {role.describe()}.")
+      @mention("The host has composed {count} x {role.describe()}.")
     }
     :clock(night, day) => {
       @night_length = night
       @day_length = day
-      @tell_everyone(
-        "A night now lasts up to {night.seconds()} seconds, and a day {day.seconds()}."
-      )
+      @mention("A night now lasts up to {night.seconds()} seconds, and a day {day.seconds()}.")
     }
     :kick(name) => {
       @remove(
@@ -168,7 +177,7 @@ fn Room.set_up(edit self, at: Int, setup: Setup) {
     }
     :drop(role_name) => {
       @cast.remove(role_name)
-      @tell_everyone("The host has dropped the {role_name}.")
+      @mention("The host has dropped the {role_name}.")
     }
   }
 }
@@ -211,10 +220,10 @@ fn Room.describe_roles(self) -> Text {
 // Returns true if the session has lines to send, or has lost its place.
 pub fn Room.has_news(self, session: Session) -> Bool {
   at = @find(session) else return true
-  not @members[at].outbox.is_empty()
+  not @members[at].outbox.text.is_empty()
 }
 
 // Returns none if the session has lost its place.
 pub fn Room.take_outbox(edit self, session: Session) -> Text? {
-  replace(edit @members[try @find(session)].outbox, "")
+  @members[try @find(session)].outbox.drain()
 }

@@ -12,7 +12,7 @@ fn Room.is_playing(self) -> Bool { @running_game() is not none }
 fn Member.own_seat(self) -> Seat { @seat else panic("a member has no seat in the match") }
 
 fn Room.start(edit self) {
-  while @members.find_where(member => member.is_away()) is some(at) { @remove(at) }
+  while @members.find_where(member => member.is_out_of_touch()) is some(at) { @remove(at) }
 
   var rng = random.new(Random.bytes(8).load_le64(0))
   game = Game(@members.map(member => member.name), @cast.deal(@members.size, edit rng))
@@ -39,7 +39,7 @@ fn Room.play(edit self, at: Int, move: Move) {
     :vote(name) => {
       ballot: Ballot = if name is some(chosen) { :against(game.target(chosen)) } else { :nobody }
       game.vote(seat, ballot)
-      @tell_everyone("{@members[at].name} votes for {narrator.choice(game, ballot)}.")
+      @mention("{@members[at].name} votes for {narrator.choice(game, ballot)}.")
     }
   }
 
@@ -131,27 +131,27 @@ fn Room.last_story(self) -> Text {
 // Those who are out can only be heard by each other, since they may know too much.
 fn Room.say(edit self, at: Int, text: Str) {
   name = @members[at].name
-  game = @running_game() else return @tell_everyone("<{name}> {text}")
+  game = @running_game() else return @mention("<{name}> {text}")
   if game.players[@members[at].own_seat()].is_in {
     if game.phase is :night { fail refusal("the stables are quiet until morning.") }
-    return @tell_everyone("<{name}> {text}")
+    return @mention("<{name}> {text}")
   }
 
-  @tell_players(player => not player.is_in, "<{name}, out> {text}")
+  @mention_to(player => not player.is_in, "<{name}, out> {text}")
 }
 
 fn Room.whisper(edit self, at: Int, text: Str) {
   game = @running_game() else fail refusal("no match is being played.")
   speaker = game.players[@members[at].own_seat()]
   if not can_whisper(speaker) { fail refusal("only culprits who are still in can whisper.") }
-  @tell_players(can_whisper, "<{speaker.name}, whispering> {text}")
+  @mention_to(can_whisper, "<{speaker.name}, whispering> {text}")
 }
 
 fn can_whisper(player: Player) -> Bool { player.is_in and player.role.side == :culprit }
 
-fn Room.tell_players(edit self, should_hear: fn(Player) -> Bool, text: Str) {
+fn Room.mention_to(edit self, should_hear: fn(Player) -> Bool, text: Str) {
   game = @game else panic("there are no players to tell")
   for edit member in @members {
-    if should_hear(game.players[member.own_seat()]) { member.tell(text) }
+    if should_hear(game.players[member.own_seat()]) { member.outbox.add_chatter(text) }
   }
 }

@@ -3,10 +3,13 @@
 import clock { random_id }
 import shared_state { SharedState, Table, Tx, Visitor }
 import tasks
+import server/config
 import ./command { Command }
 import ./room { Room, Session }
 import ./words { refusal }
 
+const max_rooms = 1000
+const max_rooms_per_address = 20
 const code_letters = "bcdfghjkmnpqrstvwxz"  // With no vowels, a code never spells a word.
 const code_size = 6
 const room_changed = tasks.Notify.new()
@@ -50,10 +53,19 @@ fn State.admit<E>(
   Place { code, session }
 }
 
-pub fn host(name: Str) -> Place {
+pub fn host(name: Str, opener: u64) -> Place {
+  has_memory = config.has_memory_for_growth()
   shared_state.change(Shared, (state, tx) => {
+    if state.rooms.size() >= max_rooms or not has_memory {
+      fail refusal("the server has no space for another room.")
+    }
+
+    if state.rooms.count((_, room) => room.opener == opener) >= max_rooms_per_address {
+      fail refusal("your address has too many rooms open.")
+    }
+
     code = state.unused_code()
-    state.rooms.put(code, Room(code))
+    state.rooms.put(code, Room(code, opener))
     state.admit(edit tx, code, (room, session) => room.join(name, session))
   })
 }

@@ -1,5 +1,6 @@
 // Handles one connection: it reads the player's lines, and sends what the room has for them.
 import net
+import rate_limit { Bucket, BucketLimit }
 import tasks
 import server/listener
 import ./command
@@ -8,6 +9,7 @@ import ./state { Place }
 import ./words { Refusal }
 
 const max_line_size = 500
+const pace = BucketLimit { n: 5, per: 1s, burst: 40 }  // in lines
 
 const greeting = """
   Night at the Stables: someone keeps letting the ponies out.
@@ -35,7 +37,9 @@ pub fn handle_connection(edit connection: listener.Connection) {
 
 // Reads lines until one gets the player into a room. Returns none if they quit.
 fn enter(edit connection: listener.Connection) -> Visit? {
+  var allowance = Bucket.full(pace, Clock.monotonic())
   loop {
+    keep_pace(edit connection, edit allowance)
     connection.mark_idle()
     line = connection.read_line(max_line_size) catch :too_long {
       skip_long_line(edit connection)
@@ -44,7 +48,7 @@ fn enter(edit connection: listener.Connection) -> Visit? {
 
     if line.trim().is_empty() { continue }
     place = match command.parse_entrance(line) {
-      :host(name) => state.host(name)
+      :host(name) => state.host(name, connection.source())
       :join(code, name) => state.join(code, name)
       :rejoin(code, key) => state.rejoin(code, key)
       :help => {
@@ -62,6 +66,7 @@ fn enter(edit connection: listener.Connection) -> Visit? {
 }
 
 fn play(edit connection: listener.Connection, place: Place) {
+  var allowance = Bucket.full(pace, Clock.monotonic())
   while state.take_outbox(place) is some(text) {
     connection.send(text)
     connection.mark_idle()
@@ -75,6 +80,7 @@ fn play(edit connection: listener.Connection, place: Place) {
     }
 
     line = arrived else continue
+    keep_pace(edit connection, edit allowance)
     if line.trim().is_empty() { continue }
     {
       parsed = command.parse(line)
@@ -86,6 +92,14 @@ fn play(edit connection: listener.Connection, place: Place) {
   }
 
   connection.send("This connection no longer has a place in the room. Goodbye.\n")
+}
+
+// Slows a client that sends lines faster than anyone types. No line is lost.
+fn keep_pace(edit connection: listener.Connection, edit allowance: Bucket) {
+  while allowance.try_take(pace, Clock.monotonic()) is :wait(delay) {
+    connection.flush()
+    if tasks.sleep(delay) is not :woke { fail listener.EndReason.draining }
+  }
 }
 
 fn apologize(edit connection: listener.Connection, reason: Str) {
