@@ -135,7 +135,7 @@ fn Room.announce_new_host(edit self, old_host: Text?) {
   if @host() is some(host) and host != old_host { @mention("{host} is now the host.") }
 }
 
-// Carries out a member's command. If it's refused, nothing has changed.
+// Carries out a member's command. If it's refused, the caller has to drop this draft of the room.
 pub fn Room.obey(edit self, session: Session, command: Command) {
   at = @find(session) else return
   match command {

@@ -15,7 +15,10 @@ fn Room.start(edit self) {
   while @members.find_where(member => member.is_out_of_touch()) is some(at) { @remove(at) }
 
   var rng = random.new(Random.bytes(8).load_le64(0))
-  game = Game(@members.map(member => member.name), @cast.deal(@members.size, edit rng))
+  @begin(Game(@members.map(member => member.name), @cast.deal(@members.size, edit rng)))
+}
+
+fn Room.begin(edit self, take game: Game) {
   for edit member in @members {
     member.seat = game.seat_of(member.name)
     member.tell(narrator.opening(game))

@@ -1,0 +1,149 @@
+import ./cast { Role }
+import ./night { Errand, Power }
+
+const names: List<Text> = ["Ann", "Bob", "Cat", "Dan", "Eve", "Fay", "Gus"]
+
+type Who = Int where 0 <= it < 7
+
+type Step =
+  | visit(Who, Errand, Who)
+  | swap(Who, Who, Who)
+  | vote(Who, Who)
+  | all_vote(Who)
+  | talk(Who)
+  | look_around(Who)
+  | cut_off(Who)
+  | come_back(Who)
+  | quit(Who)
+  | run_out_of_time
+
+// A match in which everyone has every power, with all that each player has been sent.
+type Scene { room: Room, heard: List<Text> }
+
+fn Scene.new(joining: [Who], culprits: [Who]) -> Scene {
+  var room = Room("code", 0)
+  for who in joining { room.join(names[who], Session(who)) }
+  roles = List.filled_by(names.size, who => Role {
+    name: if culprits.has(who) { "Thief" } else { "Rider" },
+    side: if culprits.has(who) { :culprit } else { :honest },
+    powers: copy Power.all,
+  })
+
+  for edit member in room.members { _ = member.outbox.drain() }
+  room.begin(Game(room.members.map(member => member.name), roles))
+
+  var scene = Scene { room, heard: List.filled(names.size, "") }
+  scene.deliver()
+  scene
+}
+
+fn Scene.deliver(edit self) {
+  for who in 0..names.size { @heard[who].add(@room.take_outbox(Session(who)) else "") }
+}
+
+fn Scene.send(edit self, who: Who, command: Command) {
+  @room.obey(Session(who), command) catch refused { @heard[who].add("{refused.reason}\n") }
+}
+
+fn Scene.take_step(edit self, step: Step) {
+  match step {
+    :visit(who, errand, sign) => @send(who, :play(:plan(:visit(errand, names[sign]))))
+    :swap(who, first, second) => @send(who, :play(:plan(:swap(names[first], names[second]))))
+    :vote(who, chosen) => @send(who, :play(:vote(names[chosen])))
+    :all_vote(chosen) => {
+      for who in 0..names.size { @send(who, :play(:vote(names[chosen]))) }
+    }
+    :talk(who) => {
+      @send(who, :say("hello"))
+      @send(who, :whisper("psst"))
+    }
+    :look_around(who) => {
+      for command in [Command.who, :roles, :story] { @send(who, command) }
+    }
+    :cut_off(who) => @room.disconnect(Session(who))
+    :come_back(who) => {
+      member = @room.members.first_where(member => member.name == names[who]) else return
+      @room.rejoin(member.key, Session(who))
+    }
+    :quit(who) => @send(who, :quit)
+    :run_out_of_time => {
+      for _ in 0..2 { @room.tick(Clock.monotonic() + 2h) }
+    }
+  }
+
+  @deliver()
+}
+
+const everyone: List<Who> = [0, 1, 2, 3, 4, 5, 6]
+
+test "whatever happens, each player who stays gets one report a night, and then the story" (
+  steps: List<Step>,
+) {
+  var scene = Scene(everyone, [0, 3])
+  for step in steps { scene.take_step(step) }
+  while scene.room.is_playing() { scene.take_step(:run_out_of_time) }
+  for who in everyone { scene.take_step(:come_back(who)) }
+
+  nights = (scene.room.game else panic("no match")).rounds.size
+  for member in scene.room.members {
+    heard = scene.heard[member.own_seat()]
+    reports = heard.lines().filter(line => line.starts_with("Report "))
+    expect reports.map(line => "{line.cut(':').0}")
+      == List.filled_by(nights, at => "Report {at + 1}")
+    for night in 1..=nights {
+      expect heard.contains("Night {night}, as it really happened")
+    }
+  }
+}
+
+test "the order of joining and of typing changes nothing that anyone is told" (
+  moves: [(Errand, Who, Who); 7],
+  seed: u32,
+) {
+  var shuffled = everyone, rng = random.new(seed)
+  rng.shuffle(edit shuffled)
+
+  heard = [everyone, shuffled].map(order => {
+    var scene = Scene(order, [0, 3])
+    for who in order {
+      (errand, first, second) = moves[who]
+      scene.take_step(
+        if first < second { :swap(who, first, second) } else { :visit(who, errand, first) }
+      )
+    }
+
+    if scene.room.game?.phase == :night { scene.take_step(:run_out_of_time) }
+    scene.heard
+  })
+
+  expect heard[0] == heard[1]
+}
+
+// In one match the culprits are Ann and Bob, and they scheme. In the other they are Cat and Dan,
+// and nobody stirs. No pony gets out and nobody is sent home, so Gus shouldn't be able to tell
+// which.
+test "a bystander learns nothing of the roles, the plans or the findings" (steps: List<Step>) {
+  var busy = Scene(everyone, [0, 1]), quiet = Scene(everyone, [2, 3])
+  for step in steps {
+    match step {
+      :visit(who, errand, _) if who != 6 and errand != :unlatch => busy.take_step(step)
+      :swap(who, _, _) if who != 6 => busy.take_step(step)
+      :talk(_) | :look_around(_) | :run_out_of_time => {
+        busy.take_step(step)
+        quiet.take_step(step)
+      }
+      else => {}
+    }
+
+    if not busy.room.is_playing() { return }
+    expect busy.heard[6] == quiet.heard[6]
+  }
+}
+
+test "a member who has stopped reading is dropped at the next start" {
+  var room = Room("code", 0)
+  for who in everyone { room.join(names[who], Session(who)) }
+  room.tell(6, "x".repeat(max_backlog_size))
+  room.obey(Session(0), :set_up(:start))
+  expect room.game?.names() == names[..6]
+}
