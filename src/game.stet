@@ -1,8 +1,8 @@
 // One match: its nights and days, who is still in, and who wins.
 import ./cast { Role, Side }
-import ./night { Night, Plan, Power }
+import ./night { Night, Plan }
 import ./order { Seat, max_seats, seats }
-import ./vote { Ballot }
+import ./vote { Ballot, beats_every_rival }
 import ./words { refusal }
 
 // A match is drawn once this many rounds in a row have put nobody out.
@@ -28,6 +28,14 @@ pub type Game {
   pub readonly ballots: List<Ballot?>,  // Today's, by seat.
   plans: List<Plan?>,                   // Tonight's, by seat.
 }
+  claim @players.size <= max_seats and @plans.size == @players.size == @ballots.size
+  // Those who are out have no say, by night or by day.
+  claim every seat, player in @players {
+    player.is_in or (@plans[seat] is none and @ballots[seat] is none)
+  }
+  // No plan or vote is carried over.
+  claim @phase is :night or every plan in @plans { plan is none }
+  claim @phase is :day or every ballot in @ballots { ballot is none }
 
 // Players are seated by name, so that nothing depends on who joined first.
 pub fn Game.new(names: [Text], roles: [Role]) -> Game {
@@ -47,6 +55,10 @@ pub fn Game.seat_of(self, name: Str) -> Seat? {
 }
 
 pub fn Game.seats_in_play(self) -> List<Seat> {
+  claim every seat: Seat {
+    result.has(seat) == (seat < @players.size and @players[seat].is_in)
+  }
+
   seats(@players.size).filter(seat => @players[seat].is_in)
 }
 
@@ -68,6 +80,14 @@ pub fn Game.awaits(self, seat: Seat) -> Bool {
 
 // Records a player's plan, in place of any that they handed in earlier tonight.
 pub fn Game.hand_in(edit self, seat: Seat, plan: Plan) {
+  claim if fails { identical(self, old self) }
+  claim if succeeds {
+    identical(self, Game { ..old self, plans: (old @plans).with_item_at(seat, plan) })
+  }
+
+  // Nobody uses a power that their role lacks.
+  claim if succeeds and plan.power() is some(power) { @players[seat].role.powers.has(power) }
+
   if not @players[seat].is_in { fail refusal("you are out of the match.") }
   if @phase is not :night { fail refusal("that has to wait for the night.") }
   if plan.power() is some(power) and not @players[seat].role.powers.has(power) {
@@ -92,6 +112,14 @@ pub fn Game.vote(edit self, seat: Seat, ballot: Ballot) {
 // A player who handed in nothing sleeps.
 pub fn Game.end_night(edit self) {
   require @phase is :night
+  claim @phase is not :night and @rounds.size == old @rounds.size + 1
+
+  // The record is of the night that was planned, and just those who lost a pony go out.
+  spec settled_night = night.resolve((old @plans).map(plan => plan else :sleep))
+  claim @rounds[@rounds.size - 1].night == settled_night
+  claim @players.size == old @players.size and every seat, player in @players {
+    player.is_in == ((old @players)[seat].is_in and not settled_night.opened_stalls().has(seat))
+  }
 
   settled = night.resolve(@plans.map(plan => plan else :sleep))
   @plans = List.filled(@players.size, none)
@@ -103,6 +131,12 @@ pub fn Game.end_night(edit self) {
 // A player who is in and didn't vote counts as voting for nobody.
 pub fn Game.end_day(edit self) -> Day {
   require @phase is :day
+
+  // Just the player who has more of the votes than every other choice goes out.
+  spec counted = (old self).seats_in_play().map(seat => (old @ballots)[seat] else :nobody)
+  claim @players.size == old @players.size and every seat, player in @players {
+    player.is_in == ((old @players)[seat].is_in and not beats_every_rival(counted, :against(seat)))
+  }
 
   sent_home = vote.sent_home(@seats_in_play().map(seat => @ballots[seat] else :nobody))
   day = Day { ballots: replace(edit @ballots, List.filled(@players.size, none)), sent_home }
@@ -129,4 +163,17 @@ fn Round.is_quiet(self) -> Bool {
 
 fn has_stalled(rounds: [Round]) -> Bool {
   rounds.last_items(max_quiet_rounds).count(round => round.is_quiet()) == max_quiet_rounds
+}
+
+// This is only here for its claim: it makes no difference which of two players types first.
+pub fn either_may_type_first(game: Game, a: Seat, a_plan: Plan, b: Seat, b_plan: Plan) -> Bool {
+  require a != b
+  claim result
+
+  var a_first = game, b_first = game
+  a_first.hand_in(a, a_plan) catch _ {}
+  a_first.hand_in(b, b_plan) catch _ {}
+  b_first.hand_in(b, b_plan) catch _ {}
+  b_first.hand_in(a, a_plan) catch _ {}
+  a_first == b_first
 }
