@@ -1,6 +1,6 @@
 // One match: its nights and days, who is still in, and who wins.
 import ./cast { Role, Side }
-import ./night { Night, Plan }
+import ./night { Night, Plan, Power }
 import ./order { Seat, max_seats, seats }
 import ./vote { Ballot, beats_every_rival }
 import ./words { refusal }
@@ -9,6 +9,8 @@ import ./words { refusal }
 pub const max_quiet_rounds = 3
 
 pub data Player { name: Text, role: Role, is_in: Bool = true }
+
+pub fn Player.is_culprit_in_play(self) -> Bool { @is_in and @role.side == :culprit }
 
 pub type Ending = honest_win | culprits_win | draw
 
@@ -62,6 +64,15 @@ pub fn Game.seats_in_play(self) -> List<Seat> {
   seats(@players.size).filter(seat => @players[seat].is_in)
 }
 
+// If no culprit who can unlatch is still in, the first of the others takes that on, so that the
+// ponies are at risk for as long as the match lasts.
+pub fn Game.powers_of(self, seat: Seat) -> List<Power> {
+  player = @players[seat]
+  is_heir = @players.find_where(other => other.is_culprit_in_play()) == seat
+    and not @players.any(other => other.is_culprit_in_play() and other.role.powers.has(:unlatch))
+  if is_heir { player.role.powers + [:unlatch] } else { player.role.powers }
+}
+
 // Finds a player whom a plan or a vote may name.
 pub fn Game.target(self, name: Str) -> Seat {
   seat = @seat_of(name) else fail refusal("nobody in this match is called {name}.")
@@ -85,12 +96,15 @@ pub fn Game.hand_in(edit self, seat: Seat, plan: Plan) {
     identical(self, Game { ..old self, plans: (old @plans).with_item_at(seat, plan) })
   }
 
-  // Nobody uses a power that their role lacks.
-  claim if succeeds and plan.power() is some(power) { @players[seat].role.powers.has(power) }
+  // Nobody uses a power that their role lacks, except that a culprit may inherit unlatching.
+  claim if succeeds and plan.power() is some(power) {
+    @players[seat].role.powers.has(power)
+      or (power == :unlatch and @players[seat].role.side == :culprit)
+  }
 
   if not @players[seat].is_in { fail refusal("you are out of the match.") }
   if @phase is not :night { fail refusal("that has to wait for the night.") }
-  if plan.power() is some(power) and not @players[seat].role.powers.has(power) {
+  if plan.power() is some(power) and not @powers_of(seat).has(power) {
     fail refusal("your role can't {power.name}.")
   }
 
@@ -152,7 +166,7 @@ pub fn Game.end_day(edit self) -> Day {
 }
 
 fn winner(players: [Player]) -> Ending? {
-  culprits = players.count(player => player.is_in and player.role.side == :culprit)
+  culprits = players.count(player => player.is_culprit_in_play())
   honest = players.count(player => player.is_in and player.role.side == :honest)
   if culprits == 0 { :honest_win } else if culprits >= honest { :culprits_win } else { none }
 }

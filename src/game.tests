@@ -100,3 +100,21 @@ test "a move that the rules don't allow is refused" {
   expect game.hand_in(fay, :sleep) fails Refusal { reason: "you are out of the match." }
   expect not game.awaits(fay)
 }
+
+test "one culprit inherits unlatching, once no other can do it" {
+  thief = Role { name: "Thief", side: :culprit, powers: [:unlatch] }
+  mole = Role { name: "Mole", side: :culprit, powers: [:follow] }
+  rider = Role { name: "Rider", side: :honest }
+  var game = Game(
+    ["Ann", "Bob", "Cat", "Dan", "Eve", "Fay", "Gus"],
+    [thief, rider, mole, mole, rider, rider, rider],
+  )
+  expect game.hand_in(cat, :visit(:unlatch, bob)) fails Refusal { .. }
+  game.end_night()
+  game.send_home(ann)
+
+  expect [bob, cat, dan].map(seat => game.powers_of(seat)) == [[], [:follow, :unlatch], [:follow]]
+  game.hand_in(cat, :visit(:unlatch, bob))
+  game.end_night()
+  expect not game.players[bob].is_in
+}

@@ -37,4 +37,5 @@ pub const powers = """
     search NAME            learn whether they are honest or a culprit
   You can only name yourself to swap or to watch. An action is settled after all that could
   block or redirect it, and actions that depend on each other in a circle all fail.
+  If every culprit who can unlatch goes out, another culprit inherits that power.
   """

@@ -35,7 +35,7 @@ pub fn prompt(game: Game, seat: Seat) -> Text {
   me = game.players[seat]
   (time, advice) = match game.phase {
     :night => {
-      choices = me.role.powers.map(usage) + ["\"sleep\""]
+      choices = game.powers_of(seat).map(usage) + ["\"sleep\""]
       ("Night {game.rounds.size + 1}", "Type {choices.join(" or ")}.")
     }
     :day =>

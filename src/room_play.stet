@@ -146,11 +146,12 @@ fn Room.say(edit self, at: Int, text: Str) {
 fn Room.whisper(edit self, at: Int, text: Str) {
   game = @running_game() else fail refusal("no match is being played.")
   speaker = game.players[@members[at].own_seat()]
-  if not can_whisper(speaker) { fail refusal("only culprits who are still in can whisper.") }
-  @mention_to(can_whisper, "<{speaker.name}, whispering> {text}")
-}
+  if not speaker.is_culprit_in_play() {
+    fail refusal("only culprits who are still in can whisper.")
+  }
 
-fn can_whisper(player: Player) -> Bool { player.is_in and player.role.side == :culprit }
+  @mention_to(Player.is_culprit_in_play, "<{speaker.name}, whispering> {text}")
+}
 
 fn Room.mention_to(edit self, should_hear: fn(Player) -> Bool, text: Str) {
   game = @game else panic("there are no players to tell")
