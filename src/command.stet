@@ -102,6 +102,10 @@ pub fn parse(line: [u8]) -> Command {
     [verb, name] if Power.from_name(verb) is some(power) and power != :swap => {
       :play(:plan(:visit(power, parse_name(name))))
     }
+    ["swap", ..] => fail refusal("type two names after \"swap\".")
+    [verb, ..] if verb == "vote" or Power.from_name(verb) is not none => {
+      fail refusal("type one name after \"{verb}\".")
+    }
     else => fail refusal("I didn't follow that. Type \"help\" to see the commands.")
   }
 }

@@ -33,7 +33,8 @@ expect parse("role vet honest fly") fails Refusal { reason: "\"fly\" isn't a pow
 
 expect parse("guard BOB") == :play(:plan(:visit(:guard, "Bob")))
 expect parse("vote Nobody") == :play(:vote(none))
-expect parse("swap bob") fails Refusal { .. }
+expect parse("swap bob") fails Refusal { reason: "type two names after \"swap\"." }
+expect parse("guard") fails Refusal { reason: "type one name after \"guard\"." }
 expect parse_entrance("host Nobody") fails Refusal { .. }
 
 expect parse("clock 30 3600") == :set_up(:clock(30s, 1h))

@@ -101,7 +101,10 @@ pub fn dusk(game: Game, day: Day) -> Text {
     voters.get_or_insert(choice(game, ballot else continue), []).push(game.players[seat].name)
   }
 
-  tally = voters.map((name, names) => "{names.size} for {name} ({listed(names)})").join(", ")
+  tally = voters.entry_list()
+    .sorted_by(entry => -entry.value.size)
+    .map(entry => "{entry.value.size} for {entry.key} ({listed(entry.value)})")
+    .join(", ")
   count = if voters.is_empty() { "No votes were cast." } else { "Votes: {tally}." }
   seat = day.sent_home else return "{count}\nNobody is sent home."
   "{count}\n{game.players[seat].name} is sent home. {unmasked(game.players[seat])}"

@@ -29,11 +29,11 @@ test "those who go out are unmasked, and still get a report" {
     == "Dan's pony is loose! Dan runs after it, and is out. Dan's role was Thief (culprit, unlatch and swap)."
   expect morning_report(game, 1, 3) == "Report 1: You slept soundly."
 
-  for voter in [0, 1, 2] { game.vote(voter, :against(5)) }
-  game.vote(5, :nobody)
+  for voter in [1, 2, 4] { game.vote(voter, :against(5)) }
+  game.vote(0, :nobody)
   day = game.end_day()
   expect dusk(game, day) == """
-    Votes: 3 for Fay (Ann, Bob and Cat), 1 for nobody (Fay).
+    Votes: 3 for Fay (Bob, Cat and Eve), 1 for nobody (Ann).
     Fay is sent home. Fay's role was Rider (honest, no powers).
     """
 

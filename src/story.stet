@@ -100,7 +100,7 @@ fn result_at(game: Game, night: Night, seat: Seat, stall: Seat) -> Text {
     :distract => match night.outcomes[stall] {
       :slept => "{owner} was asleep anyway."
       :tangled => "{owner}'s plan was tangled anyway."
-      else => "It worked on {owner}."
+      else => "{owner} was kept talking all night."
     }
     else => {
       report = morning.report_for(night, game.sides(), seat)

@@ -38,7 +38,7 @@ test "a night is explained from cause to effect" {
     :sleep,
   ])
     == [
-      "Cat set out to distract Bob. It worked on Bob.",
+      "Cat set out to distract Bob. Bob was kept talking all night.",
       "Dan set out to swap the signs of Dan and Fay, and did.",
       "Eve set out to search Fay's stall, but the swap by Dan led to Dan's stall. The report said: \"You searched the stall marked Fay. It belongs to an honest rider.\"",
       "Bob set out to guard Fay's stall, but was distracted by Cat.",
