@@ -19,3 +19,30 @@
 6. Nobody is sent home without more votes than every other choice, and players who are out have no
    say.
 7. When the match ends, every night is explained, as it really happened.
+
+## Other rules that a player would notice
+- A match starts with a night. It needs a culprit who can unlatch, and culprits must be fewer than half.
+- If every culprit who can unlatch is out, the first of the other culprits by name inherits that power.
+- You can only name players who are still in, and yourself only to swap, to watch or in a vote.
+- A swap can send you to your own stall. You can then let your own pony out, but not distract yourself.
+- Losing your pony doesn't stop your own action that night.
+- A distracted or tangled action leaves no footprints. An intruder who was turned away does, and a swap
+  leaves them at both stalls. A guard hears that someone tried the latch, but not who.
+- If the last culprit and the last honest player go out together, the honest win.
+- A night lasts up to 120 seconds and a day 300, unless the host sets 30 to 3600. Either ends as soon as
+  everyone who is in has chosen, and until then a choice can be changed. Votes are public.
+- If time runs out, a missing plan is sleep, and a missing vote counts for nobody.
+- Players who are in can't `say` anything at night. Those who are out are heard only by each other, and
+  their morning report says that they were out.
+- A player who is cut off is waited for until time runs out. One who quits isn't, and can't come back,
+  but stays in the match as a sleeper until put out. A choice that they had already made stands.
+- Nobody can join during a match. Between matches, someone who is cut off loses their place at the next
+  start, or if a newcomer needs the place or the name. Before their first match they lose it at once.
+- The host is the earliest to have joined, of those who are connected. A kick isn't a ban.
+- A room closes when its last member leaves, or when nobody has been connected to it for ten minutes.
+- A name is 1 to 16 letters, in any case, and can't be "nobody". A line has at most 500 bytes of UTF-8,
+  and no control characters. A client that isn't in a room is dropped after ten silent minutes.
+- After a burst of 40 lines, a client is slowed to five a second.
+- Once 16 KB is waiting for a player, further talk is skipped, but never the referee's news. A player
+  with over 256 KB waiting loses their place at the next start.
+- The server holds up to 1,000 rooms, and 20 from one address.
