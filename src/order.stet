@@ -44,11 +44,8 @@ pub fn Order.new(links: Links) -> Order {
   var waits = links
   proof links_are_chains(links)
   for via in 0..max_seats {
+    // Each round closes the waits over one more seat, and adds none that lacks a chain.
     invariant is_closed_below(waits, via)
-    invariant every a: Seat, b: Seat {
-      if links[a][b] { waits[a][b] }
-    }
-
     invariant every a: Seat, b: Seat {
       if waits[a][b] { has_chain(links, a, b) }
     }

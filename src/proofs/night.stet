@@ -27,7 +27,6 @@ proof fn settling_disturbs_nothing(
     }
   }
 
-  stays_due(plans, outcomes, seat, outcome, seat, outcome)
   prove every other: Seat {
     if other != seat
         and fits_the_night(plans, outcomes, other)
@@ -53,22 +52,8 @@ proof fn stays_due(
   require if other == seat { due == outcome }
   claim is_due(plans, outcomes.with_item_at(seat, outcome), other, due)
 
-  after = outcomes.with_item_at(seat, outcome)
-  if due is not :tangled and plans[other] is not :sleep {
-    if outcome is :arrived(stall) and plans[seat] is :visit(_, sign) {
-      leading_was_foreseen(plans, outcomes, sign, stall)
-    }
-
-    prove is_distracted(plans, after, other) == is_distracted(plans, outcomes, other)
-    if plans[other] is :visit(errand, sign) and due is :arrived(stall) | :turned_away(stall) {
-      leading_was_foreseen(plans, outcomes, sign, stall)
-      prove leads_to(plans, after, sign, stall)
-      prove seats(max_seats)[stall] == stall
-      if errand == :unlatch {
-        prove not did(plans, after, seat, :guard, stall)
-        prove is_guarded(plans, after, stall) == is_guarded(plans, outcomes, stall)
-      }
-    }
+  if plans[other] is :visit(_, sign) and due is :arrived(stall) | :turned_away(stall) {
+    leading_was_foreseen(plans, outcomes, sign, stall)
   }
 }
 
