@@ -61,6 +61,9 @@ pub fn Game.seats_in_play(self) -> List<Seat> {
     result.has(seat) == (seat < @players.size and @players[seat].is_in)
   }
 
+  // Nobody is listed twice, so nobody's vote counts twice.
+  claim every i in 0..result.size, j in 0..i { result[j] < result[i] }
+
   seats(@players.size).filter(seat => @players[seat].is_in)
 }
 

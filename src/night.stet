@@ -30,6 +30,9 @@ pub type Night {
   claim @plans.size <= max_seats and @outcomes.size == @plans.size
 
 pub fn Plan.power(self) -> Power? {
+  claim if self is :visit(errand, _) { result == errand }
+  claim if self is :swap(_, _) { result == :swap }
+
   match self {
     :sleep => none
     :swap(_, _) => :swap
