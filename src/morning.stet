@@ -1,7 +1,11 @@
 // What each player finds out from a night. Findings are read off once every action is settled, so
 // watchers can't depend on each other.
+part morning_rules
+
 import ./cast { Side }
-import ./night { Errand, Night }
+import ./night {
+  Errand, Night, did, has_swapped, is_distracted, is_guarded, is_unlatched, leads_to,
+}
 import ./order { Seat, seats }
 import ./words { listed }
 
@@ -30,6 +34,11 @@ fn has_visited(night: Night, visitor: Seat, stall: Seat) -> Bool {
 
 // `sides` has each seat's side.
 pub fn report_for(night: Night, sides: [Side], seat: Seat) -> Report {
+  require seat < night.plans.size, sides.size == night.plans.size
+  require night.plans.all(plan => plan.stays_within(night.plans.size))
+  claim never panics
+  claim is_true_report(night, sides, seat, result)
+
   match (night.plans[seat], night.outcomes[seat]) {
     (_, :slept) => :slept
     (_, :tangled) => :tangled

@@ -5,7 +5,8 @@ const only_ann_guilty: List<Side> = [:culprit, :honest, :honest, :honest, :hones
 
 fn reports(plans: [Plan]) -> List<Text> {
   night = resolve(plans)
-  seats(plans.size).map(seat => report_for(night, only_ann_guilty, seat).describe(names))
+  sides = only_ann_guilty[..plans.size]
+  seats(plans.size).map(seat => report_for(night, sides, seat).describe(names))
 }
 
 test "an intruder who is turned away is still noticed, followed and seen" {
@@ -77,4 +78,33 @@ test "a circle leaves no footprints, and its players aren't told who else was in
     "Your plan got tangled in a circle with others, and they all came to nothing.",
     "No footprints led away from the stall marked Ann.",
   ]
+}
+
+test "a guard hears of the stall that they stood at, wherever its sign came from" {
+  expect reports([
+    :visit(:unlatch, 4),
+    :visit(:guard, 4),
+    :swap(4, 5),
+    :visit(:guard, 5),
+    :sleep,
+    :sleep,
+  ])[..4]
+    == [
+      "The stall marked Eve had a guard, so you crept away.",
+      "You guarded the stall marked Eve. Someone tried the latch, and ran off.",
+      "You swapped the signs of Eve and Fay.",
+      "You guarded the stall marked Fay. Nobody tried the latch.",
+    ]
+}
+
+test "a misled intruder or talker is told the sign, and not the stall" {
+  expect reports([
+    :visit(:unlatch, 4),
+    :visit(:distract, 5),
+    :swap(4, 5),
+    :sleep,
+    :sleep,
+    :sleep,
+  ])[..2]
+    == ["You unlatched the stall marked Eve.", "You chattered all night at the stall marked Fay."]
 }

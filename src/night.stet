@@ -28,6 +28,7 @@ pub type Night {
   pub readonly order: Order,
 }
   claim @plans.size <= max_seats and @outcomes.size == @plans.size
+  claim is_settled(@plans, @outcomes)
 
 pub fn Plan.power(self) -> Power? {
   claim if self is :visit(errand, _) { result == errand }
@@ -37,6 +38,15 @@ pub fn Plan.power(self) -> Power? {
     :sleep => none
     :swap(_, _) => :swap
     :visit(errand, _) => errand
+  }
+}
+
+// Returns true if the plan names no sign beyond those of this many players.
+pub fn Plan.stays_within(self, player_count: Int) -> Bool {
+  match self {
+    :sleep => true
+    :swap(first, second) => first < player_count and second < player_count
+    :visit(_, sign) => sign < player_count
   }
 }
 
@@ -115,63 +125,70 @@ pub fn resolve(plans: [Plan]) -> Night {
   sequence = order.sequence(plans.size)
 
   // Until its turn comes, an action affects nothing, just as if its player slept.
-  var night = Night { plans, outcomes: List.filled(plans.size, Outcome.slept), sequence, order }
+  var outcomes = List.filled(plans.size, Outcome.slept)
   proof each_seat_once(sequence, plans.size)
   for turn, seat in sequence {
-    invariant night.plans == plans and night.sequence == sequence
-    invariant every i in turn..sequence.size { night.outcomes[sequence[i]] is :slept }
-    invariant every i in 0..turn { fits_the_night(plans, night.outcomes, sequence[i]) }
+    invariant outcomes.size == plans.size
+    invariant every i in turn..sequence.size { outcomes[sequence[i]] is :slept }
+    invariant every i in 0..turn { fits_the_night(plans, outcomes, sequence[i]) }
     invariant every i in 0..turn {
-      (night.outcomes[sequence[i]] is :tangled) == order.is_in_circle(sequence[i])
+      (outcomes[sequence[i]] is :tangled) == order.is_in_circle(sequence[i])
     }
 
     invariant every other in 0..plans.size {
-      if night.outcomes[other] is :swapped { plans[other] is :swap(_, _) }
+      if outcomes[other] is :swapped { plans[other] is :swap(_, _) }
     }
 
-    outcome = if order.is_in_circle(seat) { :tangled } else { night.settle(seat) }
-    proof settling_disturbs_nothing(plans, night.outcomes, seat, outcome)
-    night.outcomes[seat] = outcome
+    outcome = if order.is_in_circle(seat) { :tangled } else { settle(plans, outcomes, seat) }
+    proof settling_disturbs_nothing(plans, outcomes, seat, outcome)
+    outcomes[seat] = outcome
   }
 
-  night
+  Night { plans, outcomes, sequence, order }
 }
 
-fn Night.settle(self, seat: Seat) -> Outcome {
-  require seat < @plans.size
-  claim result is not :tangled and is_due(@plans, @outcomes, seat, result)
+fn settle(plans: [Plan], outcomes: [Outcome], seat: Seat) -> Outcome {
+  require seat < plans.size <= max_seats, outcomes.size == plans.size
+  claim result is not :tangled and is_due(plans, outcomes, seat, result)
 
-  is_waylaid = @doers(:distract, seat).any(other => other != seat)
-  match @plans[seat] {
+  is_waylaid = doers(plans, outcomes, :distract, seat).any(other => other != seat)
+  match plans[seat] {
     :sleep => :slept
     _ if is_waylaid => :distracted
     :swap(_, _) => :swapped
     :visit(errand, sign) => {
-      stall = @stall_with(sign)
-      is_stopped = errand == :unlatch and not @doers(:guard, stall).is_empty()
+      stall = stall_with(plans, outcomes, sign)
+      is_stopped = errand == :unlatch and not doers(plans, outcomes, :guard, stall).is_empty()
       if is_stopped { :turned_away(stall) } else { :arrived(stall) }
     }
   }
 }
 
 // Two swaps of one sign are a circle, so at most one swap has moved it.
-fn Night.stall_with(self, sign: Seat) -> Seat {
-  claim leads_to(@plans, @outcomes, sign, result)
+fn stall_with(plans: [Plan], outcomes: [Outcome], sign: Seat) -> Seat {
+  require outcomes.size == plans.size
+  claim leads_to(plans, outcomes, sign, result)
 
-  for seat, plan in @plans {
-    if @outcomes[seat] is :swapped and plan.moves(sign) is some(stall) { return stall }
+  for seat, plan in plans {
+    if outcomes[seat] is :swapped and plan.moves(sign) is some(stall) { return stall }
   }
 
   sign
 }
 
 // Returns the players who carried out this errand at this stall.
-pub fn Night.doers(self, errand: Errand, stall: Seat) -> List<Seat> {
-  seats(@plans.size).filter(
-    seat => @plans[seat] is :visit(planned, _)
+fn doers(plans: [Plan], outcomes: [Outcome], errand: Errand, stall: Seat) -> List<Seat> {
+  require plans.size <= max_seats, outcomes.size == plans.size
+
+  seats(plans.size).filter(
+    seat => plans[seat] is :visit(planned, _)
       and planned == errand
-      and @outcomes[seat] == :arrived(stall)
+      and outcomes[seat] == :arrived(stall)
   )
+}
+
+pub fn Night.doers(self, errand: Errand, stall: Seat) -> List<Seat> {
+  doers(@plans, @outcomes, errand, stall)
 }
 
 // Returns the stalls whose ponies were let out.

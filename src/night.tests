@@ -108,6 +108,8 @@ test "it doesn't matter who has which seat" (choices: [Choice; 6], seed: u32) {
 test "settling an action again, once all are known, changes nothing" (choices: [Choice; 6]) {
   night = resolve(choices.map(choice => plan_of(choice, other => other)))
   for seat in night.sequence {
-    if night.outcomes[seat] is not :tangled { expect night.settle(seat) == night.outcomes[seat] }
+    if night.outcomes[seat] is not :tangled {
+      expect settle(night.plans, night.outcomes, seat) == night.outcomes[seat]
+    }
   }
 }

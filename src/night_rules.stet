@@ -67,6 +67,12 @@ pub spec fn fits_the_night(plans: [Plan], outcomes: [Outcome], seat: Seat) -> Bo
   seat < outcomes.size and is_due(plans, outcomes, seat, outcomes[seat])
 }
 
+pub spec fn is_settled(plans: [Plan], outcomes: [Outcome]) -> Bool {
+  opaque
+
+  every seat in 0..min(plans.size, max_seats) { fits_the_night(plans, outcomes, seat) }
+}
+
 // These are the harms that must never happen, whatever the rules above say.
 pub proof fn ponies_are_safe(plans: [Plan], stall: Seat) {
   require plans.size <= max_seats
