@@ -58,6 +58,9 @@ pub fn Plan.moves(self, sign: Seat) -> Seat? {
 
 // Returns true if an errand to this sign could end at this stall, whichever swaps succeed.
 fn could_lead_to(plans: [Plan], sign: Seat, stall: Seat) -> Bool {
+  claim result == might_hang(plans, sign, stall)
+
+  proof any_swap_might_succeed(plans, sign, stall)
   sign == stall or plans.any(plan => plan.moves(sign) == stall)
 }
 
@@ -82,6 +85,8 @@ fn could_redirect(swap: Plan, plan: Plan) -> Bool {
 
 // Returns true if the other seat's action could block or redirect this seat's.
 pub fn depends_on(plans: [Plan], seat: Seat, other: Seat) -> Bool {
+  claim result == (could_block(plans, other, seat) or could_misdirect(plans, other, seat))
+
   if seat == other or seat >= plans.size or other >= plans.size { return false }
   if plans[seat] is :sleep { return false }
   could_distract(plans, plans[other], seat)

@@ -73,6 +73,49 @@ pub spec fn is_settled(plans: [Plan], outcomes: [Outcome]) -> Bool {
   every seat in 0..min(plans.size, max_seats) { fits_the_night(plans, outcomes, seat) }
 }
 
+// What "could block or redirect" means. It's judged from the plans as they were handed in, so any
+// of the swaps might succeed or fail.
+pub spec data Supposing { outcomes: List<Outcome> }
+
+// On some way that the night might go, the sign hangs on that stall.
+pub spec fn might_hang(plans: [Plan], sign: Seat, stall: Seat) -> Bool {
+  opaque
+
+  any night: Supposing { leads_to(plans, night.outcomes, sign, stall) }
+}
+
+pub spec fn might_reach(plans: [Plan], seat: Seat, errand: Errand, stall: Seat) -> Bool {
+  plans.get(seat) is some(:visit(planned, sign))
+    and planned == errand
+    and might_hang(plans, sign, stall)
+}
+
+// A distraction could block anyone awake whose stall it might reach. A guard could block an
+// intruder if there's a stall that each of them might reach.
+pub spec fn could_block(plans: [Plan], blocker: Seat, seat: Seat) -> Bool {
+  is_awake = plans.get(seat) is some(plan) and plan is not :sleep
+  might_meet = any stall: Seat {
+    might_reach(plans, blocker, :guard, stall) and might_reach(plans, seat, :unlatch, stall)
+  }
+
+  blocker != seat and is_awake and (might_reach(plans, blocker, :distract, seat) or might_meet)
+}
+
+pub spec fn goes_by(plan: Plan, sign: Seat) -> Bool {
+  match plan {
+    :sleep => false
+    :swap(first, second) => sign == first or sign == second
+    :visit(_, aim) => sign == aim
+  }
+}
+
+// A swap could redirect any other action that goes by one of its two signs, even another swap.
+pub spec fn could_misdirect(plans: [Plan], swapper: Seat, seat: Seat) -> Bool {
+  some(:swap(first, second)) = plans.get(swapper) else return false
+  plan = plans.get(seat) else return false
+  swapper != seat and (goes_by(plan, first) or goes_by(plan, second))
+}
+
 // These are the harms that must never happen, whatever the rules above say.
 pub proof fn ponies_are_safe(plans: [Plan], stall: Seat) {
   require plans.size <= max_seats
@@ -87,6 +130,34 @@ pub proof fn ponies_are_safe(plans: [Plan], stall: Seat) {
 pub proof fn no_sign_moves_twice(plans: [Plan], first: Seat, second: Seat, sign: Seat) {
   require first < second < plans.size <= max_seats
   require plans[first].moves(sign) is not none, plans[second].moves(sign) is not none
+
+  claim resolve(plans).outcomes[first] is :tangled and resolve(plans).outcomes[second] is :tangled
+
+  prove Order(links_of(plans)).share_a_circle(first, second)
+}
+
+// Nobody's night is wasted on a circle that they had no part in.
+pub proof fn only_meddlers_are_tangled(plans: [Plan], seat: Seat) {
+  require seat < plans.size <= max_seats
+
+  // Guarding, unlatching and finding things out are never tangled, and nor is sleep.
+  claim if resolve(plans).outcomes[seat] is :tangled {
+    plans[seat] is :swap(_, _) | :visit(:distract, _)
+  }
+
+  // If no sign is meddled with, it takes someone who set out to distract this very player.
+  claim if resolve(plans).outcomes[seat] is :tangled
+      and not plans.any(plan => plan is :swap(_, _)) {
+    plans.has(:visit(:distract, seat))
+  }
+
+  circles_have_neighbors(links_of(plans), seat)
+  only_meddlers_are_depended_on_twice(plans, seat)
+}
+
+pub proof fn mutual_distraction_fails(plans: [Plan], first: Seat, second: Seat) {
+  require first < second < plans.size <= max_seats
+  require plans[first] == :visit(:distract, second), plans[second] == :visit(:distract, first)
 
   claim resolve(plans).outcomes[first] is :tangled and resolve(plans).outcomes[second] is :tangled
 

@@ -61,3 +61,35 @@ proof fn leading_was_foreseen(plans: [Plan], outcomes: [Outcome], sign: Seat, st
   require plans.size <= max_seats, leads_to(plans, outcomes, sign, stall)
   claim could_lead_to(plans, sign, stall)
 }
+
+proof fn any_swap_might_succeed(plans: [Plan], sign: Seat, stall: Seat) {
+  claim might_hang(plans, sign, stall)
+    == (sign == stall or any plan in plans { plan.moves(sign) == stall })
+
+  none_succeed = Supposing { outcomes: [] }
+  all_succeed = Supposing { outcomes: plans.map(_ => Outcome.swapped) }
+  prove leads_to(plans, none_succeed.outcomes, sign, sign)
+  prove if any plan in plans { plan.moves(sign) == stall } {
+    leads_to(plans, all_succeed.outcomes, sign, stall)
+  }
+}
+
+proof fn circles_have_neighbors(links: Links, seat: Seat) {
+  claim if has_chain(links, seat, seat) {
+    any other: Seat { links[seat][other] }
+  }
+
+  claim if has_chain(links, seat, seat) {
+    any far: Seat, near: Seat { links[far][near] and links[near][seat] }
+  }
+}
+
+// Nothing depends on an intruder, and only an intruder depends on a guard.
+proof fn only_meddlers_are_depended_on_twice(plans: [Plan], seat: Seat) {
+  require seat < plans.size
+  claim every far: Seat, near: Seat {
+    if depends_on(plans, far, near) and depends_on(plans, near, seat) {
+      plans[seat] is :swap(_, _) | :visit(:distract, _)
+    }
+  }
+}
