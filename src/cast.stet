@@ -70,6 +70,15 @@ pub fn Cast.filled_to(self, player_count: Int) -> List<Role> {
 
 // Returns the roles in a random order, or refuses if they wouldn't make a game.
 pub fn Cast.deal(self, player_count: Int, edit rng: random.Rng) -> List<Role> {
+  claim if succeeds { 6 <= result.size <= 12 and result.size == player_count }
+  claim if succeeds { is_permutation(result, @filled_to(player_count)) }
+
+  // No match is decided before it begins.
+  claim if succeeds {
+    result.count(role => role.side == :culprit) < result.count(role => role.side == :honest)
+      and any role in result { role.side == :culprit and role.powers.has(:unlatch) }
+  }
+
   if not (min_players <= player_count <= max_seats) {
     fail refusal(
       "a match needs {min_players} to {max_seats} players, and there are {player_count}."

@@ -1,6 +1,8 @@
 // One match: its nights and days, who is still in, and who wins.
+part game_rules
+
 import ./cast { Role, Side }
-import ./night { Night, Plan, Power }
+import ./night { Night, Plan, Power, is_unlatched }
 import ./order { Seat, max_seats, seats }
 import ./vote { Ballot, beats_every_rival }
 import ./words { refusal }
@@ -38,6 +40,10 @@ pub type Game {
   // No plan or vote is carried over.
   claim @phase is :night or every plan in @plans { plan is none }
   claim @phase is :day or every ballot in @ballots { ballot is none }
+  // Every night, past or to come, is about these players.
+  claim every plan in @plans { (plan else :sleep).stays_within(@players.size) }
+  claim every round in @rounds { is_night_of(round.night, @players.size) }
+  claim every method { keeps_the_past(old self, self) }
 
 // Players are seated by name, so that nothing depends on who joined first.
 pub fn Game.new(names: [Text], roles: [Role]) -> Game {
@@ -70,6 +76,9 @@ pub fn Game.seats_in_play(self) -> List<Seat> {
 // If no culprit who can unlatch is still in, the first of the others takes that on, so that the
 // ponies are at risk for as long as the match lasts.
 pub fn Game.powers_of(self, seat: Seat) -> List<Power> {
+  claim every power: Power { result.has(power) == may_use(@players, seat, power) }
+  claim if @players[seat].role.side == :honest { result == @players[seat].role.powers }
+
   player = @players[seat]
   is_heir = @players.find_where(other => other.is_culprit_in_play()) == seat
     and not @players.any(other => other.is_culprit_in_play() and other.role.powers.has(:unlatch))
@@ -78,6 +87,8 @@ pub fn Game.powers_of(self, seat: Seat) -> List<Power> {
 
 // Finds a player whom a plan or a vote may name.
 pub fn Game.target(self, name: Str) -> Seat {
+  claim if succeeds { @players[result].name == name and @players[result].is_in }
+
   seat = @seat_of(name) else fail refusal("nobody in this match is called {name}.")
   if not @players[seat].is_in { fail refusal("{name} is out of the match.") }
   seat
@@ -94,6 +105,7 @@ pub fn Game.awaits(self, seat: Seat) -> Bool {
 
 // Records a player's plan, in place of any that they handed in earlier tonight.
 pub fn Game.hand_in(edit self, seat: Seat, plan: Plan) {
+  require plan.stays_within(@players.size)
   claim if fails { identical(self, old self) }
   claim if succeeds {
     identical(self, Game { ..old self, plans: (old @plans).with_item_at(seat, plan) })
@@ -104,6 +116,8 @@ pub fn Game.hand_in(edit self, seat: Seat, plan: Plan) {
     @players[seat].role.powers.has(power)
       or (power == :unlatch and @players[seat].role.side == :culprit)
   }
+
+  claim succeeds == is_fair_plan(old self, seat, plan)
 
   if not @players[seat].is_in { fail refusal("you are out of the match.") }
   if @phase is not :night { fail refusal("that has to wait for the night.") }
@@ -121,6 +135,12 @@ pub fn Game.hand_in(edit self, seat: Seat, plan: Plan) {
 
 // Records a player's vote, in place of any that they cast earlier today.
 pub fn Game.vote(edit self, seat: Seat, ballot: Ballot) {
+  claim succeeds == (@phase is :day and @players[seat].is_in)
+  claim if fails { identical(self, old self) }
+  claim if succeeds {
+    identical(self, Game { ..old self, ballots: (old @ballots).with_item_at(seat, ballot) })
+  }
+
   if not @players[seat].is_in { fail refusal("you are out of the match.") }
   if @phase is not :day { fail refusal("voting has to wait for the day.") }
   @ballots[seat] = ballot
@@ -138,6 +158,9 @@ pub fn Game.end_night(edit self) {
     player.is_in == ((old @players)[seat].is_in and not settled_night.opened_stalls().has(seat))
   }
 
+  claim @rounds[@rounds.size - 1].seats_in_play == (old self).seats_in_play()
+  claim is_due_phase(@players, :day, @phase)
+
   settled = night.resolve(@plans.map(plan => plan else :sleep))
   @plans = List.filled(@players.size, none)
   @rounds.push(Round { seats_in_play: @seats_in_play(), night: settled })
@@ -154,6 +177,20 @@ pub fn Game.end_day(edit self) -> Day {
   claim @players.size == old @players.size and every seat, player in @players {
     player.is_in == ((old @players)[seat].is_in and not beats_every_rival(counted, :against(seat)))
   }
+
+  // The record is of the votes that were cast, and of who went.
+  claim result.ballots == old @ballots
+    and @rounds.size == old @rounds.size
+    and @rounds[@rounds.size - 1].day == result
+  claim every seat: Seat {
+    (result.sent_home == seat) == beats_every_rival(counted, :against(seat))
+  }
+
+  claim is_due_phase(
+    @players,
+    if ends_in_three_quiet_rounds(@rounds) { :over(:draw) } else { :night },
+    @phase,
+  )
 
   sent_home = vote.sent_home(@seats_in_play().map(seat => @ballots[seat] else :nobody))
   day = Day { ballots: replace(edit @ballots, List.filled(@players.size, none)), sent_home }
@@ -175,11 +212,16 @@ fn winner(players: [Player]) -> Ending? {
 }
 
 fn Round.is_quiet(self) -> Bool {
+  claim result == put_nobody_out(self)
+
   @night.opened_stalls().is_empty() and @day?.sent_home is none
 }
 
 fn has_stalled(rounds: [Round]) -> Bool {
-  rounds.last_items(max_quiet_rounds).count(round => round.is_quiet()) == max_quiet_rounds
+  claim result == ends_in_three_quiet_rounds(rounds)
+
+  rounds.size >= max_quiet_rounds
+    and rounds.last_items(max_quiet_rounds).all(round => round.is_quiet())
 }
 
 // This is only here for its claim: it makes no difference which of two players types first.

@@ -1,0 +1,82 @@
+// A match's rules, as README.md gives them. Only claims use these, so keep them apart from the code
+// that they judge.
+part of game
+
+pub spec fn is_night_of(night: Night, player_count: Int) -> Bool {
+  night.plans.size == player_count and every plan in night.plans { plan.stays_within(player_count) }
+}
+
+// Nobody's name or role changes, nobody who is out comes back, and no night is rewritten.
+pub spec fn keeps_the_past(before: Game, after: Game) -> Bool {
+  if after.players.size != before.players.size or after.rounds.size < before.rounds.size {
+    return false
+  }
+
+  keeps_players = every seat, was in before.players {
+    after.players[seat].name == was.name
+      and after.players[seat].role == was.role
+      and (was.is_in or not after.players[seat].is_in)
+  }
+
+  keeps_players and every at, was in before.rounds {
+    after.rounds[at].night == was.night and after.rounds[at].seats_in_play == was.seats_in_play
+  }
+}
+
+spec fn is_active_culprit(players: [Player], seat: Int) -> Bool {
+  players.get(seat) is some(player) and player.is_in and player.role.side == :culprit
+}
+
+// A player has their role's powers, and the first culprit who is in may unlatch if none of them
+// can.
+pub spec fn may_use(players: [Player], seat: Int, power: Power) -> Bool {
+  player = players.get(seat) else return false
+  is_heir = is_active_culprit(players, seat) and every other, rival in players {
+    if is_active_culprit(players, other) { seat <= other and not rival.role.powers.has(:unlatch) }
+  }
+
+  player.role.powers.has(power) or (power == :unlatch and is_heir)
+}
+
+pub spec fn is_fair_plan(game: Game, seat: Seat, plan: Plan) -> Bool {
+  player = game.players.get(seat) else return false
+  game.phase is :night and player.is_in and match plan {
+    :sleep => true
+    :swap(first, second) => may_use(game.players, seat, :swap) and first != second
+    :visit(errand, sign) =>
+      may_use(game.players, seat, errand) and (sign != seat or errand == :watch)
+  }
+}
+
+// The honest win when no culprit is left, and the culprits when they are as many as the honest.
+pub spec fn is_due_phase(players: [Player], if_undecided: Phase, phase: Phase) -> Bool {
+  culprits = players.count(player => player.is_in and player.role.side == :culprit)
+  honest = players.count(player => player.is_in and player.role.side == :honest)
+  if culprits == 0 { return phase == :over(:honest_win) }
+  if culprits >= honest { return phase == :over(:culprits_win) }
+  phase == if_undecided
+}
+
+spec fn put_nobody_out(round: Round) -> Bool {
+  night = round.night
+  round.day?.sent_home is none and every stall: Seat {
+    not (stall < night.plans.size and is_unlatched(night.plans, night.outcomes, stall))
+  }
+}
+
+pub spec fn ends_in_three_quiet_rounds(rounds: [Round]) -> Bool {
+  rounds.size >= 3 and every at in rounds.size - 3..rounds.size { put_nobody_out(rounds[at]) }
+}
+
+// For as long as a culprit is in, some culprit who is in may unlatch.
+pub proof fn ponies_stay_at_risk(players: [Player]) {
+  claim if any seat in 0..players.size { is_active_culprit(players, seat) } {
+    any seat in 0..players.size {
+      is_active_culprit(players, seat) and may_use(players, seat, :unlatch)
+    }
+  }
+
+  if players.find_where(player => player.is_culprit_in_play()) is some(first) {
+    prove every seat in 0..first { not is_active_culprit(players, seat) }
+  }
+}
