@@ -48,6 +48,9 @@ pub type Game {
 // Players are seated by name, so that nothing depends on who joined first.
 pub fn Game.new(names: [Text], roles: [Role]) -> Game {
   require names.size == roles.size, names.size <= max_seats
+  claim every name in names {
+    any player in result.players { player.name == name }
+  }
 
   var players = List<Player>()
   for seat, name in names.sorted() { players.push(Player { name, role: roles[seat] }) }

@@ -6,8 +6,19 @@ import cli
 import net
 import tasks
 import server/listener
+import ./morning
+import ./narrator
+import ./room
 import ./state { Shared }
+import ./story
 import ./talk
+
+// A role, a prompt, a report or notes is only put into words for the member whom it's about.
+claim never uses narrator.secret_role except [room.Member.tell_role, room.Member.tell_notes]
+claim never uses narrator.prompt except [room.Member.prompt]
+claim never uses narrator.notes except [room.Member.tell_notes]
+claim never uses narrator.morning_report except [room.Member.report, room.Member.tell_notes]
+claim never uses morning.report_for except [narrator.morning_report, story.tell]
 
 data Options is cli.Cli {
   listen: net.Address,  // where players connect

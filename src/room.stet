@@ -1,5 +1,5 @@
 // A room is a group of friends, with the lines that each has yet to be sent.
-part room_play
+part room_play, room_secrets
 
 import codec
 import random
@@ -52,6 +52,16 @@ pub type Room {
   alarm: Alarm? = none,  // It's set while a match is on.
   last_disconnect: MonotonicTime = MonotonicTime.distant_past(),
 }
+  // Nobody shares a name, and a member's seat is the one with their name.
+  claim every at, member in @members {
+    every other in 0..at { @members[other].name != member.name }
+  }
+  claim every member in @members {
+    member.seat is none or (@game is some(game) and member.sits_in(game))
+  }
+  claim if @game is some(game) and game.phase is not :over(_) {
+    every member in @members { member.seat is not none }
+  }
 
 pub fn Room.new(code: Str, opener: u64) -> Room { Room { code, opener } }
 
@@ -107,7 +117,7 @@ pub fn Room.rejoin(edit self, key: Str, session: Session) {
   @members[at].session = session
   @mention("{@members[at].name} is back.")
   @announce_new_host(old_host)
-  if @running_game() is some(game) { @tell(at, narrator.prompt(game, @members[at].own_seat())) }
+  if @running_game() is some(game) { @members[at].prompt(game) }
 }
 
 // Someone who has a seat keeps it, so that they can come back to the match or to its story.
@@ -123,6 +133,8 @@ pub fn Room.disconnect(edit self, session: Session) {
 }
 
 fn Room.remove(edit self, at: Int) {
+  claim if not (old self).is_playing() { not @is_playing() }
+
   old_host = @host()
   member = @members.remove(at)
   @last_disconnect = Clock.monotonic()
@@ -143,7 +155,7 @@ pub fn Room.obey(edit self, session: Session, command: Command) {
     :whisper(text) => @whisper(at, text)
     :who => @tell(at, @roll_call())
     :roles => @tell(at, @describe_roles())
-    :notes => @tell(at, @notes(at))
+    :notes => @tell_notes(at)
     :story => @tell(at, @last_story())
     :powers => @tell(at, help.powers)
     :help => @tell(at, help.commands)

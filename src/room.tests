@@ -12,23 +12,27 @@ type Step =
   | all_vote(Who)
   | talk(Who)
   | look_around(Who)
+  | read_notes(Who)
   | cut_off(Who)
   | come_back(Who)
   | quit(Who)
   | run_out_of_time
 
-// A match in which everyone has every power, with all that each player has been sent.
-type Scene { room: Room, heard: List<Text> }
-
-fn Scene.new(joining: [Who], culprits: [Who]) -> Scene {
-  var room = Room("code", 0)
-  for who in joining { room.join(names[who], Session(who)) }
-  roles = List.filled_by(names.size, who => Role {
+// Gives everyone every power.
+fn all_powerful(culprits: [Who]) -> List<Role> {
+  List.filled_by(names.size, who => Role {
     name: if culprits.has(who) { "Thief" } else { "Rider" },
     side: if culprits.has(who) { :culprit } else { :honest },
     powers: copy Power.all,
   })
+}
 
+// A match, with all that each player has been sent.
+type Scene { room: Room, heard: List<Text> }
+
+fn Scene.new(joining: [Who], roles: [Role]) -> Scene {
+  var room = Room("code", 0)
+  for who in joining { room.join(names[who], Session(who)) }
   for edit member in room.members { _ = member.outbox.drain() }
   room.begin(Game(room.members.map(member => member.name), roles))
 
@@ -60,6 +64,7 @@ fn Scene.take_step(edit self, step: Step) {
     :look_around(who) => {
       for command in [Command.who, :roles, :story] { @send(who, command) }
     }
+    :read_notes(who) => @send(who, :notes)
     :cut_off(who) => @room.disconnect(Session(who))
     :come_back(who) => {
       member = @room.members.first_where(member => member.name == names[who]) else return
@@ -79,7 +84,7 @@ const everyone: List<Who> = [0, 1, 2, 3, 4, 5, 6]
 test "whatever happens, each player who stays gets one report a night, and then the story" (
   steps: List<Step>,
 ) {
-  var scene = Scene(everyone, [0, 3])
+  var scene = Scene(everyone, all_powerful([0, 3]))
   for step in steps { scene.take_step(step) }
   while scene.room.is_playing() { scene.take_step(:run_out_of_time) }
   for who in everyone { scene.take_step(:come_back(who)) }
@@ -104,7 +109,7 @@ test "the order of joining and of typing changes nothing that anyone is told" (
   rng.shuffle(edit shuffled)
 
   heard = [everyone, shuffled].map(order => {
-    var scene = Scene(order, [0, 3])
+    var scene = Scene(order, all_powerful([0, 3]))
     for who in order {
       (errand, first, second) = moves[who]
       scene.take_step(
@@ -123,7 +128,7 @@ test "the order of joining and of typing changes nothing that anyone is told" (
 // and nobody stirs. No pony gets out and nobody is sent home, so Gus shouldn't be able to tell
 // which.
 test "a bystander learns nothing of the roles, the plans or the findings" (steps: List<Step>) {
-  var busy = Scene(everyone, [0, 1]), quiet = Scene(everyone, [2, 3])
+  var busy = Scene(everyone, all_powerful([0, 1])), quiet = Scene(everyone, all_powerful([2, 3]))
   for step in steps {
     match step {
       :visit(who, errand, _) if who != 6 and errand != :unlatch => busy.take_step(step)
@@ -146,4 +151,57 @@ test "a member who has stopped reading is dropped at the next start" {
   room.tell(6, "x".repeat(max_backlog_size))
   room.obey(Session(0), :set_up(:start))
   expect room.game?.names() == names[..6]
+}
+
+// Everyone has a role of their own, so that one player's secrets can't pass for another's.
+fn distinct_roles() -> List<Role> {
+  List.filled_by(names.size, who => Role {
+    name: "{Power.all[who].name}er",
+    side: if who == 0 { :culprit } else { :honest },
+    powers: [Power.all[who]],
+  })
+}
+
+// Returns just what the step causes each player to be sent.
+fn Scene.replies_to(edit self, step: Step) -> List<Text> {
+  @heard = List.filled(names.size, "")
+  @take_step(step)
+  @heard
+}
+
+// Nobody's place in the order of joining is their seat.
+const jumbled: List<Who> = [3, 0, 6, 1, 5, 2, 4]
+
+test "notes are the asker's own, and go to nobody else" {
+  var scene = Scene(jumbled, distinct_roles())
+  scene.take_step(:visit(1, :guard, 2))
+  scene.take_step(:visit(6, :search, 0))
+  scene.take_step(:run_out_of_time)
+
+  (who, notes) = each(
+    (0, "(culprit, unlatch). You work alone.\n  Report 1: You slept soundly."),
+    (
+      1,
+      "(honest, guard). Find the culprits, and vote them home.\n  Report 1: You guarded the stall marked Cat. Nobody tried the latch.",
+    ),
+    (
+      6,
+      "(honest, search). Find the culprits, and vote them home.\n  Report 1: You searched the stall marked Ann. It belongs to a culprit.",
+    ),
+  )
+
+  expect scene.replies_to(:read_notes(who)) == everyone.map(other => {
+    if other == who { "Your role: {distinct_roles()[who].name} {notes}\n" } else { "" }
+  })
+}
+
+test "whoever comes back at night is offered their own powers" {
+  var scene = Scene(jumbled, distinct_roles())
+  who = each(0, 1, 2, 4, 5, 6)
+  scene.take_step(:cut_off(who))
+  for other, reply in scene.replies_to(:come_back(who)) {
+    offers = reply.lines().filter_map(line => line.cut_text(". Type ").1)
+    expect offers.join("\n")
+      == if other == who { "\"{Power.all[who].name} NAME\" or \"sleep\"." } else { "" }
+  }
 }

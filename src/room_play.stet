@@ -19,10 +19,14 @@ fn Room.start(edit self) {
 }
 
 fn Room.begin(edit self, take game: Game) {
+  proved require every member in @members {
+    any player in game.players { player.name == member.name }
+  }
+
   for edit member in @members {
     member.seat = game.seat_of(member.name)
     member.tell(narrator.opening(game))
-    member.tell(narrator.secret_role(game, member.own_seat()))
+    member.tell_role(game)
   }
 
   @game = game
@@ -59,6 +63,8 @@ fn plan_of(game: Game, intent: Intent) -> Plan {
 
 // Those who are away are waited for until the deadline, but those who have quit aren't.
 fn Room.advance_if_ready(edit self) {
+  claim if not (old self).is_playing() { identical(self, old self) }
+
   while @running_game() is some(game)
       and not @members.any(member => game.awaits(member.own_seat())) {
     @advance()
@@ -66,14 +72,16 @@ fn Room.advance_if_ready(edit self) {
 }
 
 fn Room.advance(edit self) {
+  require @is_playing()
+
   edit game = @game else panic("there is no match to advance")
   match game.phase {
     :night => {
       game.end_night()
-      number = game.rounds.size
-      news = narrator.dawn(game, game.rounds[number - 1])
+      news = narrator.dawn(game, game.rounds[game.rounds.size - 1])
       for edit member in @members {
-        member.tell("\n{news}\n{narrator.morning_report(game, number, member.own_seat())}")
+        member.tell("\n{news}")
+        member.report(game)
       }
     }
     :day => {
@@ -87,8 +95,14 @@ fn Room.advance(edit self) {
 }
 
 fn Room.announce_phase(edit self) {
+  proved require every member in @members { member.seat is not none }
+
   game = @game else panic("there is no match to announce")
-  for edit member in @members { member.tell("\n{narrator.prompt(game, member.own_seat())}") }
+  for edit member in @members {
+    member.tell("")
+    member.prompt(game)
+  }
+
   match game.phase {
     :night => @start_clock(@night_length)
     :day => @start_clock(@day_length)
@@ -120,9 +134,9 @@ pub fn Room.tick(edit self, now: MonotonicTime) {
   @advance_if_ready()
 }
 
-fn Room.notes(self, at: Int) -> Text {
-  seat = @members[at].seat else fail refusal("you haven't played here yet.")
-  narrator.notes(@game else panic("a seat is in a match"), seat)
+fn Room.tell_notes(edit self, at: Int) {
+  if @members[at].seat is none { fail refusal("you haven't played here yet.") }
+  @members[at].tell_notes(@game else panic("a seat is in a match"))
 }
 
 fn Room.last_story(self) -> Text {

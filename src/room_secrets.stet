@@ -1,0 +1,49 @@
+// What the referee tells one player alone. Each method takes the seat and the outbox from the same
+// member, and main.stet claims that nothing else words these secrets.
+part of room
+
+// The member's seat is the one with their name.
+spec fn Member.sits_in(self, game: Game) -> Bool {
+  @seat is some(seat) and seat < game.players.size and game.players[seat].name == @name
+}
+
+// The member has been told just this, and nothing else about them has changed.
+spec fn was_told(before: Member, after: Member, news: Str) -> Bool {
+  is_same_member(before, after) and after.outbox.text == before.outbox.text + news + "\n"
+}
+
+spec fn is_same_member(before: Member, after: Member) -> Bool {
+  after.name == before.name
+    and after.key == before.key
+    and after.session == before.session
+    and after.seat == before.seat
+}
+
+fn Member.tell_role(edit self, game: Game) {
+  proved require @sits_in(game)
+  claim was_told(old self, self, narrator.secret_role(game, @own_seat()))
+
+  @tell(narrator.secret_role(game, @own_seat()))
+}
+
+fn Member.prompt(edit self, game: Game) {
+  proved require @sits_in(game)
+  claim was_told(old self, self, narrator.prompt(game, @own_seat()))
+
+  @tell(narrator.prompt(game, @own_seat()))
+}
+
+// Gives the report of the latest night.
+fn Member.report(edit self, game: Game) {
+  proved require @sits_in(game)
+  claim was_told(old self, self, narrator.morning_report(game, game.rounds.size, @own_seat()))
+
+  @tell(narrator.morning_report(game, game.rounds.size, @own_seat()))
+}
+
+fn Member.tell_notes(edit self, game: Game) {
+  proved require @sits_in(game)
+  claim was_told(old self, self, narrator.notes(game, @own_seat()))
+
+  @tell(narrator.notes(game, @own_seat()))
+}
