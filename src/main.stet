@@ -6,6 +6,7 @@ import cli
 import net
 import tasks
 import server/listener
+import ./game
 import ./morning
 import ./narrator
 import ./room
@@ -19,6 +20,10 @@ claim never uses narrator.prompt except [room.Member.prompt]
 claim never uses narrator.notes except [room.Member.tell_notes]
 claim never uses narrator.morning_report except [room.Member.report, room.Member.tell_notes]
 claim never uses morning.report_for except [narrator.morning_report, story.tell]
+
+// No night ends without its reports, and no report is sent at any other time, except in notes.
+claim never uses game.Game.end_night except [room.Room.end_night]
+claim never uses room.Member.report except [room.Room.end_night]
 
 data Options is cli.Cli {
   listen: net.Address,  // where players connect

@@ -75,6 +75,15 @@ pub fn dawn(game: Game, round: Round) -> Text {
 
 // `number` counts the nights from 1.
 pub fn morning_report(game: Game, number: Int, seat: Seat) -> Text {
+  require 1 <= number <= game.rounds.size, seat < game.players.size
+  claim never panics
+
+  // Whoever was in that night is told their own report of it, and nothing else.
+  claim if game.rounds[number - 1].seats_in_play.has(seat) {
+    result
+      == "Report {number}: {morning.report_for(game.rounds[number - 1].night, game.sides(), seat).describe(game.names())}"
+  }
+
   round = game.rounds[number - 1]
   if not round.seats_in_play.has(seat) { return "Report {number}: You were out of the match." }
   report = morning.report_for(round.night, game.sides(), seat)

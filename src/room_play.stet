@@ -76,14 +76,7 @@ fn Room.advance(edit self) {
 
   edit game = @game else panic("there is no match to advance")
   match game.phase {
-    :night => {
-      game.end_night()
-      news = narrator.dawn(game, game.rounds[game.rounds.size - 1])
-      for edit member in @members {
-        member.tell("\n{news}")
-        member.report(game)
-      }
-    }
+    :night => @end_night()
     :day => {
       day = game.end_day()
       @tell_everyone("\n{narrator.dusk(game, day)}")
@@ -92,6 +85,31 @@ fn Room.advance(edit self) {
   }
 
   @announce_phase()
+}
+
+fn Room.end_night(edit self) {
+  require @game?.phase == :night
+
+  // One night ends, and each member, whether here or away, is sent its news and one report of it.
+  claim @game is some(game) and old @game is some(was) and game.rounds.size == was.rounds.size + 1
+  claim @members.size == old @members.size and every member in @members { member.seat is not none }
+  claim if @game is some(game) {
+    every at, member in @members {
+      was_told(
+        (old @members)[at],
+        member,
+        "\n{narrator.dawn(game, game.rounds[game.rounds.size - 1])}\n{narrator.morning_report(game, game.rounds.size, member.own_seat())}",
+      )
+    }
+  }
+
+  edit game = @game else panic("it is night")
+  game.end_night()
+  news = narrator.dawn(game, game.rounds[game.rounds.size - 1])
+  for edit member in @members {
+    member.tell("\n{news}")
+    member.report(game)
+  }
 }
 
 fn Room.announce_phase(edit self) {
