@@ -25,6 +25,10 @@ claim never uses morning.report_for except [narrator.morning_report, story.tell]
 claim never uses game.Game.end_night except [room.Room.end_night]
 claim never uses room.Member.report except [room.Room.end_night]
 
+// Nor does a match end without its story.
+claim never uses game.Game.end_day except [room.Room.advance]
+claim never uses room.Room.end_night except [room.Room.advance]
+
 data Options is cli.Cli {
   listen: net.Address,  // where players connect
 }

@@ -62,6 +62,8 @@ pub type Room {
   claim if @game is some(game) and game.phase is not :over(_) {
     every member in @members { member.seat is not none }
   }
+  // What is waiting for a member stays there until it's taken. `join` has its own claim.
+  claim every method except [take_outbox, join] { loses_no_news(old @members, @members) }
 
 pub fn Room.new(code: Str, opener: u64) -> Room { Room { code, opener } }
 
@@ -88,6 +90,9 @@ fn Room.mention(edit self, text: Str) {
 }
 
 pub fn Room.join(edit self, name: Str, session: Session) {
+  claim if (old self).is_playing() { fails and identical(self, old self) }
+  claim loses_no_news(old @members, @members.filter(member => member.name != name))
+
   if @is_playing() { fail refusal("that room is in the middle of a match.") }
 
   // Between matches, someone who is away gives up their name or their place if it's wanted.
@@ -111,6 +116,13 @@ pub fn Room.join(edit self, name: Str, session: Session) {
 
 // This also takes the place of a connection that the server hasn't yet found to be dead.
 pub fn Room.rejoin(edit self, key: Str, session: Session) {
+  // Only a member's own key gets their place.
+  claim succeeds == any member in old @members { member.key == key }
+  claim @members.size == old @members.size and every at, member in @members {
+    member.session == (old @members)[at].session
+      or (member.key == key and member.session == session)
+  }
+
   at = @members.find_where(member => sha256.constant_time_eq(member.key, key))
     else fail refusal("that key doesn't fit.")
   old_host = @host()
@@ -237,5 +249,20 @@ pub fn Room.has_news(self, session: Session) -> Bool {
 
 // Returns none if the session has lost its place.
 pub fn Room.take_outbox(edit self, session: Session) -> Text? {
+  // A connection gets all that is waiting for its own member, once, and no other outbox is touched.
+  claim (result is not none) == any member in old @members { member.session == session }
+  claim @members.size == old @members.size and every at, member in @members {
+    is_same_member((old @members)[at], member)
+      and (member.session == session or member.outbox == (old @members)[at].outbox)
+  }
+
+  claim if result is some(text) {
+    any at, member in @members {
+      member.session == session
+        and text == (old @members)[at].outbox.text
+        and member.outbox.text.is_empty()
+    }
+  }
+
   @members[try @find(session)].outbox.drain()
 }

@@ -73,6 +73,7 @@ fn Room.advance_if_ready(edit self) {
 
 fn Room.advance(edit self) {
   require @is_playing()
+  claim has_told_any_story(self)
 
   edit game = @game else panic("there is no match to advance")
   match game.phase {
@@ -114,6 +115,8 @@ fn Room.end_night(edit self) {
 
 fn Room.announce_phase(edit self) {
   proved require every member in @members { member.seat is not none }
+  claim identical(@game, old @game)
+  claim has_told_any_story(self)
 
   game = @game else panic("there is no match to announce")
   for edit member in @members {
@@ -126,9 +129,22 @@ fn Room.announce_phase(edit self) {
     :day => @start_clock(@day_length)
     :over(_) => {
       @alarm = none
-      @tell_everyone("\n{story.tell(game)}\n\nThe host can type \"start\" to play again.")
+      @tell_everyone(closing(game))
     }
   }
+}
+
+fn closing(game: Game) -> Text {
+  proved require game.phase is :over(_)
+
+  "\n{story.tell(game)}\n\nThe host can type \"start\" to play again."
+}
+
+// If the match is over, its story is the last thing that each member was told.
+spec fn has_told_any_story(room: Room) -> Bool {
+  game = room.game else return true
+  game.phase is not :over(_)
+    or every member in room.members { member.outbox.text.ends_with(closing(game) + "\n") }
 }
 
 fn Room.start_clock(edit self, length: Duration) {

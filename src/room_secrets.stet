@@ -19,6 +19,14 @@ spec fn is_same_member(before: Member, after: Member) -> Bool {
     and after.seat == before.seat
 }
 
+spec fn loses_no_news(before: [Member], after: [Member]) -> Bool {
+  every member in after {
+    any was in before {
+      was.name == member.name and member.outbox.text.starts_with(was.outbox.text)
+    }
+  }
+}
+
 fn Member.tell_role(edit self, game: Game) {
   proved require @sits_in(game)
   claim was_told(old self, self, narrator.secret_role(game, @own_seat()))
