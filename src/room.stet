@@ -161,6 +161,30 @@ fn Room.announce_new_host(edit self, old_host: Text?) {
 
 // Carries out a member's command. If it's refused, the caller has to drop this draft of the room.
 pub fn Room.obey(edit self, session: Session, command: Command) {
+  spec sender = (old @members).first_where(member => member.session == session)
+
+  // Nobody else hears a question or its answer, or a plan that doesn't end the night.
+  claim if command is :who | :roles | :notes | :story | :powers | :help {
+    only_sender_heard(old self, self, session)
+  }
+
+  claim if command is :play(:plan(_)) and @game?.rounds.size == old @game?.rounds.size {
+    only_sender_heard(old self, self, session)
+  }
+
+  // Only the culprits who are in hear a whisper.
+  claim if command is :whisper(_) {
+    unheard_except(old self, self, player => player.is_in and player.role.side == :culprit)
+  }
+
+  // Short of quitting, someone who is out can't touch the match or be heard by anyone who is in.
+  claim if (old self).is_playing()
+      and sender is some(member)
+      and is_out(old self, member)
+      and command is not :quit {
+    identical(@game, old @game) and unheard_except(old self, self, player => not player.is_in)
+  }
+
   at = @find(session) else return
   match command {
     :say(text) => @say(at, text)

@@ -34,6 +34,13 @@ fn Room.begin(edit self, take game: Game) {
 }
 
 fn Room.play(edit self, at: Int, move: Move) {
+  require 0 <= at < @members.size
+  claim if is_out(old self, (old @members)[at]) { fails and identical(self, old self) }
+  claim if move is :plan(_) and @game?.rounds.size == old @game?.rounds.size {
+    @members.size == old @members.size
+      and every other, was in old @members { other == at or @members[other].outbox == was.outbox }
+  }
+
   if not @is_playing() { fail refusal("no match is being played.") }
   edit game = @game else panic("a match is being played")
   seat = @members[at].own_seat()
@@ -64,6 +71,9 @@ fn plan_of(game: Game, intent: Intent) -> Plan {
 // Those who are away are waited for until the deadline, but those who have quit aren't.
 fn Room.advance_if_ready(edit self) {
   claim if not (old self).is_playing() { identical(self, old self) }
+  claim if old @game?.phase == :night and @game?.rounds.size == old @game?.rounds.size {
+    identical(self, old self)
+  }
 
   while @running_game() is some(game)
       and not @members.any(member => game.awaits(member.own_seat())) {
@@ -181,6 +191,11 @@ fn Room.last_story(self) -> Text {
 
 // Those who are out can only be heard by each other, since they may know too much.
 fn Room.say(edit self, at: Int, text: Str) {
+  require 0 <= at < @members.size
+  claim if (old self).is_playing() and is_out(old self, (old @members)[at]) {
+    unheard_except(old self, self, player => not player.is_in)
+  }
+
   name = @members[at].name
   game = @running_game() else return @mention("<{name}> {text}")
   if game.players[@members[at].own_seat()].is_in {
@@ -192,6 +207,10 @@ fn Room.say(edit self, at: Int, text: Str) {
 }
 
 fn Room.whisper(edit self, at: Int, text: Str) {
+  require 0 <= at < @members.size
+  claim unheard_except(old self, self, player => player.is_in and player.role.side == :culprit)
+  claim if is_out(old self, (old @members)[at]) { identical(self, old self) }
+
   game = @running_game() else fail refusal("no match is being played.")
   speaker = game.players[@members[at].own_seat()]
   if not speaker.is_culprit_in_play() {
@@ -202,6 +221,8 @@ fn Room.whisper(edit self, at: Int, text: Str) {
 }
 
 fn Room.mention_to(edit self, should_hear: fn(Player) -> Bool, text: Str) {
+  claim unheard_except(old self, self, should_hear)
+
   game = @game else panic("there are no players to tell")
   for edit member in @members {
     if should_hear(game.players[member.own_seat()]) { member.outbox.add_chatter(text) }

@@ -27,6 +27,27 @@ spec fn loses_no_news(before: [Member], after: [Member]) -> Bool {
   }
 }
 
+spec fn only_sender_heard(before: Room, after: Room, session: Session) -> Bool {
+  after.members.size == before.members.size and every at, was in before.members {
+    was.session == session or after.members[at].outbox == was.outbox
+  }
+}
+
+spec fn player_of(room: Room, member: Member) -> Player? {
+  (try room.game).players.get(try member.seat)
+}
+
+spec fn is_out(room: Room, member: Member) -> Bool {
+  player_of(room, member) is some(player) and not player.is_in
+}
+
+spec fn unheard_except(before: Room, after: Room, may_hear: fn(Player) -> Bool) -> Bool {
+  after.members.size == before.members.size and every at, was in before.members {
+    (player_of(before, was) is some(player) and may_hear(player))
+      or after.members[at].outbox == was.outbox
+  }
+}
+
 fn Member.tell_role(edit self, game: Game) {
   proved require @sits_in(game)
   claim was_told(old self, self, narrator.secret_role(game, @own_seat()))
