@@ -10,6 +10,7 @@ import ./game
 import ./morning
 import ./narrator
 import ./room
+import ./secrecy
 import ./state { Shared }
 import ./story
 import ./talk

@@ -1,10 +1,10 @@
 // Words what happens during a match. A function that takes a seat is for that player's eyes only,
 // and the others say just what everyone may know.
-import ./cast
+import ./cast { Side }
 import ./game { Day, Ending, Game, Player, Round, max_quiet_rounds }
 import ./morning
 import ./night { Plan, Power }
-import ./order { Seat }
+import ./order { Seat, seats }
 import ./vote { Ballot }
 import ./words { listed }
 
@@ -21,10 +21,18 @@ pub fn secret_role(game: Game, seat: Seat) -> Text {
   text = "Your role: {me.role.describe()}."
   if me.role.side == :honest { return "{text} Find the culprits, and vote them home." }
 
-  allies = game.players.filter(player => player.role.side == :culprit and player.name != me.name)
+  allies = other_culprits(game.names(), game.sides(), seat)
   if allies.is_empty() { return "{text} You work alone." }
-  "{text} You can \"whisper\" to {listed(allies.map(ally => ally.name))}, on your side."
+  "{text} You can \"whisper\" to {listed(allies)}, on your side."
 }
+
+fn other_culprits(names: [Text], sides: [Side], seat: Seat) -> List<Text> {
+  seats(names.size)
+    .filter(other => other != seat and sides[other] == :culprit)
+    .map(other => names[other])
+}
+
+fn names_at(names: [Text], chosen: [Seat]) -> Text { listed(chosen.map(seat => names[seat])) }
 
 fn usage(power: Power) -> Text {
   if power == :swap { "\"swap NAME NAME\"" } else { "\"{power.name} NAME\"" }
@@ -43,7 +51,7 @@ pub fn prompt(game: Game, seat: Seat) -> Text {
     :over(ending) => return verdict(ending)
   }
 
-  in_play = listed(game.seats_in_play().map(other => game.players[other].name))
+  in_play = names_at(game.names(), game.seats_in_play())
   "{time}, with {in_play}. {if me.is_in { advice } else { "You are out, but you can listen." }}"
 }
 
@@ -64,7 +72,10 @@ fn unmasked(player: Player) -> Text { "{player.name}'s role was {player.role.des
 
 // The news of a night, which is the same for everyone.
 pub fn dawn(game: Game, round: Round) -> Text {
-  losers = round.night.opened_stalls().map(stall => game.players[stall])
+  describe_losses(round.night.opened_stalls().map(stall => game.players[stall]))
+}
+
+fn describe_losses(losers: [Player]) -> Text {
   if losers.is_empty() { return "The sun is up, and every pony is in its stall." }
   losers
     .map(
@@ -97,24 +108,28 @@ pub fn notes(game: Game, seat: Seat) -> Text {
   text
 }
 
-pub fn choice(game: Game, ballot: Ballot) -> Text {
+pub fn choice(names: [Text], ballot: Ballot) -> Text {
   match ballot {
     :nobody => "nobody"
-    :against(seat) => game.players[seat].name
+    :against(seat) => names[seat]
   }
 }
 
-pub fn dusk(game: Game, day: Day) -> Text {
+fn describe_votes(names: [Text], ballots: [Ballot?]) -> Text {
   var voters = Map<Text, List<Text>>()
-  for seat, ballot in day.ballots {
-    voters.get_or_insert(choice(game, ballot else continue), []).push(game.players[seat].name)
+  for seat, ballot in ballots {
+    voters.get_or_insert(choice(names, ballot else continue), []).push(names[seat])
   }
 
   tally = voters.entry_list()
     .sorted_by(entry => -entry.value.size)
     .map(entry => "{entry.value.size} for {entry.key} ({listed(entry.value)})")
     .join(", ")
-  count = if voters.is_empty() { "No votes were cast." } else { "Votes: {tally}." }
+  if voters.is_empty() { "No votes were cast." } else { "Votes: {tally}." }
+}
+
+pub fn dusk(game: Game, day: Day) -> Text {
+  count = describe_votes(game.names(), day.ballots)
   seat = day.sent_home else return "{count}\nNobody is sent home."
   "{count}\n{game.players[seat].name} is sent home. {unmasked(game.players[seat])}"
 }

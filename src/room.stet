@@ -241,7 +241,7 @@ fn Room.roll_call(self) -> Text {
       seat = member.own_seat()
       if not game.players[seat].is_in { facts.push("out") }
       if game.ballots[seat] is some(ballot) {
-        facts.push("voting for {narrator.choice(game, ballot)}")
+        facts.push("voting for {narrator.choice(game.names(), ballot)}")
       }
     }
 

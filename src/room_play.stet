@@ -53,7 +53,7 @@ fn Room.play(edit self, at: Int, move: Move) {
     :vote(name) => {
       ballot: Ballot = if name is some(chosen) { :against(game.target(chosen)) } else { :nobody }
       game.vote(seat, ballot)
-      @mention("{@members[at].name} votes for {narrator.choice(game, ballot)}.")
+      @mention("{@members[at].name} votes for {narrator.choice(game.names(), ballot)}.")
     }
   }
 

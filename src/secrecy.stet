@@ -1,0 +1,94 @@
+// Proves that what the referee says to a player, or to everyone, can't depend on a secret. Each
+// proof words two matches that differ only in their secrets, and finds the words the same. Nothing
+// calls this code.
+import ./game { Day, Game, Player, Round }
+import ./narrator
+import ./night { Plan }
+import ./order { Seat }
+
+// What everyone knows. Tonight's plans, the past nights and the roles of those who are in may
+// differ.
+spec fn look_alike(a: Game, b: Game) -> Bool {
+  if a.phase != b.phase or a.rounds.size != b.rounds.size or a.players.size != b.players.size {
+    return false
+  }
+
+  every seat, player in a.players {
+    twin = b.players[seat]
+    twin.name == player.name
+      and twin.is_in == player.is_in
+      and (player.is_in or twin.role == player.role)
+  }
+}
+
+spec fn has_unlatcher(game: Game) -> Bool {
+  any player in game.players {
+    player.is_in and player.role.side == :culprit and player.role.powers.has(:unlatch)
+  }
+}
+
+// A player also knows their own role. A culprit knows who the others are, and whether any can
+// unlatch.
+spec fn look_alike_to(a: Game, b: Game, viewer: Seat) -> Bool {
+  if not look_alike(a, b) or viewer >= a.players.size { return false }
+  role = a.players[viewer].role
+  has_same_sides = every seat, player in a.players { b.players[seat].role.side == player.role.side }
+  b.players[viewer].role == role
+    and (role.side == :honest or (has_same_sides and has_unlatcher(a) == has_unlatcher(b)))
+}
+
+pub proof fn role_keeps_secrets(a: Game, b: Game, viewer: Seat) {
+  require look_alike_to(a, b, viewer)
+  claim narrator.secret_role(a, viewer) == narrator.secret_role(b, viewer)
+
+  prove a.names() == b.names()
+  prove if a.players[viewer].role.side == :culprit { a.sides() == b.sides() }
+}
+
+pub proof fn prompt_keeps_secrets(a: Game, b: Game, viewer: Seat) {
+  require look_alike_to(a, b, viewer)
+  claim narrator.prompt(a, viewer) == narrator.prompt(b, viewer)
+
+  prove a.names() == b.names()
+  prove a.seats_in_play() == b.seats_in_play()
+  prove a.powers_of(viewer) == b.powers_of(viewer)
+}
+
+// The news says whose ponies got out, and nothing else of the night.
+pub proof fn dawn_keeps_secrets(a: Game, b: Game, a_round: Round, b_round: Round) {
+  require look_alike(a, b), a_round.night.opened_stalls() == b_round.night.opened_stalls()
+  require every stall in a_round.night.opened_stalls() {
+    stall < a.players.size and not a.players[stall].is_in
+  }
+
+  claim if narrator.dawn(a, a_round) returns a_news and narrator.dawn(b, b_round) returns b_news {
+    a_news == b_news
+  }
+
+  opened = a_round.night.opened_stalls()
+  prove opened.map(stall => a.players[stall]) == opened.map(stall => b.players[stall])
+}
+
+pub proof fn dusk_keeps_secrets(a: Game, b: Game, day: Day) {
+  require look_alike(a, b), day.ballots.size == a.players.size
+  require every ballot in day.ballots {
+    if ballot is some(:against(seat)) { seat < a.players.size }
+  }
+
+  require if day.sent_home is some(seat) { seat < a.players.size and not a.players[seat].is_in }
+  claim narrator.dusk(a, day) == narrator.dusk(b, day)
+
+  prove a.names() == b.names()
+}
+
+fn reply_to(game: Game, seat: Seat, plan: Plan) -> Text {
+  var draft = game
+  draft.hand_in(seat, plan) catch refused { return refused.reason }
+  narrator.intention(draft, plan)
+}
+
+// Nothing can be learned by trying plans, to see which are refused.
+pub proof fn refusals_keep_secrets(a: Game, b: Game, viewer: Seat, plan: Plan) {
+  require look_alike_to(a, b, viewer)
+  claim reply_to(a, viewer, plan) == reply_to(b, viewer, plan)
+}
