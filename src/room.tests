@@ -1,4 +1,6 @@
-import ./cast { Role }
+import ./cast { Role, Side }
+import ./game { Day, Phase }
+import ./morning { Report }
 import ./night { Errand, Power }
 
 const names: List<Text> = ["Ann", "Bob", "Cat", "Dan", "Eve", "Fay", "Gus"]
@@ -204,4 +206,118 @@ test "whoever comes back at night is offered their own powers" {
     expect offers.join("\n")
       == if other == who { "\"{Power.all[who].name} NAME\" or \"sleep\"." } else { "" }
   }
+}
+
+const mixed_roles: List<Role> = [
+  Role { name: "Thief", side: :culprit, powers: [:unlatch, :swap] },
+  Role { name: "Mole", side: :culprit, powers: [:distract, :follow] },
+  Role { name: "Vet", side: :honest, powers: [:guard, :watch] },
+  Role { name: "Inspector", side: :honest, powers: [:search] },
+  Role { name: "Joker", side: :honest, powers: [:swap, :distract] },
+  Role { name: "Tracker", side: :honest, powers: [:follow] },
+  Role { name: "Rider", side: :honest },
+]
+
+// All that the rules let one player know of a match that is still on, besides what people say.
+data Knowledge {
+  phase: Phase,
+  role: Role,
+  powers: List<Power>,
+  sides: List<Side>,
+  unmasked: List<Player>,
+  rounds: List<(List<Seat>, Report, Day?)>,
+}
+
+fn Scene.knowledge(self, who: Who) -> Knowledge? {
+  game = try @room.running_game()
+  role = game.players[who].role
+  Knowledge {
+    phase: game.phase,
+    role,
+    powers: game.powers_of(who),
+    sides: if role.side == :culprit { game.sides() } else { [] },
+    unmasked: game.players.filter(player => not player.is_in),
+    rounds: game.rounds.map(round => {
+      (round.night.opened_stalls(), morning.report_for(round.night, game.sides(), who), round.day)
+    }),
+  }
+}
+
+fn anyone(edit rng: random.Rng) -> Who { rng.below(names.size) }
+
+fn any_plan(who: Who, powers: [Power], edit rng: random.Rng) -> Step {
+  power = rng.choice(powers) else Power.watch
+  first = anyone(edit rng)
+  if power == :swap { :swap(who, first, anyone(edit rng)) } else { :visit(who, power, first) }
+}
+
+fn any_step(who: Who, edit rng: random.Rng) -> Step {
+  match rng.below(40) {
+    0..=7 => any_plan(who, Power.all, edit rng)
+    8..=13 => :vote(who, anyone(edit rng))
+    14 => :all_vote(who)
+    15..=19 => :talk(who)
+    20..=24 => :look_around(who)
+    25..=29 => :read_notes(who)
+    30..=31 => :cut_off(who)
+    32..=35 => :come_back(who)
+    36 => :quit(who)
+    else => :run_out_of_time
+  }
+}
+
+// Plays two matches side by side, in which two players have traded roles and some have other plans.
+// For as long as the rules let a player know nothing that tells the two apart, they have to be sent
+// the very same lines. Returns the phases in which that was checked after someone had gone out.
+fn play_twin_matches(seed: Int) -> Set<Phase> {
+  var rng = random.new(seed), joining = everyone, roles = mixed_roles
+  rng.shuffle(edit joining)
+  rng.shuffle(edit roles)
+  var traded = copy roles
+  traded.swap(anyone(edit rng), anyone(edit rng))
+
+  var real = Scene(joining, roles), twin = Scene(joining, traded)
+  var in_the_dark = everyone, late_phases = Set<Phase>()
+  while not in_the_dark.is_empty() {
+    in_the_dark.retain(who => real.knowledge(who) is some(known) and twin.knowledge(who) == known)
+    for who in in_the_dark {
+      expect real.heard[who] == twin.heard[who]
+      if real.knowledge(who) is some(known) and not known.unmasked.is_empty() {
+        late_phases.add(known.phase)
+      }
+    }
+
+    who = anyone(edit rng)
+    match rng.below(12) {
+      0 => {
+        real.take_step(any_plan(who, roles[who].powers, edit rng))
+        twin.take_step(any_plan(who, traded[who].powers, edit rng))
+        in_the_dark.retain(other => other != who)
+      }
+      1 => {
+        // Everyone tries it, so that the pony gets out whoever has the power.
+        for thief in everyone {
+          real.take_step(:visit(thief, :unlatch, who))
+          twin.take_step(:visit(thief, :unlatch, who))
+        }
+      }
+      else => {
+        step = any_step(who, edit rng)
+        real.take_step(step)
+        twin.take_step(step)
+      }
+    }
+  }
+
+  late_phases
+}
+
+test "nobody is sent anything that depends on what they may not know" (seed: Int) {
+  _ = play_twin_matches(seed)
+}
+
+test "twin matches often stay alike after someone has gone out" {
+  phases = List.filled_by(100, seed => play_twin_matches(seed))
+  expect phases.count(reached => reached.has(:night)) >= 20
+  expect phases.count(reached => reached.has(:day)) >= 20
 }
