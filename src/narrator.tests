@@ -42,3 +42,34 @@ test "those who go out are unmasked, and still get a report" {
   expect morning_report(game, 2, 3) == "Report 2: You were out of the match."
   expect prompt(game, 3) == "Day 2, with Ann, Bob, Cat and Eve. You are out, but you can listen."
 }
+
+test "notes give each night's own report, and the dawn names every loser" {
+  var game = new_game()
+  game.hand_in(0, :swap(1, 2))
+  game.end_night()
+  _ = game.end_day()
+  game.hand_in(0, :visit(:unlatch, 1))
+  game.hand_in(3, :visit(:unlatch, 2))
+  game.end_night()
+
+  expect notes(game, 0) == """
+    {secret_role(game, 0)}
+      Report 1: You swapped the signs of Bob and Cat.
+      Report 2: You unlatched the stall marked Bob.
+    """
+  expect dawn(game, game.rounds[1]) == """
+    Bob's pony is loose! Bob runs after it, and is out. Bob's role was Rider (honest, no powers).
+    Cat's pony is loose! Cat runs after it, and is out. Cat's role was Rider (honest, no powers).
+    """
+  expect prompt(game, 4)
+    == "The match is over. The honest riders have lost their majority, so the culprits win!"
+}
+
+test "an heir is offered unlatching" {
+  mole = Role { name: "Mole", side: :culprit }
+  var game = Game(new_game().names(), [thief, rider, rider, mole, rider, rider])
+  game.end_night()
+  for voter in 0..6 { game.vote(voter, :against(0)) }
+  _ = game.end_day()
+  expect prompt(game, 3).ends_with(". Type \"unlatch NAME\" or \"sleep\".")
+}

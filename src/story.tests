@@ -1,6 +1,7 @@
+import random
 import ./cast { Role }
-import ./night { Plan, Power }
-import ./order { max_seats }
+import ./night { Outcome, Plan, Power }
+import ./order { max_seats, seats }
 
 const names: List<Text> = [
   "Ann", "Bob", "Cat", "Dan", "Eve", "Fay", "Gus", "Hal", "Ivy", "Jon", "Kit", "Lou",
@@ -96,4 +97,131 @@ test "every action is explained exactly once, and no reason is left blank" (
   }
 
   expect not lines.any(line => line.contains(" .") or line.contains("by  "))
+}
+
+test "a guard's night is told by the stall that they stood at" {
+  expect explained([
+    :visit(:unlatch, 4),
+    :visit(:guard, 4),
+    :swap(4, 5),
+    :visit(:guard, 5),
+    :sleep,
+    :sleep,
+  ])
+    == [
+      "Cat set out to swap the signs of Eve and Fay, and did.",
+      "Bob set out to guard Eve's stall, but the swap by Cat led to Fay's stall. That saved Fay's pony.",
+      "Dan set out to guard Fay's stall, but the swap by Cat led to Eve's stall. Nobody tried the latch.",
+      "Ann set out to unlatch Eve's stall, but the swap by Cat led to Fay's stall. It was guarded by Bob.",
+      "Eve and Fay slept.",
+    ]
+}
+
+test "two circles are told apart, and so are distractions that came to nothing" {
+  expect explained([
+    :visit(:distract, 1),
+    :visit(:distract, 0),
+    :swap(8, 9),
+    :swap(9, 10),
+    :visit(:distract, 0),
+    :visit(:distract, 11),
+    :visit(:distract, 7),
+    :swap(6, 7),
+    :sleep,
+    :sleep,
+    :sleep,
+    :sleep,
+  ]).filter(line => not line.contains("Gus") and not line.starts_with("  "))
+    == [
+      "Eve set out to distract Ann. Ann's plan was tangled anyway.",
+      "Fay set out to distract Lou. Lou was asleep anyway.",
+      "Cat and Dan depended on each other in a circle, and failed:",
+      "Ann and Bob depended on each other in a circle, and failed:",
+      "Ivy, Jon, Kit and Lou slept.",
+    ]
+
+  expect explained([:visit(:distract, 1), :sleep, :swap(0, 1)])[1]
+    == "Ann set out to distract Bob, but the swap by Cat led to Ann's stall. There was nobody else to talk to."
+}
+
+test "each role and each day is told as it was, and those who are out aren't said to sleep" {
+  var game = after_night(List.filled(4, Plan.sleep))
+  for voter in 0..3 { game.vote(voter, :against(3)) }
+  _ = game.end_day()
+  game.end_night()
+  for voter in 1..3 { game.vote(voter, :against(0)) }
+  _ = game.end_day()
+
+  powers = "unlatch, guard, distract, swap, follow, watch and search"
+  expect tell(game) == """
+    Who was who:
+      Ann: Rider (culprit, {powers})
+      Bob: Rider (honest, {powers})
+      Cat: Rider (honest, {powers})
+      Dan: Rider (honest, {powers})
+    Night 1, as it really happened:
+      Ann, Bob, Cat and Dan slept.
+    Day 1:
+      Votes: 3 for Dan (Ann, Bob and Cat).
+      Dan is sent home. Dan's role was Rider (honest, {powers}).
+    Night 2, as it really happened:
+      Ann, Bob and Cat slept.
+    Day 2:
+      Votes: 2 for Ann (Bob and Cat).
+      Ann is sent home. Ann's role was Rider (culprit, {powers}).
+    """
+}
+
+// The errands that meet are the likeliest.
+fn busy_plans(seed: Int) -> List<Plan> {
+  var rng = random.new(seed), plans = List<Plan>()
+  for _ in 0..8 {
+    power = rng.choice([Power.unlatch, :guard, :guard, :distract, :distract, :swap, :swap])
+      else panic("none")
+    sign = rng.below(8)
+    plans.push(if power == :swap { :swap(sign, rng.below(8)) } else { :visit(power, sign) })
+  }
+
+  plans
+}
+
+fn those_who(night: Night, did: fn(Plan, Outcome) -> Bool) -> Text {
+  listed(
+    seats(night.plans.size)
+      .filter(seat => did(night.plans[seat], night.outcomes[seat]))
+      .map(seat => names[seat])
+  )
+}
+
+test "the story names just those who distracted, misled or stopped each player" (seed: Int) {
+  game = after_night(busy_plans(seed))
+  night = game.rounds[0].night
+  lines = explain_night(game, game.rounds[0])
+  for seat, fate in night.outcomes {
+    line = lines.first_where(line => line.starts_with("{names[seat]} set out")) else continue
+    if fate is :distracted {
+      talkers = those_who(
+        night,
+        (plan, outcome) => plan is :visit(:distract, _) and outcome == :arrived(seat),
+      )
+      expect line.ends_with(" distracted by {talkers}.")
+    }
+
+    (:visit(errand, sign), :arrived(stall) | :turned_away(stall)) =
+      (night.plans[seat], fate) else continue
+    swapper =
+      those_who(night, (plan, outcome) => outcome is :swapped and plan.moves(sign) is not none)
+    expect line.contains(" swap by {swapper} led to {names[stall]}'s stall.") == (sign != stall)
+
+    guards =
+      those_who(night, (plan, outcome) => plan is :visit(:guard, _) and outcome == :arrived(stall))
+    intruders = those_who(
+      night,
+      (plan, outcome) => plan is :visit(:unlatch, _) and outcome == :turned_away(stall),
+    )
+    is_out = not game.players[stall].is_in
+    expect line.ends_with(" {names[stall]}'s pony got out.") == (errand == :unlatch and is_out)
+    expect line.ends_with(" guarded by {guards}.") == (errand == :unlatch and not is_out)
+    expect line.ends_with(" saved {names[stall]}'s pony.") == (errand == :guard and intruders != "")
+  }
 }
