@@ -33,6 +33,11 @@ test "any seat can get the culprit" {
   expect Set.of(found) == Set.of([0, 1, 2, 3, 4, 5])
 }
 
+test "any of twelve seats can get it too" {
+  cast = cast_of([(thief, 1)])
+  expect Set.of(List.filled_by(200, seed => dealt(cast, 12, seed).find(thief) else -1)).size == 12
+}
+
 test "a role can be redefined or removed" {
   var cast = cast_of([(thief, 11), (thief, 1), (dog, 11)])
   expect cast.define(dog, 12) fails Refusal { .. }

@@ -118,3 +118,11 @@ test "one culprit inherits unlatching, once no other can do it" {
   game.end_night()
   expect not game.players[bob].is_in
 }
+
+test "if the last culprit and the last honest player go out together, the honest win" {
+  thief = Role { name: "Thief", side: :culprit, powers: [:unlatch] }
+  var game = Game(["Ann", "Bob"], [thief, Role { ..thief, side: :honest }])
+  game.hand_in(bob, :visit(:unlatch, ann))
+  game.let_out(bob)
+  expect game.seats_in_play() == [] and game.phase == :over(:honest_win)
+}

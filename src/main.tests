@@ -2,6 +2,7 @@
 // race can be repeated. Each player's connection has the player's name.
 import tasks
 import server/scenarios { checkpoint, close, send_sigterm, wait, write_bytes }
+import ./help
 
 const names: List<Text> = [
   "Ann", "Bob", "Cat", "Dan", "Eve", "Fay", "Gus", "Hal", "Ivy", "Jon", "Kit", "Lou", "Max",
@@ -410,5 +411,80 @@ test "a web page can't post commands" with scenarios {
     code = gather(1)
     _ = send("browser", "POST / HTTP/1.1\r\nHost: localhost\r\n\r\njoin {code} spy")
     expect receive("Ann") == ""
+  })
+}
+
+test "a night lasts two minutes and a day five, unless the host says otherwise" with scenarios {
+  with_server(() => {
+    _ = gather(6)
+    expect send("Ann", "start").ends_with("It ends in 120 seconds, or when everyone has chosen.\n")
+    wait(121s)
+    expect receive("Ann").ends_with("It ends in 300 seconds, or when everyone has chosen.\n")
+  })
+}
+
+test "a plan that races the deadline is either in the one report or refused" with scenarios {
+  with_server(() => {
+    _ = gather(6)
+    _ = send("Ann", "clock 30 300")
+    six = start_six()
+    wait(26s + 500ms * each(0..8))
+    var heard =
+      simulate(only: [], () => tasks.map(first_night(six), ((name, line)) => send(name, line)))
+    wait(10s)
+    for at, (name, line) in first_night(six) {
+      heard[at].add(receive(name))
+      [report] = reports_in(heard[at]) else panic("not one report in: {heard[at]}")
+      is_late = heard[at].contains("Sorry, ")
+      expect report.ends_with("You slept soundly.") == (is_late or line == "sleep")
+    }
+  })
+}
+
+test "a start that's refused drops nobody, and nobody else hears of it" with scenarios {
+  with_server(() => {
+    rejoin = add_fay(gather(5))
+    _ = start(6)
+    close("Fay")
+    wait(30m)
+    _ = receive("Bob")
+    expect send("Ann", "start").ends_with("and there are 5.\n")
+    expect receive("Bob") == ""
+    expect send("Fay", rejoin).contains("Fay is back.")
+  })
+}
+
+test "someone who is cut off before their first match loses their place" with scenarios {
+  with_server(() => {
+    rejoin = add_fay(gather(1))
+    close("Fay")
+    expect receive("Ann") == "Fay has joined.\nFay has left.\n"
+    expect send("Fay", rejoin).ends_with("Sorry, that key doesn't fit.\n")
+  })
+}
+
+test "help is there before and after joining, and the powers are explained" with scenarios {
+  with_server(() => {
+    expect send("Zed", "help").ends_with("{help.commands}\n")
+    _ = gather(1)
+    expect send("Ann", "help\npowers") == "{help.commands}\n{help.powers}\n"
+  })
+}
+
+test "a client that isn't in a room is dropped after ten silent minutes" with scenarios {
+  with_server(() => {
+    _ = receive("Zed")
+    wait(9m + 50s)
+    expect receive("Zed") == ""
+    wait(1m)
+    expect receive("Zed") == "You were silent for too long. Goodbye.\n"
+  })
+}
+
+test "guessing at rooms is slowed to five tries a second" with scenarios {
+  with_server(() => {
+    early = send("Zed", List.filled(200, "join nowhere zed").join("\n")).count("Sorry")
+    wait(10s)
+    expect 40 <= early < 45 and 50 <= receive("Zed").count("Sorry") < 55
   })
 }

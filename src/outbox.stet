@@ -34,7 +34,7 @@ test "a flood of chatter is cut short, but the news gets through" {
   var outbox = Outbox()
   for _ in 0..10_000 { outbox.add_chatter("neigh") }
   outbox.add_news("Report 1")
-  expect outbox.text.size < 17 << 10
+  expect 15 << 10 < outbox.text.size < 17 << 10
   expect outbox.drain().ends_with("neigh\n{gap_notice}Report 1\n")
 
   outbox.add_chatter("hello")

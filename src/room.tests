@@ -2,6 +2,7 @@ import ./cast { Role, Side }
 import ./game { Day, Phase }
 import ./morning { Report }
 import ./night { Errand, Power }
+import ./words { Refusal }
 
 const names: List<Text> = ["Ann", "Bob", "Cat", "Dan", "Eve", "Fay", "Gus"]
 
@@ -206,6 +207,99 @@ test "whoever comes back at night is offered their own powers" {
     expect offers.join("\n")
       == if other == who { "\"{Power.all[who].name} NAME\" or \"sleep\"." } else { "" }
   }
+}
+
+test "someone who is out can't be named, in a plan or a vote" {
+  var scene = Scene(everyone, all_powerful([0]))
+  scene.take_step(:visit(0, :unlatch, 6))
+  scene.take_step(:run_out_of_time)
+  expect scene.replies_to(:vote(1, 6))[1] == "Gus is out of the match.\n"
+
+  scene.take_step(:run_out_of_time)
+  step: Step = each(Step.visit(1, :guard, 6), :swap(1, 6, 2), :swap(1, 2, 6))
+  expect scene.replies_to(step)[1] == "Gus is out of the match.\n"
+}
+
+test "a plan stands after its player quits, and they stay in the match" {
+  var scene = Scene(everyone, all_powerful([0]))
+  scene.take_step(:visit(0, :unlatch, 6))
+  scene.take_step(:quit(0))
+  expect scene.replies_to(:run_out_of_time)[1].contains("Gus's pony is loose!")
+  expect scene.heard[1].contains("Day 1, with Ann, Bob, Cat, Dan, Eve and Fay.")
+}
+
+test "once all who are in have quit, those who are out hear the rest without waiting" {
+  var scene = Scene(everyone, all_powerful([0]))
+  scene.take_step(:visit(0, :unlatch, 6))
+  quits_by_day = each(true, false)
+  if quits_by_day { scene.take_step(:run_out_of_time) }
+  for who in 0..6 { scene.take_step(:quit(who)) }
+  if not quits_by_day { scene.take_step(:run_out_of_time) }
+  expect scene.heard[6].contains("it's a draw")
+}
+
+test "the day's result reaches a player whose talk is being skipped" {
+  var scene = Scene(everyone, all_powerful([0]))
+  scene.take_step(:run_out_of_time)
+  scene.take_step(:cut_off(6))
+  for _ in 0..40 { scene.send(1, :say("x".repeat(490))) }
+  scene.take_step(:all_vote(5))
+  scene.take_step(:run_out_of_time)
+  missed = scene.replies_to(:come_back(6))[6]
+  expect missed.contains("Some talk was skipped") and missed.contains("Fay is sent home.")
+}
+
+test "during a match the roles are those that were dealt, and the host can change nothing" {
+  var scene = Scene(everyone, all_powerful([0]))
+  expect scene.replies_to(:look_around(1))[1].contains("The roles in this match:\n  6 x Rider")
+
+  setup = each(Setup.kick("Bob"), :clock(30s, 30s), :drop("Thief"), :define(mixed_roles[0], 1))
+  expect scene.room.obey(Session(0), :set_up(setup)) fails Refusal {
+    reason: "that has to wait until the match is over.",
+  }
+}
+
+test "a host who comes back is the host again" {
+  var scene = Scene(everyone, all_powerful([0]))
+  expect scene.replies_to(:cut_off(0))[2] == "Ann has been cut off.\nBob is now the host.\n"
+  expect scene.replies_to(:come_back(0))[2] == "Ann is back.\nAnn is now the host.\n"
+}
+
+test "after a match, a newcomer only takes the name or the place of someone who is away" {
+  var scene = Scene(everyone, all_powerful([0]))
+  while scene.room.is_playing() { scene.take_step(:run_out_of_time) }
+  expect scene.room.join("Bob", Session(99)) fails Refusal { reason: "that name is taken." }
+
+  scene.take_step(:cut_off(1))
+  for at, name in ["Hal", "Ivy", "Jon", "Kit", "Lou"] { scene.room.join(name, Session(7 + at)) }
+  expect scene.room.members.any(member => member.name == "Bob")
+  scene.room.join("Max", Session(12))
+  expect not scene.room.members.any(member => member.name == "Bob")
+  expect scene.room.join("Ned", Session(13)) fails Refusal { reason: "that room is full." }
+}
+
+test "someone who takes over a name doesn't get its notes" {
+  var scene = Scene(everyone, all_powerful([0]))
+  while scene.room.is_playing() { scene.take_step(:run_out_of_time) }
+  scene.take_step(:cut_off(1))
+  scene.room.join("Bob", Session(99))
+  expect scene.room.obey(Session(99), :notes) fails Refusal {
+    reason: "you haven't played here yet.",
+  }
+}
+
+test "neither a key nor a deal can be guessed from an earlier room" {
+  var keys = Set<Text>(), deals = Set<List<Role>>()
+  for _ in 0..20 {
+    var room = Room("code", 0)
+    for who in everyone { room.join(names[who], Session(who)) }
+    room.obey(Session(0), :set_up(:start))
+    for member in room.members { keys.add(member.key) }
+    deals.add((room.game else panic("no match")).players.map(player => player.role))
+  }
+
+  expect keys.size == 140 and keys.all(key => key.size == 32)
+  expect deals.size >= 15
 }
 
 const mixed_roles: List<Role> = [
