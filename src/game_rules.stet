@@ -75,8 +75,4 @@ pub proof fn ponies_stay_at_risk(players: [Player]) {
       is_active_culprit(players, seat) and may_use(players, seat, :unlatch)
     }
   }
-
-  if players.find_where(player => player.is_culprit_in_play()) is some(first) {
-    prove every seat in 0..first { not is_active_culprit(players, seat) }
-  }
 }

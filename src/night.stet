@@ -131,9 +131,7 @@ pub fn resolve(plans: [Plan]) -> Night {
 
   // Until its turn comes, an action affects nothing, just as if its player slept.
   var outcomes = List.filled(plans.size, Outcome.slept)
-  proof each_seat_once(sequence, plans.size)
   for turn, seat in sequence {
-    invariant outcomes.size == plans.size
     invariant every i in turn..sequence.size { outcomes[sequence[i]] is :slept }
     invariant every i in 0..turn { fits_the_night(plans, outcomes, sequence[i]) }
     invariant every i in 0..turn {

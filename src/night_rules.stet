@@ -152,6 +152,8 @@ pub proof fn only_meddlers_are_tangled(plans: [Plan], seat: Seat) {
   }
 
   circles_have_neighbors(links_of(plans), seat)
+
+  // This is why a guard or an intruder can't close a circle.
   only_meddlers_are_depended_on_twice(plans, seat)
 }
 

@@ -40,9 +40,6 @@ spec fn look_alike_to(a: Game, b: Game, viewer: Seat) -> Bool {
 pub proof fn role_keeps_secrets(a: Game, b: Game, viewer: Seat) {
   require look_alike_to(a, b, viewer)
   claim narrator.secret_role(a, viewer) == narrator.secret_role(b, viewer)
-
-  prove a.names() == b.names()
-  prove if a.players[viewer].role.side == :culprit { a.sides() == b.sides() }
 }
 
 pub proof fn prompt_keeps_secrets(a: Game, b: Game, viewer: Seat) {
@@ -64,9 +61,6 @@ pub proof fn dawn_keeps_secrets(a: Game, b: Game, a_round: Round, b_round: Round
   claim if narrator.dawn(a, a_round) returns a_news and narrator.dawn(b, b_round) returns b_news {
     a_news == b_news
   }
-
-  opened = a_round.night.opened_stalls()
-  prove opened.map(stall => a.players[stall]) == opened.map(stall => b.players[stall])
 }
 
 pub proof fn dusk_keeps_secrets(a: Game, b: Game, day: Day) {
@@ -77,8 +71,6 @@ pub proof fn dusk_keeps_secrets(a: Game, b: Game, day: Day) {
 
   require if day.sent_home is some(seat) { seat < a.players.size and not a.players[seat].is_in }
   claim narrator.dusk(a, day) == narrator.dusk(b, day)
-
-  prove a.names() == b.names()
 }
 
 fn reply_to(game: Game, seat: Seat, plan: Plan) -> Text {
