@@ -57,9 +57,19 @@ pub fn Game.new(names: [Text], roles: [Role]) -> Game {
   Game { players, ballots: List.filled(names.size, none), plans: List.filled(names.size, none) }
 }
 
-pub fn Game.names(self) -> List<Text> { @players.map(player => player.name) }
+pub fn Game.names(self) -> List<Text> {
+  claim result.size == @players.size
+    and every seat, player in @players { result[seat] == player.name }
 
-pub fn Game.sides(self) -> List<Side> { @players.map(player => player.role.side) }
+  @players.map(player => player.name)
+}
+
+pub fn Game.sides(self) -> List<Side> {
+  claim result.size == @players.size
+    and every seat, player in @players { result[seat] == player.role.side }
+
+  @players.map(player => player.role.side)
+}
 
 pub fn Game.seat_of(self, name: Str) -> Seat? {
   Seat(try @players.find_where(player => player.name == name))

@@ -86,7 +86,7 @@ fn describe_losses(losers: [Player]) -> Text {
 
 // `number` counts the nights from 1.
 pub fn morning_report(game: Game, number: Int, seat: Seat) -> Text {
-  require 1 <= number <= game.rounds.size, seat < game.players.size
+  proved require 1 <= number <= game.rounds.size and seat < game.players.size
   claim never panics
 
   // Whoever was in that night is told their own report of it, and nothing else.
@@ -103,6 +103,8 @@ pub fn morning_report(game: Game, number: Int, seat: Seat) -> Text {
 
 // All that a player has been told in private by the referee.
 pub fn notes(game: Game, seat: Seat) -> Text {
+  proved require seat < game.players.size
+
   var text = secret_role(game, seat)
   for number in 1..=game.rounds.size { text.add("\n  {morning_report(game, number, seat)}") }
   text

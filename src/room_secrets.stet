@@ -64,7 +64,7 @@ fn Member.prompt(edit self, game: Game) {
 
 // Gives the report of the latest night.
 fn Member.report(edit self, game: Game) {
-  proved require @sits_in(game)
+  proved require @sits_in(game) and game.rounds.size > 0
   claim was_told(old self, self, narrator.morning_report(game, game.rounds.size, @own_seat()))
 
   @tell(narrator.morning_report(game, game.rounds.size, @own_seat()))
