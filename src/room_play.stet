@@ -6,6 +6,8 @@ fn Room.running_game(self) -> read Game? {
   if game.phase is :over(_) { none } else { game }
 }
 
+spec fn Room.nights(self) -> Int { @game?.rounds.size else 0 }
+
 fn Room.is_playing(self) -> Bool { @running_game() is not none }
 
 // Nobody can join during a match, so every member has a seat in it.
@@ -77,12 +79,18 @@ fn Room.advance_if_ready(edit self) {
 
   while @running_game() is some(game)
       and not @members.any(member => game.awaits(member.own_seat())) {
+    // A night that has ended stays counted. Without this the proof is slow.
+    invariant identical(self, old self)
+      or ((old self).is_playing()
+        and (old @game?.phase != :night or @nights() > (old self).nights()))
+
     @advance()
   }
 }
 
 fn Room.advance(edit self) {
   require @is_playing()
+  claim @nights() == (old self).nights() + if old @game?.phase == :night { 1 } else { 0 }
   claim has_told_any_story(self)
 
   edit game = @game else panic("there is no match to advance")
