@@ -4,6 +4,8 @@
 - **How wide is "could block or redirect"?** It's judged from the plans as they were handed in. A
   distraction that a swap of signs could send to you counts as one that could block you, even if
   that swap then fails. So a circle can fail although one of its links wouldn't have come about.
+  Likewise a guard counts as able to block an intruder if there's a stall that each might reach, even
+  if they couldn't both reach it. That only affects the order in which the story tells them.
 - **Is watching a dependence?** Not here, since it neither blocks nor redirects. Findings are read
   off once every action is settled, so two players who follow each other both succeed.
 - **What do two swaps of the same sign do?** Each could redirect the other, so they are a circle.
@@ -36,6 +38,7 @@
   their morning report says that they were out.
 - A player who is cut off is waited for until time runs out. One who quits isn't, and can't come back,
   but stays in the match as a sleeper until put out. A choice that they had already made stands.
+- A report that was sent down a connection that had already died isn't sent again. `notes` shows it.
 - Nobody can join during a match. Between matches, someone who is cut off loses their place at the next
   start, or if a newcomer needs the place or the name. Before their first match they lose it at once.
 - The host is the earliest to have joined, of those who are connected. A kick isn't a ban.

@@ -62,32 +62,64 @@ NOTES.md has the finer rules, and the questions that the spec left open.
 
 ## What's proved, and what's tested
 
-These are proved, for any plans and votes:
+These are proved, for any plans, votes and commands.
 
+**The night**
+- One action depends on another exactly when the other could block or redirect it, whichever swaps
+  succeed. src/night_rules.stet says what that means, apart from the referee's code.
 - Each action is settled once, and after all that it depends on, unless the two share a circle.
-- An action fails as tangled exactly when a chain of dependence leads from it back to itself.
+- An action fails as tangled exactly when a chain of dependence leads from it back to itself. Only
+  swaps and distractions ever do, and two players who distract each other always do.
 - No action is settled too early: every other outcome is what the rules call for, given how the whole
-  night turned out. That nothing counts as a dependence needlessly is only tested.
+  night turned out.
 - A pony never gets out of a stall that a guard reached, or on a night when nobody set out to unlatch.
 - Two players' plans leave the match in the same state, whichever is handed in first.
-- The night that's recorded is the one that was planned. It puts out just those who lost a pony, and a
-  day puts out just the player with more votes than every other choice.
-- Players who are out have no plan and no vote. Nobody uses a power that their role lacks, except
-  that a culprit may inherit unlatching.
-- The story is only ever put together for a match that is over.
 
-The rest is only tested: what the reports and the story say, that each player gets one report each
-morning, that secrets reach only their owners, the deal, who wins, the commands, the clock, rejoining
-and the limits. The tests include generated matches, players who type at once on a simulated network,
-and twenty full rooms on real sockets. Indexes and lookups are checked at run time, and a failed check
-ends one connection or one room.
+**The morning**
+- Whenever a night ends, exactly one report is queued for each member, even one who is cut off. None
+  is sent at any other time, except in `notes` and the story. Making a report can't crash.
+- The report of a player who was in is about their own plan, and what it finds is true and complete:
+  the footprints, the visitors, the side, and whether the latch was tried. Its wording is only tested.
+- What is queued stays there until the member's connection takes it, or they lose their place. Sending
+  it over the socket is only tested.
+
+**Secrets**
+- The lines that give a player their role, prompt, report or notes are queued for that player alone.
+  Rejoining takes the player's own key. That keys differ and are long is only tested.
+- Nobody else hears a question or its answer, or a plan that doesn't end the night. Only the culprits
+  who are in hear a whisper.
+- The words of your role, of your prompt, and of the match's answer to a plan don't depend on anyone's
+  plans or findings, or on the roles of the others who are in. A culprit does learn who the others
+  are, and whether any of them can unlatch. The news at dawn and dusk depends only on the votes, who
+  went out and their roles.
+- That no other line gives a secret away, such as those of `who` and `roles`, is only tested.
+
+**The match**
+- A deal hands out just the roles of the cast, with fewer culprits than honest players and a culprit
+  who can unlatch. Filling up the cast, shuffling it, and that a fair one is accepted are only tested.
+- A plan or a vote is accepted exactly when the time is right, its player is in, and for a plan, the
+  power is theirs or inherited and is aimed as the rules allow. Looking up the names in it, and filing
+  it under the sender's seat, are only tested.
+- Short of quitting, a player who is out can't change the match or be heard by those who are in.
+- The night that's recorded is the one that was planned, and is never rewritten. It puts out just those
+  who lost a pony, and a day puts out just the player with more votes than every other choice.
+- A match is won or drawn exactly when the rules above say so.
+- The story is queued for every member when a match ends, and is never put together before then. What
+  it says is only tested.
+
+Parsing, the clock, who is the host, who loses their place, the limits, and that a refused command is
+undone are only tested too. The tests include generated matches, twin matches that differ only in their
+secrets, players who type at once or at the deadline on a simulated network, and twenty full rooms on
+real sockets. The proofs cover the calls that return. Apart from the making of a report, indexes and
+lookups are checked at run time, and a failed check ends one connection or one room.
 
 ## The code
 
 | In src/ | |
 |-|-|
-| order, night, night_rules | The referee, and the rules that it's proved against. Lemmas are in proofs/ |
+| order, night | The referee |
 | cast, vote, morning, game | Roles, votes, findings and the course of a match |
+| night_rules, morning_rules, game_rules, secrecy | The rules that the code is proved against. Lemmas are in proofs/ |
 | narrator, story, help, words | What players read |
-| command, room, room_play, outbox | Commands, and a room's members and clock |
+| command, room, room_play, room_secrets, outbox | Commands, a room's members and clock, and who is told what |
 | state, talk, main | The shared rooms, one connection, and the listener |
