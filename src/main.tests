@@ -318,6 +318,17 @@ test "a player who is cut off is waited for, and comes back to just one report" 
   })
 }
 
+test "a player whose connection died unnoticed still gets their report" with scenarios {
+  with_server(() => {
+    rejoin = add_fay(gather(5))
+    _ = start(6)
+
+    // Fay never reads this connection again, but it stays open, so the server sends the report.
+    wait(121s)
+    expect send("phone", rejoin).count("Report 1: You slept soundly.") == 1
+  })
+}
+
 test "a deserted room is kept for ten minutes" with scenarios {
   with_server(() => {
     rejoin = add_fay(gather(5))
