@@ -104,6 +104,39 @@ test "whatever happens, each player who stays gets one report a night, and then 
   }
 }
 
+// The server can't tell which of the lines that it sent have arrived, so suppose that none did.
+test "whatever was lost on the way, whoever rejoins learns where the match stands" (
+  steps: List<Step>,
+  plays_to_the_end: Bool,
+) {
+  var scene = Scene(jumbled, mixed_roles)
+  for step in steps { scene.take_step(step) }
+  while plays_to_the_end and scene.room.is_playing() { scene.take_step(:run_out_of_time) }
+
+  game = copy (scene.room.game else panic("no match"))
+  sent = copy scene.heard
+  for who in scene.room.members.map(member => member.own_seat()) {
+    heard = scene.replies_to(:come_back(who))[who]
+    expect heard.contains("Your role: {mixed_roles[who].describe()}.")
+    for number in 1..=game.rounds.size { expect heard.contains("Report {number}: ") }
+
+    for line in sent[who].lines() {
+      if line.starts_with("Report ") { expect heard.contains(line) }
+    }
+
+    for player in game.players {
+      unmasking = "{player.name}'s role was {player.role.describe()}."
+      expect heard.contains(unmasking) == not player.is_in
+    }
+
+    if game.phase is :over(_) {
+      expect heard.contains("The match is over.") and heard.contains("\"story\"")
+    } else {
+      expect heard.contains(if game.phase is :night { "Night " } else { "Day " })
+    }
+  }
+}
+
 test "the order of joining and of typing changes nothing that anyone is told" (
   moves: [(Errand, Who, Who); 7],
   seed: u32,
