@@ -38,7 +38,8 @@
   their morning report says that they were out.
 - A player who is cut off is waited for until time runs out. One who quits isn't, and can't come back,
   but stays in the match as a sleeper until put out. A choice that they had already made stands.
-- A report that was sent down a connection that had already died isn't sent again. `notes` shows it.
+- Whoever rejoins sees their notes, even if they missed nothing, so a report can appear there again.
+  Talk, tallies and the story that were sent down a dead connection aren't repeated, but `story` works.
 - Nobody can join during a match. Between matches, someone who is cut off loses their place at the next
   start, or if a newcomer needs the place or the name. Before their first match they lose it at once.
 - The host is the earliest to have joined, of those who are connected. A kick isn't a ban.

@@ -24,7 +24,8 @@ or compose some first. Players who are left over are Stablehands, who are honest
     start
 
 `help` lists every command. If you're cut off, connect again and type the `rejoin` line that you were
-given. What you missed is waiting, and `notes` shows your role and your reports again.
+given. What you missed is waiting. Since lines can be lost before the server notices that you've gone,
+you're also shown your `notes`, which have your role and your reports, and who is out.
 
 ## The game
 
@@ -90,8 +91,8 @@ These are proved, for any plans, votes and commands.
   who are in hear a whisper.
 - The words of your role, of your prompt, and of the match's answer to a plan don't depend on anyone's
   plans or findings, or on the roles of the others who are in. A culprit does learn who the others
-  are, and whether any of them can unlatch. The news at dawn and dusk depends only on the votes, who
-  went out and their roles.
+  are, and whether any of them can unlatch. The news at dawn and dusk, and its recap when you
+  rejoin, depend only on the votes, who went out and their roles.
 - That no other line gives a secret away, such as those of `who` and `roles`, is only tested.
 
 **The match**

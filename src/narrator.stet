@@ -70,6 +70,16 @@ pub fn intention(game: Game, plan: Plan) -> Text {
 
 fn unmasked(player: Player) -> Text { "{player.name}'s role was {player.role.describe()}." }
 
+// Says again who has gone out so far, and what their roles were.
+pub fn recap(game: Game) -> Text {
+  describe_gone(game.players.filter(player => not player.is_in))
+}
+
+fn describe_gone(gone: [Player]) -> Text {
+  if gone.is_empty() { return "Nobody has gone out." }
+  gone.map(player => "{player.name} is out. {unmasked(player)}").join("\n")
+}
+
 // The news of a night, which is the same for everyone.
 pub fn dawn(game: Game, round: Round) -> Text {
   describe_losses(round.night.opened_stalls().map(stall => game.players[stall]))

@@ -129,7 +129,9 @@ pub fn Room.rejoin(edit self, key: Str, session: Session) {
   @members[at].session = session
   @mention("{@members[at].name} is back.")
   @announce_new_host(old_host)
-  if @running_game() is some(game) { @members[at].prompt(game) }
+  if @members[at].seat is not none {
+    @members[at].catch_up(@game else panic("a seat is in a match"))
+  }
 }
 
 // Someone who has a seat keeps it, so that they can come back to the match or to its story.

@@ -76,3 +76,14 @@ fn Member.tell_notes(edit self, game: Game) {
 
   @tell(narrator.notes(game, @own_seat()))
 }
+
+// A connection can die long before the server finds out, so any line that was sent may be lost.
+fn Member.catch_up(edit self, game: Game) {
+  proved require @sits_in(game)
+
+  @tell("\nIn case you missed anything, here are your notes.")
+  @tell_notes(game)
+  @tell(narrator.recap(game))
+  @prompt(game)
+  if game.phase is :over(_) { @tell("Type \"story\" to hear every night explained.") }
+}

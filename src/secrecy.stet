@@ -73,6 +73,11 @@ pub proof fn dusk_keeps_secrets(a: Game, b: Game, day: Day) {
   claim narrator.dusk(a, day) == narrator.dusk(b, day)
 }
 
+pub proof fn recap_keeps_secrets(a: Game, b: Game) {
+  require look_alike(a, b)
+  claim narrator.recap(a) == narrator.recap(b)
+}
+
 fn reply_to(game: Game, seat: Seat, plan: Plan) -> Text {
   var draft = game
   draft.hand_in(seat, plan) catch refused { return refused.reason }
