@@ -271,6 +271,17 @@ test "once all who are in have quit, those who are out hear the rest without wai
   expect scene.heard[6].contains("it's a draw")
 }
 
+test "when missing votes keep someone in, the tally says so" {
+  var scene = Scene(everyone, all_powerful([0]))
+  scene.take_step(:run_out_of_time)
+  for who in 3..7 { scene.take_step(:quit(who)) }
+  expect scene.replies_to(:all_vote(0))[1].contains("""
+    Votes: 3 for Ann (Ann, Bob and Cat).
+    Dan, Eve, Fay and Gus didn't vote, which counts as 4 for nobody.
+    Nobody is sent home.
+    """)
+}
+
 test "the day's result reaches a player whose talk is being skipped" {
   var scene = Scene(everyone, all_powerful([0]))
   scene.take_step(:run_out_of_time)
