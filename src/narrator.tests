@@ -73,3 +73,51 @@ test "an heir is offered unlatching" {
   _ = game.end_day()
   expect prompt(game, 3).ends_with(". Type \"unlatch NAME\" or \"sleep\".")
 }
+
+// Adds up each "3 for Fay" in the text, as a player who checks the referee would.
+fn tally_in(text: Str) -> Map<Text, Int> {
+  var tally = Map<Text, Int>()
+  parts = text.words().list()
+  for at, part in parts {
+    if part.to_int() is some(count) and parts.get(at + 1) == "for" {
+      tally.get_or_insert(parts[at + 2].trim_suffix("."), 0) += count
+    }
+  }
+
+  tally
+}
+
+// With few choices, ties and narrow leads are common.
+type FewVotes = missing | nobody | bob | cat
+
+test "the tally counts everyone who is in, and whoever leads it goes home" (
+  votes: [FewVotes; 6],
+  loses_a_pony: Bool,
+) {
+  var game = new_game()
+  if loses_a_pony { game.hand_in(0, :visit(:unlatch, 5)) }
+  game.end_night()
+  voters = game.seats_in_play()
+  for voter in voters {
+    game.vote(voter, match votes[voter] {
+      :missing => continue
+      :nobody => :nobody
+      :bob => :against(1)
+      :cat => :against(2)
+    })
+  }
+
+  day = game.end_day()
+  text = dusk(game, day)
+  if voters.all(voter => votes[voter] is :missing) {
+    expect text == "No votes were cast.\nNobody is sent home."
+    return
+  }
+
+  tally = tally_in(text)
+  expect tally.values().sum() == voters.size
+  for name in ["Bob", "Cat"] {
+    leads = tally.all((rival, count) => rival == name or count < (tally.get(name) else 0))
+    expect text.contains("{name} is sent home.") == leads
+  }
+}
