@@ -33,7 +33,7 @@
 - If the last culprit and the last honest player go out together, the honest win.
 - A night lasts up to 120 seconds and a day 300, unless the host sets 30 to 3600. Either ends as soon as
   everyone who is in has chosen, and until then a choice can be changed. Votes are public.
-- If time runs out, a missing plan is sleep, and a missing vote counts for nobody.
+- A missing plan is sleep, and a missing vote counts as a `vote nobody`. The tally names those players.
 - Players who are in can't `say` anything at night. Those who are out are heard only by each other, and
   their morning report says that they were out.
 - A player who is cut off is waited for until time runs out. One who quits isn't, and can't come back,

@@ -22,8 +22,9 @@ pub type Phase = night | day | over(Ending)
 // votes are counted.
 pub data Round { seats_in_play: List<Seat>, night: Night, day: Day? = none }
 
-// `ballots` has an item for each seat, which is none for a player who didn't vote.
-pub data Day { ballots: List<Ballot?>, sent_home: Seat? }
+// `ballots` has an item for each seat, which is none for a player who didn't vote. Of those,
+// `abstainers` has the ones who were in.
+pub data Day { ballots: List<Ballot?>, abstainers: List<Seat>, sent_home: Seat? }
 
 pub type Game {
   pub readonly players: List<Player>,
@@ -196,6 +197,11 @@ pub fn Game.end_day(edit self) -> Day {
     and @rounds.size == old @rounds.size
     and @rounds[@rounds.size - 1].day == result
   claim every seat: Seat {
+    result.abstainers.has(seat)
+      == (seat < @players.size and (old @players)[seat].is_in and result.ballots[seat] is none)
+  }
+
+  claim every seat: Seat {
     (result.sent_home == seat) == beats_every_rival(counted, :against(seat))
   }
 
@@ -206,7 +212,9 @@ pub fn Game.end_day(edit self) -> Day {
   )
 
   sent_home = vote.sent_home(@seats_in_play().map(seat => @ballots[seat] else :nobody))
-  day = Day { ballots: replace(edit @ballots, List.filled(@players.size, none)), sent_home }
+  abstainers = @seats_in_play().filter(seat => @ballots[seat] is none)
+  ballots = replace(edit @ballots, List.filled(@players.size, none))
+  day = Day { ballots, abstainers, sent_home }
   @rounds[@rounds.size - 1].day = day
   if sent_home is some(seat) { @players[seat].is_in = false }
   @phase = match winner(@players) {

@@ -127,9 +127,9 @@ pub fn choice(names: [Text], ballot: Ballot) -> Text {
   }
 }
 
-fn describe_votes(names: [Text], ballots: [Ballot?]) -> Text {
+fn describe_votes(names: [Text], day: Day) -> Text {
   var voters = Map<Text, List<Text>>()
-  for seat, ballot in ballots {
+  for seat, ballot in day.ballots {
     voters.get_or_insert(choice(names, ballot else continue), []).push(names[seat])
   }
 
@@ -137,11 +137,14 @@ fn describe_votes(names: [Text], ballots: [Ballot?]) -> Text {
     .sorted_by(entry => -entry.value.size)
     .map(entry => "{entry.value.size} for {entry.key} ({listed(entry.value)})")
     .join(", ")
-  if voters.is_empty() { "No votes were cast." } else { "Votes: {tally}." }
+  if voters.is_empty() { return "No votes were cast." }
+  if day.abstainers.is_empty() { return "Votes: {tally}." }
+  silent = names_at(names, day.abstainers)
+  "Votes: {tally}.\n{silent} didn't vote, which counts as {day.abstainers.size} for nobody."
 }
 
 pub fn dusk(game: Game, day: Day) -> Text {
-  count = describe_votes(game.names(), day.ballots)
+  count = describe_votes(game.names(), day)
   seat = day.sent_home else return "{count}\nNobody is sent home."
   "{count}\n{game.players[seat].name} is sent home. {unmasked(game.players[seat])}"
 }

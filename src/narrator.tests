@@ -34,6 +34,7 @@ test "those who go out are unmasked, and still get a report" {
   day = game.end_day()
   expect dusk(game, day) == """
     Votes: 3 for Fay (Bob, Cat and Eve), 1 for nobody (Ann).
+    Fay didn't vote, which counts as 1 for nobody.
     Fay is sent home. Fay's role was Rider (honest, no powers).
     """
 

@@ -69,6 +69,7 @@ pub proof fn dusk_keeps_secrets(a: Game, b: Game, day: Day) {
     if ballot is some(:against(seat)) { seat < a.players.size }
   }
 
+  require every seat in day.abstainers { seat < a.players.size }
   require if day.sent_home is some(seat) { seat < a.players.size and not a.players[seat].is_in }
   claim narrator.dusk(a, day) == narrator.dusk(b, day)
 }

@@ -163,11 +163,13 @@ test "each role and each day is told as it was, and those who are out aren't sai
       Ann, Bob, Cat and Dan slept.
     Day 1:
       Votes: 3 for Dan (Ann, Bob and Cat).
+      Dan didn't vote, which counts as 1 for nobody.
       Dan is sent home. Dan's role was Rider (honest, {powers}).
     Night 2, as it really happened:
       Ann, Bob and Cat slept.
     Day 2:
       Votes: 2 for Ann (Bob and Cat).
+      Ann didn't vote, which counts as 1 for nobody.
       Ann is sent home. Ann's role was Rider (culprit, {powers}).
     """
 }
