@@ -499,3 +499,10 @@ test "guessing at rooms is slowed to five tries a second" with scenarios {
     expect 40 <= early < 45 and 50 <= receive("Zed").count("Sorry") < 55
   })
 }
+
+test "a member's lines are slowed even if they are too long" with scenarios {
+  with_server(() => {
+    _ = gather(1)
+    expect send("Ann", List.filled(100, "x".repeat(501)).join("\n")).count("Sorry") < 45
+  })
+}
