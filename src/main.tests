@@ -506,3 +506,30 @@ test "a member's lines are slowed even if they are too long" with scenarios {
     expect send("Ann", List.filled(100, "x".repeat(501)).join("\n")).count("Sorry") < 45
   })
 }
+
+type Noise = blank | too_long | not_utf8 | unknown | refused | accepted
+
+fn Noise.line(self) -> List<u8> {
+  match self {
+    :blank => concat([" \n"])
+    :too_long => concat(["x".repeat(501), "\n"])
+    :not_utf8 => [0xff, '\n']
+    :unknown => concat(["neigh\n"])
+    :refused => concat(["kick zed\n"])
+    :accepted => concat(["say hi\n"])
+  }
+}
+
+test "any ninety lines take ten seconds, in a room or out of one" (noise: [Noise; 3], is_in: Bool)
+    with scenarios {
+  with_server(() => {
+    if is_in { _ = gather(1) } else { _ = receive("Ann") }
+    wait(1m)
+    lines = List.filled_by(90, at => noise[at % 3].line()).join([])
+    _ = write_bytes("Ann", lines + concat(["quit\n"]), 200ms)
+    wait(9s)
+    expect not receive("Ann").contains("Goodbye.")
+    wait(2s)
+    expect receive("Ann").ends_with("Goodbye.\n")
+  })
+}
