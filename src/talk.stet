@@ -75,6 +75,7 @@ fn play(edit connection: listener.Connection, place: Place) {
       state.changes_to(place.code),
       () => state.has_news(place),
     ) catch :too_long {
+      keep_pace(edit connection, edit allowance)
       skip_long_line(edit connection)
       continue
     }
