@@ -533,3 +533,20 @@ test "any ninety lines take ten seconds, in a room or out of one" (noise: [Noise
     expect receive("Ann").ends_with("Goodbye.\n")
   })
 }
+
+test "new connections don't buy more guesses at rooms" with scenarios {
+  with_server(() => {
+    guesses = List.filled(30, "join nowhere zed").join("\n")
+    replies = List.filled_by(30, number => send("guess-{number}", guesses))
+    expect replies.sum(reply => reply.count("no such room")) < 550
+  })
+}
+
+test "rejoining doesn't buy another burst of talk" with scenarios {
+  with_server(() => {
+    rejoin = add_fay(gather(1))
+    talk = List.filled(30, "say neigh").join("\n")
+    for number in 0..10 { _ = send("phone-{number}", "{rejoin}\n{talk}") }
+    expect receive("Ann").count("<Fay>") < 60
+  })
+}
