@@ -550,3 +550,53 @@ test "rejoining doesn't buy another burst of talk" with scenarios {
     expect receive("Ann").count("<Fay>") < 60
   })
 }
+
+type LinesEach = Int where 10 <= it <= 60
+type Knock = no_room | wrong_key | taken_name
+
+test "however an address spreads its tries, it gets 500, and then five a second" (
+  knock: Knock,
+  lines_each: LinesEach,
+  hangs_up: Bool,
+) with scenarios {
+  with_server(() => {
+    code = gather(1)
+    (line, answer) = match knock {
+      :no_room => ("join nowhere zed", "no such room")
+      :wrong_key => ("rejoin {code} 0", "doesn't fit")
+      :taken_name => ("join {code} ann", "is taken")
+    }
+
+    began = Clock.monotonic()
+    var answered = 0
+    for number in 0..900 / min(lines_each, 40) {
+      answered += send("guess-{number}", List.filled(lines_each, line).join("\n")).count(answer)
+      if hangs_up { close("guess-{number}") }
+    }
+
+    expect 400 <= answered <= 500 + 5 * ((Clock.monotonic() - began).seconds() + 1)
+
+    // Friends at that address aren't shut out for long.
+    wait(20s)
+    expect send("Bob", "join {code} bob").contains("Welcome, Bob.")
+  })
+}
+
+test "however a player spreads their talk, the room hears 40 lines, and then five a second" (
+  lines_each: LinesEach,
+  pauses: [Bool; 8],
+) with scenarios {
+  with_server(() => {
+    began = Clock.monotonic()
+    rejoin = add_fay(gather(1))
+    talk = List.filled(lines_each, "say neigh").join("\n")
+    _ = send("Fay", talk)
+    for number, pauses_first in pauses {
+      if pauses_first { wait(1s) }
+      _ = send("phone-{number}", "{rejoin}\n{talk}")
+    }
+
+    heard = receive("Ann").count("<Fay>")
+    expect 10 <= heard <= 40 + 5 * ((Clock.monotonic() - began).seconds() + 1)
+  })
+}
