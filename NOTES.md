@@ -46,7 +46,8 @@
 - A room closes when its last member leaves, or when nobody has been connected to it for ten minutes.
 - A name is 1 to 16 letters, in any case, and can't be "nobody". A line has at most 500 bytes of UTF-8,
   and no control characters. A client that isn't in a room is dropped after ten silent minutes.
-- After a burst of 40 lines, a client is slowed to five a second.
+- After a burst of 40 lines, a client is slowed to five a second. One who rejoins starts with no burst.
+- An address may try to `host`, `join` or `rejoin` 500 times, and then five times a second.
 - Once 16 KB is waiting for a player, further talk is skipped, but never the referee's news. A player
   with over 256 KB waiting loses their place at the next start.
 - The server holds up to 1,000 rooms, and 20 from one address.

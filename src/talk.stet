@@ -3,6 +3,7 @@ import net
 import rate_limit { Bucket, BucketLimit }
 import tasks
 import server/listener
+import server/rate
 import ./command
 import ./help
 import ./state { Place }
@@ -10,6 +11,10 @@ import ./words { Refusal }
 
 const max_line_size = 500
 const pace = BucketLimit { n: 5, per: 1s, burst: 40 }  // in lines
+
+// New connections are free, so tries to get into a room are counted by address. The burst lets all
+// the players that one address can have join, and then rejoin, at once.
+const tries = rate.Rate { name: "tries", n: 5, per: 1s, burst: 500 }
 
 const greeting = """
   Night at the Stables: someone keeps letting the ponies out.
@@ -30,14 +35,14 @@ unique type Visit { place: Place } cleanup state.disconnect(place)
 
 pub fn handle_connection(edit connection: listener.Connection) {
   connection.send(greeting)
-  visit = enter(edit connection) else return connection.send("Goodbye.\n")
+  var allowance = Bucket.full(pace, Clock.monotonic())
+  visit = enter(edit connection, edit allowance) else return connection.send("Goodbye.\n")
   connection.idle_timeout = forever  // A player may only listen. TCP keepalive drops a dead one.
-  play(edit connection, visit.place)
+  play(edit connection, edit allowance, visit.place)
 }
 
 // Reads lines until one gets the player into a room. Returns none if they quit.
-fn enter(edit connection: listener.Connection) -> Visit? {
-  var allowance = Bucket.full(pace, Clock.monotonic())
+fn enter(edit connection: listener.Connection, edit allowance: Bucket) -> Visit? {
   loop {
     keep_pace(edit connection, edit allowance)
     connection.mark_idle()
@@ -47,15 +52,23 @@ fn enter(edit connection: listener.Connection) -> Visit? {
     }
 
     if line.trim().is_empty() { continue }
-    place = match command.parse_entrance(line) {
-      :host(name) => state.host(name, connection.source())
-      :join(code, name) => state.join(code, name)
-      :rejoin(code, key) => state.rejoin(code, key)
-      :help => {
-        connection.send("{help.commands}\n")
-        continue
+    place = {
+      entrance = command.parse_entrance(line)
+      if entrance is not :help | :quit { count_try(connection.source()) }
+      match entrance {
+        :host(name) => state.host(name, connection.source())
+        :join(code, name) => state.join(code, name)
+        :rejoin(code, key) => {
+          regained = state.rejoin(code, key)
+          use_up(edit allowance)  // Otherwise rejoining would be a way to get another burst.
+          regained
+        }
+        :help => {
+          connection.send("{help.commands}\n")
+          continue
+        }
+        :quit => return none
       }
-      :quit => return none
     } catch Refusal(refusal) {
       apologize(edit connection, refusal.reason)
       continue
@@ -65,8 +78,13 @@ fn enter(edit connection: listener.Connection) -> Visit? {
   }
 }
 
-fn play(edit connection: listener.Connection, place: Place) {
-  var allowance = Bucket.full(pace, Clock.monotonic())
+fn count_try(source: u64) {
+  if not rate.spend(tries, "{source}", 1) {
+    fail words.refusal("your address has tried that too often. Wait a moment.")
+  }
+}
+
+fn play(edit connection: listener.Connection, edit allowance: Bucket, place: Place) {
   while state.take_outbox(place) is some(text) {
     connection.send(text)
     connection.mark_idle()
@@ -101,6 +119,10 @@ fn keep_pace(edit connection: listener.Connection, edit allowance: Bucket) {
     connection.flush()
     if tasks.sleep(delay) is not :woke { fail listener.EndReason.draining }
   }
+}
+
+fn use_up(edit allowance: Bucket) {
+  while allowance.try_take(pace, Clock.monotonic()) is :allowed {}
 }
 
 fn apologize(edit connection: listener.Connection, reason: Str) {

@@ -1,5 +1,6 @@
 // Plays the built server over real sockets, with as many full rooms as one address may open. Each
-// night is the largest tangle that there is: all twelve distract each other in a circle.
+// night is the largest tangle that there is: all twelve distract each other in a circle. After
+// the first round, everyone rejoins at once, as they would if their shared network had failed.
 import exec
 import net
 import settings
@@ -11,7 +12,7 @@ const names: List<Text> = [
   "Ann", "Bob", "Cat", "Dan", "Eve", "Fay", "Gus", "Hal", "Ivy", "Jon", "Kit", "Lou",
 ]
 
-type Client { socket: net.Conn, unread: Text = "" }
+type Client { socket: net.Conn, unread: Text = "", rejoin_line: Text = "" }
 
 fn Client.send(self, line: Str) { @socket.add("{line}\n".bytes) }
 
@@ -34,6 +35,8 @@ fn open_room(port: net.Port) -> List<Client> {
     client.send("{entrance} {name}")
     _ = client.read_past("by typing: ")
     entrance = client.read_past(" NAME")
+    _ = client.read_past("in a match: ")
+    client.rejoin_line = client.read_past("\n")
     clients.push(client)
   }
 
@@ -53,6 +56,12 @@ fn play_round(edit clients: List<Client>, number: Int) {
   for edit client in clients { _ = client.read_past("Nobody is sent home.") }
 }
 
+fn Client.rejoin(edit self, port: net.Port) {
+  self = Client { socket: net.connect("127.0.0.1", port), rejoin_line: @rejoin_line }
+  @send(@rejoin_line)
+  if not @read_past("Night 2,").contains("Report 1: Your plan got tangled") { panic("wrong notes") }
+}
+
 fn main() {
   program = Env.get("PROGRAM") else panic("PROGRAM isn't set")
   port = settings.port("PORT") else panic("PORT isn't set")
@@ -63,7 +72,12 @@ fn main() {
 
   var rooms = List<List<Client>>()
   for _ in 0..room_count { rooms.push(open_room(port)) }
-  for number in 1..=3 {
+  for edit clients in rooms { play_round(edit clients, 1) }
+  for edit clients in rooms {
+    for edit client in clients { client.rejoin(port) }
+  }
+
+  for number in 2..=3 {
     for edit clients in rooms { play_round(edit clients, number) }
   }
 
