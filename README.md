@@ -96,8 +96,11 @@ These are proved, for any plans, votes and commands.
 - That no other line gives a secret away, such as those of `who` and `roles`, is only tested.
 
 **The match**
-- A deal hands out just the roles of the cast, with fewer culprits than honest players and a culprit
-  who can unlatch. Filling up the cast, shuffling it, and that a fair one is accepted are only tested.
+- A deal hands out just the roles of the cast, one to each player, with fewer culprits than honest players and a culprit
+  who can unlatch. Filling up the cast, shuffling it, passing it to the match, and that a fair one is
+  accepted are only tested.
+- While a member who is in has yet to choose, only the clock can end the night or the day, and not
+  before its deadline. Setting that deadline, and that either ends promptly, are only tested.
 - A plan or a vote is accepted exactly when the time is right, its player is in, and for a plan, the
   power is theirs or inherited and is aimed as the rules allow. Looking up the names in it, and filing
   it under the sender's seat, are only tested.

@@ -53,6 +53,12 @@ pub fn Game.new(names: [Text], roles: [Role]) -> Game {
     any player in result.players { player.name == name }
   }
 
+  // Each role that was dealt goes to one player, and everyone starts the first night.
+  claim result.players.size == roles.size
+    and every seat, player in result.players { player.role == roles[seat] and player.is_in }
+
+  claim result.phase is :night and result.rounds.is_empty()
+
   var players = List<Player>()
   for seat, name in names.sorted() { players.push(Player { name, role: roles[seat] }) }
   Game { players, ballots: List.filled(names.size, none), plans: List.filled(names.size, none) }
@@ -110,6 +116,8 @@ pub fn Game.target(self, name: Str) -> Seat {
 
 // Returns true if the player has yet to hand in this night's plan or this day's vote.
 pub fn Game.awaits(self, seat: Seat) -> Bool {
+  claim result == has_a_move_to_make(self, seat)
+
   match @phase {
     :night => @players[seat].is_in and @plans[seat] is none
     :day => @players[seat].is_in and @ballots[seat] is none

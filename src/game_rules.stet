@@ -48,6 +48,13 @@ pub spec fn is_fair_plan(game: Game, seat: Seat, plan: Plan) -> Bool {
   }
 }
 
+// The player is in, could still move, and hasn't.
+pub spec fn has_a_move_to_make(game: Game, seat: Seat) -> Bool {
+  player = game.players.get(seat) else return false
+  has_moved = game.plans[seat] is not none or game.ballots[seat] is not none
+  player.is_in and game.phase is not :over(_) and not has_moved
+}
+
 // The honest win when no culprit is left, and the culprits when they are as many as the honest.
 pub spec fn is_due_phase(players: [Player], if_undecided: Phase, phase: Phase) -> Bool {
   culprits = players.count(player => player.is_in and player.role.side == :culprit)

@@ -30,6 +30,9 @@ claim never uses room.Member.report except [room.Room.end_night]
 claim never uses game.Game.end_day except [room.Room.advance]
 claim never uses room.Room.end_night except [room.Room.advance]
 
+// A night or a day only ends once everyone has chosen, or by the clock.
+claim never uses room.Room.advance except [room.Room.advance_if_ready, room.Room.tick]
+
 data Options is cli.Cli {
   listen: net.Address,  // where players connect
 }

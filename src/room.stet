@@ -6,7 +6,7 @@ import random
 import sha256
 import ./cast { Cast, min_players }
 import ./command { Command, Intent, Move, Setup }
-import ./game { Game, Player }
+import ./game { Game, Player, has_a_move_to_make }
 import ./help
 import ./narrator
 import ./night { Plan }

@@ -70,12 +70,21 @@ fn plan_of(game: Game, intent: Intent) -> Plan {
   }
 }
 
+spec fn Room.has_someone_to_wait_for(self) -> Bool {
+  @game is some(game)
+    and any member in @members { member.seat is some(seat) and has_a_move_to_make(game, seat) }
+}
+
 // Those who are away are waited for until the deadline, but those who have quit aren't.
 fn Room.advance_if_ready(edit self) {
   claim if not (old self).is_playing() { identical(self, old self) }
   claim if old @game?.phase == :night and @game?.rounds.size == old @game?.rounds.size {
     identical(self, old self)
   }
+
+  // Those who type fast can't cut short anyone else's turn, and nobody waits for nothing.
+  claim if (old self).has_someone_to_wait_for() { identical(self, old self) }
+  claim if @is_playing() { @has_someone_to_wait_for() }
 
   while @running_game() is some(game)
       and not @members.any(member => game.awaits(member.own_seat())) {
@@ -175,6 +184,11 @@ pub fn Room.is_due(self, now: MonotonicTime) -> Bool {
 }
 
 pub fn Room.tick(edit self, now: MonotonicTime) {
+  // The clock ends nothing without a warning, or before the deadline.
+  claim if (old @alarm) is some(due) and (due.is_warning or now < due.at) {
+    identical(@game, old @game)
+  }
+
   alarm = @alarm else return
   if now < alarm.at { return }
   if alarm.is_warning {
