@@ -1,9 +1,22 @@
 # Notes
 
 ## Open questions about the spec
+- **May a plan be changed?** It may, until the last plan ends the night. So there it can
+  matter who typed first: if Ann's change beats Fay's only plan it counts, and otherwise it's
+  refused, and her first plan stands. To rule that out, make the first plan final, or run every night
+  to its deadline. A change of vote is the same.
+- **Should someone who quits stay in the match?** They do, until they are put out. So they count as a
+  vote for nobody each day, and once half of those who are in have quit, even a unanimous vote sends
+  nobody home. If the only culprit who can unlatch quits, no other inherits that yet. The alternative
+  is to put a quitter out at once, and show their role.
+- **Is a missing vote a vote for nobody?** It is, so two votes can't send anyone home while three players
+  are silent. The alternative is to count only the votes that were cast.
+- **Should a kick be a ban?** It isn't, so anyone who knows a room's code can keep coming back between
+  matches, with a new burst of talk each time. The alternative is to let the host lock the room.
 - **How wide is "could block or redirect"?** It's judged from the plans as they were handed in. A
   distraction that a swap of signs could send to you counts as one that could block you, even if
-  that swap then fails. So a circle can fail although one of its links wouldn't have come about.
+  that swap then fails. So a circle can fail although one of its links wouldn't have come about. The
+  alternative is to drop such a link once its swap is known to have failed.
   Likewise a guard counts as able to block an intruder if there's a stall that each might reach, even
   if they couldn't both reach it. That only affects the order in which the story tells them.
 - **Is watching a dependence?** Not here, since it neither blocks nor redirects. Findings are read
@@ -15,7 +28,8 @@
 1. My action is settled only after everything that could block or redirect it.
 2. Actions that depend on each other in a circle all fail together, and no other action is called
    part of a circle.
-3. I get exactly one report each morning, and it doesn't matter who typed first.
+3. I get exactly one report each morning, and it doesn't matter who typed first. (See the first
+   question above, on changing a plan.)
 4. Nobody learns my role, my plan or my findings early, except as the game's rules say.
 5. A pony never gets out of a stall that is really being guarded, or that nobody unlatched.
 6. Nobody is sent home without more votes than every other choice, and players who are out have no
@@ -38,11 +52,12 @@
   their morning report says that they were out.
 - A player who is cut off is waited for until time runs out. One who quits isn't, and can't come back,
   but stays in the match as a sleeper until put out. A choice that they had already made stands.
+  `who` no longer lists them.
 - Whoever rejoins sees their notes, even if they missed nothing, so a report can appear there again.
   Talk, tallies and the story that were sent down a dead connection aren't repeated, but `story` works.
 - Nobody can join during a match. Between matches, someone who is cut off loses their place at the next
   start, or if a newcomer needs the place or the name. Before their first match they lose it at once.
-- The host is the earliest to have joined, of those who are connected. A kick isn't a ban.
+- The host is the earliest to have joined, of those who are connected.
 - A room closes when its last member leaves, or when nobody has been connected to it for ten minutes.
 - A name is 1 to 16 letters, in any case, and can't be "nobody". A line has at most 500 bytes of UTF-8,
   and no control characters. A client that isn't in a room is dropped after ten silent minutes.

@@ -50,7 +50,8 @@ the same sign. In the morning each player gets one private report, which never s
 misled them.
 
 **By day,** players debate with `say`, and then `vote NAME` or `vote nobody`. Whoever has more votes
-than every other choice is sent home. The role of anyone who goes out is shown to all.
+than every other choice is sent home, and a missing vote counts for `nobody`. The role of anyone who
+goes out is shown to all.
 
 The honest win when no culprit is left, and the culprits win when they are as many as the honest.
 Three rounds in a row with nobody going out are a draw. Then the server explains every night:
@@ -74,7 +75,8 @@ These are proved, for any plans, votes and commands.
 - No action is settled too early: every other outcome is what the rules call for, given how the whole
   night turned out.
 - A pony never gets out of a stall that a guard reached, or on a night when nobody set out to unlatch.
-- Two players' plans leave the match in the same state, whichever is handed in first.
+- Two players' plans leave the match in the same state, whichever is handed in first. That's for
+  plans that both come before the night ends: a change of plan can lose the race with the last one.
 
 **The morning**
 - Whenever a night ends, exactly one report is queued for each member, even one who is cut off. None
@@ -82,7 +84,7 @@ These are proved, for any plans, votes and commands.
 - The report of a player who was in is about their own plan, and what it finds is true and complete:
   the footprints, the visitors, the side, and whether the latch was tried. Its wording is only tested.
 - What is queued stays there until the member's connection takes it, or they lose their place. Sending
-  it over the socket is only tested.
+  it over the socket, and catching up a player who rejoins, are only tested.
 
 **Secrets**
 - The lines that give a player their role, prompt, report or notes are queued for that player alone.
@@ -96,17 +98,19 @@ These are proved, for any plans, votes and commands.
 - That no other line gives a secret away, such as those of `who` and `roles`, is only tested.
 
 **The match**
-- A deal hands out just the roles of the cast, one to each player, with fewer culprits than honest players and a culprit
-  who can unlatch. Filling up the cast, shuffling it, passing it to the match, and that a fair one is
-  accepted are only tested.
+- A deal hands out just the roles of the cast, one to each player, with fewer culprits than honest
+  players and a culprit who can unlatch. Filling up the cast, shuffling it, passing it to the match, and
+  that a fair one is accepted are only tested.
 - While a member who is in has yet to choose, only the clock can end the night or the day, and not
   before its deadline. Setting that deadline, and that either ends promptly, are only tested.
 - A plan or a vote is accepted exactly when the time is right, its player is in, and for a plan, the
   power is theirs or inherited and is aimed as the rules allow. Looking up the names in it, and filing
   it under the sender's seat, are only tested.
-- Short of quitting, a player who is out can't change the match or be heard by those who are in.
+- Short of quitting, no command from a player who is out can change the match or be heard by those who
+  are in. Everyone is still told when that player is cut off or comes back.
 - The night that's recorded is the one that was planned, and is never rewritten. It puts out just those
-  who lost a pony, and a day puts out just the player with more votes than every other choice.
+  who lost a pony, and a day puts out just the player with more votes than every other choice. The
+  wording of the dawn and of the tally is only tested.
 - A match is won or drawn exactly when the rules above say so.
 - The story is queued for every member when a match ends, and is never put together before then. What
   it says is only tested.

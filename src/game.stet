@@ -93,8 +93,8 @@ pub fn Game.seats_in_play(self) -> List<Seat> {
   seats(@players.size).filter(seat => @players[seat].is_in)
 }
 
-// If no culprit who can unlatch is still in, the first of the others takes that on, so that the
-// ponies are at risk for as long as the match lasts.
+// If no culprit who can unlatch is still in, the first of the others takes that on, so that some
+// culprit has the power for as long as the match lasts.
 pub fn Game.powers_of(self, seat: Seat) -> List<Power> {
   claim every power: Power { result.has(power) == may_use(@players, seat, power) }
   claim if @players[seat].role.side == :honest { result == @players[seat].role.powers }

@@ -261,6 +261,32 @@ test "a plan stands after its player quits, and they stay in the match" {
   expect scene.heard[1].contains("Day 1, with Ann, Bob, Cat, Dan, Eve and Fay.")
 }
 
+// NOTES.md asks the owner about this test's rule, and the next one's.
+test "a change of plan counts if it comes before the last plan, and is refused after it" {
+  var scene = Scene(everyone, all_powerful([0]))
+  scene.take_step(:visit(0, :unlatch, 5))
+  for who in 1..6 { scene.send(who, :play(:plan(:sleep))) }
+
+  is_in_time = each(true, false)
+  change = Step.visit(0, :unlatch, 4)
+  last = Step.visit(6, :watch, 6)
+  for step in if is_in_time { [change, last] } else { [last, change] } { scene.take_step(step) }
+  expect scene.heard[0].contains("that has to wait for the night.") == not is_in_time
+  expect scene.heard[0].contains(
+    "Report 1: You unlatched the stall marked {if is_in_time { "Eve" } else { "Fay" }}."
+  )
+}
+
+test "nobody inherits unlatching from a culprit who quit, until they are put out" {
+  var scene = Scene(everyone, mixed_roles)
+  scene.take_step(:quit(0))
+  expect scene.replies_to(:visit(1, :unlatch, 6))[1] == "your role can't unlatch.\n"
+
+  scene.take_step(:run_out_of_time)
+  scene.take_step(:all_vote(0))
+  expect scene.replies_to(:visit(1, :unlatch, 6))[1] == "Your plan is to unlatch Gus's stall.\n"
+}
+
 test "once all who are in have quit, those who are out hear the rest without waiting" {
   var scene = Scene(everyone, all_powerful([0]))
   scene.take_step(:visit(0, :unlatch, 6))
