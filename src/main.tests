@@ -600,3 +600,107 @@ test "however a player spreads their talk, the room hears 40 lines, and then fiv
     expect 10 <= heard <= 40 + 5 * ((Clock.monotonic() - began).seconds() + 1)
   })
 }
+
+// Who was dealt what, in a match of six with a Thief and a Vet. Stablehands are in order of name.
+data Yard { thief: Text, vet: Text, hands: List<Text> }
+
+fn holders(roles: [Text], role: Str) -> List<Text> {
+  var found = List<Text>()
+  for at, dealt in roles {
+    if dealt == role { found.push(names[at]) }
+  }
+
+  found
+}
+
+fn start_yard() -> Yard {
+  _ = send("Ann", "role Thief culprit unlatch\nrole Vet honest guard")
+  roles = start(6)
+  Yard {
+    thief: holder(roles, "Thief"),
+    vet: holder(roles, "Vet"),
+    hands: holders(roles, "Stablehand"),
+  }
+}
+
+// Has each of these players type the line, and returns all that each has been sent by the end.
+fn all_type(players: [Text], line: Str) -> List<Text> {
+  take_turns(players.map(name => (name, "{line}")))
+}
+
+test "the first plan stands, whether the last player's comes before a second try or after it"
+    with scenarios {
+  with_server(() => {
+    _ = gather(6)
+    Yard { thief, vet, hands } = start_yard()
+    _ = all_type(hands, "sleep")
+
+    var moves: List<(Text, Text)> = [(vet, "guard {hands[0]}"), (vet, "guard {hands[1]}")]
+    moves.insert(each(0, 1, 2), (thief, "unlatch {hands[1]}"))
+    var heard = ""
+    for (name, line) in moves {
+      reply = send(name, line)
+      expect reply.contains("Sorry, ") == (line == "guard {hands[1]}")
+      if name == vet { heard.add(reply) }
+    }
+
+    heard.add(receive(vet))
+    expect heard.contains("{hands[1]}'s pony is loose!")
+    expect reports_in(heard)
+      == ["Report 1: You guarded the stall marked {hands[0]}. Nobody tried the latch."]
+  })
+}
+
+// Like gather(6), but returns the line with which each player can rejoin.
+fn gather_with_keys() -> Map<Text, Text> {
+  var rejoins = Map<Text, Text>(), entrance = "host"
+  for name in names[..6] {
+    welcome = send(name, "{entrance} {name}")
+    code = word_after(welcome, "typing: join ")
+    entrance = "join {code}"
+    rejoins[name] = "rejoin {code} {word_after(welcome, "rejoin {code} ")}"
+  }
+
+  rejoins
+}
+
+test "a refused line uses nothing up, and a plan is final for one night, even after a rejoin"
+    with scenarios {
+  with_server(() => {
+    rejoins = gather_with_keys()
+    Yard { thief, vet, hands } = start_yard()
+    expect send(vet, "guard Zed") == "Sorry, nobody in this match is called Zed.\n"
+    expect send(vet, "watch {hands[0]}") == "Sorry, your role can't watch.\n"
+    expect send(vet, "guard {hands[0]}") == "Your plan is to guard {hands[0]}'s stall.\n"
+
+    refusal = "Sorry, your plan is to guard {hands[0]}'s stall, and that is final.\n"
+    for line in ["sleep", "guard {hands[0]}", "guard Zed", "watch {hands[0]}"] {
+      expect send(vet, line) == refusal
+    }
+
+    expect (hands + [thief]).all(name => receive(name) == "")
+
+    close(vet)
+    _ = send(vet, rejoins.get(vet) else panic("no key"))
+    expect send(vet, "guard {hands[1]}") == refusal
+
+    _ = all_type(hands + [thief], "sleep")
+    _ = all_type(names[..6], "vote nobody")
+    expect send(vet, "guard {hands[1]}") == "Your plan is to guard {hands[1]}'s stall.\n"
+  })
+}
+
+test "players are told that a plan is final, even to sleep, but can change a vote" with scenarios {
+  with_server(() => {
+    _ = gather(6)
+    expect send("Ann", "help").contains("plan for the night, which is final")
+    expect send("Ann", "start").contains("\"sleep\". A plan is final.\n")
+    _ = send("Ann", "sleep")
+    expect send("Ann", "sleep") == "Sorry, your plan is to sleep, and that is final.\n"
+
+    _ = all_type(names[1..6], "sleep")
+    _ = send("Ann", "vote Bob")
+    expect send("Ann", "vote Cat") == "Ann votes for Cat.\n"
+    expect all_type(names[1..6], "vote nobody")[0].contains(", 1 for Cat (Ann).\n")
+  })
+}
