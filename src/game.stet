@@ -45,6 +45,7 @@ pub type Game {
   claim every plan in @plans { (plan else :sleep).stays_within(@players.size) }
   claim every round in @rounds { is_night_of(round.night, @players.size) }
   claim every method { keeps_the_past(old self, self) }
+  claim every method { keeps_the_plans(old self, self) }
 
 // Players are seated by name, so that nothing depends on who joined first.
 pub fn Game.new(names: [Text], roles: [Role]) -> Game {

@@ -23,6 +23,16 @@ pub spec fn keeps_the_past(before: Game, after: Game) -> Bool {
   }
 }
 
+// A plan that has been handed in stands until the night is settled, and is the one that's recorded.
+pub spec fn keeps_the_plans(before: Game, after: Game) -> Bool {
+  every seat, plan in before.plans {
+    plan is none or match after.rounds.get(before.rounds.size) {
+      some(round) => round.night.plans.get(seat) == plan
+      none => seat < after.plans.size and after.plans[seat] == plan
+    }
+  }
+}
+
 spec fn is_active_culprit(players: [Player], seat: Int) -> Bool {
   players.get(seat) is some(player) and player.is_in and player.role.side == :culprit
 }

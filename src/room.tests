@@ -160,6 +160,46 @@ test "the order of joining and of typing changes nothing that anyone is told" (
   expect heard[0] == heard[1]
 }
 
+// Each player types a few plans, of which some are refused. Returns what each is told at dawn.
+fn dawn_after_tries(tries: [List<Command>], edit rng: random.Rng) -> List<List<Text>> {
+  var scene = Scene(jumbled, all_powerful([0, 3])), typed = [0; 7]
+  var turns = everyone.flat_map(who => List.filled(tries[who].size, who))
+  rng.shuffle(edit turns)
+  for who in turns {
+    scene.send(who, tries[who][typed[who]])
+    typed[who] += 1
+  }
+
+  scene.deliver()
+  if scene.room.game?.phase == :night { scene.take_step(:run_out_of_time) }
+  scene.heard.map(heard => {
+    heard.lines()
+      .filter(line => line.starts_with("Report ") or line.contains(" pony is "))
+      .map(line => "{line}")
+  })
+}
+
+fn any_try(edit rng: random.Rng) -> Command {
+  name = if rng.below(8) == 0 { "Zed" } else { names[anyone(edit rng)] }
+  power = rng.choice(Power.all) else panic("no powers")
+  if rng.below(6) == 0 { return :play(:plan(:sleep)) }
+  if power == :swap { return :play(:plan(:swap(name, names[anyone(edit rng)]))) }
+  :play(:plan(:visit(power, name)))
+}
+
+test "however the plans are interleaved, second tries included, the morning is the same" (
+  seed: Int,
+) {
+  var rng = random.new(seed), tries = List.filled(names.size, List<Command>())
+  for edit own in tries {
+    for _ in 0..=rng.below(3) { own.push(any_try(edit rng)) }
+  }
+
+  first = dawn_after_tries(tries, edit rng)
+  expect first.all(lines => lines.count(line => line.starts_with("Report 1: ")) == 1)
+  for _ in 0..3 { expect dawn_after_tries(tries, edit rng) == first }
+}
+
 // In one match the culprits are Ann and Bob, and they scheme. In the other they are Cat and Dan,
 // and nobody stirs. No pony gets out and nobody is sent home, so Gus shouldn't be able to tell
 // which.
