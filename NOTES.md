@@ -1,10 +1,6 @@
 # Notes
 
 ## Open questions about the spec
-- **May a plan be changed?** It may, until the last plan ends the night. So there it can
-  matter who typed first: if Ann's change beats Fay's only plan it counts, and otherwise it's
-  refused, and her first plan stands. To rule that out, make the first plan final, or run every night
-  to its deadline. A change of vote is the same.
 - **Should someone who quits stay in the match?** They do, until they are put out. So they count as a
   vote for nobody each day, and once half of those who are in have quit, even a unanimous vote sends
   nobody home. If the only culprit who can unlatch quits, no other inherits that yet. The alternative
@@ -28,8 +24,8 @@
 1. My action is settled only after everything that could block or redirect it.
 2. Actions that depend on each other in a circle all fail together, and no other action is called
    part of a circle.
-3. I get exactly one report each morning, and it doesn't matter who typed first. (See the first
-   question above, on changing a plan.)
+3. I get exactly one report each morning. However the plans are interleaved before the deadline,
+   second tries included, everyone gets the same report and the same ponies get out.
 4. Nobody learns my role, my plan or my findings early, except as the game's rules say.
 5. A pony never gets out of a stall that is really being guarded, or that nobody unlatched.
 6. Nobody is sent home without more votes than every other choice, and players who are out have no
@@ -46,7 +42,9 @@
   leaves them at both stalls. A guard hears that someone tried the latch, but not who.
 - If the last culprit and the last honest player go out together, the honest win.
 - A night lasts up to 120 seconds and a day 300, unless the host sets 30 to 3600. Either ends as soon as
-  everyone who is in has chosen, and until then a choice can be changed. Votes are public.
+  everyone who is in has chosen.
+- Any further plan that night is refused, even after a rejoin, with words that say which plan stands.
+  Nobody else hears that. A line that's refused uses nothing up.
 - A missing plan is sleep, and a missing vote counts as a `vote nobody`. The tally names those players.
 - Players who are in can't `say` anything at night. Those who are out are heard only by each other, and
   their morning report says that they were out.

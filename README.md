@@ -32,7 +32,8 @@ you're also shown your `notes`, which have your role and your reports, and who i
 Each player has a stall, with a pony in it and their name on the sign. Everyone knows which roles are
 in the match, but only the culprits know who the culprits are, and they can `whisper` to each other.
 
-**By night,** each player secretly chooses to `sleep`, or to use one of their role's powers.
+**By night,** each player secretly chooses to `sleep`, or to use one of their role's powers. The first
+plan that's accepted is final.
 
 | Power | What it does |
 |-|-|
@@ -49,9 +50,9 @@ each other in a circle all fail, as when Ann and Bob distract each other, or whe
 the same sign. In the morning each player gets one private report, which never says that a swap
 misled them.
 
-**By day,** players debate with `say`, and then `vote NAME` or `vote nobody`. Whoever has more votes
-than every other choice is sent home, and a missing vote counts for `nobody`. The role of anyone who
-goes out is shown to all.
+**By day,** players debate with `say`, and then `vote NAME` or `vote nobody`. Votes are public, and
+can be changed until the day ends. Whoever has more votes than every other choice is sent home, and a
+missing vote counts for `nobody`. The role of anyone who goes out is shown to all.
 
 The honest win when no culprit is left, and the culprits win when they are as many as the honest.
 Three rounds in a row with nobody going out are a draw. Then the server explains every night:
@@ -75,8 +76,9 @@ These are proved, for any plans, votes and commands.
 - No action is settled too early: every other outcome is what the rules call for, given how the whole
   night turned out.
 - A pony never gets out of a stall that a guard reached, or on a night when nobody set out to unlatch.
-- Two players' plans leave the match in the same state, whichever is handed in first. That's for
-  plans that both come before the night ends: a change of plan can lose the race with the last one.
+- A plan that's accepted stands until the night is settled, and one that's refused changes nothing. Two
+  players' plans leave the match in the same state, whichever is handed in first. That a whole night's
+  lines give the same morning in any order is only tested.
 
 **The morning**
 - Whenever a night ends, exactly one report is queued for each member, even one who is cut off. None
@@ -92,8 +94,9 @@ These are proved, for any plans, votes and commands.
 - Nobody else hears a question or its answer, or a plan that doesn't end the night. Only the culprits
   who are in hear a whisper.
 - The words of your role, of your prompt, and of the match's answer to a plan don't depend on anyone's
-  plans or findings, or on the roles of the others who are in. A culprit does learn who the others
-  are, and whether any of them can unlatch. The news at dawn and dusk, and its recap when you
+  plans or findings, or on the roles of the others who are in. A second plan's refusal does name your
+  own first one, and a culprit does learn who the others are, and whether any of them can unlatch.
+  The news at dawn and dusk, and its recap when you
   rejoin, depend only on the votes, who went out and their roles.
 - That no other line gives a secret away, such as those of `who` and `roles`, is only tested.
 
@@ -103,9 +106,9 @@ These are proved, for any plans, votes and commands.
   that a fair one is accepted are only tested.
 - While a member who is in has yet to choose, only the clock can end the night or the day, and not
   before its deadline. Setting that deadline, and that either ends promptly, are only tested.
-- A plan or a vote is accepted exactly when the time is right, its player is in, and for a plan, the
-  power is theirs or inherited and is aimed as the rules allow. Looking up the names in it, and filing
-  it under the sender's seat, are only tested.
+- A plan or a vote is accepted exactly when the time is right, its player is in, and for a plan, it's
+  their first, and the power is theirs or inherited and is aimed as the rules allow. Looking up the names
+  in it, and filing it under the sender's seat, are only tested.
 - Short of quitting, no command from a player who is out can change the match or be heard by those who
   are in. Everyone is still told when that player is cut off or comes back.
 - The night that's recorded is the one that was planned, and is never rewritten. It puts out just those

@@ -126,7 +126,14 @@ pub fn Game.awaits(self, seat: Seat) -> Bool {
   }
 }
 
-// Records a player's plan, in place of any that they handed in earlier tonight.
+// A plan is final, since a change of plan would race with the plan that ends the night.
+pub fn Game.refuse_second_plan(self, seat: Seat) {
+  if @plans[seat] is some(plan) {
+    fail refusal("your plan is to {plan.describe(@names())}, and that is final.")
+  }
+}
+
+// Records a player's one plan for tonight.
 pub fn Game.hand_in(edit self, seat: Seat, plan: Plan) {
   require plan.stays_within(@players.size)
   claim if fails { identical(self, old self) }
@@ -144,6 +151,7 @@ pub fn Game.hand_in(edit self, seat: Seat, plan: Plan) {
 
   if not @players[seat].is_in { fail refusal("you are out of the match.") }
   if @phase is not :night { fail refusal("that has to wait for the night.") }
+  @refuse_second_plan(seat)
   if plan.power() is some(power) and not @powers_of(seat).has(power) {
     fail refusal("your role can't {power.name}.")
   }

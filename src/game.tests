@@ -54,10 +54,13 @@ test "three quiet rounds in a row are a draw" {
   expect game.phase == :over(:draw)
 }
 
-test "a later plan replaces an earlier one, and none is kept for the next night" {
+test "a later plan doesn't replace an earlier one, and none is kept for the next night" {
   var game = new_game()
-  game.hand_in(bob, :visit(:guard, eve))
   game.hand_in(bob, :visit(:guard, fay))
+  expect game.hand_in(bob, :visit(:guard, eve)) fails Refusal {
+    reason: "your plan is to guard Fay's stall, and that is final.",
+  }
+
   expect not game.awaits(bob) and game.awaits(cat)
   game.let_out(fay)
   expect game.players[fay].is_in
@@ -87,9 +90,9 @@ test "a move that the rules don't allow is refused" {
   expect game.hand_in(bob, :visit(:guard, bob)) fails Refusal { .. }
   expect game.hand_in(ann, :swap(cat, cat)) fails Refusal { reason: "a swap takes two signs." }
   expect game.vote(ann, :nobody) fails Refusal { reason: "voting has to wait for the day." }
-  game.hand_in(ann, :visit(:watch, ann))
-  game.hand_in(ann, :swap(ann, cat))
+  game.hand_in(ann, each(Plan.visit(:watch, ann), :swap(ann, cat)))
 
+  game = new_game()
   game.let_out(fay)
   expect game.hand_in(ann, :sleep) fails Refusal { reason: "that has to wait for the night." }
   expect game.vote(fay, :nobody) fails Refusal { reason: "you are out of the match." }

@@ -48,9 +48,11 @@ pub spec fn may_use(players: [Player], seat: Int, power: Power) -> Bool {
   player.role.powers.has(power) or (power == :unlatch and is_heir)
 }
 
+pub spec fn standing_plan(game: Game, seat: Seat) -> Plan? { try game.plans.get(seat) }
+
 pub spec fn is_fair_plan(game: Game, seat: Seat, plan: Plan) -> Bool {
   player = game.players.get(seat) else return false
-  game.phase is :night and player.is_in and match plan {
+  game.phase is :night and player.is_in and standing_plan(game, seat) is none and match plan {
     :sleep => true
     :swap(first, second) => may_use(game.players, seat, :swap) and first != second
     :visit(errand, sign) =>

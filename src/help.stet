@@ -20,7 +20,7 @@ pub const commands = """
     kick NAME              remove a player from the room
     start                  deal the roles, and begin
   In a match:
-    POWER NAME, or sleep   hand in your secret plan for the night
+    POWER NAME, or sleep   hand in your secret plan for the night, which is final
     vote NAME|nobody       vote, by day, for who is to be sent home
     notes                  see your role and your reports again
     whisper TEXT           talk to the other culprits, if you are one

@@ -3,7 +3,7 @@
 import ./cast { Side }
 import ./game { Day, Ending, Game, Player, Round, max_quiet_rounds }
 import ./morning
-import ./night { Plan, Power }
+import ./night { Power }
 import ./order { Seat, seats }
 import ./vote { Ballot }
 import ./words { listed }
@@ -44,7 +44,7 @@ pub fn prompt(game: Game, seat: Seat) -> Text {
   (time, advice) = match game.phase {
     :night => {
       choices = game.powers_of(seat).map(usage) + ["\"sleep\""]
-      ("Night {game.rounds.size + 1}", "Type {choices.join(" or ")}.")
+      ("Night {game.rounds.size + 1}", "Type {choices.join(" or ")}. A plan is final.")
     }
     :day =>
       ("Day {game.rounds.size}", "Debate with \"say\", then \"vote NAME\" or \"vote nobody\".")
@@ -53,19 +53,6 @@ pub fn prompt(game: Game, seat: Seat) -> Text {
 
   in_play = names_at(game.names(), game.seats_in_play())
   "{time}, with {in_play}. {if me.is_in { advice } else { "You are out, but you can listen." }}"
-}
-
-// Words a plan as a verb, as in "guard Ann's stall".
-pub fn intention(game: Game, plan: Plan) -> Text {
-  names = game.names()
-  match plan {
-    :sleep => "sleep"
-    :swap(first, second) => "swap the signs of {names[first]} and {names[second]}"
-    :visit(errand, sign) => match errand {
-      :distract | :follow => "{errand.name} {names[sign]}"
-      else => "{errand.name} {names[sign]}'s stall"
-    }
-  }
 }
 
 fn unmasked(player: Player) -> Text { "{player.name}'s role was {player.role.describe()}." }

@@ -17,8 +17,8 @@ test "only the culprits are told who the culprits are" {
 test "a player is offered just their own powers" {
   night = "Night 1, with Ann, Bob, Cat, Dan, Eve and Fay."
   expect prompt(new_game(), 0)
-    == "{night} Type \"unlatch NAME\" or \"swap NAME NAME\" or \"sleep\"."
-  expect prompt(new_game(), 1) == "{night} Type \"sleep\"."
+    == "{night} Type \"unlatch NAME\" or \"swap NAME NAME\" or \"sleep\". A plan is final."
+  expect prompt(new_game(), 1) == "{night} Type \"sleep\". A plan is final."
 }
 
 test "those who go out are unmasked, and still get a report" {
@@ -72,7 +72,7 @@ test "an heir is offered unlatching" {
   game.end_night()
   for voter in 0..6 { game.vote(voter, :against(0)) }
   _ = game.end_day()
-  expect prompt(game, 3).ends_with(". Type \"unlatch NAME\" or \"sleep\".")
+  expect prompt(game, 3).ends_with(". Type \"unlatch NAME\" or \"sleep\". A plan is final.")
 }
 
 // Adds up each "3 for Fay" in the text, as a player who checks the referee would.

@@ -56,6 +56,18 @@ pub fn Plan.moves(self, sign: Seat) -> Seat? {
   if sign == first { second } else if sign == second { first } else { none }
 }
 
+// Words a plan as a verb, as in "guard Ann's stall". `names` has each seat's player.
+pub fn Plan.describe(self, names: [Text]) -> Text {
+  match self {
+    :sleep => "sleep"
+    :swap(first, second) => "swap the signs of {names[first]} and {names[second]}"
+    :visit(errand, sign) => match errand {
+      :distract | :follow => "{errand.name} {names[sign]}"
+      else => "{errand.name} {names[sign]}'s stall"
+    }
+  }
+}
+
 // Returns true if an errand to this sign could end at this stall, whichever swaps succeed.
 fn could_lead_to(plans: [Plan], sign: Seat, stall: Seat) -> Bool {
   claim result == might_hang(plans, sign, stall)

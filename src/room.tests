@@ -278,7 +278,11 @@ test "whoever comes back at night is offered their own powers" {
   for other, reply in scene.replies_to(:come_back(who)) {
     offers = reply.lines().filter_map(line => line.cut_text(". Type ").1)
     expect offers.join("\n")
-      == if other == who { "\"{Power.all[who].name} NAME\" or \"sleep\"." } else { "" }
+      == if other == who {
+        "\"{Power.all[who].name} NAME\" or \"sleep\". A plan is final."
+      } else {
+        ""
+      }
   }
 }
 
@@ -301,8 +305,7 @@ test "a plan stands after its player quits, and they stay in the match" {
   expect scene.heard[1].contains("Day 1, with Ann, Bob, Cat, Dan, Eve and Fay.")
 }
 
-// NOTES.md asks the owner about this test's rule, and the next one's.
-test "a change of plan counts if it comes before the last plan, and is refused after it" {
+test "a change of plan is refused, whether it comes before the last plan or after it" {
   var scene = Scene(everyone, all_powerful([0]))
   scene.take_step(:visit(0, :unlatch, 5))
   for who in 1..6 { scene.send(who, :play(:plan(:sleep))) }
@@ -311,12 +314,12 @@ test "a change of plan counts if it comes before the last plan, and is refused a
   change = Step.visit(0, :unlatch, 4)
   last = Step.visit(6, :watch, 6)
   for step in if is_in_time { [change, last] } else { [last, change] } { scene.take_step(step) }
+  expect scene.heard[0].contains("to unlatch Fay's stall, and that is final.") == is_in_time
   expect scene.heard[0].contains("that has to wait for the night.") == not is_in_time
-  expect scene.heard[0].contains(
-    "Report 1: You unlatched the stall marked {if is_in_time { "Eve" } else { "Fay" }}."
-  )
+  expect scene.heard[0].contains("Report 1: You unlatched the stall marked Fay.")
 }
 
+// NOTES.md asks the owner about this test's rule.
 test "nobody inherits unlatching from a culprit who quit, until they are put out" {
   var scene = Scene(everyone, mixed_roles)
   scene.take_step(:quit(0))

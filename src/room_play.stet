@@ -48,9 +48,10 @@ fn Room.play(edit self, at: Int, move: Move) {
   seat = @members[at].own_seat()
   match move {
     :plan(intent) => {
+      game.refuse_second_plan(seat)  // This comes first, so that it's said even of a wrong name.
       plan = plan_of(game, intent)
       game.hand_in(seat, plan)
-      @tell(at, "Your plan is to {narrator.intention(game, plan)}.")
+      @tell(at, "Your plan is to {plan.describe(game.names())}.")
     }
     :vote(name) => {
       ballot: Ballot = if name is some(chosen) { :against(game.target(chosen)) } else { :nobody }

@@ -1,7 +1,7 @@
 // Proves that what the referee says to a player, or to everyone, can't depend on a secret. Each
 // proof words two matches that differ only in their secrets, and finds the words the same. Nothing
 // calls this code.
-import ./game { Day, Game, Player, Round }
+import ./game { Day, Game, Player, Round, standing_plan }
 import ./narrator
 import ./night { Plan }
 import ./order { Seat }
@@ -82,11 +82,11 @@ pub proof fn recap_keeps_secrets(a: Game, b: Game) {
 fn reply_to(game: Game, seat: Seat, plan: Plan) -> Text {
   var draft = game
   draft.hand_in(seat, plan) catch refused { return refused.reason }
-  narrator.intention(draft, plan)
+  plan.describe(draft.names())
 }
 
-// Nothing can be learned by trying plans, to see which are refused.
+// Nothing can be learned by trying plans, to see which are refused, except one's own plan.
 pub proof fn refusals_keep_secrets(a: Game, b: Game, viewer: Seat, plan: Plan) {
-  require look_alike_to(a, b, viewer)
+  require look_alike_to(a, b, viewer), standing_plan(a, viewer) == standing_plan(b, viewer)
   claim reply_to(a, viewer, plan) == reply_to(b, viewer, plan)
 }

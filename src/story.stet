@@ -30,7 +30,7 @@ fn explain_night(game: Game, round: Round) -> List<Text> {
   night = round.night
   var lines = List<Text>()
   for seat in night.sequence {
-    aim = "{game.players[seat].name} set out to {narrator.intention(game, night.plans[seat])}"
+    aim = "{game.players[seat].name} set out to {night.plans[seat].describe(game.names())}"
     match night.outcomes[seat] {
       :slept => {}
       :tangled => {
@@ -63,7 +63,7 @@ fn explain_circle(game: Game, night: Night, circle: [Seat]) -> List<Text> {
       "{game.players[other].name} could {verb}"
     })
 
-    aim = narrator.intention(game, night.plans[seat])
+    aim = night.plans[seat].describe(game.names())
     lines.push("  {game.players[seat].name} set out to {aim}, which {listed(threats)}.")
   }
 
