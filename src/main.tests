@@ -3,6 +3,7 @@
 import tasks
 import server/scenarios { checkpoint, close, send_sigterm, wait, write_bytes }
 import ./help
+import ./words { listed }
 
 const names: List<Text> = [
   "Ann", "Bob", "Cat", "Dan", "Eve", "Fay", "Gus", "Hal", "Ivy", "Jon", "Kit", "Lou", "Max",
@@ -702,5 +703,124 @@ test "players are told that a plan is final, even to sleep, but can change a vot
     _ = send("Ann", "vote Bob")
     expect send("Ann", "vote Cat") == "Ann votes for Cat.\n"
     expect all_type(names[1..6], "vote nobody")[0].contains(", 1 for Cat (Ann).\n")
+  })
+}
+
+fn leaving(name: Str, role: Str) -> Text {
+  "{name} has left the stables, and is out. {name}'s role was {role}.\n"
+}
+
+const stablehand = "Stablehand (honest, no powers)"
+
+test "a culprit who quits goes out at dawn, and only then is unlatching inherited" with scenarios {
+  with_server(() => {
+    _ = gather(8)
+    _ = send("Ann", "role Thief culprit unlatch\nrole Mate culprit distract")
+    roles = start(8)
+    (thief, mate, hands) =
+      (holder(roles, "Thief"), holder(roles, "Mate"), holders(roles, "Stablehand"))
+    stayers = names[..8].filter(name => name != thief)
+
+    _ = send(thief, "quit")
+    expect send(mate, "unlatch {hands[0]}").ends_with("Sorry, your role can't unlatch.\n")
+    expect all_type(hands, "sleep\nwho\nnotes").all(text => not text.contains("Thief"))
+
+    dawn = send(mate, "sleep")
+    expect dawn.contains(leaving(thief, "Thief (culprit, unlatch)"))
+    expect dawn.contains("Day 1, with {listed(stayers)}.")
+
+    _ = all_type(stayers, "vote nobody")
+    _ = send(mate, "unlatch {hands[0]}")
+    expect all_type(hands, "sleep")[1].contains("{hands[0]}'s pony is loose!")
+  })
+}
+
+test "those who quit without voting count for nothing, and go out after the vote" with scenarios {
+  with_server(() => {
+    _ = gather(6)
+    Yard { thief, vet, hands } = start_yard()
+    _ = all_type(names[..6], "sleep")
+    for name in reverse hands[..2] { _ = send(name, "quit") }
+    _ = send(thief, "vote nobody")
+
+    voters = (hands[2..] + [vet]).sorted()
+    dusk = "Votes: 3 for {thief} ({listed(voters)}), 1 for nobody ({thief}).\n"
+      + "{thief} is sent home. {thief}'s role was Thief (culprit, unlatch).\n"
+      + leaving(hands[0], stablehand)
+      + leaving(hands[1], stablehand)
+    for text in all_type(voters, "vote {thief}") {
+      expect text.contains("{dusk}\nThe match is over. No culprit is left")
+      expect text.contains("Day 1:\n  {dusk.lines().join("\n  ")}\n")
+    }
+  })
+}
+
+test "a quitter's plan stands, and the story tells of it and of their leaving" with scenarios {
+  with_server(() => {
+    _ = gather(6)
+    Yard { thief, vet, hands } = start_yard()
+    _ = all_type(hands, "sleep")
+    _ = send(vet, "guard {hands[0]}\nquit")
+
+    departure = leaving(vet, "Vet (honest, guard)")
+    dawn = send(thief, "unlatch {hands[0]}")
+    expect dawn.contains("every pony is in its stall.\n{departure}")
+    expect reports_in(dawn)
+      == ["Report 1: The stall marked {hands[0]} had a guard, so you crept away."]
+
+    _ = all_type(hands + [thief], "vote {thief}")
+    expect send(thief, "story").contains("""
+      Night 1, as it really happened:
+        {vet} set out to guard {hands[0]}'s stall. That saved {hands[0]}'s pony.
+        {thief} set out to unlatch {hands[0]}'s stall. It was guarded by {vet}.
+        {listed(hands)} slept.
+        {departure}Day 1:
+      """)
+  })
+}
+
+test "a quitter can still be named, and if they lose their pony they go out that way alone"
+    with scenarios {
+  with_server(() => {
+    _ = gather(6)
+    Yard { thief, vet, hands } = start_yard()
+    _ = all_type(hands, "sleep")
+    _ = send(vet, "guard {hands[0]}\nquit")
+
+    dawn = send(thief, "unlatch {vet}")
+    expect dawn.contains("Your plan is to unlatch {vet}'s stall.\n")
+    expect dawn.contains("{vet}'s pony is loose!") and dawn.count("{vet}'s role was") == 1
+    expect not all_type(hands + [thief], "vote {thief}")[0].contains("has left the stables")
+  })
+}
+
+test "the winner is judged once the quitters have gone out too" with scenarios {
+  with_server(() => {
+    _ = gather(6)
+    _ = send("Ann", "role Thief 2 culprit unlatch")
+    roles = start(6)
+    (thieves, hands) = (holders(roles, "Thief"), holders(roles, "Stablehand"))
+    _ = all_type(hands, "sleep")
+    _ = send(thieves[0], "unlatch {hands[0]}\nquit")
+
+    dawn = send(thieves[1], "unlatch {hands[1]}")
+    expect hands[..2].all(name => dawn.contains("{name}'s pony is loose!"))
+    expect dawn.contains(leaving(thieves[0], "Thief (culprit, unlatch)"))
+    expect dawn.contains("Day 1, with {listed((hands[2..] + [thieves[1]]).sorted())}.")
+  })
+}
+
+test "a round in which a quitter goes out isn't a quiet one" with scenarios {
+  with_server(() => {
+    _ = gather(6)
+    Yard { thief, vet, hands } = start_yard()
+    quits_by_day = each(false, true)
+    var players = hands + [thief, vet]
+    for round in 1..=6 {
+      if round == 3 and not quits_by_day { _ = send(players.remove(0), "quit") }
+      _ = all_type(players, "sleep")
+      if round == 3 and quits_by_day { _ = send(players.remove(0), "quit") }
+      expect all_type(players, "vote nobody")[0].contains("it's a draw") == (round == 6)
+    }
   })
 }
