@@ -528,3 +528,79 @@ test "twin matches often stay alike after someone has gone out" {
   expect phases.count(reached => reached.has(:night)) >= 20
   expect phases.count(reached => reached.has(:day)) >= 20
 }
+
+// Gus stays connected, and keeps his own list of who is in, from what he hears.
+test "a quitter goes out as that night or day ends, and nobody goes out for nothing, or twice" (
+  seed: Int,
+) {
+  var rng = random.new(seed), scene = Scene(jumbled, all_powerful([0, 3]))
+  var still_in = names, quitters = Set<Text>()
+  while scene.room.is_playing() {
+    who = anyone(edit rng)
+    step: Step = if rng.below(15) == 0 { :quit(who) } else { any_step(who, edit rng) }
+    if step is :quit(6) | :cut_off(6) | :come_back(6) { continue }
+    if step is :quit(_) and scene.room.find(Session(who)) is not none { quitters.add(names[who]) }
+
+    heard = scene.replies_to(step)[6]
+    if not (heard.contains("It ends in ") or heard.contains("The match is over.")) {
+      expect not heard.contains("'s role was ")
+      continue
+    }
+
+    news = heard.cut_text("Who was who:").0
+    beaten = still_in.filter(
+      name => news.contains("{name}'s pony is loose!") or news.contains("{name} is sent home.")
+    )
+    leavers = still_in.filter(name => quitters.has(name) and not beaten.has(name))
+    expect news.count("'s role was ") == beaten.size + leavers.size
+    expect news.lines()
+        .filter(line => line.contains(" has left the stables"))
+        .map(line => line[..3])
+      == leavers.map(name => name[..])
+
+    still_in.retain(name => not beaten.has(name) and not leavers.has(name))
+    culprits = still_in.count(name => name == "Ann" or name == "Dan")
+    if culprits == 0 {
+      expect news.contains("the honest riders win!")
+    } else if 2 * culprits >= still_in.size {
+      expect news.contains("the culprits win!")
+    } else {
+      expect news.contains(", with {listed(still_in)}. ") or news.contains("it's a draw")
+    }
+  }
+}
+
+// With few choices, ties and narrow leads are common.
+type FewChoices = nobody | bob | cat
+data Voter { choice: FewChoices?, quits: Bool }
+
+test "a quitter's vote stands, and their missing vote counts for nothing" (voters: [Voter; 6]) {
+  var scene = Scene(jumbled, all_powerful([0])), counted = List<FewChoices>(), silent = List<Text>()
+  scene.take_step(:run_out_of_time)
+  for who, voter in voters {
+    if voter.choice is some(choice) {
+      scene.send(who, :play(:vote(if choice is :nobody { none } else { names[Int(choice)] })))
+      counted.push(choice)
+    } else if not voter.quits {
+      counted.push(:nobody)
+      silent.push(names[who])
+    }
+
+    if voter.quits { scene.take_step(:quit(who)) }
+  }
+
+  scene.take_step(:vote(6, 1))
+  counted.push(:bob)
+  if not silent.is_empty() { scene.take_step(:run_out_of_time) }
+
+  heard = scene.heard[6]
+  expect heard.contains(" didn't vote") == not silent.is_empty()
+  expect silent.is_empty()
+    or heard.contains("\n{listed(silent)} didn't vote, which counts as {silent.size} for nobody.")
+  for choice in [FewChoices.bob, :cat] {
+    votes = counted.count(other => other == choice)
+    leads =
+      FewChoices.all.all(rival => rival == choice or counted.count(other => other == rival) < votes)
+    expect heard.contains("{names[Int(choice)]} is sent home.") == leads
+  }
+}

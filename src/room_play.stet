@@ -98,8 +98,17 @@ fn Room.advance_if_ready(edit self) {
   }
 }
 
+// Each player who is in has a member in their seat, who may be cut off but hasn't quit.
+spec fn has_no_empty_seat(room: Room) -> Bool {
+  game = room.game else return true
+  every seat, player in game.players {
+    not player.is_in or any member in room.members { member.seat == seat }
+  }
+}
+
 fn Room.advance(edit self) {
   require @is_playing()
+  claim has_no_empty_seat(self)  // No night or day begins with a player in it who has quit.
   claim @nights() == (old self).nights() + if old @game?.phase == :night { 1 } else { 0 }
   claim has_told_any_story(self)
 
