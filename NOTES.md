@@ -1,10 +1,6 @@
 # Notes
 
 ## Open questions about the spec
-- **Should someone who quits stay in the match?** They do, until they are put out. So they count as a
-  vote for nobody each day, and once half of those who are in have quit, even a unanimous vote sends
-  nobody home. If the only culprit who can unlatch quits, no other inherits that yet. The alternative
-  is to put a quitter out at once, and show their role.
 - **Is a missing vote a vote for nobody?** It is, so two votes can't send anyone home while three players
   are silent. The alternative is to count only the votes that were cast.
 - **Should a kick be a ban?** It isn't, so anyone who knows a room's code can keep coming back between
@@ -31,6 +27,8 @@
 6. Nobody is sent home without more votes than every other choice, and players who are out have no
    say.
 7. When the match ends, every night is explained, as it really happened.
+8. No night or day begins with a player in it who has quit.
+9. I only go out if I lost my pony, was sent home or quit, and I never go out twice.
 
 ## Other rules that a player would notice
 - A match starts with a night. It needs a culprit who can unlatch, and culprits must be fewer than half.
@@ -48,9 +46,14 @@
 - A missing plan is sleep, and a missing vote counts as a `vote nobody`. The tally names those players.
 - Players who are in can't `say` anything at night. Those who are out are heard only by each other, and
   their morning report says that they were out.
-- A player who is cut off is waited for until time runs out. One who quits isn't, and can't come back,
-  but stays in the match as a sleeper until put out. A choice that they had already made stands.
-  `who` no longer lists them.
+- A player who is cut off is waited for until time runs out, and stays in. One who quits isn't waited
+  for, can't come back, and is no longer listed by `who`.
+- Until that night or day ends, a quitter is still in: they can be named, and their role stays secret.
+  A plan or a vote that they had handed in stands. With no plan they sleep, and with no vote they count
+  for nothing, and the tally doesn't name them.
+- The night or the vote is settled first. Then the quitters go out, and are announced in order of name,
+  and then the winner is judged. A quitter who has just lost their pony or been sent home goes out that
+  way alone. The story tells of a quitter with that night or day, and the round isn't a quiet one.
 - Whoever rejoins sees their notes, even if they missed nothing, so a report can appear there again.
   Talk, tallies and the story that were sent down a dead connection aren't repeated, but `story` works.
 - Nobody can join during a match. Between matches, someone who is cut off loses their place at the next

@@ -54,6 +54,9 @@ misled them.
 can be changed until the day ends. Whoever has more votes than every other choice is sent home, and a
 missing vote counts for `nobody`. The role of anyone who goes out is shown to all.
 
+A player who types `quit` goes out when the night or the day that's under way ends. If they hadn't
+voted, they count for nothing. Being cut off isn't quitting.
+
 The honest win when no culprit is left, and the culprits win when they are as many as the honest.
 Three rounds in a row with nobody going out are a draw. Then the server explains every night:
 
@@ -112,8 +115,12 @@ These are proved, for any plans, votes and commands.
 - Short of quitting, no command from a player who is out can change the match or be heard by those who
   are in. Everyone is still told when that player is cut off or comes back.
 - The night that's recorded is the one that was planned, and is never rewritten. It puts out just those
-  who lost a pony, and a day puts out just the player with more votes than every other choice. The
-  wording of the dawn and of the tally is only tested.
+  who lost a pony or quit, and a day puts out just those who quit and the player with more votes than
+  every other choice. A quitter's missing vote isn't counted. The wording of the dawn and of the tally
+  is only tested.
+- A player has quit exactly when they are no longer in the room, and no night or day begins with such a
+  player in it. Each is recorded as leaving once, and not if they have just gone out in another way. That
+  nobody who is out loses a pony or is sent home is only tested.
 - A match is won or drawn exactly when the rules above say so.
 - The story is queued for every member when a match ends, and is never put together before then. What
   it says is only tested.

@@ -10,7 +10,8 @@ import ./words { refusal }
 // A match is drawn once this many rounds in a row have put nobody out.
 pub const max_quiet_rounds = 3
 
-pub data Player { name: Text, role: Role, is_in: Bool = true }
+// A player who quits is still in until that night or day ends.
+pub data Player { name: Text, role: Role, is_in: Bool = true, has_quit: Bool = false }
 
 pub fn Player.is_culprit_in_play(self) -> Bool { @is_in and @role.side == :culprit }
 
@@ -18,13 +19,18 @@ pub type Ending = honest_win | culprits_win | draw
 
 pub type Phase = night | day | over(Ending)
 
-// A night and the day after it. `seats_in_play` is as the night began, and `day` is none until the
-// votes are counted.
-pub data Round { seats_in_play: List<Seat>, night: Night, day: Day? = none }
+// A night and the day after it. `seats_in_play` is as the night began, `quitters` has those who
+// went out at dawn just because they had quit, and `day` is none until the votes are counted.
+pub data Round { seats_in_play: List<Seat>, night: Night, quitters: List<Seat>, day: Day? = none }
 
 // `ballots` has an item for each seat, which is none for a player who didn't vote. Of those,
-// `abstainers` has the ones who were in.
-pub data Day { ballots: List<Ballot?>, abstainers: List<Seat>, sent_home: Seat? }
+// `abstainers` has the ones who were in and hadn't quit. `quitters` is as in a Round, but at dusk.
+pub data Day {
+  ballots: List<Ballot?>,
+  abstainers: List<Seat>,
+  sent_home: Seat?,
+  quitters: List<Seat>,
+}
 
 pub type Game {
   pub readonly players: List<Player>,
@@ -46,6 +52,9 @@ pub type Game {
   claim every round in @rounds { is_night_of(round.night, @players.size) }
   claim every method { keeps_the_past(old self, self) }
   claim every method { keeps_the_plans(old self, self) }
+  claim every method except [quit] {
+    every seat, was in old @players { @players[seat].has_quit == was.has_quit }
+  }
 
 // Players are seated by name, so that nothing depends on who joined first.
 pub fn Game.new(names: [Text], roles: [Role]) -> Game {
@@ -59,6 +68,7 @@ pub fn Game.new(names: [Text], roles: [Role]) -> Game {
     and every seat, player in result.players { player.role == roles[seat] and player.is_in }
 
   claim result.phase is :night and result.rounds.is_empty()
+  claim every player in result.players { names.has(player.name) and not player.has_quit }
 
   var players = List<Player>()
   for seat, name in names.sorted() { players.push(Player { name, role: roles[seat] }) }
@@ -177,36 +187,64 @@ pub fn Game.vote(edit self, seat: Seat, ballot: Ballot) {
   @ballots[seat] = ballot
 }
 
+// The player goes out when this night or day ends. Any plan or vote of theirs stands.
+pub fn Game.quit(edit self, name: Str) {
+  claim identical(self, Game { ..old self, players: @players })
+  claim every seat, was in old @players {
+    @players[seat] == Player { ..was, has_quit: was.has_quit or was.name == name }
+  }
+
+  for edit player in @players {
+    if player.name == name { player.has_quit = true }
+  }
+}
+
 // A player who handed in nothing sleeps.
 pub fn Game.end_night(edit self) {
   require @phase is :night
   claim @phase is not :night and @rounds.size == old @rounds.size + 1
 
-  // The record is of the night that was planned, and just those who lost a pony go out.
+  // The record is of the night that was planned, and just those who lost a pony or quit go out.
   spec settled_night = night.resolve((old @plans).map(plan => plan else :sleep))
   claim @rounds[@rounds.size - 1].night == settled_night
   claim @players.size == old @players.size and every seat, player in @players {
-    player.is_in == ((old @players)[seat].is_in and not settled_night.opened_stalls().has(seat))
+    player.is_in
+      == (is_staying((old @players)[seat]) and not settled_night.opened_stalls().has(seat))
   }
+
+  claim lists_the_quitters(
+    old @players,
+    seat => settled_night.opened_stalls().has(seat),
+    @rounds[@rounds.size - 1].quitters,
+  )
 
   claim @rounds[@rounds.size - 1].seats_in_play == (old self).seats_in_play()
   claim is_due_phase(@players, :day, @phase)
 
   settled = night.resolve(@plans.map(plan => plan else :sleep))
   @plans = List.filled(@players.size, none)
-  @rounds.push(Round { seats_in_play: @seats_in_play(), night: settled })
+  seats_in_play = @seats_in_play()
   for stall in settled.opened_stalls() { @players[stall].is_in = false }
+  prove every seat, was in old @players {
+    @players[seat] == Player { ..was, is_in: was.is_in and not settled.opened_stalls().has(seat) }
+  }
+
+  quitters = put_out_quitters(edit @players)
+  @rounds.push(Round { seats_in_play, night: settled, quitters })
   @phase = if winner(@players) is some(ending) { :over(ending) } else { :day }
 }
 
-// A player who is in and didn't vote counts as voting for nobody.
+// A player who is in and didn't vote counts as voting for nobody, unless they have quit.
 pub fn Game.end_day(edit self) -> Day {
   require @phase is :day
 
-  // Just the player who has more of the votes than every other choice goes out.
-  spec counted = (old self).seats_in_play().map(seat => (old @ballots)[seat] else :nobody)
+  // Just the quitters go out, and the player who has more of the votes than every other choice.
+  spec counted = (old self).seats_in_play()
+    .filter(seat => (old @ballots)[seat] is not none or is_staying((old @players)[seat]))
+    .map(seat => (old @ballots)[seat] else :nobody)
   claim @players.size == old @players.size and every seat, player in @players {
-    player.is_in == ((old @players)[seat].is_in and not beats_every_rival(counted, :against(seat)))
+    player.is_in
+      == (is_staying((old @players)[seat]) and not beats_every_rival(counted, :against(seat)))
   }
 
   // The record is of the votes that were cast, and of who went.
@@ -215,25 +253,30 @@ pub fn Game.end_day(edit self) -> Day {
     and @rounds[@rounds.size - 1].day == result
   claim every seat: Seat {
     result.abstainers.has(seat)
-      == (seat < @players.size and (old @players)[seat].is_in and result.ballots[seat] is none)
+      == (seat < @players.size
+        and is_staying((old @players)[seat])
+        and result.ballots[seat] is none)
   }
 
   claim every seat: Seat {
     (result.sent_home == seat) == beats_every_rival(counted, :against(seat))
   }
 
+  claim lists_the_quitters(old @players, seat => result.sent_home == seat, result.quitters)
   claim is_due_phase(
     @players,
     if ends_in_three_quiet_rounds(@rounds) { :over(:draw) } else { :night },
     @phase,
   )
 
-  sent_home = vote.sent_home(@seats_in_play().map(seat => @ballots[seat] else :nobody))
-  abstainers = @seats_in_play().filter(seat => @ballots[seat] is none)
+  voters =
+    @seats_in_play().filter(seat => @ballots[seat] is not none or not @players[seat].has_quit)
+  sent_home = vote.sent_home(voters.map(seat => @ballots[seat] else :nobody))
+  abstainers = voters.filter(seat => @ballots[seat] is none)
   ballots = replace(edit @ballots, List.filled(@players.size, none))
-  day = Day { ballots, abstainers, sent_home }
-  @rounds[@rounds.size - 1].day = day
   if sent_home is some(seat) { @players[seat].is_in = false }
+  day = Day { ballots, abstainers, sent_home, quitters: put_out_quitters(edit @players) }
+  @rounds[@rounds.size - 1].day = day
   @phase = match winner(@players) {
     some(ending) => :over(ending)
     none if has_stalled(@rounds) => :over(:draw)
@@ -241,6 +284,17 @@ pub fn Game.end_day(edit self) -> Day {
   }
 
   day
+}
+
+// Returns the seats of those who go out, which are in order of name.
+fn put_out_quitters(edit players: List<Player>) -> List<Seat> {
+  claim lists_the_quitters(old players, _ => false, result)
+  claim players.size == old players.size
+    and every seat, was in old players { players[seat] == Player { ..was, is_in: is_staying(was) } }
+
+  quitters = seats(players.size).filter(seat => players[seat].is_in and players[seat].has_quit)
+  for seat in quitters { players[seat].is_in = false }
+  quitters
 }
 
 fn winner(players: [Player]) -> Ending? {
@@ -252,7 +306,9 @@ fn winner(players: [Player]) -> Ending? {
 fn Round.is_quiet(self) -> Bool {
   claim result == put_nobody_out(self)
 
-  @night.opened_stalls().is_empty() and @day?.sent_home is none
+  is_quiet_night = @night.opened_stalls().is_empty() and @quitters.is_empty()
+  day = @day else return is_quiet_night
+  is_quiet_night and day.sent_home is none and day.quitters.is_empty()
 }
 
 fn has_stalled(rounds: [Round]) -> Bool {

@@ -19,7 +19,9 @@ pub spec fn keeps_the_past(before: Game, after: Game) -> Bool {
   }
 
   keeps_players and every at, was in before.rounds {
-    after.rounds[at].night == was.night and after.rounds[at].seats_in_play == was.seats_in_play
+    after.rounds[at].night == was.night
+      and after.rounds[at].seats_in_play == was.seats_in_play
+      and after.rounds[at].quitters == was.quitters
   }
 }
 
@@ -30,6 +32,18 @@ pub spec fn keeps_the_plans(before: Game, after: Game) -> Bool {
       some(round) => round.night.plans.get(seat) == plan
       none => seat < after.plans.size and after.plans[seat] == plan
     }
+  }
+}
+
+pub spec fn is_staying(player: Player) -> Bool { player.is_in and not player.has_quit }
+
+// The list has each player who was in and had quit, once and in order, unless they lost their pony
+// or the vote.
+pub spec fn lists_the_quitters(before: [Player], has_lost: fn(Seat) -> Bool, list: [Seat]) -> Bool {
+  is_in_order = every i in 0..list.size, j in 0..i { list[j] < list[i] }
+  is_in_order and every seat: Seat {
+    list.has(seat)
+      == (before.get(seat) is some(was) and was.is_in and was.has_quit and not has_lost(seat))
   }
 }
 
@@ -78,7 +92,8 @@ pub spec fn is_due_phase(players: [Player], if_undecided: Phase, phase: Phase) -
 
 spec fn put_nobody_out(round: Round) -> Bool {
   night = round.night
-  round.day?.sent_home is none and every stall: Seat {
+  has_quitter = round.quitters.size > 0 or (round.day is some(day) and day.quitters.size > 0)
+  not has_quitter and round.day?.sent_home is none and every stall: Seat {
     not (stall < night.plans.size and is_unlatched(night.plans, night.outcomes, stall))
   }
 }

@@ -33,6 +33,9 @@ claim never uses room.Room.end_night except [room.Room.advance]
 // A night or a day only ends once everyone has chosen, or by the clock.
 claim never uses room.Room.advance except [room.Room.advance_if_ready, room.Room.tick]
 
+// A player only counts as having quit when they leave the room.
+claim never uses game.Game.quit except [room.Room.remove]
+
 data Options is cli.Cli {
   listen: net.Address,  // where players connect
 }

@@ -67,9 +67,21 @@ fn describe_gone(gone: [Player]) -> Text {
   gone.map(player => "{player.name} is out. {unmasked(player)}").join("\n")
 }
 
+fn players_at(game: Game, chosen: [Seat]) -> List<Player> { chosen.map(seat => game.players[seat]) }
+
 // The news of a night, which is the same for everyone.
 pub fn dawn(game: Game, round: Round) -> Text {
-  describe_losses(round.night.opened_stalls().map(stall => game.players[stall]))
+  losers = players_at(game, round.night.opened_stalls())
+  describe_losses(losers) + describe_quitters(players_at(game, round.quitters))
+}
+
+pub fn departure(player: Player) -> Text {
+  "{player.name} has left the stables, and is out. {unmasked(player)}"
+}
+
+// Each line begins with its newline, since these follow the other news.
+fn describe_quitters(quitters: [Player]) -> Text {
+  quitters.map(player => "\n{departure(player)}").join("")
 }
 
 fn describe_losses(losers: [Player]) -> Text {
@@ -132,8 +144,9 @@ fn describe_votes(names: [Text], day: Day) -> Text {
 
 pub fn dusk(game: Game, day: Day) -> Text {
   count = describe_votes(game.names(), day)
-  seat = day.sent_home else return "{count}\nNobody is sent home."
-  "{count}\n{game.players[seat].name} is sent home. {unmasked(game.players[seat])}"
+  departures = describe_quitters(players_at(game, day.quitters))
+  seat = day.sent_home else return "{count}\nNobody is sent home.{departures}"
+  "{count}\n{game.players[seat].name} is sent home. {unmasked(game.players[seat])}{departures}"
 }
 
 pub fn verdict(ending: Ending) -> Text {

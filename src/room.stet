@@ -62,6 +62,12 @@ pub type Room {
   claim if @game is some(game) and game.phase is not :over(_) {
     every member in @members { member.seat is not none }
   }
+  // A player has quit exactly when they are no longer a member, so being cut off isn't quitting.
+  claim if @game is some(game) and game.phase is not :over(_) {
+    every player in game.players {
+      player.has_quit == every member in @members { member.name != player.name }
+    }
+  }
   // What is waiting for a member stays there until it's taken. `join` has its own claim.
   claim every method except [take_outbox, join] { loses_no_news(old @members, @members) }
 
@@ -146,11 +152,14 @@ pub fn Room.disconnect(edit self, session: Session) {
   @announce_new_host(old_host)
 }
 
+// During a match, only quitting gets here.
 fn Room.remove(edit self, at: Int) {
   claim if not (old self).is_playing() { not @is_playing() }
 
   old_host = @host()
+  was_playing = @is_playing()
   member = @members.remove(at)
+  if was_playing and edit @game is some(game) { game.quit(member.name) }
   @last_disconnect = Clock.monotonic()
   @mention("{member.name} has left.")
   @announce_new_host(old_host)

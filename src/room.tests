@@ -297,12 +297,27 @@ test "someone who is out can't be named, in a plan or a vote" {
   expect scene.replies_to(step)[1] == "Gus is out of the match.\n"
 }
 
-test "a plan stands after its player quits, and they stay in the match" {
-  var scene = Scene(everyone, all_powerful([0]))
+test "a plan stands after its player quits, and they go out at dawn" {
+  var scene = Scene(everyone, all_powerful([0, 3]))
   scene.take_step(:visit(0, :unlatch, 6))
   scene.take_step(:quit(0))
   expect scene.replies_to(:run_out_of_time)[1].contains("Gus's pony is loose!")
-  expect scene.heard[1].contains("Day 1, with Ann, Bob, Cat, Dan, Eve and Fay.")
+  expect scene.heard[1].contains("Day 1, with Bob, Cat, Dan, Eve and Fay.")
+}
+
+test "being cut off, or quitting when out or after the match, takes nobody out" {
+  var scene = Scene(everyone, all_powerful([0]))
+  scene.take_step(:visit(0, :unlatch, 6))
+  scene.take_step(:run_out_of_time)
+  scene.take_step(:cut_off(5))
+  expect scene.replies_to(:quit(6))[1] == "Gus has left.\n"
+  while scene.room.is_playing() { scene.take_step(:run_out_of_time) }
+  expect scene.heard[1].contains("Day 4, with Ann, Bob, Cat, Dan, Eve and Fay.")
+  expect not scene.heard[1].contains("Night 5") and not scene.heard[1].contains("left the stables")
+
+  told = scene.room.last_story()
+  expect scene.replies_to(:quit(4))[1] == "Eve has left.\n"
+  expect scene.room.last_story() == told
 }
 
 test "a change of plan is refused, whether it comes before the last plan or after it" {
@@ -319,14 +334,12 @@ test "a change of plan is refused, whether it comes before the last plan or afte
   expect scene.heard[0].contains("Report 1: You unlatched the stall marked Fay.")
 }
 
-// NOTES.md asks the owner about this test's rule.
-test "nobody inherits unlatching from a culprit who quit, until they are put out" {
+test "nobody inherits unlatching from a culprit who quit, until they go out" {
   var scene = Scene(everyone, mixed_roles)
   scene.take_step(:quit(0))
   expect scene.replies_to(:visit(1, :unlatch, 6))[1] == "your role can't unlatch.\n"
 
-  scene.take_step(:run_out_of_time)
-  scene.take_step(:all_vote(0))
+  for _ in 0..2 { scene.take_step(:run_out_of_time) }
   expect scene.replies_to(:visit(1, :unlatch, 6))[1] == "Your plan is to unlatch Gus's stall.\n"
 }
 
@@ -337,14 +350,15 @@ test "once all who are in have quit, those who are out hear the rest without wai
   if quits_by_day { scene.take_step(:run_out_of_time) }
   for who in 0..6 { scene.take_step(:quit(who)) }
   if not quits_by_day { scene.take_step(:run_out_of_time) }
-  expect scene.heard[6].contains("it's a draw")
+  expect scene.heard[6].contains("the honest riders win!")
 }
 
 test "when missing votes keep someone in, the tally says so" {
   var scene = Scene(everyone, all_powerful([0]))
   scene.take_step(:run_out_of_time)
-  for who in 3..7 { scene.take_step(:quit(who)) }
-  expect scene.replies_to(:all_vote(0))[1].contains("""
+  for who in 3..7 { scene.take_step(:cut_off(who)) }
+  scene.take_step(:all_vote(0))
+  expect scene.replies_to(:run_out_of_time)[1].contains("""
     Votes: 3 for Ann (Ann, Bob and Cat).
     Dan, Eve, Fay and Gus didn't vote, which counts as 4 for nobody.
     Nobody is sent home.

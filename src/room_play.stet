@@ -25,6 +25,10 @@ fn Room.begin(edit self, take game: Game) {
     any player in game.players { player.name == member.name }
   }
 
+  proved require every player in game.players {
+    not player.has_quit and any member in @members { member.name == player.name }
+  }
+
   for edit member in @members {
     member.seat = game.seat_of(member.name)
     member.tell(narrator.opening(game))
@@ -98,11 +102,11 @@ fn Room.advance_if_ready(edit self) {
   }
 }
 
-// Each player who is in has a member in their seat, who may be cut off but hasn't quit.
+// Each player who is in is still a member, who may be cut off but hasn't quit.
 spec fn has_no_empty_seat(room: Room) -> Bool {
   game = room.game else return true
-  every seat, player in game.players {
-    not player.is_in or any member in room.members { member.seat == seat }
+  every player in game.players {
+    not player.is_in or any member in room.members { member.name == player.name }
   }
 }
 
@@ -127,6 +131,8 @@ fn Room.advance(edit self) {
 
 fn Room.end_night(edit self) {
   require @game?.phase == :night
+
+  claim has_no_empty_seat(self)
 
   // One night ends, and each member, whether here or away, is sent its news and one report of it.
   claim @game is some(game) and old @game is some(was) and game.rounds.size == was.rounds.size + 1
@@ -153,6 +159,7 @@ fn Room.end_night(edit self) {
 fn Room.announce_phase(edit self) {
   proved require every member in @members { member.seat is not none }
   claim identical(@game, old @game)
+  claim if has_no_empty_seat(old self) { has_no_empty_seat(self) }
   claim has_told_any_story(self)
 
   game = @game else panic("there is no match to announce")

@@ -17,6 +17,7 @@ spec fn look_alike(a: Game, b: Game) -> Bool {
     twin = b.players[seat]
     twin.name == player.name
       and twin.is_in == player.is_in
+      and twin.has_quit == player.has_quit
       and (player.is_in or twin.role == player.role)
   }
 }
@@ -51,13 +52,15 @@ pub proof fn prompt_keeps_secrets(a: Game, b: Game, viewer: Seat) {
   prove a.powers_of(viewer) == b.powers_of(viewer)
 }
 
-// The news says whose ponies got out, and nothing else of the night.
+// The news says whose ponies got out and who has quit, and nothing else of the night.
 pub proof fn dawn_keeps_secrets(a: Game, b: Game, a_round: Round, b_round: Round) {
   require look_alike(a, b), a_round.night.opened_stalls() == b_round.night.opened_stalls()
   require every stall in a_round.night.opened_stalls() {
     stall < a.players.size and not a.players[stall].is_in
   }
 
+  require a_round.quitters == b_round.quitters
+  require every seat in a_round.quitters { seat < a.players.size and not a.players[seat].is_in }
   claim if narrator.dawn(a, a_round) returns a_news and narrator.dawn(b, b_round) returns b_news {
     a_news == b_news
   }
@@ -71,7 +74,10 @@ pub proof fn dusk_keeps_secrets(a: Game, b: Game, day: Day) {
 
   require every seat in day.abstainers { seat < a.players.size }
   require if day.sent_home is some(seat) { seat < a.players.size and not a.players[seat].is_in }
-  claim narrator.dusk(a, day) == narrator.dusk(b, day)
+  require every seat in day.quitters { seat < a.players.size and not a.players[seat].is_in }
+  claim if narrator.dusk(a, day) returns a_news and narrator.dusk(b, day) returns b_news {
+    a_news == b_news
+  }
 }
 
 pub proof fn recap_keeps_secrets(a: Game, b: Game) {

@@ -50,6 +50,7 @@ fn explain_night(game: Game, round: Round) -> List<Text> {
 
   sleepers = round.seats_in_play.filter(seat => night.outcomes[seat] is :slept)
   if not sleepers.is_empty() { lines.push("{names_of(game, sleepers)} slept.") }
+  for seat in round.quitters { lines.push(narrator.departure(game.players[seat])) }
   lines
 }
 
