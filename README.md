@@ -118,9 +118,11 @@ These are proved, for any plans, votes and commands.
   who lost a pony or quit, and a day puts out just those who quit and the player with more votes than
   every other choice. A quitter's missing vote isn't counted. The wording of the dawn and of the tally
   is only tested.
-- A player has quit exactly when they are no longer in the room, and no night or day begins with such a
-  player in it. Each is recorded as leaving once, and not if they have just gone out in another way. That
-  nobody who is out loses a pony or is sent home is only tested.
+- During a match, the only command that takes anyone out of the room is their own `quit`, and being cut
+  off doesn't touch the match. A player counts as having quit exactly when they've left the room, and no
+  night or day begins with such a player in it.
+- A quitter is recorded as leaving once, and not if they have just gone out in another way. That a
+  player who is already out can't lose a pony or be sent home is only tested.
 - A match is won or drawn exactly when the rules above say so.
 - The story is queued for every member when a match ends, and is never put together before then. What
   it says is only tested.

@@ -142,6 +142,8 @@ pub fn Room.rejoin(edit self, key: Str, session: Session) {
 
 // Someone who has a seat keeps it, so that they can come back to the match or to its story.
 pub fn Room.disconnect(edit self, session: Session) {
+  claim if (old self).is_playing() { identical(@game, old @game) }  // Being cut off isn't quitting.
+
   at = @find(session) else return
   if @members[at].seat is none { return @remove(at) }
 
@@ -194,6 +196,14 @@ pub fn Room.obey(edit self, session: Session, command: Command) {
       and is_out(old self, member)
       and command is not :quit {
     identical(@game, old @game) and unheard_except(old self, self, player => not player.is_in)
+  }
+
+  // During a match, nobody leaves unless they type quit, and then they do.
+  claim if (old self).is_playing() and sender is some(quitter) {
+    every was in old @members {
+      (any member in @members { member.name == was.name })
+        == not (command is :quit and was.name == quitter.name)
+    }
   }
 
   at = @find(session) else return
