@@ -824,3 +824,28 @@ test "a round in which a quitter goes out isn't a quiet one" with scenarios {
     }
   })
 }
+
+test "second tries and quits that are typed at once change nobody's morning" with scenarios {
+  with_server(() => {
+    _ = gather(6)
+    Yard { thief, vet, hands } = start_yard()
+    moves: List<(Text, Text)> = [
+      (vet, "guard {hands[0]}\nguard {hands[1]}"),
+      (thief, "unlatch {hands[1]}\nunlatch {hands[0]}"),
+      (hands[0], "sleep\nsleep"),
+      (hands[1], "quit"),
+      (hands[2], "quit"),
+      (hands[3], "sleep"),
+    ]
+
+    var heard = simulate(only: [], () => tasks.map(moves, ((name, line)) => send(name, line)))
+    wait(5s)
+    for at, (name, _) in moves { heard[at].add(receive(name)) }
+    expect heard[..3].all(text => text.count("Sorry, ") == 1)
+    expect heard[0].contains(
+      "{hands[1]}'s pony is loose! {hands[1]} runs after it, and is out. {hands[1]}'s role was {stablehand}.\n"
+        + leaving(hands[2], stablehand)
+        + "Report 1: You guarded the stall marked {hands[0]}. Nobody tried the latch.\n"
+    )
+  })
+}
