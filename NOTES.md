@@ -1,20 +1,7 @@
 # Notes
 
 ## Open questions about the spec
-- **Is a missing vote a vote for nobody?** It is, so two votes can't send anyone home while three players
-  are silent. The alternative is to count only the votes that were cast.
-- **Should a kick be a ban?** It isn't, so anyone who knows a room's code can keep coming back between
-  matches, with a new burst of talk each time. The alternative is to let the host lock the room.
-- **How wide is "could block or redirect"?** It's judged from the plans as they were handed in. A
-  distraction that a swap of signs could send to you counts as one that could block you, even if
-  that swap then fails. So a circle can fail although one of its links wouldn't have come about. The
-  alternative is to drop such a link once its swap is known to have failed.
-  Likewise a guard counts as able to block an intruder if there's a stall that each might reach, even
-  if they couldn't both reach it. That only affects the order in which the story tells them.
-- **Is watching a dependence?** Not here, since it neither blocks nor redirects. Findings are read
-  off once every action is settled, so two players who follow each other both succeed.
-- **What do two swaps of the same sign do?** Each could redirect the other, so they are a circle.
-- **Does the host play?** Yes, as one of the six to twelve, and knows no more than the others.
+None.
 
 ## Rules that must always hold
 1. My action is settled only after everything that could block or redirect it.
@@ -35,15 +22,22 @@
 - If every culprit who can unlatch is out, the first of the other culprits by name inherits that power.
 - You can only name players who are still in, and yourself only to swap, to watch or in a vote.
 - A swap can send you to your own stall. You can then let your own pony out, but not distract yourself.
+- "Could block or redirect" is judged from the plans as they were handed in. A distraction that a swap
+  could send to you counts as one that could block you, even if that swap then fails. So a circle can fail
+  although one of its links wouldn't have come about, and a guard may be told in the story before an
+  intruder whom they could never have met.
+- Watching and following aren't dependences, so two players who follow each other both succeed.
+- Two swaps of the same sign are a circle.
 - Losing your pony doesn't stop your own action that night.
 - A distracted or tangled action leaves no footprints. An intruder who was turned away does, and a swap
   leaves them at both stalls. A guard hears that someone tried the latch, but not who.
 - If the last culprit and the last honest player go out together, the honest win.
 - A night lasts up to 120 seconds and a day 300, unless the host sets 30 to 3600. Either ends as soon as
   everyone who is in has chosen.
-- Any further plan that night is refused, even after a rejoin, with words that say which plan stands.
-  Nobody else hears that. A line that's refused uses nothing up.
-- A missing plan is sleep, and a missing vote counts as a `vote nobody`. The tally names those players.
+- Once a plan is accepted, any further plan that night is refused, even after a rejoin, with words that
+  say which plan stands. Nobody else hears that. A line that's refused uses nothing up.
+- A missing plan is sleep. The missing vote of anyone but a quitter counts for `nobody`, and the tally
+  names those players.
 - Players who are in can't `say` anything at night. Those who are out are heard only by each other, and
   their morning report says that they were out.
 - A player who is cut off is waited for until time runs out, and stays in. One who quits isn't waited
@@ -58,7 +52,9 @@
   Talk, tallies and the story that were sent down a dead connection aren't repeated, but `story` works.
 - Nobody can join during a match. Between matches, someone who is cut off loses their place at the next
   start, or if a newcomer needs the place or the name. Before their first match they lose it at once.
-- The host is the earliest to have joined, of those who are connected.
+- The host is the earliest to have joined, of those who are connected. The host plays, as one of the six
+  to twelve, and knows no more than the others.
+- A kick isn't a ban, so anyone who knows a room's code can come back between matches.
 - A room closes when its last member leaves, or when nobody has been connected to it for ten minutes.
 - A name is 1 to 16 letters, in any case, and can't be "nobody". A line has at most 500 bytes of UTF-8,
   and no control characters. A client that isn't in a room is dropped after ten silent minutes.

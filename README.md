@@ -64,7 +64,7 @@ Three rounds in a row with nobody going out are a draw. Then the server explains
       Fay set out to swap the signs of Dan and Bob, and did.
       Cat set out to unlatch Bob's stall, but the swap by Fay led to Dan's stall. Dan's pony got out.
 
-NOTES.md has the finer rules, and the questions that the spec left open.
+NOTES.md has the finer rules.
 
 ## What's proved, and what's tested
 
