@@ -99,8 +99,8 @@ These are proved, for any plans, votes and commands.
 - The words of your role, of your prompt, and of the match's answer to a plan don't depend on anyone's
   plans or findings, or on the roles of the others who are in. A second plan's refusal does name your
   own first one, and a culprit does learn who the others are, and whether any of them can unlatch.
-  The news at dawn and dusk, and its recap when you
-  rejoin, depend only on the votes, who went out and their roles.
+  The news at dawn and dusk, and its recap when you rejoin, depend only on the votes, who has quit, who
+  went out and their roles.
 - That no other line gives a secret away, such as those of `who` and `roles`, is only tested.
 
 **The match**
