@@ -1,7 +1,10 @@
 # Notes
 
 ## Open questions about the spec
-None.
+- What should the prompt say to someone who rejoins after handing in tonight's plan? It's to offer only
+  what would be accepted, but a match without limits is to go as it always has, and there it offers
+  their powers again. For now, a player who has a limited power is told which plan stands, and anyone
+  else gets the usual prompt.
 
 ## Rules that must always hold
 1. My action is settled only after everything that could block or redirect it.
@@ -16,10 +19,31 @@ None.
 7. When the match ends, every night is explained, as it really happened.
 8. No night or day begins with a player in it who has quit.
 9. I only go out if I lost my pony, was sent home or quit, and I never go out twice.
+10. No plan that breaks one of my limits is ever accepted, even after a rejoin, and no limit refuses a
+    plan that keeps to it.
+11. What my limits let me do tonight tells me nothing of how my earlier plans turned out, or of anyone
+    else's plans.
+12. A match whose roles have no limits is untouched by the rules for limits.
 
 ## Other rules that a player would notice
 - A match starts with a night. It needs a culprit who can unlatch, and culprits must be fewer than half.
-- If every culprit who can unlatch is out, the first of the other culprits by name inherits that power.
+  A limited `unlatch` is enough.
+- If every culprit who was dealt `unlatch` is out, the first of the other culprits by name inherits it.
+  One who is in still holds it, even if a limit stops them. An heir has the limits of the first culprit by
+  name who was dealt it, and only the heir's own plans count against them.
+- Rounds before the first night on which any culprit's role may unlatch don't count towards a draw. That
+  goes by the roles that were dealt, in or out. Later quiet rounds count, even if no uses are left.
+- `role` refuses a limit before any power, a number that's missing or out of range, the same limit twice
+  on a power, and a power that's named twice if either mention has limits.
+- Wherever a role is shown, limits follow their power, in the order `from`, `uses`, `rests`, `roams`. A
+  plan that breaks several is refused for the first of those, and nobody else hears that.
+- Limits are counted for each player and each power, and afresh in each match. A plan is a use once it's
+  accepted, however it turns out. `roams` goes by the names that were typed, and not the stalls reached.
+- The night's prompt offers only the powers for which some plan would be accepted. For each limited power
+  it says why it can't be used, or else the uses left and who, of those still in, can't be named.
+- A player who can use no power tonight is still waited for until they `sleep`.
+- `notes` gives the uses left, counting tonight's plan. Nobody else learns them until the story, even if
+  the player goes out. The story marks each plan of a power that has `uses`, as in "use 1 of 2".
 - You can only name players who are still in, and yourself only to swap, to watch or in a vote.
 - A swap can send you to your own stall. You can then let your own pony out, but not distract yourself.
 - "Could block or redirect" is judged from the plans as they were handed in. A distraction that a swap
