@@ -1,5 +1,6 @@
 // The roles that a host composes, and how they're dealt.
 import random
+import ./limits { Limits, unlimited }
 import ./night { Power }
 import ./order { max_seats }
 import ./words { listed, refusal }
@@ -8,8 +9,17 @@ pub const min_players = 6
 
 pub type Side = honest | culprit
 
-// Each night, a player may use one of their role's powers.
-pub data Role { name: Text, side: Side, powers: List<Power> = [] }
+// Each night, a player may use one of their role's powers. `limits` has those that are limited.
+pub data Role {
+  name: Text,
+  side: Side,
+  powers: List<Power> = [],
+  limits: List<(Power, Limits)> = [],
+}
+
+pub fn Role.limits_on(self, power: Power) -> Limits {
+  @limits.first_where(((limited, _)) => limited == power)?.1 else unlimited
+}
 
 pub type RoleCount = Int where 1 <= it <= max_seats
 
@@ -106,7 +116,7 @@ pub fn Role.describe(self) -> Text {
   powers = if @powers.is_empty() {
     "no powers"
   } else {
-    listed(@powers.map(power => "{power.name}"))
+    listed(@powers.map(power => @limits_on(power).describe(power)))
   }
 
   "{@name} ({@side.name}, {powers})"

@@ -1,5 +1,6 @@
 // Turns a line from a player into a command. Only what a player says keeps its case.
 import ./cast { Role, RoleCount, Side }
+import ./limits { Limits, max_limit, unlimited }
 import ./night { Errand, Power }
 import ./order { max_seats }
 import ./words { refusal }
@@ -118,19 +119,55 @@ fn parse_length(word: Str) -> Duration {
   fail refusal("a night or a day lasts {min_phase_seconds} to {max_phase_seconds} seconds.")
 }
 
-// Reads what follows a role's name: a count if it isn't 1, a side, and any powers.
+// Reads what follows a role's name: a count if it isn't 1, a side, and any powers and limits.
 fn parse_role(name: Str, parts: [Str]) -> Setup {
   number = parts[0].to_int()
   count = RoleCount.of(number else 1) else fail refusal("a role is for 1 to {max_seats} players.")
   rest = if number is none { parts } else { parts[1..] }
   side = Side.from_name(rest.first() else "") else fail refusal("a role is honest or culprit.")
 
-  var powers = List<Power>()
-  for word in rest[1..] {
-    powers.push_unique(Power.from_name(word) else fail refusal("\"{word}\" isn't a power."))
+  var role = Role { name, side }, unread = rest[1..]
+  while unread.first() is some(word) {
+    if word is "from" | "uses" | "rests" | "roams" {
+      fail refusal("\"{word}\" has to come after the power that it limits.")
+    }
+
+    power = Power.from_name(word) else fail refusal("\"{word}\" isn't a power.")
+    (limits, after) = parse_limits(power, unread[1..])
+    if role.powers.has(power) and (limits != unlimited or role.limits_on(power) != unlimited) {
+      fail refusal("{word} has limits, so it can only be named once.")
+    }
+
+    role.powers.push_unique(power)
+    if limits != unlimited { role.limits.push((power, limits)) }
+    unread = after
   }
 
-  :define(Role { name, side, powers }, count)
+  :define(role, count)
+}
+
+// Reads any limits that follow a power, and returns them with the words that are left.
+fn parse_limits(power: Power, parts: [Str]) -> (Limits, [Str]) {
+  var limits = unlimited, at = 0
+  while parts.get(at) is some(word) {
+    match word {
+      "from" => limits.from = parse_number(word, parts.get(at + 1), 2)
+      "uses" => limits.uses = parse_number(word, parts.get(at + 1), 1)
+      "rests" => limits.rests = true
+      "roams" => limits.roams = true
+      else => break
+    }
+
+    if parts[..at].has(word) { fail refusal("{power.name} has the limit \"{word}\" twice.") }
+    at += if word is "from" | "uses" { 2 } else { 1 }
+  }
+
+  (limits, parts[at..])
+}
+
+fn parse_number(limit: Str, word: Str?, least: Int) -> Int {
+  if word?.to_int() is some(number) and least <= number <= max_limit { return number }
+  fail refusal("type a number from {least} to {max_limit} after \"{limit}\".")
 }
 
 fn after_first_word(text: Str) -> Str { text[text.find_or_end(' ')..].trim() }

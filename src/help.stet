@@ -9,12 +9,14 @@ pub const commands = """
     say TEXT               talk to the room
     who                    list the players, their votes and the time left
     roles                  list the roles in the match
-    powers                 explain the powers that roles are made of
+    powers                 explain the powers that roles are made of, and their limits
     story                  hear the last match explained again
     quit                   leave for good
   For the host, between matches:
-    role NAME [COUNT] honest|culprit [POWER ...]
-                           compose a role, as in: role Vet 2 honest guard watch
+    role NAME [COUNT] honest|culprit [POWER [LIMIT ...] ...]
+                           compose a role, as in: role Vet 2 honest guard uses 2 roams watch
+                           A LIMIT is from N (not before night N), uses N (at most N times),
+                           rests (not two nights running) or roams (not on last night's names).
     drop NAME              remove a role
     clock NIGHT DAY        set how many seconds a night and a day may last
     kick NAME              remove a player from the room
@@ -37,5 +39,13 @@ pub const powers = """
     search NAME            learn whether they are honest or a culprit
   You can only name yourself to swap or to watch. An action is settled after all that could
   block or redirect it, and actions that depend on each other in a circle all fail.
-  If every culprit who can unlatch goes out, another culprit inherits that power.
+  If every culprit who can unlatch goes out, another culprit inherits that power, with the
+  limits of the first by name who was dealt it.
+  The host may follow a power with limits, which everyone can see. You may then use it:
+    from N                 on night N and later, where N is 2 to 9
+    uses N                 at most N times in a match, where N is 1 to 9
+    rests                  never on two nights running
+    roams                  only on names that you didn't give it the night before
+  For a swap that roams, both names must be new. A plan counts as a use once it's accepted,
+  however it turns out.
   """

@@ -849,3 +849,36 @@ test "second tries and quits that are typed at once change nobody's morning" wit
     )
   })
 }
+
+test "limits are shown with their power, and a mistake in them changes nothing" with scenarios {
+  with_server(() => {
+    _ = gather(6)
+    _ = send("Ann", "role Thief culprit unlatch\nrole Vet honest guard")
+    _ = receive("Bob")
+    for (powers, reason) in [
+      ("uses 2 guard", "\"uses\" has to come after the power that it limits."),
+      ("guard uses", "type a number from 1 to 9 after \"uses\"."),
+      ("guard uses 0", "type a number from 1 to 9 after \"uses\"."),
+      ("guard uses 10", "type a number from 1 to 9 after \"uses\"."),
+      ("guard from 1", "type a number from 2 to 9 after \"from\"."),
+      ("guard rests rests", "guard has the limit \"rests\" twice."),
+      ("guard uses 1 guard", "guard has limits, so it can only be named once."),
+    ] {
+      expect send("Ann", "role Vet honest {powers}") == "Sorry, {reason}\n"
+      expect send("Ann", "roles").contains("  1 x Vet (honest, guard)\n")
+    }
+
+    vets = "2 x Vet (honest, guard [from 9, uses 9, rests, roams] and watch [rests])"
+    _ = send("Ann", "role Vet 2 honest guard roams rests uses 9 from 9 watch rests")
+    expect receive("Bob") == "The host has composed {vets}.\n"
+    expect send("Bob", "roles").contains("  {vets}\n")
+  })
+}
+
+test "help and powers explain each limit" with scenarios {
+  with_server(() => {
+    _ = gather(1)
+    text = send("Ann", each("help", "powers"))
+    expect ["from N ", "uses N ", "rests ", "roams "].all(limit => text.contains(limit))
+  })
+}
