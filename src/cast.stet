@@ -21,6 +21,8 @@ pub fn Role.limits_on(self, power: Power) -> Limits {
   @limits.first_where(((limited, _)) => limited == power)?.1 else unlimited
 }
 
+pub fn Role.is_unlatcher(self) -> Bool { @side == :culprit and @powers.has(:unlatch) }
+
 pub type RoleCount = Int where 1 <= it <= max_seats
 
 // The role of each player who is left over when the host's roles run out.
@@ -100,7 +102,7 @@ pub fn Cast.deal(self, player_count: Int, edit rng: random.Rng) -> List<Role> {
     fail refusal("there are roles for {roles.size} players, and only {player_count} are here.")
   }
 
-  if not roles.any(role => role.side == :culprit and role.powers.has(:unlatch)) {
+  if not roles.any(role => role.is_unlatcher()) {
     fail refusal("some culprit needs the power to unlatch.")
   }
 

@@ -2,6 +2,7 @@
 part game_rules
 
 import ./cast { Role, Side }
+import ./limits { Limits, unlimited }
 import ./night { Night, Plan, Power, is_unlatched }
 import ./order { Seat, max_seats, seats }
 import ./vote { Ballot, beats_every_rival }
@@ -116,6 +117,20 @@ pub fn Game.powers_of(self, seat: Seat) -> List<Power> {
   if is_heir { player.role.powers + [:unlatch] } else { player.role.powers }
 }
 
+// An heir's unlatching has the limits of the first culprit who was dealt it, even though they're
+// out.
+pub fn Game.limits_of(self, seat: Seat, power: Power) -> Limits {
+  role = @players[seat].role
+  if power != :unlatch or role.powers.has(power) { return role.limits_on(power) }
+  first = @players.first_where(player => player.role.is_unlatcher()) else return unlimited
+  first.role.limits_on(power)
+}
+
+// Returns the player's plan for each night that has ended.
+pub fn Game.past_plans(self, seat: Seat) -> List<Plan> {
+  @rounds.map(round => round.night.plans[seat])
+}
+
 // Finds a player whom a plan or a vote may name.
 pub fn Game.target(self, name: Str) -> Seat {
   claim if succeeds { @players[result].name == name and @players[result].is_in }
@@ -143,6 +158,19 @@ pub fn Game.refuse_second_plan(self, seat: Seat) {
   }
 }
 
+fn Game.refuse_breach_of_limits(self, seat: Seat, plan: Plan) {
+  power = plan.power() else return
+  limits = @limits_of(seat, power)
+  past = @past_plans(seat)
+  if limits.obstacle(power, past) is some(reason) {
+    fail refusal("you can't {power.name} tonight, since {reason}.")
+  }
+
+  if limits.stale_signs(power, past).first_where(sign => plan.signs().has(sign)) is some(sign) {
+    fail refusal("your {power.name} roams, and you named {@names()[sign]} last night.")
+  }
+}
+
 // Records a player's one plan for tonight.
 pub fn Game.hand_in(edit self, seat: Seat, plan: Plan) {
   require plan.stays_within(@players.size)
@@ -166,6 +194,7 @@ pub fn Game.hand_in(edit self, seat: Seat, plan: Plan) {
     fail refusal("your role can't {power.name}.")
   }
 
+  @refuse_breach_of_limits(seat, plan)
   if plan is :swap(first, second) and first == second { fail refusal("a swap takes two signs.") }
   if plan is :visit(errand, sign) and sign == seat and errand != :watch {
     fail refusal("you can only name yourself to swap or to watch.")

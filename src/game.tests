@@ -129,3 +129,59 @@ test "if the last culprit and the last honest player go out together, the honest
   game.let_out(bob)
   expect game.seats_in_play() == [] and game.phase == :over(:honest_win)
 }
+
+fn limited_thief(limits: Limits) -> Role {
+  Role { name: "Thief", side: :culprit, powers: [:unlatch], limits: [(:unlatch, limits)] }
+}
+
+// The first few players have these roles, and the rest of the nine have no powers.
+fn game_of_nine(roles: [Role]) -> Game {
+  Game(
+    ["Ann", "Bob", "Cat", "Dan", "Eve", "Fay", "Gus", "Hal", "Ivy"],
+    roles + List.filled(9 - roles.size, Role { name: "Rider", side: :honest }),
+  )
+}
+
+test "an heir has the limits of the first culprit by name who was dealt unlatching" {
+  var game = game_of_nine([
+    Role { ..limited_thief(Limits { from: 9 }), side: :honest },
+    Role { name: "Mole", side: :culprit },
+    limited_thief(Limits { uses: 1 }),
+    limited_thief(Limits { from: 8 }),
+  ])
+
+  for seat in each([cat, dan], [dan, cat]) {
+    game.end_night()
+    game.send_home(seat)
+  }
+
+  game.hand_in(bob, :visit(:unlatch, eve))
+  game.end_night()
+  _ = game.end_day()
+  expect game.hand_in(bob, :visit(:unlatch, fay)) fails Refusal {
+    reason: "you can't unlatch tonight, since it has no uses left.",
+  }
+}
+
+test "a tangled plan is a use, and limits on one power leave another alone" {
+  once = Limits { uses: 1, rests: true, roams: true }
+  gossip = Role {
+    name: "Gossip",
+    side: :honest,
+    powers: [:distract, :watch],
+    limits: [(:distract, once), (:watch, once)],
+  }
+
+  var game = game_of_nine([gossip, gossip, limited_thief(unlimited)])
+  game.hand_in(ann, :visit(:distract, bob))
+  game.hand_in(bob, :visit(:distract, ann))
+  game.end_night()
+  expect game.rounds[0].night.outcomes[ann] is :tangled
+  _ = game.end_day()
+
+  expect game.hand_in(ann, :visit(:distract, cat)) fails Refusal {
+    reason: "you can't distract tonight, since it has no uses left.",
+  }
+
+  game.hand_in(ann, :visit(:watch, bob))
+}

@@ -64,8 +64,41 @@ pub spec fn may_use(players: [Player], seat: Int, power: Power) -> Bool {
 
 pub spec fn standing_plan(game: Game, seat: Seat) -> Plan? { try game.plans.get(seat) }
 
+// A power has the limits that the player's role gives it. Inherited unlatching has those of the
+// first culprit who was dealt it.
+pub spec fn limits_for(players: [Player], seat: Int, power: Power) -> Limits {
+  player = players.get(seat) else return unlimited
+  if player.role.powers.has(power) or power != :unlatch { return player.role.limits_on(power) }
+  match players.find_where(other => other.role.side == :culprit and other.role.powers.has(power)) {
+    some(first) => players[first].role.limits_on(power)
+    none => unlimited
+  }
+}
+
+spec fn is_named(plan: Plan, sign: Seat) -> Bool {
+  (plan is :visit(_, named) and named == sign)
+    or (plan is :swap(first, second) and (first == sign or second == sign))
+}
+
+spec fn plan_in(round: Round, seat: Seat) -> Plan { round.night.plans.get(seat) else :sleep }
+
+// The plan is for the night after these rounds.
+spec fn keeps_to_limits(players: [Player], rounds: [Round], seat: Seat, plan: Plan) -> Bool {
+  power = plan.power() else return true
+  limits = limits_for(players, seat, power)
+  used = rounds.count(round => plan_in(round, seat).power() == power)
+  before: Plan = if rounds.last() is some(round) { plan_in(round, seat) } else { :sleep }
+  is_repeat = before.power() == power
+  has_new_names = every sign: Seat { not (is_named(plan, sign) and is_named(before, sign)) }
+  (if limits.from is some(night) { rounds.size + 1 >= night })
+    and (if limits.uses is some(most) { used + 1 <= most })
+    and (if limits.rests { not is_repeat })
+    and (if limits.roams and is_repeat { has_new_names })
+}
+
 pub spec fn is_fair_plan(game: Game, seat: Seat, plan: Plan) -> Bool {
   player = game.players.get(seat) else return false
+  if not keeps_to_limits(game.players, game.rounds, seat, plan) { return false }
   game.phase is :night and player.is_in and standing_plan(game, seat) is none and match plan {
     :sleep => true
     :swap(first, second) => may_use(game.players, seat, :swap) and first != second

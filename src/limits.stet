@@ -1,5 +1,7 @@
-// The limits that a host may put on one of a role's powers.
-import ./night { Power }
+// The limits that a host may put on one of a role's powers. They go by a player's own plans as
+// they were handed in, so nothing here can tell how a night turned out, or what anyone else did.
+import ./night { Plan, Power }
+import ./order { Seat }
 
 pub const max_limit = 9
 
@@ -24,4 +26,23 @@ pub fn Limits.describe(self, power: Power) -> Text {
   if @rests { parts.push("rests") }
   if @roams { parts.push("roams") }
   if parts.is_empty() { power.name } else { "{power.name} [{parts.join(", ")}]" }
+}
+
+// Returns none if there is no limit on the uses.
+pub fn Limits.uses_left(self, power: Power, plans: [Plan]) -> Int? {
+  (try @uses) - plans.count(plan => plan.power() == power)
+}
+
+// Returns why the power can't be used on anyone tonight, or none if it can. `past` has the player's
+// plan for each earlier night.
+pub fn Limits.obstacle(self, power: Power, past: [Plan]) -> Text? {
+  if @from is some(night) and past.size + 1 < night { return "it only works from night {night}" }
+  if @uses_left(power, past) is some(left) and left <= 0 { return "it has no uses left" }
+  if @rests and past.last()?.power() == power { return "it rests for a night after each use" }
+  none
+}
+
+// Returns the signs that the power can't be given tonight.
+pub fn Limits.stale_signs(self, power: Power, past: [Plan]) -> List<Seat> {
+  if @roams and past.last() is some(plan) and plan.power() == power { plan.signs() } else { [] }
 }

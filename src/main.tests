@@ -882,3 +882,160 @@ test "help and powers explain each limit" with scenarios {
     expect ["from N ", "uses N ", "rests ", "roams "].all(limit => text.contains(limit))
   })
 }
+
+// A match with a plain Thief, unless the host's lines say otherwise. `dealt` is in order of name.
+data Match { dealt: List<Text>, hands: List<Text> }
+
+fn start_with(host_lines: Str, count: Int = 6) -> Match {
+  _ = send("Ann", "role Thief culprit unlatch\n{host_lines}")
+  dealt = start(count)
+  Match { dealt, hands: holders(dealt, "Stablehand") }
+}
+
+fn Match.who(self, role: Str) -> Text { holder(@dealt, role) }
+
+// Everyone tries the line, which is refused for those who are out or have a plan. Returns all that
+// the listener is sent.
+fn Match.finish(self, line: Str, listener: Str = "Ann") -> Text {
+  all_type(names[..@dealt.size], line)[names.find(listener) else panic("no {listener}")]
+}
+
+// Ends the night and the day after it. Returns all that the listener is sent at dusk.
+fn Match.finish_round(self, sent_home: Str = "nobody", listener: Str = "Ann") -> Text {
+  _ = @finish("sleep")
+  @finish("vote {sent_home}", listener)
+}
+
+fn sorry_not_tonight(power: Str, reason: Str) -> Text {
+  "Sorry, you can't {power} tonight, since {reason}.\n"
+}
+
+test "a search waits for its first night and runs out, and the next match starts afresh"
+    with scenarios {
+  with_server(() => {
+    _ = gather(6)
+    _ = send("Ann", "role Thief culprit unlatch\nrole Inspector honest search uses 2 from 2 watch")
+    expect send("Ann", "roles")
+      .contains("1 x Inspector (honest, search [from 2, uses 2] and watch)\n")
+
+    for _ in 0..2 {
+      game = start_with("")
+      (inspector, thief, hands) = (game.who("Inspector"), game.who("Thief"), game.hands)
+      expect send(inspector, "search {hands[0]}")
+        == sorry_not_tonight("search", "it only works from night 2")
+      expect (hands + [thief]).all(name => receive(name) == "")
+      expect send(inspector, "watch {hands[0]}") == "Your plan is to watch {hands[0]}'s stall.\n"
+      expect send(inspector, "search {hands[0]}").ends_with("and that is final.\n")
+      _ = game.finish_round()
+
+      expect send(inspector, "search {hands[0]}") == "Your plan is to search {hands[0]}'s stall.\n"
+      _ = game.finish_round(hands[1])
+
+      _ = send(inspector, "search {thief}")
+      expect game.finish("sleep", inspector).contains("It belongs to a culprit.")
+      _ = game.finish("vote nobody")
+      expect send(inspector, "search {hands[0]}")
+        == sorry_not_tonight("search", "it has no uses left")
+      _ = game.finish_round(thief)
+    }
+  })
+}
+
+test "a distracted plan is a use, for that player alone, and even after a rejoin" with scenarios {
+  with_server(() => {
+    rejoins = gather_with_keys()
+    game = start_with("role Inspector 2 honest search uses 1\nrole Chatterbox honest distract")
+    (inspectors, hand) = (holders(game.dealt, "Inspector"), game.hands[0])
+    _ = send(inspectors[0], "search {hand}")
+    _ = send(game.who("Chatterbox"), "distract {inspectors[0]}")
+    _ = game.finish_round()
+
+    refusal = sorry_not_tonight("search", "it has no uses left")
+    expect send(inspectors[0], "search {hand}") == refusal
+    close(inspectors[0])
+    _ = send(inspectors[0], rejoins.get(inspectors[0]) else panic("no key"))
+    expect send(inspectors[0], "search {hand}") == refusal
+    expect send(inspectors[1], "search {hand}")
+      .ends_with("Your plan is to search {hand}'s stall.\n")
+
+    dusk = game.finish_round(inspectors[0], hand)
+    expect dusk.contains("{inspectors[0]}'s role was Inspector (honest, search [uses 1]).\n")
+    expect dusk.count("use") == 1
+  })
+}
+
+test "a guard roams by the name that was typed, and not the stall that was reached" with scenarios {
+  with_server(() => {
+    _ = gather(6)
+    game = start_with("role Groom honest guard roams\nrole Signwriter honest swap")
+    (groom, a, b) = (game.who("Groom"), game.hands[0], game.hands[1])
+    _ = send(groom, "guard {a}")
+    _ = send(game.who("Signwriter"), "swap {a} {b}")
+    _ = game.finish_round()
+
+    expect send(groom, "guard {a}") == "Sorry, your guard roams, and you named {a} last night.\n"
+    expect send(groom, "guard {b}") == "Your plan is to guard {b}'s stall.\n"
+    _ = game.finish_round()
+    expect send(groom, "guard {a}") == "Your plan is to guard {a}'s stall.\n"
+  })
+}
+
+test "a thief who was turned away still rests, and is waited for" with scenarios {
+  with_server(() => {
+    _ = gather(6)
+    game = start_with("role Thief culprit unlatch rests\nrole Groom honest guard")
+    (thief, groom, hands) = (game.who("Thief"), game.who("Groom"), game.hands)
+    _ = send(thief, "unlatch {hands[0]}")
+    _ = send(groom, "guard {hands[0]}")
+    _ = game.finish_round()
+
+    expect send(thief, "unlatch {hands[1]}")
+      == sorry_not_tonight("unlatch", "it rests for a night after each use")
+    expect all_type(hands + [groom], "sleep").all(text => text == "Your plan is to sleep.\n")
+    expect reports_in(send(thief, "sleep")) == ["Report 2: You slept soundly."]
+    _ = game.finish("vote nobody")
+
+    _ = send(thief, "unlatch {hands[1]}")
+    expect game.finish("sleep").contains("{hands[1]}'s pony is loose!")
+  })
+}
+
+test "unlatching isn't inherited for being used up, and an heir has uses of their own"
+    with scenarios {
+  with_server(() => {
+    _ = gather(8)
+    game = start_with("role Thief culprit unlatch uses 1\nrole Mate culprit distract", 8)
+    (thief, mate, hands) = (game.who("Thief"), game.who("Mate"), game.hands)
+    _ = send(thief, "unlatch {hands[0]}")
+    _ = game.finish_round()
+
+    used_up = sorry_not_tonight("unlatch", "it has no uses left")
+    expect send(thief, "unlatch {hands[1]}") == used_up
+    expect send(mate, "unlatch {hands[1]}") == "Sorry, your role can't unlatch.\n"
+    _ = game.finish_round(thief)
+
+    _ = send(mate, "unlatch {hands[1]}")
+    expect game.finish("sleep").contains("{hands[1]}'s pony is loose!")
+    _ = game.finish("vote nobody")
+    expect send(mate, "unlatch {hands[2]}") == used_up
+  })
+}
+
+test "a swap that roams needs two new names" with scenarios {
+  with_server(() => {
+    _ = gather(6)
+    game = start_with("role Signwriter honest swap roams")
+    (signwriter, thief, hands) = (game.who("Signwriter"), game.who("Thief"), game.hands)
+    _ = send(thief, "unlatch {hands[0]}")
+    _ = game.finish_round(hands[1])
+    _ = send(signwriter, "swap {thief} {hands[2]}")
+    _ = game.finish_round(hands[3])
+
+    for name in [thief, hands[2]] {
+      for line in ["swap {signwriter} {name}", "swap {name} {signwriter}"] {
+        expect send(signwriter, line)
+          == "Sorry, your swap roams, and you named {name} last night.\n"
+      }
+    }
+  })
+}

@@ -41,6 +41,15 @@ pub fn Plan.power(self) -> Power? {
   }
 }
 
+// Returns the signs that the plan names, wherever they turn out to hang.
+pub fn Plan.signs(self) -> List<Seat> {
+  match self {
+    :sleep => []
+    :swap(first, second) => [first, second]
+    :visit(_, sign) => [sign]
+  }
+}
+
 // Returns true if the plan names no sign beyond those of this many players.
 pub fn Plan.stays_within(self, player_count: Int) -> Bool {
   match self {
