@@ -23,6 +23,11 @@ pub fn Role.limits_on(self, power: Power) -> Limits {
 
 pub fn Role.is_unlatcher(self) -> Bool { @side == :culprit and @powers.has(:unlatch) }
 
+// Nights are counted from 1.
+pub fn Role.may_unlatch_by(self, night: Int) -> Bool {
+  @is_unlatcher() and (@limits_on(:unlatch).from else 1) <= night
+}
+
 pub type RoleCount = Int where 1 <= it <= max_seats
 
 // The role of each player who is left over when the host's roles run out.

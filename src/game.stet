@@ -294,7 +294,7 @@ pub fn Game.end_day(edit self) -> Day {
   claim lists_the_quitters(old @players, seat => result.sent_home == seat, result.quitters)
   claim is_due_phase(
     @players,
-    if ends_in_three_quiet_rounds(@rounds) { :over(:draw) } else { :night },
+    if is_drawn(@players, @rounds) { :over(:draw) } else { :night },
     @phase,
   )
 
@@ -308,7 +308,7 @@ pub fn Game.end_day(edit self) -> Day {
   @rounds[@rounds.size - 1].day = day
   @phase = match winner(@players) {
     some(ending) => :over(ending)
-    none if has_stalled(@rounds) => :over(:draw)
+    none if has_stalled(@players, @rounds) => :over(:draw)
     none => :night
   }
 
@@ -340,10 +340,13 @@ fn Round.is_quiet(self) -> Bool {
   is_quiet_night and day.sent_home is none and day.quitters.is_empty()
 }
 
-fn has_stalled(rounds: [Round]) -> Bool {
-  claim result == ends_in_three_quiet_rounds(rounds)
+// A round only counts once some culprit's role may unlatch, whether or not that culprit is still
+// in.
+fn has_stalled(players: [Player], rounds: [Round]) -> Bool {
+  claim result == is_drawn(players, rounds)
 
-  rounds.size >= max_quiet_rounds
+  first_night = rounds.size - max_quiet_rounds + 1
+  players.any(player => player.role.may_unlatch_by(first_night))
     and rounds.last_items(max_quiet_rounds).all(round => round.is_quiet())
 }
 

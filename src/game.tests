@@ -185,3 +185,34 @@ test "a tangled plan is a use, and limits on one power leave another alone" {
 
   game.hand_in(ann, :visit(:watch, bob))
 }
+
+// Lets the rest of the match go by with no plans or votes, and returns its number of rounds.
+fn Game.idle_to_a_draw(edit self) -> Int {
+  while @phase is :night {
+    @end_night()
+    _ = @end_day()
+  }
+
+  expect @phase == :over(:draw)
+  @rounds.size
+}
+
+test "a draw is counted from the earliest culprit's first night, even if that culprit is out" {
+  var game = game_of_nine([
+    Role { ..limited_thief(unlimited), side: :honest },
+    limited_thief(Limits { from: 9 }),
+    limited_thief(Limits { from: 4 }),
+    Role { name: "Mole", side: :culprit },
+  ])
+
+  game.end_night()
+  game.send_home(each(bob, cat, eve))
+  expect game.idle_to_a_draw() == 6
+}
+
+test "quiet rounds count towards a draw when no uses are left" {
+  var game = game_of_nine([limited_thief(Limits { uses: 1 })])
+  game.let_out(fay)
+  _ = game.end_day()
+  expect game.idle_to_a_draw() == 4
+}

@@ -131,8 +131,19 @@ spec fn put_nobody_out(round: Round) -> Bool {
   }
 }
 
-pub spec fn ends_in_three_quiet_rounds(rounds: [Round]) -> Bool {
-  rounds.size >= 3 and every at in rounds.size - 3..rounds.size { put_nobody_out(rounds[at]) }
+spec fn counts_towards_a_draw(players: [Player], night: Int) -> Bool {
+  any player in players {
+    player.role.side == :culprit
+      and player.role.powers.has(:unlatch)
+      and (if player.role.limits_on(:unlatch).from is some(first) { night >= first })
+  }
+}
+
+// The last three rounds all count, and all were quiet.
+pub spec fn is_drawn(players: [Player], rounds: [Round]) -> Bool {
+  rounds.size >= 3 and every at in rounds.size - 3..rounds.size {
+    put_nobody_out(rounds[at]) and counts_towards_a_draw(players, at + 1)
+  }
 }
 
 // For as long as a culprit is in, some culprit who is in may unlatch.

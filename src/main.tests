@@ -1039,3 +1039,13 @@ test "a swap that roams needs two new names" with scenarios {
     }
   })
 }
+
+test "rounds before anyone may unlatch don't count towards a draw" with scenarios {
+  with_server(() => {
+    _ = gather(6)
+    game = start_with("role Thief culprit unlatch from 3")
+    for day in 1..=5 {
+      expect game.finish_round().contains("it's a draw") == (day == 5)
+    }
+  })
+}
