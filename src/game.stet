@@ -2,7 +2,7 @@
 part game_rules
 
 import ./cast { Role, Side }
-import ./limits { Limits, unlimited }
+import ./limits { Allowance, Limits, unlimited }
 import ./night { Night, Plan, Power, is_unlatched }
 import ./order { Seat, max_seats, seats }
 import ./vote { Ballot, beats_every_rival }
@@ -129,6 +129,14 @@ pub fn Game.limits_of(self, seat: Seat, power: Power) -> Limits {
 // Returns the player's plan for each night that has ended.
 pub fn Game.past_plans(self, seat: Seat) -> List<Plan> {
   @rounds.map(round => round.night.plans[seat])
+}
+
+pub fn Game.plan_tonight(self, seat: Seat) -> Plan? { @plans[seat] }
+
+// This is as the night began, so it leaves out any plan that has been handed in since.
+pub fn Game.allowance(self, seat: Seat, power: Power) -> Allowance {
+  signs = @seats_in_play().filter(sign => sign != seat or power is :swap | :watch)
+  @limits_of(seat, power).allowance(power, @past_plans(seat), signs)
 }
 
 // Finds a player whom a plan or a vote may name.

@@ -46,3 +46,26 @@ pub fn Limits.obstacle(self, power: Power, past: [Plan]) -> Text? {
 pub fn Limits.stale_signs(self, power: Power, past: [Plan]) -> List<Seat> {
   if @roams and past.last() is some(plan) and plan.power() == power { plan.signs() } else { [] }
 }
+
+// What a player can do with one of their powers tonight.
+pub data Allowance {
+  power: Power,
+  limits: Limits,
+  obstacle: Text?,  // Why no plan with it would be accepted.
+  uses_left: Int?,
+  stale_signs: List<Seat>,
+}
+
+// `signs` has those that the player could name if the power had no limits.
+pub fn Limits.allowance(self, power: Power, past: [Plan], signs: [Seat]) -> Allowance {
+  stale = @stale_signs(power, past)
+  is_cornered = signs.filter(sign => not stale.has(sign)).size < if power == :swap { 2 } else { 1 }
+  Allowance {
+    power,
+    limits: self,
+    obstacle: @obstacle(power, past)
+      else if is_cornered { "it roams, and too few names are new" } else { none },
+    uses_left: @uses_left(power, past),
+    stale_signs: signs.filter(sign => stale.has(sign)),
+  }
+}

@@ -928,12 +928,17 @@ test "a search waits for its first night and runs out, and the next match starts
       expect send(inspector, "search {hands[0]}").ends_with("and that is final.\n")
       _ = game.finish_round()
 
+      expect send(inspector, "notes").ends_with("\n  Your search has 2 uses left.\n")
       expect send(inspector, "search {hands[0]}") == "Your plan is to search {hands[0]}'s stall.\n"
+      expect send(inspector, "notes").ends_with("\n  Your search has 1 use left.\n")
       _ = game.finish_round(hands[1])
 
       _ = send(inspector, "search {thief}")
       expect game.finish("sleep", inspector).contains("It belongs to a culprit.")
-      _ = game.finish("vote nobody")
+      expect game.finish("vote nobody", inspector).contains("""
+        . Type "watch NAME" or "sleep". A plan is final.
+          search [from 2, uses 2]: not tonight, since it has no uses left.
+        """)
       expect send(inspector, "search {hands[0]}")
         == sorry_not_tonight("search", "it has no uses left")
       _ = game.finish_round(thief)
@@ -971,7 +976,8 @@ test "a guard roams by the name that was typed, and not the stall that was reach
     (groom, a, b) = (game.who("Groom"), game.hands[0], game.hands[1])
     _ = send(groom, "guard {a}")
     _ = send(game.who("Signwriter"), "swap {a} {b}")
-    _ = game.finish_round()
+    expect game.finish_round(listener: groom)
+      .contains("\n  guard [roams]: ready, but you can't name {a}.\n")
 
     expect send(groom, "guard {a}") == "Sorry, your guard roams, and you named {a} last night.\n"
     expect send(groom, "guard {b}") == "Your plan is to guard {b}'s stall.\n"
@@ -987,7 +993,7 @@ test "a thief who was turned away still rests, and is waited for" with scenarios
     (thief, groom, hands) = (game.who("Thief"), game.who("Groom"), game.hands)
     _ = send(thief, "unlatch {hands[0]}")
     _ = send(groom, "guard {hands[0]}")
-    _ = game.finish_round()
+    expect game.finish_round(listener: thief).contains(". Type \"sleep\". A plan is final.\n")
 
     expect send(thief, "unlatch {hands[1]}")
       == sorry_not_tonight("unlatch", "it rests for a night after each use")
@@ -1012,12 +1018,17 @@ test "unlatching isn't inherited for being used up, and an heir has uses of thei
     used_up = sorry_not_tonight("unlatch", "it has no uses left")
     expect send(thief, "unlatch {hands[1]}") == used_up
     expect send(mate, "unlatch {hands[1]}") == "Sorry, your role can't unlatch.\n"
-    _ = game.finish_round(thief)
+    expect not send(mate, "notes").contains(" left.")
+    expect game.finish_round(thief, mate).contains("""
+      . Type "distract NAME" or "unlatch NAME" or "sleep". A plan is final.
+        unlatch [uses 1]: ready, with 1 use left.
+      """)
 
     _ = send(mate, "unlatch {hands[1]}")
     expect game.finish("sleep").contains("{hands[1]}'s pony is loose!")
     _ = game.finish("vote nobody")
     expect send(mate, "unlatch {hands[2]}") == used_up
+    expect send(mate, "notes").ends_with("\n  Your unlatch has 0 uses left.\n")
   })
 }
 
@@ -1029,7 +1040,10 @@ test "a swap that roams needs two new names" with scenarios {
     _ = send(thief, "unlatch {hands[0]}")
     _ = game.finish_round(hands[1])
     _ = send(signwriter, "swap {thief} {hands[2]}")
-    _ = game.finish_round(hands[3])
+    expect game.finish_round(hands[3], signwriter).contains("""
+      . Type "sleep". A plan is final.
+        swap [roams]: not tonight, since it roams, and too few names are new.
+      """)
 
     for name in [thief, hands[2]] {
       for line in ["swap {signwriter} {name}", "swap {name} {signwriter}"] {
@@ -1047,5 +1061,25 @@ test "rounds before anyone may unlatch don't count towards a draw" with scenario
     for day in 1..=5 {
       expect game.finish_round().contains("it's a draw") == (day == 5)
     }
+  })
+}
+
+test "whoever rejoins isn't offered a use that they have just spent" with scenarios {
+  with_server(() => {
+    rejoins = gather_with_keys()
+    game = start_with("role Inspector honest search uses 1")
+    (inspector, thief) = (game.who("Inspector"), game.who("Thief"))
+    rejoin = rejoins.get(inspector) else panic("no key")
+    expect send("phone", rejoin).ends_with("\n  search [uses 1]: ready, with 1 use left.\n")
+
+    _ = send("phone", "search {thief}")
+    heard = send("tablet", rejoin)
+    expect heard.contains("\n  Your search has 0 uses left.\n")
+    expect heard.ends_with(". Your plan is to search {thief}'s stall, and that is final.\n")
+
+    // A player with no limits is prompted as in any other match.
+    _ = send(thief, "sleep")
+    expect send("laptop", rejoins.get(thief) else panic("no key"))
+      .ends_with(". Type \"unlatch NAME\" or \"sleep\". A plan is final.\n")
   })
 }

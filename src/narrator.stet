@@ -2,8 +2,9 @@
 // and the others say just what everyone may know.
 import ./cast { Side }
 import ./game { Day, Ending, Game, Player, Round, max_quiet_rounds }
+import ./limits { Allowance, unlimited }
 import ./morning
-import ./night { Power }
+import ./night { Plan, Power }
 import ./order { Seat, seats }
 import ./vote { Ballot }
 import ./words { listed }
@@ -38,14 +39,42 @@ fn usage(power: Power) -> Text {
   if power == :swap { "\"swap NAME NAME\"" } else { "\"{power.name} NAME\"" }
 }
 
+fn describe_uses(left: Int) -> Text { "{left.with_noun("use", "uses")} left" }
+
+fn describe_allowance(names: [Text], allowance: Allowance) -> Text {
+  var text = "{allowance.limits.describe(allowance.power)}: "
+  if allowance.obstacle is some(reason) { return "{text}not tonight, since {reason}." }
+  text.add("ready")
+  if allowance.uses_left is some(left) { text.add(", with {describe_uses(left)}") }
+  stale = allowance.stale_signs.map(sign => names[sign])
+  if not stale.is_empty() { text.add(", but you can't name {stale.join(" or ")}") }
+  "{text}."
+}
+
+fn night_advice(game: Game, seat: Seat) -> Text {
+  allowances = game.powers_of(seat).map(power => game.allowance(seat, power))
+  describe_choices(game.names(), allowances, game.plan_tonight(seat))
+}
+
+fn describe_choices(names: [Text], allowances: [Allowance], handed_in: Plan?) -> Text {
+  limited = allowances.filter(allowance => allowance.limits != unlimited)
+
+  // Someone who rejoins mustn't be offered a use that they have just spent.
+  if not limited.is_empty() and handed_in is some(plan) {
+    return "Your plan is to {plan.describe(names)}, and that is final."
+  }
+
+  usable = allowances.filter(allowance => allowance.obstacle is none)
+  choices = usable.map(allowance => usage(allowance.power)) + ["\"sleep\""]
+  details = limited.map(allowance => "\n  {describe_allowance(names, allowance)}")
+  "Type {choices.join(" or ")}. A plan is final.{details.join("")}"
+}
+
 // Says what time it is, and what the player can do.
 pub fn prompt(game: Game, seat: Seat) -> Text {
   me = game.players[seat]
   (time, advice) = match game.phase {
-    :night => {
-      choices = game.powers_of(seat).map(usage) + ["\"sleep\""]
-      ("Night {game.rounds.size + 1}", "Type {choices.join(" or ")}. A plan is final.")
-    }
+    :night => ("Night {game.rounds.size + 1}", night_advice(game, seat))
     :day =>
       ("Day {game.rounds.size}", "Debate with \"say\", then \"vote NAME\" or \"vote nobody\".")
     :over(ending) => return verdict(ending)
@@ -116,7 +145,18 @@ pub fn notes(game: Game, seat: Seat) -> Text {
 
   var text = secret_role(game, seat)
   for number in 1..=game.rounds.size { text.add("\n  {morning_report(game, number, seat)}") }
-  text
+  text + remaining_uses(game, seat)
+}
+
+// Each line begins with its newline, since these follow the other notes.
+fn remaining_uses(game: Game, seat: Seat) -> Text {
+  plans = game.past_plans(seat) + [game.plan_tonight(seat) else :sleep]
+  game.powers_of(seat)
+    .filter_map(power => {
+      left = try game.limits_of(seat, power).uses_left(power, plans)
+      "\n  Your {power.name} has {describe_uses(left)}."
+    })
+    .join("")
 }
 
 pub fn choice(names: [Text], ballot: Ballot) -> Text {

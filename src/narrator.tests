@@ -1,4 +1,5 @@
 import ./cast { Role }
+import ./limits { Limits }
 
 const thief = Role { name: "Thief", side: :culprit, powers: [:unlatch, :swap] }
 const rider = Role { name: "Rider", side: :honest }
@@ -121,4 +122,36 @@ test "the tally counts everyone who is in, and whoever leads it goes home" (
     leads = tally.all((rival, count) => rival == name or count < (tally.get(name) else 0))
     expect text.contains("{name} is sent home.") == leads
   }
+}
+
+test "the prompt says how each limited power stands, and leaves out names that are out" {
+  busy = Role {
+    name: "Busybody",
+    side: :honest,
+    powers: [:swap, :guard, :search, :watch],
+    limits: [
+      (:swap, Limits { uses: 3, roams: true }),
+      (:guard, Limits { rests: true }),
+      (:search, Limits { from: 3, uses: 1 }),
+    ],
+  }
+
+  var game = Game(new_game().names(), [thief, busy, rider, rider, rider, rider])
+  game.hand_in(1, :swap(2, 1))
+  game.end_night()
+  sends_cat_home = each(false, true)
+  for voter in 0..6 {
+    game.vote(voter, if sends_cat_home { :against(2) } else { :nobody })
+  }
+
+  _ = game.end_day()
+
+  stale = if sends_cat_home { "Bob" } else { "Bob or Cat" }
+  expect prompt(game, 1).ends_with("""
+    . Type "swap NAME NAME" or "guard NAME" or "watch NAME" or "sleep". A plan is final.
+      swap [uses 3, roams]: ready, with 2 uses left, but you can't name {stale}.
+      guard [rests]: ready.
+      search [from 3, uses 1]: not tonight, since it only works from night 3.
+    """)
+  expect notes(game, 1).ends_with("\n  Your swap has 2 uses left.\n  Your search has 1 use left.")
 }
