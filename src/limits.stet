@@ -28,9 +28,11 @@ pub fn Limits.describe(self, power: Power) -> Text {
   if parts.is_empty() { power.name } else { "{power.name} [{parts.join(", ")}]" }
 }
 
+pub fn times_used(power: Power, plans: [Plan]) -> Int { plans.count(plan => plan.power() == power) }
+
 // Returns none if there is no limit on the uses.
 pub fn Limits.uses_left(self, power: Power, plans: [Plan]) -> Int? {
-  (try @uses) - plans.count(plan => plan.power() == power)
+  (try @uses) - times_used(power, plans)
 }
 
 // Returns why the power can't be used on anyone tonight, or none if it can. `past` has the player's

@@ -941,7 +941,10 @@ test "a search waits for its first night and runs out, and the next match starts
         """)
       expect send(inspector, "search {hands[0]}")
         == sorry_not_tonight("search", "it has no uses left")
-      _ = game.finish_round(thief)
+      story = game.finish_round(thief)
+      expect story.contains("{inspector} set out to watch {hands[0]}'s stall. ")
+      expect story.contains("{inspector} set out to search {hands[0]}'s stall (use 1 of 2). ")
+      expect story.contains("{inspector} set out to search {thief}'s stall (use 2 of 2). ")
     }
   })
 }
@@ -1029,6 +1032,10 @@ test "unlatching isn't inherited for being used up, and an heir has uses of thei
     _ = game.finish("vote nobody")
     expect send(mate, "unlatch {hands[2]}") == used_up
     expect send(mate, "notes").ends_with("\n  Your unlatch has 0 uses left.\n")
+
+    story = game.finish_round(mate)
+    expect story.contains("{thief} set out to unlatch {hands[0]}'s stall (use 1 of 1). ")
+    expect story.contains("{mate} set out to unlatch {hands[1]}'s stall (use 1 of 1). ")
   })
 }
 

@@ -1,5 +1,6 @@
 // Explains a finished match: who had which role, and each night in the order that it was settled.
-import ./game { Game, Round }
+import ./game { Game }
+import ./limits
 import ./morning
 import ./narrator
 import ./night { Errand, Night, depends_on }
@@ -13,7 +14,7 @@ pub fn tell(game: Game) -> Text {
   for player in game.players { lines.push("  {player.name}: {player.role.describe()}") }
   for at, round in game.rounds {
     lines.push("Night {at + 1}, as it really happened:")
-    for line in explain_night(game, round) { lines.push("  {line}") }
+    for line in explain_night(game, at) { lines.push("  {line}") }
     day = round.day else continue
     lines.push("Day {at + 1}:")
     for line in narrator.dusk(game, day).lines() { lines.push("  {line}") }
@@ -26,16 +27,26 @@ fn names_of(game: Game, seats: [Seat]) -> Text {
   listed(seats.map(seat => game.players[seat].name))
 }
 
-fn explain_night(game: Game, round: Round) -> List<Text> {
+// Words a player's plan in the round at this index, and says which of their uses it was.
+fn aim_of(game: Game, at: Int, seat: Seat) -> Text {
+  plan = game.rounds[at].night.plans[seat]
+  aim = "{game.players[seat].name} set out to {plan.describe(game.names())}"
+  power = plan.power() else return aim
+  most = game.limits_of(seat, power).uses else return aim
+  "{aim} (use {limits.times_used(power, game.past_plans(seat)[..at + 1])} of {most})"
+}
+
+fn explain_night(game: Game, at: Int) -> List<Text> {
+  round = game.rounds[at]
   night = round.night
   var lines = List<Text>()
   for seat in night.sequence {
-    aim = "{game.players[seat].name} set out to {night.plans[seat].describe(game.names())}"
+    aim = aim_of(game, at, seat)
     match night.outcomes[seat] {
       :slept => {}
       :tangled => {
         circle = night.sequence.filter(other => night.order.share_a_circle(seat, other))
-        if circle[0] == seat { lines.append(explain_circle(game, night, circle)) }
+        if circle[0] == seat { lines.append(explain_circle(game, at, circle)) }
       }
       :distracted => {
         talkers = night.doers(:distract, seat)
@@ -54,7 +65,8 @@ fn explain_night(game: Game, round: Round) -> List<Text> {
   lines
 }
 
-fn explain_circle(game: Game, night: Night, circle: [Seat]) -> List<Text> {
+fn explain_circle(game: Game, at: Int, circle: [Seat]) -> List<Text> {
+  night = game.rounds[at].night
   var lines: List<Text> = [
     "{names_of(game, circle)} depended on each other in a circle, and failed:",
   ]
@@ -64,8 +76,7 @@ fn explain_circle(game: Game, night: Night, circle: [Seat]) -> List<Text> {
       "{game.players[other].name} could {verb}"
     })
 
-    aim = night.plans[seat].describe(game.names())
-    lines.push("  {game.players[seat].name} set out to {aim}, which {listed(threats)}.")
+    lines.push("  {aim_of(game, at, seat)}, which {listed(threats)}.")
   }
 
   lines

@@ -1,5 +1,6 @@
 import random
 import ./cast { Role }
+import ./limits { Limits }
 import ./night { Outcome, Plan, Power }
 import ./order { max_seats, seats }
 
@@ -26,7 +27,7 @@ fn after_night(plans: [Plan]) -> Game {
 
 fn explained(plans: [Plan]) -> List<Text> {
   game = after_night(plans)
-  explain_night(game, game.rounds[0])
+  explain_night(game, 0)
 }
 
 test "a night is explained from cause to effect" {
@@ -91,7 +92,7 @@ test "every action is explained exactly once, and no reason is left blank" (
   plans: [Plan; max_seats],
 ) {
   game = after_night(plans)
-  lines = explain_night(game, game.rounds[0])
+  lines = explain_night(game, 0)
   for seat, plan in game.rounds[0].night.plans {
     expect lines.count(line => line.contains("{names[seat]} set out")) == Int(plan is not :sleep)
   }
@@ -198,7 +199,7 @@ fn those_who(night: Night, did: fn(Plan, Outcome) -> Bool) -> Text {
 test "the story names just those who distracted, misled or stopped each player" (seed: Int) {
   game = after_night(busy_plans(seed))
   night = game.rounds[0].night
-  lines = explain_night(game, game.rounds[0])
+  lines = explain_night(game, 0)
   for seat, fate in night.outcomes {
     line = lines.first_where(line => line.starts_with("{names[seat]} set out")) else continue
     if fate is :distracted {
@@ -226,4 +227,42 @@ test "the story names just those who distracted, misled or stopped each player" 
     expect line.ends_with(" guarded by {guards}.") == (errand == :unlatch and not is_out)
     expect line.ends_with(" saved {names[stall]}'s pony.") == (errand == :guard and intruders != "")
   }
+}
+
+test "each plan of a power that has uses is marked, however it turned out" {
+  gossip = Role {
+    name: "Gossip",
+    side: :honest,
+    powers: [:distract, :swap, :watch],
+    limits: [
+      (:distract, Limits { uses: 3 }),
+      (:swap, Limits { uses: 1 }),
+      (:watch, Limits { rests: true }),
+    ],
+  }
+
+  thief = Role { name: "Thief", side: :culprit, powers: [:unlatch] }
+  var game = Game(names[..5], [gossip, gossip, gossip, gossip, thief])
+  nights: List<List<Plan>> = [
+    [:visit(:distract, 1), :visit(:distract, 0)],
+    [:visit(:distract, 4), :visit(:watch, 1), :visit(:distract, 0), :swap(1, 3)],
+  ]
+
+  for plans in nights {
+    for seat, plan in plans { game.hand_in(seat, plan) }
+    game.end_night()
+    _ = game.end_day()
+  }
+
+  expect explain_night(game, 0)[1..3] == [
+    "  Ann set out to distract Bob (use 1 of 3), which Bob could block.",
+    "  Bob set out to distract Ann (use 1 of 3), which Ann could block.",
+  ]
+  expect explain_night(game, 1).sorted() == [
+    "Ann set out to distract Eve (use 2 of 3), but was distracted by Cat.",
+    "Bob set out to watch Bob's stall, but the swap by Dan led to Dan's stall. The report said: \"You watched the stall marked Bob, and saw Dan.\"",
+    "Cat set out to distract Ann (use 1 of 3). Ann was kept talking all night.",
+    "Dan set out to swap the signs of Bob and Dan (use 1 of 1), and did.",
+    "Eve slept.",
+  ]
 }
