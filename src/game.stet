@@ -120,6 +120,8 @@ pub fn Game.powers_of(self, seat: Seat) -> List<Power> {
 // An heir's unlatching has the limits of the first culprit who was dealt it, even though they're
 // out.
 pub fn Game.limits_of(self, seat: Seat, power: Power) -> Limits {
+  claim result == limits_for(@players, seat, power)
+
   role = @players[seat].role
   if power != :unlatch or role.powers.has(power) { return role.limits_on(power) }
   first = @players.first_where(player => player.role.is_unlatcher()) else return unlimited
@@ -128,6 +130,11 @@ pub fn Game.limits_of(self, seat: Seat, power: Power) -> Limits {
 
 // Returns the player's plan for each night that has ended.
 pub fn Game.past_plans(self, seat: Seat) -> List<Plan> {
+  require seat < @players.size
+  claim never panics
+  claim result.size == @rounds.size
+    and every at, round in @rounds { result[at] == plan_in(round, seat) }
+
   @rounds.map(round => round.night.plans[seat])
 }
 
@@ -137,6 +144,16 @@ pub fn Game.plan_tonight(self, seat: Seat) -> Plan? { @plans[seat] }
 pub fn Game.allowance(self, seat: Seat, power: Power) -> Allowance {
   signs = @seats_in_play().filter(sign => sign != seat or power is :swap | :watch)
   @limits_of(seat, power).allowance(power, @past_plans(seat), signs)
+}
+
+pub fn Game.allowances(self, seat: Seat) -> List<Allowance> {
+  claim result.size == @powers_of(seat).size
+    and every at, power in @powers_of(seat) { result[at] == @allowance(seat, power) }
+  claim every item in result {
+    may_use(@players, seat, item.power) and item.limits == limits_for(@players, seat, item.power)
+  }
+
+  @powers_of(seat).map(power => @allowance(seat, power))
 }
 
 // Finds a player whom a plan or a vote may name.

@@ -80,7 +80,7 @@ spec fn is_named(plan: Plan, sign: Seat) -> Bool {
     or (plan is :swap(first, second) and (first == sign or second == sign))
 }
 
-spec fn plan_in(round: Round, seat: Seat) -> Plan { round.night.plans.get(seat) else :sleep }
+pub spec fn plan_in(round: Round, seat: Seat) -> Plan { round.night.plans.get(seat) else :sleep }
 
 // The plan is for the night after these rounds.
 spec fn keeps_to_limits(players: [Player], rounds: [Round], seat: Seat, plan: Plan) -> Bool {

@@ -51,12 +51,7 @@ fn describe_allowance(names: [Text], allowance: Allowance) -> Text {
   "{text}."
 }
 
-fn night_advice(game: Game, seat: Seat) -> Text {
-  allowances = game.powers_of(seat).map(power => game.allowance(seat, power))
-  describe_choices(game.names(), allowances, game.plan_tonight(seat))
-}
-
-fn describe_choices(names: [Text], allowances: [Allowance], handed_in: Plan?) -> Text {
+fn night_advice(names: [Text], allowances: [Allowance], handed_in: Plan?) -> Text {
   limited = allowances.filter(allowance => allowance.limits != unlimited)
 
   // Someone who rejoins mustn't be offered a use that they have just spent.
@@ -74,7 +69,10 @@ fn describe_choices(names: [Text], allowances: [Allowance], handed_in: Plan?) ->
 pub fn prompt(game: Game, seat: Seat) -> Text {
   me = game.players[seat]
   (time, advice) = match game.phase {
-    :night => ("Night {game.rounds.size + 1}", night_advice(game, seat))
+    :night => {
+      choices = night_advice(game.names(), game.allowances(seat), game.plan_tonight(seat))
+      ("Night {game.rounds.size + 1}", choices)
+    }
     :day =>
       ("Day {game.rounds.size}", "Debate with \"say\", then \"vote NAME\" or \"vote nobody\".")
     :over(ending) => return verdict(ending)
