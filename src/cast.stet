@@ -18,6 +18,9 @@ pub data Role {
 }
 
 pub fn Role.limits_on(self, power: Power) -> Limits {
+  claim @limits.has((power, result))
+    or (result == unlimited and every entry in @limits { entry.0 != power })
+
   @limits.first_where(((limited, _)) => limited == power)?.1 else unlimited
 }
 

@@ -1,5 +1,5 @@
 // One match: its nights and days, who is still in, and who wins.
-part game_rules
+part game_rules, proofs/game
 
 import ./cast { Role, Side }
 import ./limits { Allowance, Limits, unlimited }
@@ -51,6 +51,8 @@ pub type Game {
   // Every night, past or to come, is about these players.
   claim every plan in @plans { (plan else :sleep).stays_within(@players.size) }
   claim every round in @rounds { is_night_of(round.night, @players.size) }
+  // Nobody gets more of a power than the host allowed, counting tonight's plan.
+  claim every seat: Seat, power: Power { is_within_uses(@players, @rounds, @plans, seat, power) }
   claim every method { keeps_the_past(old self, self) }
   claim every method { keeps_the_plans(old self, self) }
   claim every method except [quit] {
@@ -142,8 +144,18 @@ pub fn Game.plan_tonight(self, seat: Seat) -> Plan? { @plans[seat] }
 
 // This is as the night began, so it leaves out any plan that has been handed in since.
 pub fn Game.allowance(self, seat: Seat, power: Power) -> Allowance {
+  // There is no obstacle exactly when some plan would do.
+  claim (result.obstacle is none) == any plan: Plan {
+    plan.power() == power
+      and is_well_aimed(@players, seat, plan)
+      and keeps_to_limits(@players, @rounds, seat, plan)
+  }
+
   signs = @seats_in_play().filter(sign => sign != seat or power is :swap | :watch)
-  @limits_of(seat, power).allowance(power, @past_plans(seat), signs)
+  limits = @limits_of(seat, power)
+  past = @past_plans(seat)
+  proof some_plan_needs_new_signs(self, seat, power, signs)
+  limits.allowance(power, past, signs)
 }
 
 pub fn Game.allowances(self, seat: Seat) -> List<Allowance> {

@@ -96,6 +96,33 @@ spec fn keeps_to_limits(players: [Player], rounds: [Round], seat: Seat, plan: Pl
     and (if limits.roams and is_repeat { has_new_names })
 }
 
+spec fn is_within_uses(
+  players: [Player],
+  rounds: [Round],
+  plans: [Plan?],
+  seat: Seat,
+  power: Power,
+) -> Bool {
+  most = limits_for(players, seat, power).uses else return true
+  is_using_it = plans.get(seat) is some(some(plan)) and plan.power() == power
+  rounds.count(round => plan_in(round, seat).power() == power) + (if is_using_it { 1 } else { 0 })
+    <= most
+}
+
+spec fn is_in_play(players: [Player], seat: Seat) -> Bool {
+  players.get(seat) is some(player) and player.is_in
+}
+
+// The plan names only players who are in, and none that its power never may.
+spec fn is_well_aimed(players: [Player], seat: Seat, plan: Plan) -> Bool {
+  match plan {
+    :sleep => true
+    :swap(first, second) =>
+      is_in_play(players, first) and is_in_play(players, second) and first != second
+    :visit(errand, sign) => is_in_play(players, sign) and (sign != seat or errand == :watch)
+  }
+}
+
 pub spec fn is_fair_plan(game: Game, seat: Seat, plan: Plan) -> Bool {
   player = game.players.get(seat) else return false
   if not keeps_to_limits(game.players, game.rounds, seat, plan) { return false }
@@ -153,4 +180,15 @@ pub proof fn ponies_stay_at_risk(players: [Player]) {
       is_active_culprit(players, seat) and may_use(players, seat, :unlatch)
     }
   }
+}
+
+// If no role has limits, they refuse no plan, and every round counts towards a draw.
+pub proof fn no_limits_change_nothing(players: [Player], rounds: [Round], seat: Seat, plan: Plan) {
+  require every player in players { player.role.limits.is_empty() }
+  require any player in players {
+    player.role.side == :culprit and player.role.powers.has(:unlatch)
+  }
+
+  claim keeps_to_limits(players, rounds, seat, plan)
+  claim counts_towards_a_draw(players, rounds.size)
 }

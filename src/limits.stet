@@ -60,6 +60,11 @@ pub data Allowance {
 
 // `signs` has those that the player could name if the power had no limits.
 pub fn Limits.allowance(self, power: Power, past: [Plan], signs: [Seat]) -> Allowance {
+  spec fresh = signs.filter(sign => not @stale_signs(power, past).has(sign))
+  claim result.power == power and result.limits == self
+  claim (result.obstacle is none)
+    == (@obstacle(power, past) is none and fresh.size >= if power == :swap { 2 } else { 1 })
+
   stale = @stale_signs(power, past)
   is_cornered = signs.filter(sign => not stale.has(sign)).size < if power == :swap { 2 } else { 1 }
   Allowance {

@@ -22,6 +22,14 @@ claim never uses narrator.notes except [room.Member.tell_notes]
 claim never uses narrator.morning_report except [room.Member.report, room.Member.tell_notes]
 claim never uses morning.report_for except [narrator.morning_report, story.tell]
 
+// What a player has used is only worked out for that player, until the story.
+claim never uses game.Game.past_plans except [
+  game.Game.hand_in,
+  narrator.prompt,
+  narrator.notes,
+  story.tell,
+]
+
 // No night ends without its reports, and no report is sent at any other time, except in notes.
 claim never uses game.Game.end_night except [room.Room.end_night]
 claim never uses room.Member.report except [room.Room.end_night]
