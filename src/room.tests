@@ -1,5 +1,6 @@
 import ./cast { Role, Side }
 import ./game { Day, Phase }
+import ./limits { Limits, unlimited }
 import ./morning { Report }
 import ./night { Errand, Power }
 import ./words { Refusal }
@@ -490,8 +491,8 @@ fn any_step(who: Who, edit rng: random.Rng) -> Step {
 // Plays two matches side by side, in which two players have traded roles and some have other plans.
 // For as long as the rules let a player know nothing that tells the two apart, they have to be sent
 // the very same lines. Returns the phases in which that was checked after someone had gone out.
-fn play_twin_matches(seed: Int) -> Set<Phase> {
-  var rng = random.new(seed), joining = everyone, roles = mixed_roles
+fn play_twin_matches(seed: Int, cast: [Role] = mixed_roles) -> Set<Phase> {
+  var rng = random.new(seed), joining = everyone, roles = copy cast
   rng.shuffle(edit joining)
   rng.shuffle(edit roles)
   var traded = copy roles
@@ -617,4 +618,165 @@ test "a quitter's vote stands, and their missing vote counts for nothing" (voter
       FewChoices.all.all(rival => rival == choice or counted.count(other => other == rival) < votes)
     expect heard.contains("{names[Int(choice)]} is sent home.") == leads
   }
+}
+
+// Small numbers are likelier to matter in a match, so the larger ones are rare.
+fn any_limits(edit rng: random.Rng) -> Limits {
+  spread = if rng.below(8) == 0 { 8 } else { 2 }
+  Limits {
+    from: if rng.below(3) == 0 { 2 + rng.below(spread) } else { none },
+    uses: if rng.below(2) == 0 { 1 + rng.below(spread + 1) } else { none },
+    rests: rng.below(3) == 0,
+    roams: rng.below(2) == 0,
+  }
+}
+
+fn with_any_limits(roles: [Role], edit rng: random.Rng) -> List<Role> {
+  var limited = copy roles
+  for edit role in limited {
+    for power in role.powers { role.limits.push((power, any_limits(edit rng))) }
+  }
+
+  limited
+}
+
+test "with limits too, nobody is sent anything that depends on what they may not know" (seed: Int) {
+  var rng = random.new(seed)
+  _ = play_twin_matches(seed, with_any_limits(mixed_roles, edit rng))
+}
+
+// A plan that a player was told had been accepted.
+data Use { who: Who, night: Int, power: Power, signs: List<Who> }
+
+// The rules for limits, as a player would follow them with a pencil. It shares no code with the
+// match.
+type Ledger { roles: List<Role>, still_in: List<Who> = everyone, uses: List<Use> = [] }
+
+// Returns none if the player doesn't hold the power.
+fn Ledger.limits(self, who: Who, power: Power) -> Limits? {
+  culprits = everyone.filter(other => @roles[other].side == :culprit)
+  dealt = culprits.filter(other => @roles[other].powers.has(:unlatch))
+  is_heir = power == :unlatch
+    and not dealt.any(other => @still_in.has(other))
+    and culprits.first_where(other => @still_in.has(other)) == who
+  role = @roles[if is_heir { dealt[0] } else { who }]
+  try role.limits.first_where(entry => entry.0 == power)?.1
+}
+
+fn Ledger.uses_of(self, who: Who, power: Power) -> List<Use> {
+  @uses.filter(earlier => earlier.who == who and earlier.power == power)
+}
+
+fn Ledger.allows(self, wanted: Use) -> Bool {
+  limits = @limits(wanted.who, wanted.power) else return false
+  earlier = @uses_of(wanted.who, wanted.power)
+  if limits.from is some(first) and wanted.night < first { return false }
+  if limits.uses == earlier.size { return false }
+  for last in earlier.filter(other => other.night == wanted.night - 1) {
+    if limits.rests { return false }
+    if limits.roams and last.signs.any(sign => wanted.signs.has(sign)) { return false }
+  }
+
+  if wanted.power == :swap { return wanted.signs[0] != wanted.signs[1] }
+  wanted.power == :watch or wanted.signs[0] != wanted.who
+}
+
+// Returns every plan with this power that names players who are in, whether it's allowed or not.
+fn Ledger.tries(self, who: Who, night: Int, power: Power) -> List<Use> {
+  @still_in.flat_map(first => {
+    if power != :swap { return [Use { who, night, power, signs: [first] }] }
+    @still_in.map(second => Use { who, night, power, signs: [first, second] })
+  })
+}
+
+// Checks the player's prompt, has them try a few plans, and then checks their notes.
+fn Scene.take_limited_turn(
+  edit self,
+  edit ledger: Ledger,
+  who: Who,
+  night: Int,
+  edit rng: random.Rng,
+) {
+  prompt = @replies_to(:come_back(who))[who]
+  for power in Power.all {
+    expect prompt.contains("\"{power.name} NAME")
+      == ledger.tries(who, night, power).any(wanted => ledger.allows(wanted))
+  }
+
+  held = Power.all.filter(power => ledger.limits(who, power) is not none)
+  for _ in 0..rng.below(4) {
+    power = rng.choice(held + [:unlatch]) else panic("no powers")
+    wanted = rng.choice(ledger.tries(who, night, power)) else panic("nobody is in")
+    signs = wanted.signs
+    replies = @replies_to(
+      if power == :swap { :swap(who, signs[0], signs[1]) } else { :visit(who, power, signs[0]) }
+    )
+    expect everyone.all(other => other == who or replies[other] == "")
+    expect replies[who].starts_with("Your plan is to ") == ledger.allows(wanted)
+    if ledger.allows(wanted) {
+      ledger.uses.push(wanted)
+      break
+    }
+  }
+
+  notes = @replies_to(:read_notes(who))[who]
+  for power in Power.all {
+    expect notes.contains("Your {power.name} has ") == (ledger.limits(who, power)?.uses is not none)
+    most = ledger.limits(who, power)?.uses else continue
+    expect notes.contains("Your {power.name} has {most - ledger.uses_of(who, power).size} use")
+  }
+}
+
+test "whatever the limits, the plans, prompts, notes, draw and story agree with a ledger" (
+  seed: Int,
+) {
+  var rng = random.new(seed), roles = mixed_roles
+  roles[5] = Role { name: "Burglar", side: each(Side.honest, :culprit), powers: [:unlatch] }
+  rng.shuffle(edit roles)
+  var ledger = Ledger { roles: with_any_limits(roles, edit rng) }
+  var scene = Scene(jumbled, ledger.roles), quiet_rounds = 0, marks = List<List<Text>>()
+  first_nights = everyone
+    .filter(who => roles[who].side == :culprit)
+    .filter_map(who => (try ledger.limits(who, :unlatch)).from else 1)
+
+  while scene.room.is_playing() {
+    night = marks.size + 1
+    began_with = copy ledger.still_in
+    var tonight = List<Text>()
+
+    // One player hands in nothing, so that only the clock ends the night.
+    for who in began_with.filter(other => other != began_with[night % began_with.size]) {
+      scene.take_limited_turn(edit ledger, who, night, edit rng)
+      last = ledger.uses.last() else continue
+      if last.who == who
+          and last.night == night
+          and ledger.limits(who, last.power)?.uses is some(most) {
+        tonight.push("{names[who]} {ledger.uses_of(who, last.power).size} of {most}")
+      }
+    }
+
+    marks.push(tonight)
+    scene.take_step(:run_out_of_time)
+    if rng.below(3) == 0 { scene.take_step(:all_vote(anyone(edit rng))) }
+    if scene.room.game?.phase == :day { scene.take_step(:run_out_of_time) }
+
+    game = scene.room.game else panic("no match")
+    ledger.still_in = everyone.filter(who => game.players[who].is_in)
+    does_count = ledger.still_in == began_with and first_nights.any(first => first <= night)
+    quiet_rounds = if does_count { quiet_rounds + 1 } else { 0 }
+    expect (game.phase == :over(:draw)) == (quiet_rounds == 3)
+  }
+
+  told = scene.room.last_story().split_text("as it really happened:").list()[1..]
+  expect told.map(part => marks_in(part)) == marks
+}
+
+// Returns a text such as "Ann 1 of 2" for each plan that's marked, in order of name.
+fn marks_in(story: Str) -> List<Text> {
+  story.lines()
+    .filter_map(line => {
+      mark = try line.cut_text("(use ").1
+      "{line.trim()[..3]} {mark.cut(')').0}"
+    })
+    .sorted()
 }
