@@ -50,6 +50,20 @@ each other in a circle all fail, as when Ann and Bob distract each other, or whe
 the same sign. In the morning each player gets one private report, which never says that a swap
 misled them.
 
+**Limits.** In `role`, the host may follow each power with limits, in any order. Everyone can see them.
+
+    role Inspector honest search uses 2 from 2 watch
+
+| Limit | The player may use that power |
+|-|-|
+| `from N` (2 to 9) | On night N and later |
+| `uses N` (1 to 9) | At most N times in a match |
+| `rests` | Never on two nights running |
+| `roams` | Only on names that they didn't give it the night before. For a swap, both must be new |
+
+A plan counts as a use once it's accepted, however it turns out. The night's prompt says what your
+limits leave you, and `notes` says how many uses are left. Nobody else learns that until the story.
+
 **By day,** players debate with `say`, and then `vote NAME` or `vote nobody`. Votes are public, and
 can be changed until the day ends. Whoever has more votes than every other choice is sent home, and a
 missing vote counts for `nobody`. The role of anyone who goes out is shown to all.
@@ -58,7 +72,8 @@ A player who types `quit` goes out when the night or the day that's under way en
 voted, they count for nothing. Being cut off isn't quitting.
 
 The honest win when no culprit is left, and the culprits win when they are as many as the honest.
-Three rounds in a row with nobody going out are a draw. Then the server explains every night:
+Three rounds in a row with nobody going out are a draw, not counting those before the first night on
+which any culprit's role may unlatch. Then the server explains every night:
 
     Night 1, as it really happened:
       Fay set out to swap the signs of Dan and Bob, and did.
@@ -98,10 +113,12 @@ These are proved, for any plans, votes and commands.
   who are in hear a whisper.
 - The words of your role, of your prompt, and of the match's answer to a plan don't depend on anyone's
   plans or findings, or on the roles of the others who are in. A second plan's refusal does name your
-  own first one, and a culprit does learn who the others are, and whether any of them can unlatch.
+  own first one, and a culprit does learn who the others are, and whether any of them holds `unlatch`.
+  If you have a limited power, your prompt and the answers also go by your own plans, but not by how
+  they turned out.
   The news at dawn and dusk, and its recap when you rejoin, depend only on the votes, who has quit, who
   went out and their roles.
-- That no other line gives a secret away, such as those of `who` and `roles`, is only tested.
+- That no other line gives a secret away, such as those of `who`, `roles` and `notes`, is only tested.
 
 **The match**
 - A deal hands out just the roles of the cast, one to each player, with fewer culprits than honest
@@ -110,8 +127,13 @@ These are proved, for any plans, votes and commands.
 - While a member who is in has yet to choose, only the clock can end the night or the day, and not
   before its deadline. Setting that deadline, and that either ends promptly, are only tested.
 - A plan or a vote is accepted exactly when the time is right, its player is in, and for a plan, it's
-  their first, and the power is theirs or inherited and is aimed as the rules allow. Looking up the names
-  in it, and filing it under the sender's seat, are only tested.
+  their first, and the power is theirs or inherited, is aimed as the rules allow and keeps to its limits.
+  Looking up the names in it, and filing it under the sender's seat, are only tested.
+- Nobody ever has more plans with a power than its `uses` allows. An heir's limits are those of the first
+  culprit who was dealt `unlatch`. If no role has limits, they refuse no plan and put off no draw.
+- A power is judged usable tonight exactly when some well-aimed plan with it would keep to its limits.
+  Putting that in the prompt, the uses and the names that the prompt and `notes` give, and which limit a
+  refusal names are only tested.
 - Short of quitting, no command from a player who is out can change the match or be heard by those who
   are in. Everyone is still told when that player is cut off or comes back.
 - The night that's recorded is the one that was planned, and is never rewritten. It puts out just those
@@ -127,18 +149,18 @@ These are proved, for any plans, votes and commands.
 - The story is queued for every member when a match ends, and is never put together before then. What
   it says is only tested.
 
-Parsing, the clock, who is the host, who loses their place, the limits, and that a refused command is
-undone are only tested too. The tests include generated matches, twin matches that differ only in their
-secrets, players who type at once or at the deadline on a simulated network, and twenty full rooms on
-real sockets. The proofs cover the calls that return. Apart from the making of a report, indexes and
-lookups are checked at run time, and a failed check ends one connection or one room.
+Parsing, the clock, who is the host, who loses their place, the server's limits, and that a refused
+command is undone are only tested too. The tests include generated matches, twin matches that differ
+only in their secrets, players who type at once or at the deadline on a simulated network, and twenty
+full rooms on real sockets. The proofs cover the calls that return. Apart from the making of a report,
+indexes and lookups are checked at run time, and a failed check ends one connection or one room.
 
 ## The code
 
 | In src/ | |
 |-|-|
 | order, night | The referee |
-| cast, vote, morning, game | Roles, votes, findings and the course of a match |
+| cast, limits, vote, morning, game | Roles and their limits, votes, findings and the course of a match |
 | night_rules, morning_rules, game_rules, secrecy | The rules that the code is proved against. Lemmas are in proofs/ |
 | narrator, story, help, words | What players read |
 | command, room, room_play, room_secrets, outbox | Commands, a room's members and clock, and who is told what |
