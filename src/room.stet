@@ -87,6 +87,8 @@ fn Room.find(self, session: Session) -> Int? {
 fn Room.tell(edit self, at: Int, text: Str) { @members[at].tell(text) }
 
 fn Room.tell_everyone(edit self, text: Str) {
+  claim every member in @members { member.outbox.text.ends_with(text + "\n") }
+
   for edit member in @members { member.tell(text) }
 }
 

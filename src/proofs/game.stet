@@ -31,17 +31,15 @@ proof fn some_plan_needs_new_signs(game: Game, seat: Seat, power: Power, signs: 
   }
 
   if limits.obstacle(power, past) is none and is_enough {
+    // The first names that are new make a plan that would do.
     example: Plan = if power == :swap { :swap(fresh[0], fresh[1]) } else { :visit(power, fresh[0]) }
     limits_are_read_rightly(game, seat, example, power)
-    prove is_well_aimed(game.players, seat, example)
-    prove keeps_to_limits(game.players, game.rounds, seat, example)
   } else {
+    // Either the power is barred tonight, or every plan needs a name that's stale.
     prove every plan: Plan {
       if plan.power() == power and is_well_aimed(game.players, seat, plan) {
         not keeps_to_limits(game.players, game.rounds, seat, plan)
       }
-    } by {
-      if plan.power() == power { limits_are_read_rightly(game, seat, plan, power) }
     }
   }
 }
