@@ -1,10 +1,10 @@
 # Notes
 
 ## Open questions about the spec
-- What should the prompt say to someone who rejoins after handing in tonight's plan? It's to offer only
-  what would be accepted, but a match without limits is to go as it always has, and there it offers
-  their powers again. For now, a player who has a limited power is told which plan stands, and anyone
-  else gets the usual prompt.
+- May a host who is out kick a player who is still in? The ticket for kicks doesn't list that among its
+  refusals, but rule 6 says that players who are out have no say, and a kick can decide who is sent home
+  or which side wins. For now rule 6 stands, and that kick is refused. The cost is that nobody can kick
+  that player until the host quits or hangs up, so that someone else is the host.
 
 ## Rules that must always hold
 1. My action is settled only after everything that could block or redirect it.
@@ -24,6 +24,10 @@
 11. What my limits let me do tonight tells me nothing of how my earlier plans turned out, or of anyone
     else's plans.
 12. A match whose roles have no limits is untouched by the rules for limits.
+13. I can't be kicked from a match while I'm connected, or until I've been cut off for 60 seconds without
+    a break.
+14. After a kick, the match goes on just as if that player had typed `quit` at that moment. So wherever a
+    rule speaks of quitting, a kick during a match counts as that player's `quit`.
 
 ## Other rules that a player would notice
 - A match starts with a night. It needs a culprit who can unlatch, and culprits must be fewer than half.
@@ -60,12 +64,22 @@
   everyone who is in has chosen.
 - Once a plan is accepted, any further plan that night is refused, even after a rejoin, with words that
   say which plan stands. Nobody else hears that. A line that's refused uses nothing up.
+- Anyone who rejoins after handing in tonight's plan is told which plan stands, in place of the offer of
+  their powers.
 - A missing plan is sleep. The missing vote of anyone but a quitter counts for `nobody`, and the tally
   names those players.
 - Players who are in can't `say` anything at night. Those who are out are heard only by each other, and
   their morning report says that they were out.
-- A player who is cut off is waited for until time runs out, and stays in. One who quits isn't waited
-  for, can't come back, and is no longer listed by `who`.
+- A player who is cut off is waited for until time runs out, and stays in, unless they're kicked. One who
+  quits isn't waited for, can't come back, and is no longer listed by `who`.
+- The 60 seconds before a kick start when the room is told that the player was cut off. They run on across
+  nights and days, and start afresh if the player rejoins and is cut off again.
+- For a kick during a match, the room hears "Ann has kicked Fay, who was cut off." in place of "Fay has
+  left." The news and the story tell of Fay as of any quitter. A player who is out can be kicked too.
+- A kick during a match is refused for the first of these: the sender isn't the host, nobody in the room
+  has that name, that player is connected, it's too soon, or the host is out and that player is in. If it's
+  too soon, the host is told how many seconds remain, rounded up. A refusal changes nothing, and nobody
+  else hears it.
 - Until that night or day ends, a quitter is still in: they can be named, and their role stays secret.
   A plan or a vote that they had handed in stands. With no plan they sleep, and with no vote they count
   for nothing, and the tally doesn't name them.
