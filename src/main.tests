@@ -1084,9 +1084,39 @@ test "whoever rejoins isn't offered a use that they have just spent" with scenar
     expect heard.contains("\n  Your search has 0 uses left.\n")
     expect heard.ends_with(". Your plan is to search {thief}'s stall, and that is final.\n")
 
-    // A player with no limits is prompted as in any other match.
+    // A player with no limits is told which plan stands too.
     _ = send(thief, "sleep")
     expect send("laptop", rejoins.get(thief) else panic("no key"))
-      .ends_with(". Type \"unlatch NAME\" or \"sleep\". A plan is final.\n")
+      .ends_with(". Your plan is to sleep, and that is final.\n")
+  })
+}
+
+// Opens rooms of six until a deal makes Bob the Thief. Returns the line with which each player can
+// rejoin.
+fn start_with_bob_as_thief() -> Map<Text, Text> {
+  loop {
+    rejoins = gather_with_keys()
+    if start_with("").who("Thief") == "Bob" { return rejoins }
+    for name in names[..6] {
+      _ = send(name, "quit")
+      close(name)
+    }
+  }
+}
+
+fn come_back(name: Str, rejoins: Map<Text, Text>) -> Text {
+  send(name, rejoins.get(name) else panic("no key"))
+}
+
+test "whoever rejoins is told which plan stands, or else offered their powers" with scenarios {
+  with_server(() => {
+    rejoins = start_with_bob_as_thief()
+    _ = send("Bob", "unlatch Cat")
+    for name in ["Bob", "Dan"] { close(name) }
+
+    night = "\nNight 1, with Ann, Bob, Cat, Dan, Eve and Fay."
+    expect come_back("Bob", rejoins)
+      .ends_with("{night} Your plan is to unlatch Cat's stall, and that is final.\n")
+    expect come_back("Dan", rejoins).ends_with("{night} Type \"sleep\". A plan is final.\n")
   })
 }

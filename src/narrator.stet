@@ -52,13 +52,12 @@ fn describe_allowance(names: [Text], allowance: Allowance) -> Text {
 }
 
 fn night_advice(names: [Text], allowances: [Allowance], handed_in: Plan?) -> Text {
-  limited = allowances.filter(allowance => allowance.limits != unlimited)
-
-  // Someone who rejoins mustn't be offered a use that they have just spent.
-  if not limited.is_empty() and handed_in is some(plan) {
+  // Someone who rejoins mustn't be offered a second plan, which would be refused.
+  if handed_in is some(plan) {
     return "Your plan is to {plan.describe(names)}, and that is final."
   }
 
+  limited = allowances.filter(allowance => allowance.limits != unlimited)
   usable = allowances.filter(allowance => allowance.obstacle is none)
   choices = usable.map(allowance => usage(allowance.power)) + ["\"sleep\""]
   details = limited.map(allowance => "\n  {describe_allowance(names, allowance)}")

@@ -100,7 +100,8 @@ proof fn allowances_keep_secrets(a: Game, b: Game, viewer: Seat) {
 }
 
 pub proof fn prompt_keeps_secrets(a: Game, b: Game, viewer: Seat) {
-  require look_alike_to(a, b, viewer), share_own_plans(a, b, viewer)
+  require look_alike_to(a, b, viewer), standing_plan(a, viewer) == standing_plan(b, viewer)
+  require share_own_plans(a, b, viewer)
   claim if narrator.prompt(a, viewer) returns a_text and narrator.prompt(b, viewer) returns b_text {
     a_text == b_text
   }
@@ -109,9 +110,6 @@ pub proof fn prompt_keeps_secrets(a: Game, b: Game, viewer: Seat) {
 
   same_seats_are_in_play(a, b)
   allowances_keep_secrets(a, b, viewer)
-  if a.allowances(viewer) returns list and a.plan_tonight(viewer) != b.plan_tonight(viewer) {
-    prove every allowance in list { allowance.limits == unlimited }
-  }
 }
 
 // The news says whose ponies got out and who has quit, and nothing else of the night.
