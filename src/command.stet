@@ -31,7 +31,7 @@ pub type Command =
   | set_up(Setup)
   | play(Move)
 
-// What only the host may do, and only between matches.
+// What only the host may do, and apart from a kick, only between matches.
 pub type Setup =
   | define(Role, RoleCount)
   | drop(role_name: Text)

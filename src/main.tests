@@ -1120,3 +1120,184 @@ test "whoever rejoins is told which plan stands, or else offered their powers" w
     expect come_back("Dan", rejoins).ends_with("{night} Type \"sleep\". A plan is final.\n")
   })
 }
+
+// Closes the player's connection, and returns when that was.
+fn cut_off(name: Str) -> MonotonicTime {
+  since = Clock.monotonic()
+  close(name)
+  since
+}
+
+fn wait_until(time: MonotonicTime) { wait(time - Clock.monotonic()) }
+
+const fay_is_kicked = "Ann has kicked Fay, who was cut off.\n"
+
+test "a kick ends the night that was waiting for that player, whose key then doesn't fit"
+    with scenarios {
+  with_server(() => {
+    rejoins = start_with_bob_as_thief()
+    since = cut_off("Fay")
+    _ = all_type(names[..5], "sleep")
+    wait_until(since + 60s)
+
+    for name in names[..5] {
+      expect send(name, if name == "Ann" { "kick Fay" } else { "" }) == """
+        {fay_is_kicked}
+        The sun is up, and every pony is in its stall.
+        {leaving("Fay", stablehand)}Report 1: You slept soundly.
+
+        Day 1, with Ann, Bob, Cat, Dan and Eve. Debate with "say", then "vote NAME" or "vote nobody".
+        It ends in 300 seconds, or when everyone has chosen.
+
+        """
+    }
+
+    expect come_back("Fay", rejoins).ends_with("Sorry, that key doesn't fit.\n")
+  })
+}
+
+test "the count starts afresh after a rejoin, and what remains is rounded up" with scenarios {
+  with_server(() => {
+    rejoins = start_with_bob_as_thief()
+    wait_until(cut_off("Fay") + 50s)
+    _ = come_back("Fay", rejoins)
+    since = cut_off("Fay")
+    _ = receive("Ann")
+
+    wait_until(since + 20s)
+    expect send("Ann", "kick Fay") == "Sorry, it's too soon to kick Fay: 40 seconds remain.\n"
+    wait_until(since + 59.5s)
+    expect send("Ann", "kick Fay")
+      == "15 seconds are left.\nSorry, it's too soon to kick Fay: 1 second remains.\n"
+    wait_until(since + 60s)
+    expect send("Ann", "kick Fay") == fay_is_kicked
+  })
+}
+
+test "the count runs on from a night into the day" with scenarios {
+  with_server(() => {
+    _ = start_with_bob_as_thief()
+    left = word_after(send("Ann", "who"), "Seconds left: ").trim_suffix(".").to_int()
+    wait(1s * (left else panic("no time")) - 30s)
+    since = cut_off("Fay")
+    wait_until(since + 32s)
+    expect receive("Ann").contains("\nDay 1, with Ann, Bob, Cat, Dan, Eve and Fay.")
+
+    wait_until(since + 59s)
+    expect send("Ann", "kick Fay") == "Sorry, it's too soon to kick Fay: 1 second remains.\n"
+    wait_until(since + 60s)
+    expect send("Ann", "kick Fay") == fay_is_kicked
+  })
+}
+
+test "a kicked player's plan stands, and they go out as a quitter when the night ends"
+    with scenarios {
+  with_server(() => {
+    _ = start_with_bob_as_thief()
+    _ = send("Bob", "unlatch Cat")
+    since = cut_off("Bob")
+    _ = all_type(["Ann", "Cat", "Eve", "Fay"], "sleep")
+    wait_until(since + 60s)
+    expect send("Ann", "kick Bob") == "Ann has kicked Bob, who was cut off.\n"
+    expect send("Ann", "who").lines()[1..6].join("\n")
+      == "  Ann is the host\n  Cat\n  Dan\n  Eve\n  Fay"
+
+    departure = leaving("Bob", "Thief (culprit, unlatch)")
+    dawn = send("Dan", "sleep")
+    expect dawn.starts_with("""
+      Bob has been cut off.
+      Ann has kicked Bob, who was cut off.
+      Your plan is to sleep.
+
+      Cat's pony is loose! Cat runs after it, and is out. Cat's role was {stablehand}.
+      {departure}
+      """)
+    expect dawn.contains("the honest riders win!")
+    expect dawn.contains("""
+      Night 1, as it really happened:
+        Bob set out to unlatch Cat's stall. Cat's pony got out.
+        Ann, Cat, Dan, Eve and Fay slept.
+        {departure}
+      """)
+  })
+}
+
+test "a kicked player's missing vote counts for nothing, and they go out after the vote"
+    with scenarios {
+  with_server(() => {
+    _ = start_with_bob_as_thief()
+    _ = all_type(names[..6], "sleep")
+    since = cut_off("Fay")
+    _ = all_type(["Ann", "Bob", "Cat"], "vote Dan")
+    _ = all_type(["Dan", "Eve"], "vote nobody")
+    _ = receive("Ann")
+    wait_until(since + 60s)
+    expect send("Ann", "kick Fay").starts_with("""
+      {fay_is_kicked}
+      Votes: 3 for Dan (Ann, Bob and Cat), 2 for nobody (Dan and Eve).
+      Dan is sent home. Dan's role was {stablehand}.
+      {leaving("Fay", stablehand)}
+      Night 2, with Ann, Bob, Cat and Eve.
+      """)
+  })
+}
+
+test "a kick that's refused says why, changes nothing, and is heard by nobody else" with scenarios {
+  with_server(() => {
+    rejoins = start_with_bob_as_thief()
+    wait_until(cut_off("Fay") + 60s)
+    for name in names[..5] { _ = receive(name) }
+
+    for (sender, line, reason) in [
+      ("Ann", "kick Bob", "Bob is connected, so can't be kicked from a match."),
+      ("Ann", "kick Ann", "Ann is connected, so can't be kicked from a match."),
+      ("Ann", "kick Zed", "nobody here is called Zed."),
+      ("Ann", "clock 30 30", "that has to wait until the match is over."),
+      ("Cat", "kick Fay", "only the host, Ann, can do that."),
+    ] {
+      expect send(sender, line) == "Sorry, {reason}\n"
+      expect names[..5].all(name => receive(name) == "")
+    }
+
+    expect come_back("Fay", rejoins).contains("Fay is back.")
+    expect send("Ann", "kick Fay")
+      == "Fay is back.\nSorry, Fay is connected, so can't be kicked from a match.\n"
+  })
+}
+
+test "a new host can kick the old one" with scenarios {
+  with_server(() => {
+    _ = start_with_bob_as_thief()
+    wait_until(cut_off("Ann") + 60s)
+    for name in names[1..6] {
+      expect send(name, if name == "Bob" { "kick Ann" } else { "" })
+        == "Ann has been cut off.\nBob is now the host.\nBob has kicked Ann, who was cut off.\n"
+    }
+  })
+}
+
+test "a host who is out can't kick a player who is in, but the next host can" with scenarios {
+  with_server(() => {
+    _ = start_with_bob_as_thief()
+    _ = send("Bob", "unlatch Ann")
+    _ = all_type(names[..6], "sleep")
+    wait_until(cut_off("Fay") + 60s)
+    expect send("Ann", "kick Fay")
+      == "Fay has been cut off.\nSorry, you are out of the match, so you can't kick a player who is in.\n"
+
+    _ = send("Ann", "quit")
+    expect send("Bob", "kick Fay") == """
+      Fay has been cut off.
+      Ann has left.
+      Bob is now the host.
+      Bob has kicked Fay, who was cut off.
+
+      """
+  })
+}
+
+test "help explains a kick during a match" with scenarios {
+  with_server(() => {
+    expect send("Ann", "help").contains("has been cut off for 60 seconds, as if they had quit")
+  })
+}

@@ -17,6 +17,7 @@ import ./vote { Ballot }
 import ./words { listed, refusal }
 
 const warning_time = 15s
+const min_time_away = 60s  // A player can only be kicked from a match once cut off for this long.
 const max_deserted_time = 10m
 const max_backlog_size = 256 << 10  // This is more than the longest match has to tell.
 
@@ -29,6 +30,9 @@ type Member {
   session: Session?,   // It's none while they are away, and their outbox waits for them.
   seat: Seat? = none,  // Their seat in the latest match.
   outbox: Outbox = Outbox(),
+
+  // When the room was last told that they were cut off.
+  cut_off_at: MonotonicTime = MonotonicTime.distant_future(),
 }
 
 fn Member.is_away(self) -> Bool { @session is none }
@@ -152,12 +156,13 @@ pub fn Room.disconnect(edit self, session: Session) {
   old_host = @host()
   @members[at].session = none
   @last_disconnect = Clock.monotonic()
+  @members[at].cut_off_at = @last_disconnect
   @mention("{@members[at].name} has been cut off.")
   @announce_new_host(old_host)
 }
 
-// During a match, only quitting gets here.
-fn Room.remove(edit self, at: Int) {
+// During a match, only a quit or a kick gets here, and they differ only in what the room hears.
+fn Room.remove(edit self, at: Int, kicker: Text? = none) {
   claim if not (old self).is_playing() { not @is_playing() }
 
   old_host = @host()
@@ -165,7 +170,11 @@ fn Room.remove(edit self, at: Int) {
   member = @members.remove(at)
   if was_playing and edit @game is some(game) { game.quit(member.name) }
   @last_disconnect = Clock.monotonic()
-  @mention("{member.name} has left.")
+  @mention(match kicker {
+    some(host) => "{host} has kicked {member.name}, who was cut off."
+    none => "{member.name} has left."
+  })
+
   @announce_new_host(old_host)
   @advance_if_ready()
 }
@@ -228,7 +237,10 @@ fn Room.set_up(edit self, at: Int, setup: Setup) {
   host = @host() else panic("whoever sent this is connected")
   if @members[at].name != host { fail refusal("only the host, {host}, can do that.") }
 
-  if @is_playing() { fail refusal("that has to wait until the match is over.") }
+  if @is_playing() and setup is not :kick(_) {
+    fail refusal("that has to wait until the match is over.")
+  }
+
   match setup {
     :start => @start()
     :define(role, count) => {
@@ -240,17 +252,36 @@ fn Room.set_up(edit self, at: Int, setup: Setup) {
       @day_length = day
       @mention("A night now lasts up to {night.seconds()} seconds, and a day {day.seconds()}.")
     }
-    :kick(name) => {
-      @remove(
-        @members.find_where(member => member.name == name)
-          else fail refusal("nobody here is called {name}.")
-      )
-    }
+    :kick(name) => @kick(at, name, Clock.monotonic())
     :drop(role_name) => {
       @cast.remove(role_name)
       @mention("The host has dropped the {role_name}.")
     }
   }
+}
+
+fn Room.kick(edit self, host_at: Int, name: Str, now: MonotonicTime) {
+  at = @members.find_where(member => member.name == name)
+    else fail refusal("nobody here is called {name}.")
+  game = @running_game() else return @remove(at)
+  host = @members[host_at]
+  target = @members[at]
+  if not target.is_away() {
+    fail refusal("{name} is connected, so can't be kicked from a match.")
+  }
+
+  left = min_time_away - (now - target.cut_off_at)
+  if left > 0s {
+    remaining = left.round_up(1s).seconds().with_noun("second remains", "seconds remain")
+    fail refusal("it's too soon to kick {name}: {remaining}.")
+  }
+
+  // Those who are out have no say, and a kick can swing a vote or decide the match.
+  if game.players[target.own_seat()].is_in and not game.players[host.own_seat()].is_in {
+    fail refusal("you are out of the match, so you can't kick a player who is in.")
+  }
+
+  @remove(at, kicker: host.name)
 }
 
 // It doesn't say who has handed in a plan, since a quick answer can betray a role with no powers.

@@ -377,11 +377,11 @@ test "the day's result reaches a player whose talk is being skipped" {
   expect missed.contains("Some talk was skipped") and missed.contains("Fay is sent home.")
 }
 
-test "during a match the roles are those that were dealt, and the host can change nothing" {
+test "during a match the roles are those that were dealt, and the host's setup has to wait" {
   var scene = Scene(everyone, all_powerful([0]))
   expect scene.replies_to(:look_around(1))[1].contains("The roles in this match:\n  6 x Rider")
 
-  setup = each(Setup.kick("Bob"), :clock(30s, 30s), :drop("Thief"), :define(mixed_roles[0], 1))
+  setup = each(Setup.start, :clock(30s, 30s), :drop("Thief"), :define(mixed_roles[0], 1))
   expect scene.room.obey(Session(0), :set_up(setup)) fails Refusal {
     reason: "that has to wait until the match is over.",
   }
