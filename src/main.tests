@@ -1301,3 +1301,24 @@ test "help explains a kick during a match" with scenarios {
     expect send("Ann", "help").contains("has been cut off for 60 seconds, as if they had quit")
   })
 }
+
+test "when a kick races a rejoin, just one of them is accepted" with scenarios {
+  with_server(() => {
+    rejoin = add_fay(gather(5))
+    _ = start(6)
+    wait_until(cut_off("Fay") + 60s)
+
+    var moves: List<(Text, Text)> = [("Ann", "kick Fay"), ("phone", rejoin)]
+    if each(false, true) { moves.reverse() }
+    var heard = simulate(only: [], () => tasks.map(moves, ((name, line)) => send(name, line)))
+    wait(5s)
+    for at, (name, _) in moves { heard[at].add(receive(name)) }
+    replies = heard.join("")
+
+    is_kicked = replies.contains(fay_is_kicked)
+    expect replies.contains("Sorry, that key doesn't fit.") == is_kicked
+    expect replies.contains("Sorry, Fay is connected") == not is_kicked
+    expect receive("Bob")
+      == "Fay has been cut off.\n{if is_kicked { fay_is_kicked } else { "Fay is back.\n" }}"
+  })
+}

@@ -1,3 +1,4 @@
+import tasks
 import ./cast { Role, Side }
 import ./game { Day, Phase }
 import ./limits { Limits, unlimited }
@@ -20,6 +21,8 @@ type Step =
   | cut_off(Who)
   | come_back(Who)
   | quit(Who)
+  | kick(Who, Who)
+  | wait_a_minute
   | run_out_of_time
 
 // Gives everyone every power.
@@ -75,6 +78,8 @@ fn Scene.take_step(edit self, step: Step) {
       @room.rejoin(member.key, Session(who))
     }
     :quit(who) => @send(who, :quit)
+    :kick(who, target) => @send(who, :set_up(:kick(names[target])))
+    :wait_a_minute => _ = tasks.sleep(1m)
     :run_out_of_time => {
       for _ in 0..2 { @room.tick(Clock.monotonic() + 2h) }
     }
@@ -474,7 +479,7 @@ fn any_plan(who: Who, powers: [Power], edit rng: random.Rng) -> Step {
 }
 
 fn any_step(who: Who, edit rng: random.Rng) -> Step {
-  match rng.below(40) {
+  match rng.below(46) {
     0..=7 => any_plan(who, Power.all, edit rng)
     8..=13 => :vote(who, anyone(edit rng))
     14 => :all_vote(who)
@@ -484,6 +489,8 @@ fn any_step(who: Who, edit rng: random.Rng) -> Step {
     30..=31 => :cut_off(who)
     32..=35 => :come_back(who)
     36 => :quit(who)
+    37..=40 => :kick(rng.below(2), who)
+    41..=42 => :wait_a_minute
     else => :run_out_of_time
   }
 }
@@ -557,6 +564,7 @@ test "a quitter goes out as that night or day ends, and nobody goes out for noth
     if step is :quit(_) and scene.room.find(Session(who)) is not none { quitters.add(names[who]) }
 
     heard = scene.replies_to(step)[6]
+    if heard.contains(" has kicked {names[who]}, ") { quitters.add(names[who]) }
     if not (heard.contains("It ends in ") or heard.contains("The match is over.")) {
       expect not heard.contains("'s role was ")
       continue
@@ -779,4 +787,121 @@ fn marks_in(story: Str) -> List<Text> {
       "{line.trim()[..3]} {mark.cut(')').0}"
     })
     .sorted()
+}
+
+// Players are often cut off and kicked, and the waits often add up to just about 60 seconds. Who is
+// away, and for how long, is kept here apart from the room. Returns how many kicks were accepted.
+fn play_with_kicks(seed: Int) -> Int {
+  var rng = random.new(seed), scene = Scene(jumbled, all_powerful([0, 3]))
+  var present = jumbled, away_ms = Map<Who, Int>(), kicks = 0
+  while scene.room.is_playing() {
+    host = present.first_where(who => not away_ms.has(who)) else return kicks
+    who = anyone(edit rng)
+    step: Step = match rng.below(10) {
+      0 => :cut_off(who)
+      1..=2 => {
+        ms = rng.choice([1, 999, 30_000, 59_000, 59_999, 60_000]) else panic("no waits")
+        _ = tasks.sleep(1ms * ms)
+        for gone in away_ms.keys() { away_ms[gone] += ms }
+        continue
+      }
+      3..=5 => :kick(host, who)
+      else => any_step(who, edit rng)
+    }
+
+    match step {
+      :wait_a_minute => continue
+      :cut_off(_) => _ = away_ms.get_or_insert(who, 0)
+      :come_back(_) => _ = away_ms.swap_remove(who)
+      :quit(_) if not away_ms.has(who) => present.retain(other => other != who)
+      :kick(sender, _) if present.has(sender) and not away_ms.has(sender) => {
+        if scene.kick_refusal(sender, host, who, present.has(who), away_ms.get(who))
+            is some(reason) {
+          before = copy scene.room
+          expect scene.replies_to(step)
+            == everyone.map(other => if other == sender { "{reason}\n" } else { "" })
+          expect scene.room == before
+        } else {
+          scene.kick_like_a_quit(host, who)
+          present.retain(other => other != who)
+          kicks += 1
+        }
+
+        continue
+      }
+      else => {}
+    }
+
+    scene.take_step(step)
+  }
+
+  kicks
+}
+
+// Returns none if the kick should be accepted.
+fn Scene.kick_refusal(
+  self,
+  sender: Who,
+  host: Who,
+  who: Who,
+  is_present: Bool,
+  away_ms: Int?,
+) -> Text? {
+  if sender != host { return "only the host, {names[host]}, can do that." }
+  if not is_present { return "nobody here is called {names[who]}." }
+  ms = away_ms else return "{names[who]} is connected, so can't be kicked from a match."
+  seconds = 60 - ms / 1000
+  if seconds == 1 {
+    return "it's too soon to kick {names[who]}: 1 second remains."
+  }
+
+  if seconds > 1 {
+    return "it's too soon to kick {names[who]}: {seconds} seconds remain."
+  }
+
+  players = (@room.game else panic("no match")).players
+  if players[host].is_in or not players[who].is_in { return none }
+  "you are out of the match, so you can't kick a player who is in."
+}
+
+// Kicks the player, and checks that against a twin room in which they come back and quit.
+fn Scene.kick_like_a_quit(edit self, host: Who, who: Who) {
+  var twin = copy self
+  twin.take_step(:come_back(who))
+  expected = twin.replies_to(:quit(who)).map(heard => {
+    heard
+      .replace("{names[host]} is now the host.\n", "")
+      .replace("{names[who]} has left.", "{names[host]} has kicked {names[who]}, who was cut off.")
+  })
+
+  expect @replies_to(:kick(host, who)) == expected
+  expect @room.game == twin.room.game and @room.alarm == twin.room.alarm
+  expect @room.members.map(member => member.key) == twin.room.members.map(member => member.key)
+}
+
+test "a kick is accepted just when the rules say, and then goes as a quit would" (seed: Int) {
+  _ = play_with_kicks(seed)
+}
+
+test "matches with kicks often have one that's accepted" {
+  expect List.filled_by(50, seed => play_with_kicks(seed)).count(kicks => kicks > 0) >= 25
+}
+
+test "a player who is out can be kicked, even by a host who is out, and nobody goes out twice" {
+  var scene = Scene(everyone, all_powerful([3]))
+  scene.take_step(:visit(3, :unlatch, each(0, 5)))
+  for step in [Step.run_out_of_time, :all_vote(6), :cut_off(6), :wait_a_minute] {
+    scene.take_step(step)
+  }
+
+  expect scene.replies_to(:kick(0, 6))[1] == "Ann has kicked Gus, who was cut off.\n"
+  expect not scene.replies_to(:run_out_of_time)[1].contains("Gus")
+}
+
+test "between matches, a kick needs no wait and is told as a departure" {
+  var scene = Scene(everyone, all_powerful([0]))
+  while scene.room.is_playing() { scene.take_step(:run_out_of_time) }
+  if each(false, true) { scene.take_step(:cut_off(6)) }
+  scene.room.obey(Session(0), :set_up(:kick("Gus")))
+  expect scene.room.take_outbox(Session(1)) == "Gus has left.\n"
 }
