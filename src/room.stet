@@ -74,6 +74,8 @@ pub type Room {
   }
   // What is waiting for a member stays there until it's taken. `join` has its own claim.
   claim every method except [take_outbox, join] { loses_no_news(old @members, @members) }
+  // Only being cut off starts the count towards a kick, and nothing else moves it.
+  claim every method except [disconnect] { keeps_time_away(old @members, @members) }
 
 pub fn Room.new(code: Str, opener: u64) -> Room { Room { code, opener } }
 
@@ -150,6 +152,18 @@ pub fn Room.rejoin(edit self, key: Str, session: Session) {
 pub fn Room.disconnect(edit self, session: Session) {
   claim if (old self).is_playing() { identical(@game, old @game) }  // Being cut off isn't quitting.
 
+  // The count towards a kick starts now for this member, and runs on for any other.
+  claim every member in @members {
+    not member.is_away() or any was in old @members {
+      was.name == member.name
+        and if was.session == session {
+          any Clock.monotonic() returned now { member.cut_off_at == now }
+        } else {
+          was.is_away() and member.cut_off_at == was.cut_off_at
+        }
+    }
+  }
+
   at = @find(session) else return
   if @members[at].seat is none { return @remove(at) }
 
@@ -202,18 +216,30 @@ pub fn Room.obey(edit self, session: Session, command: Command) {
   }
 
   // Short of quitting, someone who is out can't touch the match or be heard by anyone who is in.
+  // Kicking another who is out counts as that player's quit.
   claim if (old self).is_playing()
       and sender is some(member)
       and is_out(old self, member)
-      and command is not :quit {
+      and command is not :quit
+      and not any was in old @members { is_out(old self, was) and is_kick_of(command, was) } {
     identical(@game, old @game) and unheard_except(old self, self, player => not player.is_in)
   }
 
-  // During a match, nobody leaves unless they type quit, and then they do.
+  // During a match, nobody leaves unless they type quit or are kicked, and then they do.
   claim if (old self).is_playing() and sender is some(quitter) {
     every was in old @members {
       (any member in @members { member.name == was.name })
-        == not (command is :quit and was.name == quitter.name)
+        == not ((command is :quit and was.name == quitter.name)
+          or (is_kick_of(command, was) and succeeds))
+    }
+  }
+
+  // Nobody is kicked from a match while they're connected, or until 60 seconds after being cut off.
+  claim if (old self).is_playing() and sender is not none and succeeds {
+    every was in old @members {
+      if is_kick_of(command, was) {
+        any Clock.monotonic() returned now { has_been_away_a_minute(was, now) }
+      }
     }
   }
 
@@ -260,7 +286,38 @@ fn Room.set_up(edit self, at: Int, setup: Setup) {
   }
 }
 
+spec fn is_kick_of(command: Command, member: Member) -> Bool {
+  command is :set_up(:kick(name)) and name == member.name
+}
+
+spec fn has_been_away_a_minute(member: Member, now: MonotonicTime) -> Bool {
+  member.session is none and now - member.cut_off_at >= 60s
+}
+
+// Whoever is away was away before, and since the same moment.
+spec fn keeps_time_away(before: [Member], after: [Member]) -> Bool {
+  every member in after {
+    member.session is not none or any was in before {
+      was.name == member.name and was.session is none and was.cut_off_at == member.cut_off_at
+    }
+  }
+}
+
 fn Room.kick(edit self, host_at: Int, name: Str, now: MonotonicTime) {
+  require 0 <= host_at < @members.size
+  claim if fails { identical(self, old self) }
+  claim every was in old @members {
+    (any member in @members { member.name == was.name }) == not (succeeds and was.name == name)
+  }
+
+  claim if (old self).is_playing() {
+    succeeds == any was in old @members {
+      was.name == name
+        and has_been_away_a_minute(was, now)
+        and (is_out(old self, was) or not is_out(old self, (old @members)[host_at]))
+    }
+  }
+
   at = @members.find_where(member => member.name == name)
     else fail refusal("nobody here is called {name}.")
   game = @running_game() else return @remove(at)

@@ -17,6 +17,7 @@ spec fn is_same_member(before: Member, after: Member) -> Bool {
     and after.key == before.key
     and after.session == before.session
     and after.seat == before.seat
+    and after.cut_off_at == before.cut_off_at
 }
 
 spec fn loses_no_news(before: [Member], after: [Member]) -> Bool {
