@@ -25,7 +25,8 @@ or compose some first. Players who are left over are Stablehands, who are honest
 
 `help` lists every command. If you're cut off, connect again and type the `rejoin` line that you were
 given. What you missed is waiting. Since lines can be lost before the server notices that you've gone,
-you're also shown your `notes`, which have your role and your reports, and who is out.
+you're also shown your `notes`, which have your role and your reports, and who is out. If you've
+handed in tonight's plan, you're told which plan stands.
 
 ## The game
 
@@ -71,6 +72,11 @@ missing vote counts for `nobody`. The role of anyone who goes out is shown to al
 A player who types `quit` goes out when the night or the day that's under way ends. If they hadn't
 voted, they count for nothing. Being cut off isn't quitting.
 
+If someone isn't coming back, the host can `kick NAME` once they've been cut off for 60 seconds without
+a break. That counts as their `quit`: they're no longer waited for, a plan or a vote of theirs stands,
+and their key stops working. Those who are out have no say, so a host who is out can only kick others
+who are out. Between matches, the host can kick anyone at once.
+
 The honest win when no culprit is left, and the culprits win when they are as many as the honest.
 Three rounds in a row with nobody going out are a draw, not counting those before the first night on
 which any culprit's role may unlatch. Then the server explains every night:
@@ -112,8 +118,9 @@ These are proved, for any plans, votes and commands.
 - Nobody else hears a question or its answer, or a plan that doesn't end the night. Only the culprits
   who are in hear a whisper.
 - The words of your role, of your prompt, and of the match's answer to a plan don't depend on anyone's
-  plans or findings, or on the roles of the others who are in. A second plan's refusal does name your
-  own first one, and a culprit does learn who the others are, and whether any of them holds `unlatch`.
+  plans or findings, or on the roles of the others who are in. Once you've handed in tonight's plan,
+  your prompt and a second plan's refusal do name it. A culprit does learn who the others are, and
+  whether any of them holds `unlatch`.
   If you have a limited power, your prompt and the answers also go by your own plans, but not by how
   they turned out.
   The news at dawn and dusk, and its recap when you rejoin, depend only on the votes, who has quit, who
@@ -134,15 +141,19 @@ These are proved, for any plans, votes and commands.
 - A power is judged usable tonight exactly when some well-aimed plan with it would keep to its limits.
   Putting that in the prompt, the uses and the names that the prompt and `notes` give, and which limit a
   refusal names are only tested.
-- Short of quitting, no command from a player who is out can change the match or be heard by those who
-  are in. Everyone is still told when that player is cut off or comes back.
+- Short of quitting, or kicking another who is out, no command from a player who is out can change the
+  match or be heard by those who are in. Everyone is still told when that player is cut off or comes back.
 - The night that's recorded is the one that was planned, and is never rewritten. It puts out just those
   who lost a pony or quit, and a day puts out just those who quit and the player with more votes than
   every other choice. A quitter's missing vote isn't counted. The wording of the dawn and of the tally
   is only tested.
-- During a match, the only command that takes anyone out of the room is their own `quit`, and being cut
-  off doesn't touch the match. A player counts as having quit exactly when they've left the room, and no
-  night or day begins with such a player in it.
+- During a match, the only commands that take anyone out of the room are their own `quit` and a `kick`
+  that names them, and being cut off doesn't touch the match. A player counts as having quit exactly when
+  they've left the room, and no night or day begins with such a player in it.
+- Nobody is kicked from a match while they're connected, or until 60 seconds after they were last cut
+  off. From then on the host's kick is accepted, unless the host is out and they are in. That only the
+  host can kick, the seconds that a refusal gives, and that all else then goes as after a `quit` are only
+  tested.
 - A quitter is recorded as leaving once, and not if they have just gone out in another way. That a
   player who is already out can't lose a pony or be sent home is only tested.
 - A match is won or drawn exactly when the rules above say so.
