@@ -89,11 +89,13 @@ NOTES.md has the finer rules.
 
 ## What's proved, and what's tested
 
-These are proved, for any plans, votes and commands.
+These are proved, for any plans, votes and commands. Several share one gap: where a rule says that a
+plan, a vote or a kick is accepted, the proof is of the code that judges it. That your line gets to that
+code, as you typed it and under your own name, is only tested.
 
 **The night**
-- One action depends on another exactly when the other could block or redirect it, whichever swaps
-  succeed. src/night_rules.stet says what that means, apart from the referee's code.
+- One action depends on another exactly when the other could block or redirect it, supposing that any
+  swap might succeed or fail. src/night_rules.stet has the exact meaning.
 - Each action is settled once, and after all that it depends on, unless the two share a circle.
 - An action fails as tangled exactly when a chain of dependence leads from it back to itself. Only
   swaps and distractions ever do, and two players who distract each other always do.
@@ -115,15 +117,13 @@ These are proved, for any plans, votes and commands.
 **Secrets**
 - The lines that give a player their role, prompt, report or notes are queued for that player alone.
   Rejoining takes the player's own key. That keys differ and are long is only tested.
-- Nobody else hears a question or its answer, or a plan that doesn't end the night. Only the culprits
-  who are in hear a whisper.
-- The words of your role, of your prompt, and of the match's answer to a plan don't depend on anyone's
-  plans or findings, or on the roles of the others who are in. Once you've handed in tonight's plan,
-  your prompt and a second plan's refusal do name it. A culprit does learn who the others are, and
-  whether any of them holds `unlatch`.
-  If you have a limited power, your prompt and the answers also go by your own plans, but not by how
-  they turned out.
-  The news at dawn and dusk, and its recap when you rejoin, depend only on the votes, who has quit, who
+- Nobody else hears anything when you type `who`, `roles`, `notes`, `story`, `powers` or `help`, or hand
+  in a plan while others are still choosing. That the night's last plan stays secret too is only tested.
+- Only the culprits who are in hear a whisper.
+- Your role, your prompt and the referee's answer to your plan tell you nothing of anyone else's plans,
+  of how any plan turned out, or of who holds which role among those who are in. The exception is that a
+  culprit learns who the other culprits are, and whether any who is in holds `unlatch`.
+- The news at dawn and dusk, and its recap when you rejoin, depend only on the votes, who has quit, who
   went out and their roles.
 - That no other line gives a secret away, such as those of `who`, `roles` and `notes`, is only tested.
 
@@ -131,11 +131,13 @@ These are proved, for any plans, votes and commands.
 - A deal hands out just the roles of the cast, one to each player, with fewer culprits than honest
   players and a culprit who can unlatch. Filling up the cast, shuffling it, passing it to the match, and
   that a fair one is accepted are only tested.
-- While a member who is in has yet to choose, only the clock can end the night or the day, and not
-  before its deadline. Setting that deadline, and that either ends promptly, are only tested.
-- A plan or a vote is accepted exactly when the time is right, its player is in, and for a plan, it's
-  their first, and the power is theirs or inherited, is aimed as the rules allow and keeps to its limits.
-  Looking up the names in it, and filing it under the sender's seat, are only tested.
+- A night or a day doesn't end before its deadline unless everyone who is in has chosen, quit or been
+  kicked. Setting that deadline, and that either ends promptly, are only tested.
+- A vote is accepted exactly when it's day and the voter is in.
+- A plan is accepted exactly when it's night, its player is in and has no plan yet, and any power in it
+  is theirs or inherited and keeps to its limits. A swap must also name two different signs, and only a
+  swap or a watch may name its own player. That plans and votes can only name players who are in is only
+  tested.
 - Nobody ever has more plans with a power than its `uses` allows. An heir's limits are those of the first
   culprit who was dealt `unlatch`. If no role has limits, they refuse no plan and put off no draw.
 - A power is judged usable tonight exactly when some well-aimed plan with it would keep to its limits.
@@ -151,9 +153,9 @@ These are proved, for any plans, votes and commands.
   that names them, and being cut off doesn't touch the match. A player counts as having quit exactly when
   they've left the room, and no night or day begins with such a player in it.
 - Nobody is kicked from a match while they're connected, or until 60 seconds after they were last cut
-  off. From then on the host's kick is accepted, unless the host is out and they are in. That only the
-  host can kick, the seconds that a refusal gives, and that all else then goes as after a `quit` are only
-  tested.
+  off. From then on the host's kick is accepted, unless the host is out and they are in. Noticing that a
+  connection has ended, that only the host can kick, the seconds that a refusal gives, and that all else
+  then goes as after a `quit` are only tested.
 - A quitter is recorded as leaving once, and not if they have just gone out in another way. That a
   player who is already out can't lose a pony or be sent home is only tested.
 - A match is won or drawn exactly when the rules above say so.
@@ -163,8 +165,10 @@ These are proved, for any plans, votes and commands.
 Parsing, the clock, who is the host, who loses their place, the server's limits, and that a refused
 command is undone are only tested too. The tests include generated matches, twin matches that differ
 only in their secrets, players who type at once or at the deadline on a simulated network, and twenty
-full rooms on real sockets. The proofs cover the calls that return. Apart from the making of a report,
-indexes and lookups are checked at run time, and a failed check ends one connection or one room.
+full rooms on real sockets.
+
+The proofs don't rule out a crash, except in making a report. Elsewhere, indexes and lookups are checked
+as the server runs, and a failed check ends one connection or one room.
 
 ## The code
 
