@@ -118,11 +118,53 @@ def silent_host_is_replaced(port, hello_at):
     cat.read_past(":\n  Bob is the host\n  Cat\n")
 
 
+def silence_is_noticed(port, first_sent_at):
+    """Fay's connection is from a rejoin. After that many seconds, news for her keeps coming."""
+    ann, bob, *rest = start_match(port)
+    fay = Client(port)
+    fay.send(rest[3].rejoin_line)
+    fay.read_past("A plan is final.\n")
+    since = fay.go_silent()
+    for at in range(first_sent_at, 75, 20):
+        time.sleep(max(since + at - time.monotonic(), 0))
+        phone = Client(port)
+        phone.send(bob.rejoin_line)
+    ann.read_past("Fay has been cut off.", since + 75)
+
+
+UNFINISHED = {"half a line": b"say hel", "too long a line": b"x" * 600, "a paste": b"\n" * 2000}
+
+
+def silence_is_noticed_with_input_left(port, kind):
+    ann, bob = gather(port, 2)
+    bob.socket.sendall(UNFINISHED[kind])
+    ann.read_past("Bob has left.", bob.go_silent() + 75)
+
+
+def short_break_goes_unnoticed(port, idle_before, is_sent_to):
+    ann, bob = gather(port, 2)
+    ann.read_past("Bob has joined.\n")
+    time.sleep(idle_before)
+    bob.go_silent()
+    if is_sent_to:
+        ann.send("say hello")
+    time.sleep(10)
+    bob.answer_again()
+
+    time.sleep(75)
+    bob.send("say still here")
+    for client in [ann, bob]:
+        assert client.read_past("<Bob> still here") == ("<Ann> hello\n" if is_sent_to else "")
+
+
 CASES = [
     (silent_player_can_be_kicked,),
     (break_across_the_dawn_loses_nothing,),
     (silent_host_is_replaced, None),
     (silent_host_is_replaced, 25),
+    *[(silence_is_noticed, at) for at in range(0, 78, 2)],
+    *[(silence_is_noticed_with_input_left, kind) for kind in UNFINISHED],
+    *[(short_break_goes_unnoticed, idle, sent) for idle in range(0, 30, 3) for sent in [False, True]],
 ]
 
 

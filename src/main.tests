@@ -1,5 +1,6 @@
 // These tests run the real main on a simulated network and clock, so a wait takes no time and a
 // race can be repeated. Each player's connection has the player's name.
+import sockets
 import tasks
 import server/scenarios { checkpoint, close, send_sigterm, wait, write_bytes }
 import ./help
@@ -1320,5 +1321,33 @@ test "when a kick races a rejoin, just one of them is accepted" with scenarios {
     expect replies.contains("Sorry, Fay is connected") == not is_kicked
     expect receive("Bob")
       == "Fay has been cut off.\n{if is_kicked { fay_is_kicked } else { "Fay is back.\n" }}"
+  })
+}
+
+// The simulated network has no TCP timers, so this goes by what the system is asked to do, and
+// slow/silence.py tries the real thing.
+test "however a player gets in, their connection ends within 75 silent seconds, but outlasts ten"
+    with scenarios {
+  with_server(() => {
+    code = gather(1)
+    line = each("host zed", "join {code} zed", add_fay(code))
+    earlier = Sockets.set_option.calls.size
+    _ = send("phone", line)
+
+    var times = Map<sockets.SocketOption, Duration>()
+    for call in Sockets.set_option.calls[earlier..] {
+      if call.args.value is :time(time) { times[call.args.what] = time }
+    }
+
+    expect times.has(:user_timeout)
+      and times.has(:keepalive_idle)
+      and times.has(:keepalive_interval)
+    (patience, interval) = (times[:user_timeout], times[:keepalive_interval])
+
+    // At worst, a line is sent just as the probes give up, and is then waited for in its turn.
+    expect patience + interval + patience <= 75s
+
+    // At worst, a break begins just as the first probe is due.
+    expect times[:keepalive_idle] + 10s + interval < patience
   })
 }
