@@ -28,6 +28,7 @@
     a break.
 14. After a kick, the match goes on just as if that player had typed `quit` at that moment. So wherever a
     rule speaks of quitting, a kick during a match counts as that player's `quit`.
+15. If my machine stops answering, I count as cut off within 75 seconds, but never just for typing nothing.
 
 ## Other rules that a player would notice
 - A match starts with a night. It needs a culprit who can unlatch, and culprits must be fewer than half.
@@ -72,6 +73,9 @@
   their morning report says that they were out.
 - A player who is cut off is waited for until time runs out, and stays in, unless they're kicked. One who
   quits isn't waited for, can't come back, and is no longer listed by `who`.
+- A member counts as cut off once their machine has answered nothing for 30 to about 62 seconds, so a break
+  of ten cuts nobody off. So does one whose client has stopped reading, once their machine has had no room
+  for more for 30 seconds.
 - The 60 seconds before a kick start when the room is told that the player was cut off. They run on across
   nights and days, and start afresh if the player rejoins and is cut off again.
 - For a kick during a match, the room hears "Ann has kicked Fay, who was cut off." in place of "Fay has

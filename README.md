@@ -28,6 +28,10 @@ given. What you missed is waiting. Since lines can be lost before the server not
 you're also shown your `notes`, which have your role and your reports, and who is out. If you've
 handed in tonight's plan, you're told which plan stands.
 
+If your machine stops answering, as when a laptop is closed, you count as cut off within 75 seconds. A
+break of ten seconds does no harm, and nor does typing nothing. This relies on the server's TCP timers, and
+has only been tried on Linux. The server logs any timer that its system won't set.
+
 ## The game
 
 Each player has a stall, with a pony in it and their name on the sign. Everyone knows which roles are
@@ -165,7 +169,8 @@ code, as you typed it and under your own name, is only tested.
 Parsing, the clock, who is the host, who loses their place, the server's limits, and that a refused
 command is undone are only tested too. The tests include generated matches, twin matches that differ
 only in their secrets, players who type at once or at the deadline on a simulated network, and twenty
-full rooms on real sockets.
+full rooms on real sockets. Machines that go silent are tested by slow/silence.py, which takes two minutes
+and is run by hand.
 
 The proofs don't rule out a crash, except in making a report. Elsewhere, indexes and lookups are checked
 as the server runs, and a failed check ends one connection or one room.

@@ -1,6 +1,7 @@
 // Handles one connection: it reads the player's lines, and sends what the room has for them.
 import net
 import rate_limit { Bucket, BucketLimit }
+import sockets { SocketOption, Sockets }
 import tasks
 import server/listener
 import server/rate
@@ -15,6 +16,15 @@ const pace = BucketLimit { n: 5, per: 1s, burst: 40 }  // in lines
 // New connections are free, so tries to get into a room are counted by address. The burst lets all
 // the players that one address can have join, and then rejoin, at once.
 const tries = rate.Rate { name: "tries", n: 5, per: 1s, burst: 500 }
+
+// A member whose machine stops answering has to be cut off within 75 seconds. TCP probes an idle
+// connection unseen, and gives up after `user_timeout` with no answer. A line that's sent meanwhile
+// starts that count again, once, so it has to be under half of the 75.
+const tcp_timers: List<(SocketOption, Duration)> = [
+  (:keepalive_idle, 10s),
+  (:keepalive_interval, 2s),
+  (:user_timeout, 30s),
+]
 
 const greeting = """
   Night at the Stables: someone keeps letting the ponies out.
@@ -37,8 +47,17 @@ pub fn handle_connection(edit connection: listener.Connection) {
   connection.send(greeting)
   var allowance = Bucket.full(pace, Clock.monotonic())
   visit = enter(edit connection, edit allowance) else return connection.send("Goodbye.\n")
-  connection.idle_timeout = forever  // A player may only listen. TCP keepalive drops a dead one.
+  connection.idle_timeout = forever  // A player may only listen.
+  set_tcp_timers(connection.socket)
   play(edit connection, edit allowance, visit.place)
+}
+
+fn set_tcp_timers(socket: net.Conn) {
+  for (option, time) in tcp_timers {
+    if Sockets.set_option(socket, option, :time(time)) is :failed(why) and why != :closed {
+      Log.line("a silent player may be noticed late, since {option.name} can't be set: {why}")
+    }
+  }
 }
 
 // Reads lines until one gets the player into a room. Returns none if they quit.
@@ -116,6 +135,8 @@ fn play(edit connection: listener.Connection, edit allowance: Bucket, place: Pla
 // Slows a client that sends lines faster than anyone types. No line is lost.
 fn keep_pace(edit connection: listener.Connection, edit allowance: Bucket) {
   while allowance.try_take(pace, Clock.monotonic()) is :wait(delay) {
+    // Blank lines get no reply, so a long paste of them would hide that the connection has died.
+    if Net.peek(connection.socket) is :broken { fail listener.EndReason.aborted }
     connection.flush()
     if tasks.sleep(delay) is not :woke { fail listener.EndReason.draining }
   }
