@@ -653,10 +653,10 @@ test "the first plan stands, whether the last player's comes before a second try
   })
 }
 
-// Like gather(6), but returns the line with which each player can rejoin.
-fn gather_with_keys() -> Map<Text, Text> {
+// Like gather, but returns the line with which each player can rejoin.
+fn gather_with_keys(count: Int = 6) -> Map<Text, Text> {
   var rejoins = Map<Text, Text>(), entrance = "host"
-  for name in names[..6] {
+  for name in names[..count] {
     welcome = send(name, "{entrance} {name}")
     code = word_after(welcome, "typing: join ")
     entrance = "join {code}"
@@ -1092,13 +1092,12 @@ test "whoever rejoins isn't offered a use that they have just spent" with scenar
   })
 }
 
-// Opens rooms of six until a deal makes Bob the Thief. Returns the line with which each player can
-// rejoin.
-fn start_with_bob_as_thief() -> Map<Text, Text> {
+// Opens rooms until a deal makes Bob the Thief. Returns the line with which each player can rejoin.
+fn start_with_bob_as_thief(count: Int = 6) -> Map<Text, Text> {
   loop {
-    rejoins = gather_with_keys()
-    if start_with("").who("Thief") == "Bob" { return rejoins }
-    for name in names[..6] {
+    rejoins = gather_with_keys(count)
+    if start_with("", count).who("Thief") == "Bob" { return rejoins }
+    for name in names[..count] {
       _ = send(name, "quit")
       close(name)
     }
@@ -1277,26 +1276,6 @@ test "a new host can kick the old one" with scenarios {
   })
 }
 
-test "a host who is out can't kick a player who is in, but the next host can" with scenarios {
-  with_server(() => {
-    _ = start_with_bob_as_thief()
-    _ = send("Bob", "unlatch Ann")
-    _ = all_type(names[..6], "sleep")
-    wait_until(cut_off("Fay") + 60s)
-    expect send("Ann", "kick Fay")
-      == "Fay has been cut off.\nSorry, you are out of the match, so you can't kick a player who is in.\n"
-
-    _ = send("Ann", "quit")
-    expect send("Bob", "kick Fay") == """
-      Fay has been cut off.
-      Ann has left.
-      Bob is now the host.
-      Bob has kicked Fay, who was cut off.
-
-      """
-  })
-}
-
 test "help explains a kick during a match" with scenarios {
   with_server(() => {
     expect send("Ann", "help").contains("has been cut off for 60 seconds, as if they had quit")
@@ -1349,5 +1328,59 @@ test "however a player gets in, their connection ends within 75 silent seconds, 
 
     // At worst, a break begins just as the first probe is due.
     expect times[:keepalive_idle] + 10s + interval < patience
+  })
+}
+
+// Plays the first night of a match of seven. Returns all that each player is sent.
+fn bob_unlatches(victim: Str) -> List<Text> {
+  take_turns(
+    names[..7].map(name => (name, if name == "Bob" { "unlatch {victim}" } else { "sleep" }))
+  )
+}
+
+fn hosts_announced(heard: Str) -> List<Text> {
+  heard.lines().filter_map(line => "{try line.strip_suffix(" is now the host.")}")
+}
+
+test "while the host is out, the next who is in is the host, and can kick" with scenarios {
+  with_server(() => {
+    _ = start_with_bob_as_thief(7)
+    for heard in bob_unlatches("Ann") {
+      (before, after) = heard.cut_text("Ann's pony is loose!")
+      expect hosts_announced(before) == [] and hosts_announced(after else "") == ["Bob"]
+    }
+
+    wait_until(cut_off("Fay") + 60s)
+    expect send("Ann", "kick Fay")
+      == "Fay has been cut off.\nSorry, only the host, Bob, can do that.\n"
+    expect send("Bob", "kick Fay")
+      == "Fay has been cut off.\nBob has kicked Fay, who was cut off.\n"
+
+    for heard in all_type(["Bob", "Cat", "Dan", "Eve", "Gus"], "vote Bob") + [receive("Ann")] {
+      expect heard.contains("the honest riders win!") and hosts_announced(heard) == ["Ann"]
+    }
+
+    expect send("Ann", "start").contains("The match begins, with Ann, Bob, Cat, Dan, Eve and Gus.")
+  })
+}
+
+test "with only a player who is out connected, there's no host, but the room stays open"
+    with scenarios {
+  with_server(() => {
+    rejoins = start_with_bob_as_thief(7)
+    _ = bob_unlatches("Ann")
+    dawn = Clock.monotonic()
+    for name in names[1..7] { close(name) }
+    _ = receive("Ann")
+
+    refusal = "Sorry, there is no host until someone who is in comes back.\n"
+    expect not send("Ann", "who").contains("host")
+    expect send("Ann", "start") == refusal
+    wait(60s)
+    expect send("Ann", "kick Bob") == refusal
+
+    wait_until(dawn + 11m)
+    expect come_back("Dan", rejoins).contains("Dan is back.\nDan is now the host.\n")
+    expect receive("Ann").ends_with("Dan is back.\nDan is now the host.\n")
   })
 }
