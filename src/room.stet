@@ -80,11 +80,29 @@ pub type Room {
 pub fn Room.new(code: Str, opener: u64) -> Room { Room { code, opener } }
 
 pub fn Room.should_close(self, now: MonotonicTime) -> Bool {
+  // A room never closes on someone who is connected, even if they are out.
+  claim if result {
+    every member in @members { member.session is none }
+  }
+
   @members.is_empty() or (@host() is none and now - @last_disconnect >= max_deserted_time)
 }
 
 // The host is the earliest to have joined, of those who are connected.
-fn Room.host(self) -> Text? { @members.first_where(member => not member.is_away())?.name }
+fn Room.host(self) -> Text? {
+  // The host's commands never rest with someone who can't use them, while someone else could.
+  claim if result is some(host) {
+    any member in @members { member.name == host and has_a_say(self, member) }
+  } else {
+    every member in @members { not has_a_say(self, member) }
+  }
+
+  @members.first_where(member => not member.is_away())?.name
+}
+
+spec fn has_a_say(room: Room, member: Member) -> Bool {
+  member.session is not none and not (room.is_playing() and is_out(room, member))
+}
 
 fn Room.find(self, session: Session) -> Int? {
   @members.find_where(member => member.session == session)

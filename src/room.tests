@@ -905,3 +905,72 @@ test "between matches, a kick needs no wait and is told as a departure" {
   scene.room.obey(Session(0), :set_up(:kick("Gus")))
   expect scene.room.take_outbox(Session(1)) == "Gus has left.\n"
 }
+
+// Takes a step in a room that plays match after match, with players who come and go in between.
+// Returns just what that causes each player to be sent.
+fn Scene.wander(edit self, edit rng: random.Rng) -> List<Text> {
+  who = anyone(edit rng)
+  if rng.below(12) == 0 { return @replies_to(:cut_off(who)) }
+  if @room.is_playing() or rng.below(3) == 0 { return @replies_to(any_step(who, edit rng)) }
+
+  if @room.find(Session(who)) is none {
+    @room.join(names[who], Session(who))
+  } else if @room.after_start(Session(who)) is some(started) {
+    @room = started
+  }
+
+  everyone.map(other => @room.take_outbox(Session(other)) else "")
+}
+
+// Returns none if the start is refused.
+fn Room.after_start(self, session: Session) -> Room? {
+  var draft = copy self
+  draft.obey(session, :set_up(:start)) catch _ { return none }
+  draft
+}
+
+fn Scene.rightful_host(self) -> Text? {
+  var candidates = @room.members.filter(member => member.session is not none)
+  if @room.running_game() is some(game) {
+    candidates.retain(member => game.seats_in_play().has(member.own_seat()))
+  }
+
+  candidates.first()?.name
+}
+
+test "whoever comes, goes or goes out, the right player is the host, and each change is told once" (
+  seed: Int,
+) {
+  var rng = random.new(seed), scene = Scene(jumbled, all_powerful([0, 3]))
+  for _ in 0..300 {
+    before = scene.rightful_host()
+    listeners = everyone.filter(who => scene.room.find(Session(who)) is not none)
+    replies = scene.wander(edit rng)
+    after = scene.rightful_host()
+    expected: List<Text> = if after is some(host) and host != before { [host] } else { [] }
+
+    for who in listeners.filter(who => scene.room.find(Session(who)) is not none) {
+      var told =
+        replies[who].lines().filter_map(line => "{try line.strip_suffix(" is now the host.")}")
+
+      // If the host's own quit ends a night or a day, that can change the host a second time.
+      has_quit = replies[who].starts_with("{before else ""} has left.")
+      if has_quit and replies[who].contains("\n\n") and told.first() != after { _ = told.remove(0) }
+      expect told == expected
+    }
+
+    asker = everyone.first_where(who => scene.room.find(Session(who)) is not none) else continue
+    roll_call = scene.replies_to(:look_around(asker))[asker]
+    for name in names {
+      expect roll_call.contains("{name} is the host") == (name == after)
+    }
+  }
+}
+
+test "a newcomer to a room whose members are all away is announced as the host" {
+  var scene = Scene(everyone, all_powerful([0]))
+  while scene.room.is_playing() { scene.take_step(:run_out_of_time) }
+  for who in everyone { scene.take_step(:cut_off(who)) }
+  scene.room.join("Hal", Session(7))
+  expect scene.room.take_outbox(Session(7))?.count("Hal is now the host.\n") == 1
+}
