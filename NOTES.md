@@ -1,10 +1,7 @@
 # Notes
 
 ## Open questions about the spec
-- May a host who is out kick a player who is still in? The ticket for kicks doesn't list that among its
-  refusals, but rule 6 says that players who are out have no say, and a kick can decide who is sent home
-  or which side wins. For now rule 6 stands, and that kick is refused. The cost is that nobody can kick
-  that player until the host quits or hangs up, so that someone else is the host.
+None.
 
 ## Rules that must always hold
 1. My action is settled only after everything that could block or redirect it.
@@ -81,9 +78,8 @@
 - For a kick during a match, the room hears "Ann has kicked Fay, who was cut off." in place of "Fay has
   left." The news and the story tell of Fay as of any quitter. A player who is out can be kicked too.
 - A kick during a match is refused for the first of these: the sender isn't the host, nobody in the room
-  has that name, that player is connected, it's too soon, or the host is out and that player is in. If it's
-  too soon, the host is told how many seconds remain, rounded up. A refusal changes nothing, and nobody
-  else hears it.
+  has that name, that player is connected, or it's too soon. If it's too soon, the host
+  is told how many seconds remain, rounded up. A refusal changes nothing, and nobody else hears it.
 - Until that night or day ends, a quitter is still in: they can be named, and their role stays secret.
   A plan or a vote that they had handed in stands. With no plan they sleep, and with no vote they count
   for nothing, and the tally doesn't name them.
@@ -94,8 +90,10 @@
   Talk, tallies and the story that were sent down a dead connection aren't repeated, but `story` works.
 - Nobody can join during a match. Between matches, someone who is cut off loses their place at the next
   start, or if a newcomer needs the place or the name. Before their first match they lose it at once.
-- The host is the earliest to have joined, of those who are connected. The host plays, as one of the six
-  to twelve, and knows no more than the others.
+- The host plays, as one of the six to twelve, and knows no more than the others.
+- Everyone hears "Bob is now the host." once for each change, even if Bob is a newcomer to a room whose
+  members are all away. At dawn or dusk it follows the news and the report, and comes before the prompt or
+  the verdict. Nothing is said when a room opens, or when it's left with no host.
 - A kick isn't a ban, so anyone who knows a room's code can come back between matches.
 - A room closes when its last member leaves, or when nobody has been connected to it for ten minutes.
 - A name is 1 to 16 letters, in any case, and can't be "nobody". A line has at most 500 bytes of UTF-8,

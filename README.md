@@ -78,8 +78,10 @@ voted, they count for nothing. Being cut off isn't quitting.
 
 If someone isn't coming back, the host can `kick NAME` once they've been cut off for 60 seconds without
 a break. That counts as their `quit`: they're no longer waited for, a plan or a vote of theirs stands,
-and their key stops working. Those who are out have no say, so a host who is out can only kick others
-who are out. Between matches, the host can kick anyone at once.
+and their key stops working. Between matches, the host can kick anyone at once.
+
+The host is the earliest to have joined of those who are connected and, during a match, still in. If there
+is nobody like that, there's no host, and the host's commands are refused.
 
 The honest win when no culprit is left, and the culprits win when they are as many as the honest.
 Three rounds in a row with nobody going out are a draw, not counting those before the first night on
@@ -157,7 +159,7 @@ code, as you typed it and under your own name, is only tested.
   that names them, and being cut off doesn't touch the match. A player counts as having quit exactly when
   they've left the room, and no night or day begins with such a player in it.
 - Nobody is kicked from a match while they're connected, or until 60 seconds after they were last cut
-  off. From then on the host's kick is accepted, unless the host is out and they are in. Noticing that a
+  off. From then on the host's kick is accepted. Noticing that a
   connection has ended, that only the host can kick, the seconds that a refusal gives, and that all else
   then goes as after a `quit` are only tested.
 - A quitter is recorded as leaving once, and not if they have just gone out in another way. That a

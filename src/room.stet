@@ -85,10 +85,11 @@ pub fn Room.should_close(self, now: MonotonicTime) -> Bool {
     every member in @members { member.session is none }
   }
 
-  @members.is_empty() or (@host() is none and now - @last_disconnect >= max_deserted_time)
+  @members.is_empty()
+    or (@members.all(member => member.is_away()) and now - @last_disconnect >= max_deserted_time)
 }
 
-// The host is the earliest to have joined, of those who are connected.
+// The host is the earliest to have joined, of those who are connected and, during a match, in.
 fn Room.host(self) -> Text? {
   // The host's commands never rest with someone who can't use them, while someone else could.
   claim if result is some(host) {
@@ -97,7 +98,7 @@ fn Room.host(self) -> Text? {
     every member in @members { not has_a_say(self, member) }
   }
 
-  @members.first_where(member => not member.is_away())?.name
+  @members.first_where(member => not member.is_away() and not @is_onlooker(member))?.name
 }
 
 spec fn has_a_say(room: Room, member: Member) -> Bool {
@@ -127,6 +128,9 @@ pub fn Room.join(edit self, name: Str, session: Session) {
 
   if @is_playing() { fail refusal("that room is in the middle of a match.") }
 
+  // Whoever opens a room is its host from the start, which needs no announcement.
+  old_host: Text? = if @members.is_empty() { name } else { @host() }
+
   // Between matches, someone who is away gives up their name or their place if it's wanted.
   if @members.find_where(member => member.is_away() and member.name == name) is some(at) {
     @remove(at)
@@ -144,6 +148,7 @@ pub fn Room.join(edit self, name: Str, session: Session) {
   member.tell("Welcome, {name}. Friends can come in by typing: join {@code} NAME")
   member.tell("Keep this secret, in case you're cut off in a match: rejoin {@code} {member.key}")
   @members.push(member)
+  @announce_new_host(old_host)
 }
 
 // This also takes the place of a connection that the server hasn't yet found to be dead.
@@ -212,6 +217,9 @@ fn Room.remove(edit self, at: Int, kicker: Text? = none) {
 }
 
 fn Room.announce_new_host(edit self, old_host: Text?) {
+  claim only_adds_lines(old self, self)
+  claim if has_no_empty_seat(old self) { has_no_empty_seat(self) }
+
   if @host() is some(host) and host != old_host { @mention("{host} is now the host.") }
 }
 
@@ -278,7 +286,7 @@ pub fn Room.obey(edit self, session: Session, command: Command) {
 }
 
 fn Room.set_up(edit self, at: Int, setup: Setup) {
-  host = @host() else panic("whoever sent this is connected")
+  host = @host() else fail refusal("there is no host until someone who is in comes back.")
   if @members[at].name != host { fail refusal("only the host, {host}, can do that.") }
 
   if @is_playing() and setup is not :kick(_) {
@@ -296,7 +304,7 @@ fn Room.set_up(edit self, at: Int, setup: Setup) {
       @day_length = day
       @mention("A night now lasts up to {night.seconds()} seconds, and a day {day.seconds()}.")
     }
-    :kick(name) => @kick(at, name, Clock.monotonic())
+    :kick(name) => @kick(host, name, Clock.monotonic())
     :drop(role_name) => {
       @cast.remove(role_name)
       @mention("The host has dropped the {role_name}.")
@@ -321,25 +329,20 @@ spec fn keeps_time_away(before: [Member], after: [Member]) -> Bool {
   }
 }
 
-fn Room.kick(edit self, host_at: Int, name: Str, now: MonotonicTime) {
-  require 0 <= host_at < @members.size
+fn Room.kick(edit self, host: Str, name: Str, now: MonotonicTime) {
   claim if fails { identical(self, old self) }
   claim every was in old @members {
     (any member in @members { member.name == was.name }) == not (succeeds and was.name == name)
   }
 
   claim if (old self).is_playing() {
-    succeeds == any was in old @members {
-      was.name == name
-        and has_been_away_a_minute(was, now)
-        and (is_out(old self, was) or not is_out(old self, (old @members)[host_at]))
-    }
+    succeeds == any was in old @members { was.name == name and has_been_away_a_minute(was, now) }
   }
 
   at = @members.find_where(member => member.name == name)
     else fail refusal("nobody here is called {name}.")
-  game = @running_game() else return @remove(at)
-  host = @members[host_at]
+  if not @is_playing() { return @remove(at) }
+
   target = @members[at]
   if not target.is_away() {
     fail refusal("{name} is connected, so can't be kicked from a match.")
@@ -351,12 +354,7 @@ fn Room.kick(edit self, host_at: Int, name: Str, now: MonotonicTime) {
     fail refusal("it's too soon to kick {name}: {remaining}.")
   }
 
-  // Those who are out have no say, and a kick can swing a vote or decide the match.
-  if game.players[target.own_seat()].is_in and not game.players[host.own_seat()].is_in {
-    fail refusal("you are out of the match, so you can't kick a player who is in.")
-  }
-
-  @remove(at, kicker: host.name)
+  @remove(at, kicker: host)
 }
 
 // It doesn't say who has handed in a plan, since a quick answer can betray a role with no powers.

@@ -52,6 +52,8 @@ fn Scene.deliver(edit self) {
   for who in 0..names.size { @heard[who].add(@room.take_outbox(Session(who)) else "") }
 }
 
+fn Scene.is_in(self, who: Who) -> Bool { (@room.game else panic("no match")).players[who].is_in }
+
 fn Scene.send(edit self, who: Who, command: Command) {
   @room.obey(Session(who), command) catch refused { @heard[who].add("{refused.reason}\n") }
 }
@@ -143,27 +145,36 @@ test "whatever was lost on the way, whoever rejoins learns where the match stand
   }
 }
 
-test "the order of joining and of typing changes nothing that anyone is told" (
+test "the order of joining and of typing changes nothing that anyone is told, but who is host" (
   moves: [(Errand, Who, Who); 7],
   seed: u32,
 ) {
   var shuffled = everyone, rng = random.new(seed)
   rng.shuffle(edit shuffled)
 
-  heard = [everyone, shuffled].map(order => {
-    var scene = Scene(order, all_powerful([0, 3]))
-    for who in order {
-      (errand, first, second) = moves[who]
-      scene.take_step(
-        if first < second { :swap(who, first, second) } else { :visit(who, errand, first) }
-      )
-    }
+  heard = [(everyone, everyone), (everyone, shuffled), (shuffled, shuffled)].map(
+    ((joining, typing)) => {
+      var scene = Scene(joining, all_powerful([0, 3]))
+      for who in typing {
+        (errand, first, second) = moves[who]
+        scene.take_step(
+          if first < second { :swap(who, first, second) } else { :visit(who, errand, first) }
+        )
+      }
 
-    if scene.room.game?.phase == :night { scene.take_step(:run_out_of_time) }
-    scene.heard
-  })
+      if scene.room.game?.phase == :night { scene.take_step(:run_out_of_time) }
+      scene.heard
+    }
+  )
 
   expect heard[0] == heard[1]
+  for who in everyone {
+    expect without_new_hosts(heard[0][who]) == without_new_hosts(heard[2][who])
+  }
+}
+
+fn without_new_hosts(heard: Str) -> Text {
+  heard.split('\n').filter(line => not line.ends_with(" is now the host.")).join("\n")
 }
 
 // Each player types a few plans, of which some are refused. Returns what each is told at dawn.
@@ -795,7 +806,9 @@ fn play_with_kicks(seed: Int) -> Int {
   var rng = random.new(seed), scene = Scene(jumbled, all_powerful([0, 3]))
   var present = jumbled, away_ms = Map<Who, Int>(), kicks = 0
   while scene.room.is_playing() {
-    host = present.first_where(who => not away_ms.has(who)) else return kicks
+    connected = present.filter(who => not away_ms.has(who))
+    if connected.is_empty() { return kicks }
+    host = connected.first_where(who => scene.is_in(who))
     who = anyone(edit rng)
     step: Step = match rng.below(10) {
       0 => :cut_off(who)
@@ -805,7 +818,7 @@ fn play_with_kicks(seed: Int) -> Int {
         for gone in away_ms.keys() { away_ms[gone] += ms }
         continue
       }
-      3..=5 => :kick(host, who)
+      3..=5 => :kick(host else connected[0], who)
       else => any_step(who, edit rng)
     }
 
@@ -822,7 +835,7 @@ fn play_with_kicks(seed: Int) -> Int {
             == everyone.map(other => if other == sender { "{reason}\n" } else { "" })
           expect scene.room == before
         } else {
-          scene.kick_like_a_quit(host, who)
+          scene.kick_like_a_quit(sender, who)
           present.retain(other => other != who)
           kicks += 1
         }
@@ -842,12 +855,13 @@ fn play_with_kicks(seed: Int) -> Int {
 fn Scene.kick_refusal(
   self,
   sender: Who,
-  host: Who,
+  host: Who?,
   who: Who,
   is_present: Bool,
   away_ms: Int?,
 ) -> Text? {
-  if sender != host { return "only the host, {names[host]}, can do that." }
+  chief = host else return "there is no host until someone who is in comes back."
+  if sender != chief { return "only the host, {names[chief]}, can do that." }
   if not is_present { return "nobody here is called {names[who]}." }
   ms = away_ms else return "{names[who]} is connected, so can't be kicked from a match."
   seconds = 60 - ms / 1000
@@ -859,9 +873,7 @@ fn Scene.kick_refusal(
     return "it's too soon to kick {names[who]}: {seconds} seconds remain."
   }
 
-  players = (@room.game else panic("no match")).players
-  if players[host].is_in or not players[who].is_in { return none }
-  "you are out of the match, so you can't kick a player who is in."
+  none
 }
 
 // Kicks the player, and checks that against a twin room in which they come back and quit.
@@ -887,9 +899,9 @@ test "matches with kicks often have one that's accepted" {
   expect List.filled_by(50, seed => play_with_kicks(seed)).count(kicks => kicks > 0) >= 25
 }
 
-test "a player who is out can be kicked, even by a host who is out, and nobody goes out twice" {
+test "a player who is out can be kicked, and nobody goes out twice" {
   var scene = Scene(everyone, all_powerful([3]))
-  scene.take_step(:visit(3, :unlatch, each(0, 5)))
+  scene.take_step(:visit(3, :unlatch, 5))
   for step in [Step.run_out_of_time, :all_vote(6), :cut_off(6), :wait_a_minute] {
     scene.take_step(step)
   }

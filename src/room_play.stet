@@ -10,6 +10,11 @@ spec fn Room.nights(self) -> Int { @game?.rounds.size else 0 }
 
 fn Room.is_playing(self) -> Bool { @running_game() is not none }
 
+// Returns true if the member is out of a match that is still on.
+fn Room.is_onlooker(self, member: Member) -> Bool {
+  @running_game() is some(game) and not game.players[member.own_seat()].is_in
+}
+
 // Nobody can join during a match, so every member has a seat in it.
 fn Member.own_seat(self) -> Seat { @seat else panic("a member has no seat in the match") }
 
@@ -116,6 +121,7 @@ fn Room.advance(edit self) {
   claim @nights() == (old self).nights() + if old @game?.phase == :night { 1 } else { 0 }
   claim has_told_any_story(self)
 
+  old_host = @host()
   edit game = @game else panic("there is no match to advance")
   match game.phase {
     :night => @end_night()
@@ -126,6 +132,7 @@ fn Room.advance(edit self) {
     :over(_) => panic("the match is already over")
   }
 
+  @announce_new_host(old_host)
   @announce_phase()
 }
 

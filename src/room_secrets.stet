@@ -28,6 +28,13 @@ spec fn loses_no_news(before: [Member], after: [Member]) -> Bool {
   }
 }
 
+spec fn only_adds_lines(before: Room, after: Room) -> Bool {
+  after.members.size == before.members.size and every at, was in before.members {
+    is_same_member(was, after.members[at])
+      and after.members[at].outbox.text.starts_with(was.outbox.text)
+  }
+}
+
 spec fn only_sender_heard(before: Room, after: Room, session: Session) -> Bool {
   after.members.size == before.members.size and every at, was in before.members {
     was.session == session or after.members[at].outbox == was.outbox
