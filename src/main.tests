@@ -1370,6 +1370,10 @@ test "with only a player who is out connected, there's no host, but the room sta
     rejoins = start_with_bob_as_thief(7)
     _ = bob_unlatches("Ann")
     dawn = Clock.monotonic()
+    close("Ann")
+    _ = come_back("Ann", rejoins)
+    for name in names[1..7] { expect receive(name) == "" }
+
     for name in names[1..7] { close(name) }
     _ = receive("Ann")
 
@@ -1383,4 +1387,37 @@ test "with only a player who is out connected, there's no host, but the room sta
     expect come_back("Dan", rejoins).contains("Dan is back.\nDan is now the host.\n")
     expect receive("Ann").ends_with("Dan is back.\nDan is now the host.\n")
   })
+}
+
+test "only those who are out learn that one of them is cut off or back, and she can't be kicked"
+    with scenarios {
+  with_server(() => {
+    rejoins = start_with_bob_as_thief(7)
+    _ = bob_unlatches("Cat")
+    _ = all_type(names[..7], "vote Dan")
+
+    for connection in ["phone", "tablet"] { _ = send(connection, rejoins["Cat"]) }
+    expect_no_sign_of_cat()
+    since = cut_off("tablet")
+    for time in [1s, 60s] {
+      wait_until(since + time)
+      expect_no_sign_of_cat()
+    }
+
+    expect receive("Dan") == "Cat is back.\nCat is back.\nCat has been cut off.\n"
+    expect send("Dan", "who").contains("\n  Cat is cut off and out\n")
+
+    others = names[..7].filter(name => name != "Cat")
+    _ = all_type(others, "sleep")
+    _ = all_type(others, "vote Bob")
+    for name in others { expect send(name, "who").contains("\n  Cat is cut off\n") }
+  })
+}
+
+fn expect_no_sign_of_cat() {
+  expect send("Ann", "kick Cat") == "Sorry, Cat is already out.\n"
+  for name in ["Ann", "Bob", "Eve", "Fay", "Gus"] {
+    heard = send(name, "who")
+    expect heard.starts_with("In room ") and heard.contains("\n  Cat is out\n")
+  }
 }
