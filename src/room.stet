@@ -160,6 +160,12 @@ pub fn Room.rejoin(edit self, key: Str, session: Session) {
       or (member.key == key and member.session == session)
   }
 
+  // Someone who is out can't signal by coming back.
+  claim if (old self).is_playing()
+      and every was in old @members { was.key != key or is_out(old self, was) } {
+    leaves_no_trace(old self, self)
+  }
+
   at = @members.find_where(member => sha256.constant_time_eq(member.key, key))
     else fail refusal("that key doesn't fit.")
   old_host = @host()
@@ -174,6 +180,12 @@ pub fn Room.rejoin(edit self, key: Str, session: Session) {
 // Someone who has a seat keeps it, so that they can come back to the match or to its story.
 pub fn Room.disconnect(edit self, session: Session) {
   claim if (old self).is_playing() { identical(@game, old @game) }  // Being cut off isn't quitting.
+
+  // Someone who is out can't signal by hanging up.
+  claim if (old self).is_playing()
+      and every was in old @members { was.session != session or is_out(old self, was) } {
+    leaves_no_trace(old self, self)
+  }
 
   // The count towards a kick starts now for this member, and runs on for any other.
   claim every member in @members {
@@ -242,13 +254,11 @@ pub fn Room.obey(edit self, session: Session, command: Command) {
   }
 
   // Short of quitting, someone who is out can't touch the match or be heard by anyone who is in.
-  // Kicking another who is out counts as that player's quit.
   claim if (old self).is_playing()
       and sender is some(member)
       and is_out(old self, member)
-      and command is not :quit
-      and not any was in old @members { is_out(old self, was) and is_kick_of(command, was) } {
-    identical(@game, old @game) and unheard_except(old self, self, player => not player.is_in)
+      and command is not :quit {
+    leaves_no_trace(old self, self)
   }
 
   // During a match, nobody leaves unless they type quit or are kicked, and then they do.

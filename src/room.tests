@@ -986,3 +986,28 @@ test "a newcomer to a room whose members are all away is announced as the host" 
   scene.room.join("Hal", Session(7))
   expect scene.room.take_outbox(Session(7))?.count("Hal is now the host.\n") == 1
 }
+
+// In one match, those who are out do all that they can, short of quitting. In its twin they do
+// nothing.
+test "those who are in can't tell what those who are out are doing" (seed: Int) {
+  var rng = random.new(seed), busy = Scene(jumbled, all_powerful([0, 3]))
+  busy.take_step(:visit(6, :unlatch, rng.below(6)))
+  var quiet = copy busy
+  while busy.room.is_playing() {
+    expect busy.room.game == quiet.room.game and busy.room.alarm == quiet.room.alarm
+    for who in everyone.filter(who => busy.is_in(who)) {
+      expect busy.heard[who] == quiet.heard[who]
+    }
+
+    who = anyone(edit rng)
+    step = any_step(who, edit rng)
+    doer = if step is :kick(sender, _) { sender } else { who }
+    if busy.is_in(doer) or step is :all_vote(_) | :run_out_of_time {
+      quiet.take_step(step)
+    } else if step is :quit(_) {
+      continue
+    }
+
+    busy.take_step(step)
+  }
+}

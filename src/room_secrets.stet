@@ -56,6 +56,24 @@ spec fn unheard_except(before: Room, after: Room, may_hear: fn(Player) -> Bool) 
   }
 }
 
+// Nothing has changed, except the connections and the outboxes of those who are out.
+spec fn leaves_no_trace(before: Room, after: Room) -> Bool {
+  identical(after, Room {
+    ..before,
+    members: after.members,
+    last_disconnect: after.last_disconnect,
+  })
+    and after.members.size == before.members.size
+    and every at, was in before.members {
+      member = after.members[at]
+      if is_out(before, was) {
+        member.name == was.name and member.seat == was.seat
+      } else {
+        member == was
+      }
+    }
+}
+
 fn Member.tell_role(edit self, game: Game) {
   proved require @sits_in(game)
   claim was_told(old self, self, narrator.secret_role(game, @own_seat()))
