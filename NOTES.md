@@ -1,7 +1,9 @@
 # Notes
 
 ## Open questions about the spec
-None.
+- Does rule 16 reach beyond the match? A player who is out keeps the room open by staying connected, so by
+  hanging up they can let it close on players who are in but all cut off. And like any stranger, they can
+  use up the tries of an address that they share with someone who is in. For now both stand.
 
 ## Rules that must always hold
 1. My action is settled only after everything that could block or redirect it.
@@ -26,6 +28,8 @@ None.
 14. After a kick, the match goes on just as if that player had typed `quit` at that moment. So wherever a
     rule speaks of quitting, a kick during a match counts as that player's `quit`.
 15. If my machine stops answering, I count as cut off within 75 seconds, but never just for typing nothing.
+16. While a match lasts, nothing that a player who is out does, short of quitting, changes it or anything
+    that those who are in can see.
 
 ## Other rules that a player would notice
 - A match starts with a night. It needs a culprit who can unlatch, and culprits must be fewer than half.
@@ -76,9 +80,9 @@ None.
 - The 60 seconds before a kick start when the room is told that the player was cut off. They run on across
   nights and days, and start afresh if the player rejoins and is cut off again.
 - For a kick during a match, the room hears "Ann has kicked Fay, who was cut off." in place of "Fay has
-  left." The news and the story tell of Fay as of any quitter. A player who is out can be kicked too.
+  left." The news and the story tell of Fay as of any quitter.
 - A kick during a match is refused for the first of these: the sender isn't the host, nobody in the room
-  has that name, that player is connected, or it's too soon. If it's too soon, the host
+  has that name, that player is out, that player is connected, or it's too soon. If it's too soon, the host
   is told how many seconds remain, rounded up. A refusal changes nothing, and nobody else hears it.
 - Until that night or day ends, a quitter is still in: they can be named, and their role stays secret.
   A plan or a vote that they had handed in stands. With no plan they sleep, and with no vote they count

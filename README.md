@@ -83,6 +83,9 @@ and their key stops working. Between matches, the host can kick anyone at once.
 The host is the earliest to have joined of those who are connected and, during a match, still in. If there
 is nobody like that, there's no host, and the host's commands are refused.
 
+Until the match is over, only those who are out hear that one of them has been cut off or is back, or see
+that in `who`. Nobody waits for a player who is out, so they can't be kicked. Everyone hears if they quit.
+
 The honest win when no culprit is left, and the culprits win when they are as many as the honest.
 Three rounds in a row with nobody going out are a draw, not counting those before the first night on
 which any culprit's role may unlatch. Then the server explains every night:
@@ -149,8 +152,10 @@ code, as you typed it and under your own name, is only tested.
 - A power is judged usable tonight exactly when some well-aimed plan with it would keep to its limits.
   Putting that in the prompt, the uses and the names that the prompt and `notes` give, and which limit a
   refusal names are only tested.
-- Short of quitting, or kicking another who is out, no command from a player who is out can change the
-  match or be heard by those who are in. Everyone is still told when that player is cut off or comes back.
+- No command but `quit` from a player who is out can change the match or be heard by those who are in, and
+  nor can their hanging up or rejoining. That `who` and a refused kick don't show whether they're
+  connected is only tested.
+- The host is always connected and, during a match, in. There is a host whenever anyone is like that.
 - The night that's recorded is the one that was planned, and is never rewritten. It puts out just those
   who lost a pony or quit, and a day puts out just those who quit and the player with more votes than
   every other choice. A quitter's missing vote isn't counted. The wording of the dawn and of the tally
@@ -158,10 +163,10 @@ code, as you typed it and under your own name, is only tested.
 - During a match, the only commands that take anyone out of the room are their own `quit` and a `kick`
   that names them, and being cut off doesn't touch the match. A player counts as having quit exactly when
   they've left the room, and no night or day begins with such a player in it.
-- Nobody is kicked from a match while they're connected, or until 60 seconds after they were last cut
-  off. From then on the host's kick is accepted. Noticing that a
-  connection has ended, that only the host can kick, the seconds that a refusal gives, and that all else
-  then goes as after a `quit` are only tested.
+- Nobody is kicked from a match while they're out or connected, or until 60 seconds after they were last
+  cut off. Otherwise the host's kick is accepted. Noticing that a connection has ended or gone silent, that
+  only the host can kick, the seconds that a refusal gives, and that all else then goes as after a `quit`
+  are only tested.
 - A quitter is recorded as leaving once, and not if they have just gone out in another way. That a
   player who is already out can't lose a pony or be sent home is only tested.
 - A match is won or drawn exactly when the rules above say so.

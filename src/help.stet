@@ -23,6 +23,7 @@ pub const commands = """
     start                  deal the roles, and begin
   For the host, in a match:
     kick NAME              remove a player who has been cut off for 60 seconds, as if they had quit
+                           A player who is already out can't be kicked.
   In a match:
     POWER NAME, or sleep   hand in your secret plan for the night, which is final
     vote NAME|nobody       vote, by day, for who is to be sent home

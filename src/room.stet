@@ -170,8 +170,7 @@ pub fn Room.rejoin(edit self, key: Str, session: Session) {
     else fail refusal("that key doesn't fit.")
   old_host = @host()
   @members[at].session = session
-  @mention("{@members[at].name} is back.")
-  @announce_new_host(old_host)
+  @mention_connection(at, "is back", old_host)
   if @members[at].seat is not none {
     @members[at].catch_up(@game else panic("a seat is in a match"))
   }
@@ -206,7 +205,20 @@ pub fn Room.disconnect(edit self, session: Session) {
   @members[at].session = none
   @last_disconnect = Clock.monotonic()
   @members[at].cut_off_at = @last_disconnect
-  @mention("{@members[at].name} has been cut off.")
+  @mention_connection(at, "has been cut off", old_host)
+}
+
+// Someone who is out could signal by hanging up and rejoining, so those who are in aren't told.
+fn Room.mention_connection(edit self, at: Int, change: Str, old_host: Text?) {
+  require 0 <= at < @members.size
+  claim only_adds_lines(old self, self)
+  claim if (old self).is_playing() and is_out(old self, (old @members)[at]) {
+    unheard_except(old self, self, player => not player.is_in)
+  }
+
+  text = "{@members[at].name} {change}."
+  if @is_onlooker(@members[at]) { return @mention_to(player => not player.is_in, text) }
+  @mention(text)
   @announce_new_host(old_host)
 }
 
@@ -283,7 +295,7 @@ pub fn Room.obey(edit self, session: Session, command: Command) {
   match command {
     :say(text) => @say(at, text)
     :whisper(text) => @whisper(at, text)
-    :who => @tell(at, @roll_call())
+    :who => @tell(at, @roll_call(@members[at]))
     :roles => @tell(at, @describe_roles())
     :notes => @tell_notes(at)
     :story => @tell(at, @last_story())
@@ -346,14 +358,18 @@ fn Room.kick(edit self, host: Str, name: Str, now: MonotonicTime) {
   }
 
   claim if (old self).is_playing() {
-    succeeds == any was in old @members { was.name == name and has_been_away_a_minute(was, now) }
+    succeeds == any was in old @members {
+      was.name == name and not is_out(old self, was) and has_been_away_a_minute(was, now)
+    }
   }
 
   at = @members.find_where(member => member.name == name)
     else fail refusal("nobody here is called {name}.")
   if not @is_playing() { return @remove(at) }
 
+  // Being out comes first, since the other refusals would tell whether that player is connected.
   target = @members[at]
+  if @is_onlooker(target) { fail refusal("{name} is already out.") }
   if not target.is_away() {
     fail refusal("{name} is connected, so can't be kicked from a match.")
   }
@@ -368,12 +384,13 @@ fn Room.kick(edit self, host: Str, name: Str, now: MonotonicTime) {
 }
 
 // It doesn't say who has handed in a plan, since a quick answer can betray a role with no powers.
-fn Room.roll_call(self) -> Text {
+fn Room.roll_call(self, asker: Member) -> Text {
   var lines: List<Text> = ["In room {@code}:"]
   for member in @members {
     var facts = List<Text>()
     if @host() == member.name { facts.push("the host") }
-    if member.is_away() { facts.push("cut off") }
+    may_know_connection = @is_onlooker(asker) or not @is_onlooker(member)
+    if may_know_connection and member.is_away() { facts.push("cut off") }
     if @running_game() is some(game) {
       seat = member.own_seat()
       if not game.players[seat].is_in { facts.push("out") }

@@ -863,6 +863,7 @@ fn Scene.kick_refusal(
   chief = host else return "there is no host until someone who is in comes back."
   if sender != chief { return "only the host, {names[chief]}, can do that." }
   if not is_present { return "nobody here is called {names[who]}." }
+  if not @is_in(who) { return "{names[who]} is already out." }
   ms = away_ms else return "{names[who]} is connected, so can't be kicked from a match."
   seconds = 60 - ms / 1000
   if seconds == 1 {
@@ -899,14 +900,14 @@ test "matches with kicks often have one that's accepted" {
   expect List.filled_by(50, seed => play_with_kicks(seed)).count(kicks => kicks > 0) >= 25
 }
 
-test "a player who is out can be kicked, and nobody goes out twice" {
+test "a player who is out can't be kicked, and nobody goes out twice" {
   var scene = Scene(everyone, all_powerful([3]))
   scene.take_step(:visit(3, :unlatch, 5))
   for step in [Step.run_out_of_time, :all_vote(6), :cut_off(6), :wait_a_minute] {
     scene.take_step(step)
   }
 
-  expect scene.replies_to(:kick(0, 6))[1] == "Ann has kicked Gus, who was cut off.\n"
+  expect scene.replies_to(:kick(0, 6)) == ["Gus is already out.\n", "", "", "", "", "", ""]
   expect not scene.replies_to(:run_out_of_time)[1].contains("Gus")
 }
 
