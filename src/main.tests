@@ -1421,3 +1421,58 @@ fn expect_no_sign_of_cat() {
     expect heard.starts_with("In room ") and heard.contains("\n  Cat is out\n")
   }
 }
+
+const no_such_key = "Sorry, that key doesn't fit.\n"
+
+// Fay votes for Bob and is cut off, and the others end the match. Returns what her rejoin should
+// get once she has lost her place.
+fn end_without_fay(others: [Text]) -> Text {
+  _ = send("Fay", "vote Bob")
+  close("Fay")
+  heard = all_type(others, "vote Bob")[0]
+  verdict = "The match is over. No culprit is left, so the honest riders win!\n"
+  story = (heard.cut_text(verdict).1 else panic("no verdict")).cut_text("\nThe host can type").0
+  expect story.contains("Night 1, as it really happened:")
+  "{verdict}{story}Sorry, you no longer have a place in that room.\n"
+}
+
+test "whoever is dropped by a start can still get the story, until the next match ends"
+    with scenarios {
+  with_server(() => {
+    rejoins = start_with_bob_as_thief(7)
+    _ = all_type(names[..7], "sleep")
+    others = names[..7].filter(name => name != "Fay")
+    farewell = end_without_fay(others)
+    _ = send("Ann", "start")
+    for name in names[..7] { _ = receive(name) }
+
+    expect come_back("Fay", rejoins) == farewell
+    expect send("Fay", "who") == "Sorry, type \"host NAME\" or \"join ROOM NAME\" first.\n"
+    expect come_back("Fay", rejoins) == farewell
+    for name in others { expect receive(name) == "" }
+
+    for _ in 0..3 {
+      _ = all_type(others, "sleep")
+      expect come_back("Fay", rejoins) == farewell
+      _ = all_type(others, "vote nobody")
+    }
+
+    expect come_back("Fay", rejoins) == no_such_key
+  })
+}
+
+test "whoever loses their name to a newcomer gets the story, unlike one who quit the match"
+    with scenarios {
+  with_server(() => {
+    rejoins = start_with_bob_as_thief(7)
+    _ = all_type(names[..7], "sleep")
+    _ = send("Gus", "quit")
+    farewell = end_without_fay(names[..5])
+    _ = send("newcomer", "join {word_after(rejoins["Fay"], "rejoin ")} Fay")
+
+    _ = receive("phone")
+    expect send("phone", rejoins["Fay"]) == farewell
+    expect send("phone", rejoins["Gus"]) == no_such_key
+    expect send("newcomer", "say hello") == "<Fay> hello\n"
+  })
+}
