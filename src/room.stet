@@ -155,6 +155,7 @@ pub fn Room.join(edit self, name: Str, session: Session) {
 pub fn Room.rejoin(edit self, key: Str, session: Session) {
   // Only a member's own key gets their place.
   claim succeeds == any member in old @members { member.key == key }
+  claim if fails { identical(self, old self) }
   claim @members.size == old @members.size and every at, member in @members {
     member.session == (old @members)[at].session
       or (member.key == key and member.session == session)
