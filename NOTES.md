@@ -30,6 +30,7 @@
 15. If my machine stops answering, I count as cut off within 75 seconds, but never just for typing nothing.
 16. While a match lasts, nothing that a player who is out does, short of quitting, changes it or anything
     that those who are in can see.
+17. A key that has lost its place never gets one back, and shows nothing of a later match.
 
 ## Other rules that a player would notice
 - A match starts with a night. It needs a culprit who can unlatch, and culprits must be fewer than half.
@@ -94,6 +95,9 @@
   Talk, tallies and the story that were sent down a dead connection aren't repeated, but `story` works.
 - Nobody can join during a match. Between matches, someone who is cut off loses their place at the next
   start, or if a newcomer needs the place or the name. Before their first match they lose it at once.
+- Anyone who had a place when a match ended can get its story by `rejoin`, however they lost that place, even
+  by a `quit` or a kick in the next match. One whose own `quit` or kick ended the match had no place by then.
+  The connection stays outside the room, nobody else hears anything, and it doesn't keep the room open.
 - The host plays, as one of the six to twelve, and knows no more than the others.
 - Everyone hears "Bob is now the host." once for each change, even if Bob is a newcomer to a room whose
   members are all away. At dawn or dusk it follows the news and the report, and comes before the prompt or

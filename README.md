@@ -28,6 +28,9 @@ given. What you missed is waiting. Since lines can be lost before the server not
 you're also shown your `notes`, which have your role and your reports, and who is out. If you've
 handed in tonight's plan, you're told which plan stands.
 
+If you had a place when a match ended and have since lost it, your `rejoin` line still gets you that
+match's verdict and story, though not a place. That works until the room's next match ends or the room closes.
+
 If your machine stops answering, as when a laptop is closed, you count as cut off within 75 seconds. A
 break of ten seconds does no harm, and nor does typing nothing. This relies on the server's TCP timers, and
 has only been tried on Linux. The server logs any timer that its system won't set.
@@ -78,7 +81,7 @@ voted, they count for nothing. Being cut off isn't quitting.
 
 If someone isn't coming back, the host can `kick NAME` once they've been cut off for 60 seconds without
 a break. That counts as their `quit`: they're no longer waited for, a plan or a vote of theirs stands,
-and their key stops working. Between matches, the host can kick anyone at once.
+and they can't come back to the match. Between matches, the host can kick anyone at once.
 
 The host is the earliest to have joined of those who are connected and, during a match, still in. If there
 is nobody like that, there's no host, and the host's commands are refused.
@@ -125,7 +128,8 @@ code, as you typed it and under your own name, is only tested.
 
 **Secrets**
 - The lines that give a player their role, prompt, report or notes are queued for that player alone.
-  Rejoining takes the player's own key. That keys differ and are long is only tested.
+  Only the key of someone who still has a place gets that place, and any other changes nothing in the room.
+  That keys differ and are long, and which story a lost key gets, are only tested.
 - Nobody else hears anything when you type `who`, `roles`, `notes`, `story`, `powers` or `help`, or hand
   in a plan while others are still choosing. That the night's last plan stays secret too is only tested.
 - Only the culprits who are in hear a whisper.

@@ -45,6 +45,12 @@ fn Member.tell(edit self, text: Str) { @outbox.add_news(text) }
 // Each night and day has a warning, and then a deadline.
 type Alarm { at: MonotonicTime, is_warning: Bool }
 
+// A match's verdict and story, and the keys of those who had a place when it ended.
+type Epilogue { text: Text, keys: List<Text> }
+
+// The answer to a key that has lost its place since the last match ended.
+pub data LostPlace { epilogue: Text }
+
 pub type Room {
   code: Text,
   pub readonly opener: u64,    // Stands for the address that it was opened from.
@@ -55,6 +61,9 @@ pub type Room {
   day_length: Duration = 5m,
   alarm: Alarm? = none,  // It's set while a match is on.
   last_disconnect: MonotonicTime = MonotonicTime.distant_past(),
+
+  // It's of the last match that ended, and is frozen since every change copies the room.
+  epilogue: Frozen<Epilogue>? = none,
 }
   // Nobody shares a name, and a member's seat is the one with their name.
   claim every at, member in @members {
@@ -167,8 +176,14 @@ pub fn Room.rejoin(edit self, key: Str, session: Session) {
     leaves_no_trace(old self, self)
   }
 
-  at = @members.find_where(member => sha256.constant_time_eq(member.key, key))
-    else fail refusal("that key doesn't fit.")
+  at = @members.find_where(member => sha256.constant_time_eq(member.key, key)) else {
+    if @epilogue is some(last) and last.keys.any(held => sha256.constant_time_eq(held, key)) {
+      fail LostPlace { epilogue: last.text }
+    }
+
+    fail refusal("that key doesn't fit.")
+  }
+
   old_host = @host()
   @members[at].session = session
   @mention_connection(at, "is back", old_host)

@@ -1025,14 +1025,14 @@ fn try_lost_keys(seed: Int) -> Int {
     keys = scene.room.members.map(member => member.key)
     if was_playing and scene.room.game?.phase is some(:over(outcome)) {
       finishers = copy keys
-      ending = "{narrator.verdict(outcome)}\n\n{scene.room.last_story()}\n"
+      ending = "{narrator.verdict(outcome)}\n\n{scene.room.last_story()}"
     }
 
     var tried = copy scene.room
     for key in issued.keys().filter(key => not keys.has(key)) {
       answer = tried.refusal_of(key)
       if finishers.has(key) {
-        expect answer == "{ending}you no longer have a place in that room."
+        expect answer == ending
         stories += 1
       } else {
         expect answer == "that key doesn't fit."
@@ -1046,7 +1046,13 @@ fn try_lost_keys(seed: Int) -> Int {
 }
 
 fn Room.refusal_of(edit self, key: Str) -> Text? {
-  @rejoin(key, Session(99)) catch refused { return refused.reason }
+  @rejoin(key, Session(99)) catch refused {
+    return match refused {
+      Refusal(plain) => plain.reason
+      LostPlace(lost) => lost.epilogue
+    }
+  }
+
   none
 }
 

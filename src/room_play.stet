@@ -178,8 +178,13 @@ fn Room.announce_phase(edit self) {
   match game.phase {
     :night => @start_clock(@night_length)
     :day => @start_clock(@day_length)
-    :over(_) => {
+    :over(ending) => {
       @alarm = none
+      @epilogue = Frozen.of(Epilogue {
+        text: "{narrator.verdict(ending)}\n\n{story.tell(game)}",
+        keys: @members.map(member => member.key),
+      })
+
       @tell_everyone(closing(game))
     }
   }

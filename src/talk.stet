@@ -7,6 +7,7 @@ import server/listener
 import server/rate
 import ./command
 import ./help
+import ./room { LostPlace }
 import ./state { Place }
 import ./words { Refusal }
 
@@ -78,7 +79,11 @@ fn enter(edit connection: listener.Connection, edit allowance: Bucket) -> Visit?
         :host(name) => state.host(name, connection.source())
         :join(code, name) => state.join(code, name)
         :rejoin(code, key) => {
-          regained = state.rejoin(code, key)
+          regained = state.rejoin(code, key) catch LostPlace(lost) {
+            connection.send("{lost.epilogue}\n")
+            fail words.refusal("you no longer have a place in that room.")
+          }
+
           use_up(edit allowance)  // Otherwise rejoining would be a way to get another burst.
           regained
         }
