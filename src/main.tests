@@ -1476,3 +1476,24 @@ test "whoever loses their name to a newcomer gets the story, unlike one who quit
     expect send("newcomer", "say hello") == "<Fay> hello\n"
   })
 }
+
+test "between matches, the roles leave out a player who is cut off, as the start does"
+    with scenarios {
+  with_server(() => {
+    rejoins = gather_with_keys(8)
+    _ = start(8)
+    wait(30m)
+    close("Hal")
+    _ = receive("Ann")
+    (heading, seven) = send("Ann", "roles").cut('\n')
+    expect heading == "The house's roles for 7 players:" and seven?.contains("Accomplice") == false
+
+    _ = come_back("Hal", rejoins)
+    eight = send("Hal", "roles")
+    expect eight.starts_with("The house's roles for 8 players:") and eight.contains("Accomplice")
+
+    close("Hal")
+    _ = receive("Ann")
+    expect send("Ann", "start").contains("The roles in this match:\n{seven else ""}Your role: ")
+  })
+}
