@@ -1065,3 +1065,41 @@ test "a lost key changes nothing, and gets the last story just if it had a place
 test "rooms that wander often have a lost key that gets a story" {
   expect List.filled_by(20, seed => try_lost_keys(seed)).count(stories => stories > 0) >= 10
 }
+
+// A member who is `nearly_swamped` has as much waiting as they can without losing their place.
+type Standing = here | away | nearly_swamped | swamped
+
+test "whoever is away or behind, the roles that are shown are those that a start deals" (
+  standings: [Standing; 6],
+  is_composed: Bool,
+) {
+  var room = Room("code", 0)
+  for at, name in names + ["Hal", "Ivy", "Jon", "Kit", "Lou"] { room.join(name, Session(at)) }
+  if is_composed { room.obey(Session(0), :set_up(:define(mixed_roles[0], 2))) }
+  room.obey(Session(0), :set_up(:start))
+  while room.is_playing() { room.tick(Clock.monotonic() + 2h) }
+  for edit member in room.members { _ = member.outbox.drain() }
+
+  for at in 6..12 {
+    if standings[at - 6] is :away { room.disconnect(Session(at)) }
+  }
+
+  for at in 6..12 {
+    space = max_backlog_size - room.members[at].outbox.text.size
+    if standings[at - 6] is :nearly_swamped { room.tell(at, "x".repeat(space - 1)) }
+    if standings[at - 6] is :swamped { room.tell(at, "x".repeat(space)) }
+  }
+
+  room.obey(Session(0), :roles)
+  shown = room.take_outbox(Session(0)) else panic("no place")
+  room.obey(Session(0), :set_up(:start))
+  dealt = (room.game else panic("no match")).players.map(player => player.role)
+  expect shown.ends_with(" roles for {dealt.size} players:\n{cast.describe_all(dealt)}\n")
+}
+
+test "the roles are for at least six, however many are away" {
+  var scene = Scene(everyone, all_powerful([0]))
+  while scene.room.is_playing() { scene.take_step(:run_out_of_time) }
+  for who in each(1..7)..7 { scene.take_step(:cut_off(who)) }
+  expect scene.replies_to(:look_around(0))[0].contains("The house's roles for 6 players:")
+}
