@@ -95,6 +95,7 @@
   Talk, tallies and the story that were sent down a dead connection aren't repeated, but `story` works.
 - Nobody can join during a match. Between matches, someone who is cut off loses their place at the next
   start, or if a newcomer needs the place or the name. Before their first match they lose it at once.
+- Between matches, `roles` counts just the players whom `start` would keep at that moment, and at least six.
 - Anyone who had a place when a match ended can get its story by `rejoin`, however they lost that place, even
   by a `quit` or a kick in the next match. One whose own `quit` or kick ended the match had no place by then.
   The connection stays outside the room, nobody else hears anything, and it doesn't keep the room open.

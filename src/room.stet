@@ -430,7 +430,7 @@ fn Room.roll_call(self, asker: Member) -> Text {
 
 fn Room.describe_roles(self) -> Text {
   if @running_game() is some(game) { return narrator.roles(game) }
-  roles = @cast.filled_to(max(@members.size, min_players))
+  roles = @cast.filled_to(max(@next_players().size, min_players))
   whose = if @cast.is_composed() { "host's" } else { "house's" }
   "The {whose} roles for {roles.size} players:\n{cast.describe_all(roles)}"
 }

@@ -18,8 +18,15 @@ fn Room.is_onlooker(self, member: Member) -> Bool {
 // Nobody can join during a match, so every member has a seat in it.
 fn Member.own_seat(self) -> Seat { @seat else panic("a member has no seat in the match") }
 
+// Returns the names of the members whom a start would keep now.
+fn Room.next_players(self) -> List<Text> {
+  @members.filter_map(member => if member.is_out_of_touch() { none } else { member.name })
+}
+
 fn Room.start(edit self) {
-  while @members.find_where(member => member.is_out_of_touch()) is some(at) { @remove(at) }
+  // This is settled first, since the news of one who is dropped adds to the others' backlogs.
+  kept = @next_players()
+  while @members.find_where(member => not kept.has(member.name)) is some(at) { @remove(at) }
 
   var rng = random.new(Random.bytes(8).load_le64(0))
   @begin(Game(@members.map(member => member.name), @cast.deal(@members.size, edit rng)))
