@@ -76,6 +76,9 @@ limits leave you, and `notes` says how many uses are left. Nobody else learns th
 can be changed until the day ends. Whoever has more votes than every other choice is sent home, and a
 missing vote counts for `nobody`. The role of anyone who goes out is shown to all.
 
+Beware that long talk can wrap on your screen so that part of it looks like the referee's words, such as a
+report. `notes` has your true reports.
+
 A player who types `quit` goes out when the night or the day that's under way ends. If they hadn't
 voted, they count for nothing. Being cut off isn't quitting.
 

@@ -1,5 +1,7 @@
 # Reviews
 
+The owner has decided all twelve gaps below. Numbers 1, 2, 3, 8, 9 and 12 are fixed, and the rest stand as built.
+
 ## 2027-01-07, at c9352df
 
 **No bug found.** All of this was tried on the built server, over real sockets:
