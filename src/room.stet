@@ -298,11 +298,12 @@ pub fn Room.obey(edit self, session: Session, command: Command) {
     }
   }
 
-  // Nobody is kicked from a match while they're connected, or until 60 seconds after being cut off.
+  // Nobody is kicked from a match while out or connected, or until 60 seconds after being cut off.
   claim if (old self).is_playing() and sender is not none and succeeds {
     every was in old @members {
       if is_kick_of(command, was) {
-        any Clock.monotonic() returned now { has_been_away_a_minute(was, now) }
+        not is_out(old self, was)
+          and any Clock.monotonic() returned now { has_been_away_a_minute(was, now) }
       }
     }
   }
