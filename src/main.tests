@@ -26,13 +26,28 @@ fn word_after(text: Str, marker: Str) -> Text {
   rest.words().first() else panic("nothing after \"{marker}\"")
 }
 
-// Opens a room with this many players, who have read all that they were sent. Returns its code.
-fn gather(count: Int) -> Text {
-  code = word_after(send("Ann", "host ann"), "typing: join ")
-  for name in names[1..count] { _ = send(name, "join {code} {name}") }
-  for name in names[..count] { _ = receive(name) }
-  code
+// The players of one room, in the order that they joined. `rejoins` has the line with which each of
+// them can come back.
+data Party { code: Text = "", players: List<Text> = [], rejoins: Map<Text, Text> = Map() }
+
+// Opens a room with this many players, who have read all that they were sent.
+fn gather(count: Int) -> Party {
+  var party = Party {}
+  for name in names[..count] { party.add(name) }
+  for name in party.players { _ = receive(name) }
+  party
 }
+
+// The first player opens the room, and the others join it.
+fn Party.add(edit self, name: Str) {
+  entrance = if @players.is_empty() { "host" } else { "join {@code}" }
+  welcome = send(name, "{entrance} {name}")
+  @code = word_after(welcome, "typing: join ")
+  @players.push(name)
+  @rejoins[name] = "rejoin {@code} {word_after(welcome, "rejoin {@code} ")}"
+}
+
+fn Party.come_back(self, name: Str) -> Text { send(name, @rejoins[name]) }
 
 test "friends in a room hear each other, and another room doesn't" with scenarios {
   with_server(() => {
@@ -49,24 +64,24 @@ test "friends in a room hear each other, and another room doesn't" with scenario
 
 test "a mistake is explained, and the connection stays open" with scenarios {
   with_server(() => {
-    code = gather(1)
+    party = gather(1)
     _ = receive("Bob")
     expect send("Bob", "join nowhere bob") == "Sorry, there is no such room.\n"
-    expect send("Bob", "join {code} ANN") == "Sorry, that name is taken.\n"
+    expect send("Bob", "join {party.code} ANN") == "Sorry, that name is taken.\n"
     expect send(each("Ann", "Bob"), "x".repeat(501))
       == "Sorry, a line can have at most 500 bytes.\n"
     expect send("Ann", "") == ""
     expect send("Ann", "say hi") == "<Ann> hi\n"
-    expect send("Bob", "join {code} bob").starts_with("Welcome, Bob.")
+    expect send("Bob", "join {party.code} bob").starts_with("Welcome, Bob.")
   })
 }
 
 test "of two who reach for the last place at once, one gets it" with scenarios {
   with_server(() => {
-    code = gather(11)
+    party = gather(11)
     for name in names[11..] { _ = receive(name) }
     replies = simulate(only: [], () => tasks.map(names[11..], name => {
-      write_bytes(name, "join {code} {name}\n", 5s).bytes().utf8_lossy()
+      write_bytes(name, "join {party.code} {name}\n", 5s).bytes().utf8_lossy()
     }))
 
     expect replies.count(reply => reply.starts_with("Welcome")) == 1
@@ -76,10 +91,10 @@ test "of two who reach for the last place at once, one gets it" with scenarios {
 
 test "a room closes when its last member goes" with scenarios {
   with_server(() => {
-    code = gather(1)
+    party = gather(1)
     close("Ann")
     _ = receive("Bob")
-    expect send("Bob", "join {code} bob") == "Sorry, there is no such room.\n"
+    expect send("Bob", "join {party.code} bob") == "Sorry, there is no such room.\n"
   })
 }
 
@@ -182,9 +197,9 @@ fn first_reports(six: Six) -> List<List<Text>> {
 
 test "a match is played from the deal to the verdict, and then another can start" with scenarios {
   with_server(() => {
-    code = gather(6)
+    party = gather(6)
     six = start_six()
-    expect send("Gus", "join {code} gus")
+    expect send("Gus", "join {party.code} gus")
       .ends_with("Sorry, that room is in the middle of a match.\n")
     expect send("Ann", "start") == "Sorry, that has to wait until the match is over.\n"
     expect send("Ann", "story") == "Sorry, that has to wait until the match is over.\n"
@@ -293,27 +308,23 @@ test "a match in which nobody does anything is drawn, with one report for each n
   })
 }
 
-// Brings Fay into a room of five, and returns the line with which she can rejoin it.
-fn add_fay(code: Str) -> Text {
-  "rejoin {code} {word_after(send("Fay", "join {code} fay"), "rejoin {code} ")}"
-}
-
 test "a player who is cut off is waited for, and comes back to just one report" with scenarios {
   with_server(() => {
-    code = gather(5)
-    rejoin = add_fay(code)
+    party = gather(6)
     _ = start(6)
     close("Fay")
     heard = take_turns(names[..5].map(name => (name, "sleep")))
     expect heard.all(text => text.contains("Fay has been cut off.") and reports_in(text) == [])
 
     wait(2m)
-    expect send("thief", "rejoin {code} {"0".repeat(32)}").ends_with("that key doesn't fit.\n")
-    expect send("thief", "join {code} fay") == "Sorry, that room is in the middle of a match.\n"
-    expect reports_in(send("Fay", rejoin)) == ["Report 1: You slept soundly."]
+    expect send("thief", "rejoin {party.code} {"0".repeat(32)}")
+      .ends_with("that key doesn't fit.\n")
+    expect send("thief", "join {party.code} fay")
+      == "Sorry, that room is in the middle of a match.\n"
+    expect reports_in(party.come_back("Fay")) == ["Report 1: You slept soundly."]
 
     // A second connection takes over from the first, and isn't sent the report again.
-    expect reports_in(send("phone", rejoin)) == []
+    expect reports_in(send("phone", party.rejoins["Fay"])) == []
     expect receive("Fay") == "This connection no longer has a place in the room. Goodbye.\n"
     expect send("phone", "notes").ends_with("\n  Report 1: You slept soundly.\n")
     expect send("phone", "vote nobody") == "Fay votes for nobody.\n"
@@ -322,37 +333,37 @@ test "a player who is cut off is waited for, and comes back to just one report" 
 
 test "a player whose connection died unnoticed still gets their report" with scenarios {
   with_server(() => {
-    rejoin = add_fay(gather(5))
+    party = gather(6)
     _ = start(6)
 
     // Fay never reads this connection again, but it stays open, so the server sends the report.
     wait(121s)
-    expect send("phone", rejoin).count("Report 1: You slept soundly.") == 1
+    expect send("phone", party.rejoins["Fay"]).count("Report 1: You slept soundly.") == 1
   })
 }
 
 test "a deserted room is kept for ten minutes" with scenarios {
   with_server(() => {
-    rejoin = add_fay(gather(5))
+    party = gather(6)
     _ = start(6)
     for name in names[..6] { close(name) }
     minutes = each(9, 11)
     wait(1m * minutes)
-    expect send("Fay", rejoin).contains(if minutes == 9 { "Fay is back." } else { "no such room" })
+    expect party.come_back("Fay")
+      .contains(if minutes == 9 { "Fay is back." } else { "no such room" })
   })
 }
 
 test "after a match, those who are away can hear the story, or give up their place" with scenarios {
   with_server(() => {
-    code = gather(5)
-    rejoin = add_fay(code)
+    party = gather(6)
     _ = start(6)
     close("Fay")
     wait(30m)
     _ = receive("Ann")
     match each("rejoin", "join", "start") {
-      "rejoin" => expect send("Fay", rejoin).contains("Night 3, as it really happened")
-      "join" => expect send("Fay", "join {code} fay").contains("Welcome, Fay.")
+      "rejoin" => expect party.come_back("Fay").contains("Night 3, as it really happened")
+      "join" => expect send("Fay", "join {party.code} fay").contains("Welcome, Fay.")
       else =>
         expect send("Ann", "start") == "Sorry, a match needs 6 to 12 players, and there are 5.\n"
     }
@@ -361,13 +372,13 @@ test "after a match, those who are away can hear the story, or give up their pla
 
 test "the host can remove a player, whose key then doesn't work" with scenarios {
   with_server(() => {
-    code = gather(2)
-    rejoin = add_fay(code)
+    var party = gather(2)
+    party.add("Fay")
     expect send("Bob", "kick fay").ends_with("Sorry, only the host, Ann, can do that.\n")
     expect send("Ann", "kick fay\nwho")
-      .ends_with("Fay has left.\nIn room {code}:\n  Ann is the host\n  Bob\n")
+      .ends_with("Fay has left.\nIn room {party.code}:\n  Ann is the host\n  Bob\n")
     expect receive("Fay") == "This connection no longer has a place in the room. Goodbye.\n"
-    expect send("phone", rejoin).ends_with("Sorry, that key doesn't fit.\n")
+    expect send("phone", party.rejoins["Fay"]).ends_with("Sorry, that key doesn't fit.\n")
   })
 }
 
@@ -392,7 +403,7 @@ test "the roll call shows who is out and how each has voted, but nothing of the 
 
 test "a flood is slowed, and doesn't cost a player who is away their report" with scenarios {
   with_server(() => {
-    rejoin = add_fay(gather(5))
+    party = gather(6)
     _ = start(6)
     close("Fay")
     wait(121s)
@@ -404,7 +415,7 @@ test "a flood is slowed, and doesn't cost a player who is away their report" wit
     expect early + receive("Bob").count("<Ann>") == 60
 
     wait(7m)
-    missed = send("Fay", rejoin)
+    missed = party.come_back("Fay")
     expect missed.contains("Some talk was skipped")
     expect reports_in(missed) == ["Report 1: You slept soundly.", "Report 2: You slept soundly."]
   })
@@ -421,8 +432,8 @@ test "one address can't open all the rooms" with scenarios {
 
 test "a web page can't post commands" with scenarios {
   with_server(() => {
-    code = gather(1)
-    _ = send("browser", "POST / HTTP/1.1\r\nHost: localhost\r\n\r\njoin {code} spy")
+    party = gather(1)
+    _ = send("browser", "POST / HTTP/1.1\r\nHost: localhost\r\n\r\njoin {party.code} spy")
     expect receive("Ann") == ""
   })
 }
@@ -456,23 +467,24 @@ test "a plan that races the deadline is either in the one report or refused" wit
 
 test "a start that's refused drops nobody, and nobody else hears of it" with scenarios {
   with_server(() => {
-    rejoin = add_fay(gather(5))
+    party = gather(6)
     _ = start(6)
     close("Fay")
     wait(30m)
     _ = receive("Bob")
     expect send("Ann", "start").ends_with("and there are 5.\n")
     expect receive("Bob") == ""
-    expect send("Fay", rejoin).contains("Fay is back.")
+    expect party.come_back("Fay").contains("Fay is back.")
   })
 }
 
 test "someone who is cut off before their first match loses their place" with scenarios {
   with_server(() => {
-    rejoin = add_fay(gather(1))
+    var party = gather(1)
+    party.add("Fay")
     close("Fay")
     expect receive("Ann") == "Fay has joined.\nFay has left.\n"
-    expect send("Fay", rejoin).ends_with("Sorry, that key doesn't fit.\n")
+    expect party.come_back("Fay").ends_with("Sorry, that key doesn't fit.\n")
   })
 }
 
@@ -546,9 +558,10 @@ test "new connections don't buy more guesses at rooms" with scenarios {
 
 test "rejoining doesn't buy another burst of talk" with scenarios {
   with_server(() => {
-    rejoin = add_fay(gather(1))
+    var party = gather(1)
+    party.add("Fay")
     talk = List.filled(30, "say neigh").join("\n")
-    for number in 0..10 { _ = send("phone-{number}", "{rejoin}\n{talk}") }
+    for number in 0..10 { _ = send("phone-{number}", "{party.rejoins["Fay"]}\n{talk}") }
     expect receive("Ann").count("<Fay>") < 60
   })
 }
@@ -562,11 +575,11 @@ test "however an address spreads its tries, it gets 500, and then five a second"
   hangs_up: Bool,
 ) with scenarios {
   with_server(() => {
-    code = gather(1)
+    party = gather(1)
     (line, answer) = match knock {
       :no_room => ("join nowhere zed", "no such room")
-      :wrong_key => ("rejoin {code} 0", "doesn't fit")
-      :taken_name => ("join {code} ann", "is taken")
+      :wrong_key => ("rejoin {party.code} 0", "doesn't fit")
+      :taken_name => ("join {party.code} ann", "is taken")
     }
 
     began = Clock.monotonic()
@@ -580,7 +593,7 @@ test "however an address spreads its tries, it gets 500, and then five a second"
 
     // Friends at that address aren't shut out for long.
     wait(20s)
-    expect send("Bob", "join {code} bob").contains("Welcome, Bob.")
+    expect send("Bob", "join {party.code} bob").contains("Welcome, Bob.")
   })
 }
 
@@ -590,12 +603,13 @@ test "however a player spreads their talk, the room hears 40 lines, and then fiv
 ) with scenarios {
   with_server(() => {
     began = Clock.monotonic()
-    rejoin = add_fay(gather(1))
+    var party = gather(1)
+    party.add("Fay")
     talk = List.filled(lines_each, "say neigh").join("\n")
     _ = send("Fay", talk)
     for number, pauses_first in pauses {
       if pauses_first { wait(1s) }
-      _ = send("phone-{number}", "{rejoin}\n{talk}")
+      _ = send("phone-{number}", "{party.rejoins["Fay"]}\n{talk}")
     }
 
     heard = receive("Ann").count("<Fay>")
@@ -653,23 +667,10 @@ test "the first plan stands, whether the last player's comes before a second try
   })
 }
 
-// Like gather, but returns the line with which each player can rejoin.
-fn gather_with_keys(count: Int = 6) -> Map<Text, Text> {
-  var rejoins = Map<Text, Text>(), entrance = "host"
-  for name in names[..count] {
-    welcome = send(name, "{entrance} {name}")
-    code = word_after(welcome, "typing: join ")
-    entrance = "join {code}"
-    rejoins[name] = "rejoin {code} {word_after(welcome, "rejoin {code} ")}"
-  }
-
-  rejoins
-}
-
 test "a refused line uses nothing up, and a plan is final for one night, even after a rejoin"
     with scenarios {
   with_server(() => {
-    rejoins = gather_with_keys()
+    party = gather(6)
     Yard { thief, vet, hands } = start_yard()
     expect send(vet, "guard Zed") == "Sorry, nobody in this match is called Zed.\n"
     expect send(vet, "watch {hands[0]}") == "Sorry, your role can't watch.\n"
@@ -683,7 +684,7 @@ test "a refused line uses nothing up, and a plan is final for one night, even af
     expect (hands + [thief]).all(name => receive(name) == "")
 
     close(vet)
-    _ = send(vet, rejoins.get(vet) else panic("no key"))
+    _ = party.come_back(vet)
     expect send(vet, "guard {hands[1]}") == refusal
 
     _ = all_type(hands + [thief], "sleep")
@@ -952,7 +953,7 @@ test "a search waits for its first night and runs out, and the next match starts
 
 test "a distracted plan is a use, for that player alone, and even after a rejoin" with scenarios {
   with_server(() => {
-    rejoins = gather_with_keys()
+    party = gather(6)
     game = start_with("role Inspector 2 honest search uses 1\nrole Chatterbox honest distract")
     (inspectors, hand) = (holders(game.dealt, "Inspector"), game.hands[0])
     _ = send(inspectors[0], "search {hand}")
@@ -962,7 +963,7 @@ test "a distracted plan is a use, for that player alone, and even after a rejoin
     refusal = sorry_not_tonight("search", "it has no uses left")
     expect send(inspectors[0], "search {hand}") == refusal
     close(inspectors[0])
-    _ = send(inspectors[0], rejoins.get(inspectors[0]) else panic("no key"))
+    _ = party.come_back(inspectors[0])
     expect send(inspectors[0], "search {hand}") == refusal
     expect send(inspectors[1], "search {hand}")
       .ends_with("Your plan is to search {hand}'s stall.\n")
@@ -1074,29 +1075,29 @@ test "rounds before anyone may unlatch don't count towards a draw" with scenario
 
 test "whoever rejoins isn't offered a use that they have just spent" with scenarios {
   with_server(() => {
-    rejoins = gather_with_keys()
+    party = gather(6)
     game = start_with("role Inspector honest search uses 1")
     (inspector, thief) = (game.who("Inspector"), game.who("Thief"))
-    rejoin = rejoins.get(inspector) else panic("no key")
-    expect send("phone", rejoin).ends_with("\n  search [uses 1]: ready, with 1 use left.\n")
+    expect send("phone", party.rejoins[inspector])
+      .ends_with("\n  search [uses 1]: ready, with 1 use left.\n")
 
     _ = send("phone", "search {thief}")
-    heard = send("tablet", rejoin)
+    heard = send("tablet", party.rejoins[inspector])
     expect heard.contains("\n  Your search has 0 uses left.\n")
     expect heard.ends_with(". Your plan is to search {thief}'s stall, and that is final.\n")
 
     // A player with no limits is told which plan stands too.
     _ = send(thief, "sleep")
-    expect send("laptop", rejoins.get(thief) else panic("no key"))
+    expect send("laptop", party.rejoins[thief])
       .ends_with(". Your plan is to sleep, and that is final.\n")
   })
 }
 
-// Opens rooms until a deal makes Bob the Thief. Returns the line with which each player can rejoin.
-fn start_with_bob_as_thief(count: Int = 6) -> Map<Text, Text> {
+// Opens rooms until a deal makes Bob the Thief.
+fn start_with_bob_as_thief(count: Int = 6) -> Party {
   loop {
-    rejoins = gather_with_keys(count)
-    if start_with("", count).who("Thief") == "Bob" { return rejoins }
+    party = gather(count)
+    if start_with("", count).who("Thief") == "Bob" { return party }
     for name in names[..count] {
       _ = send(name, "quit")
       close(name)
@@ -1104,20 +1105,16 @@ fn start_with_bob_as_thief(count: Int = 6) -> Map<Text, Text> {
   }
 }
 
-fn come_back(name: Str, rejoins: Map<Text, Text>) -> Text {
-  send(name, rejoins.get(name) else panic("no key"))
-}
-
 test "whoever rejoins is told which plan stands, or else offered their powers" with scenarios {
   with_server(() => {
-    rejoins = start_with_bob_as_thief()
+    party = start_with_bob_as_thief()
     _ = send("Bob", "unlatch Cat")
     for name in ["Bob", "Dan"] { close(name) }
 
     night = "\nNight 1, with Ann, Bob, Cat, Dan, Eve and Fay."
-    expect come_back("Bob", rejoins)
+    expect party.come_back("Bob")
       .ends_with("{night} Your plan is to unlatch Cat's stall, and that is final.\n")
-    expect come_back("Dan", rejoins).ends_with("{night} Type \"sleep\". A plan is final.\n")
+    expect party.come_back("Dan").ends_with("{night} Type \"sleep\". A plan is final.\n")
   })
 }
 
@@ -1135,7 +1132,7 @@ const fay_is_kicked = "Ann has kicked Fay, who was cut off.\n"
 test "a kick ends the night that was waiting for that player, whose key then doesn't fit"
     with scenarios {
   with_server(() => {
-    rejoins = start_with_bob_as_thief()
+    party = start_with_bob_as_thief()
     since = cut_off("Fay")
     _ = all_type(names[..5], "sleep")
     wait_until(since + 60s)
@@ -1152,15 +1149,15 @@ test "a kick ends the night that was waiting for that player, whose key then doe
         """
     }
 
-    expect come_back("Fay", rejoins).ends_with("Sorry, that key doesn't fit.\n")
+    expect party.come_back("Fay").ends_with("Sorry, that key doesn't fit.\n")
   })
 }
 
 test "the count starts afresh after a rejoin, and what remains is rounded up" with scenarios {
   with_server(() => {
-    rejoins = start_with_bob_as_thief()
+    party = start_with_bob_as_thief()
     wait_until(cut_off("Fay") + 50s)
-    _ = come_back("Fay", rejoins)
+    _ = party.come_back("Fay")
     since = cut_off("Fay")
     _ = receive("Ann")
 
@@ -1244,7 +1241,7 @@ test "a kicked player's missing vote counts for nothing, and they go out after t
 
 test "a kick that's refused says why, changes nothing, and is heard by nobody else" with scenarios {
   with_server(() => {
-    rejoins = start_with_bob_as_thief()
+    party = start_with_bob_as_thief()
     wait_until(cut_off("Fay") + 60s)
     for name in names[..5] { _ = receive(name) }
 
@@ -1259,7 +1256,7 @@ test "a kick that's refused says why, changes nothing, and is heard by nobody el
       expect names[..5].all(name => receive(name) == "")
     }
 
-    expect come_back("Fay", rejoins).contains("Fay is back.")
+    expect party.come_back("Fay").contains("Fay is back.")
     expect send("Ann", "kick Fay")
       == "Fay is back.\nSorry, Fay is connected, so can't be kicked from a match.\n"
   })
@@ -1284,11 +1281,11 @@ test "help explains a kick during a match" with scenarios {
 
 test "when a kick races a rejoin, just one of them is accepted" with scenarios {
   with_server(() => {
-    rejoin = add_fay(gather(5))
+    party = gather(6)
     _ = start(6)
     wait_until(cut_off("Fay") + 60s)
 
-    var moves: List<(Text, Text)> = [("Ann", "kick Fay"), ("phone", rejoin)]
+    var moves: List<(Text, Text)> = [("Ann", "kick Fay"), ("phone", party.rejoins["Fay"])]
     if each(false, true) { moves.reverse() }
     var heard = simulate(only: [], () => tasks.map(moves, ((name, line)) => send(name, line)))
     wait(5s)
@@ -1308,8 +1305,8 @@ test "when a kick races a rejoin, just one of them is accepted" with scenarios {
 test "however a player gets in, their connection ends within 75 silent seconds, but outlasts ten"
     with scenarios {
   with_server(() => {
-    code = gather(1)
-    line = each("host zed", "join {code} zed", add_fay(code))
+    party = gather(2)
+    line = each("host zed", "join {party.code} zed", party.rejoins["Bob"])
     earlier = Sockets.set_option.calls.size
     _ = send("phone", line)
 
@@ -1367,11 +1364,11 @@ test "while the host is out, the next who is in is the host, and can kick" with 
 test "with only a player who is out connected, there's no host, but the room stays open"
     with scenarios {
   with_server(() => {
-    rejoins = start_with_bob_as_thief(7)
+    party = start_with_bob_as_thief(7)
     _ = bob_unlatches("Ann")
     dawn = Clock.monotonic()
     close("Ann")
-    _ = come_back("Ann", rejoins)
+    _ = party.come_back("Ann")
     for name in names[1..7] { expect receive(name) == "" }
 
     for name in names[1..7] { close(name) }
@@ -1384,7 +1381,7 @@ test "with only a player who is out connected, there's no host, but the room sta
     expect send("Ann", "kick Bob") == refusal
 
     wait_until(dawn + 11m)
-    expect come_back("Dan", rejoins).contains("Dan is back.\nDan is now the host.\n")
+    expect party.come_back("Dan").contains("Dan is back.\nDan is now the host.\n")
     expect receive("Ann").ends_with("Dan is back.\nDan is now the host.\n")
   })
 }
@@ -1392,11 +1389,11 @@ test "with only a player who is out connected, there's no host, but the room sta
 test "only those who are out learn that one of them is cut off or back, and she can't be kicked"
     with scenarios {
   with_server(() => {
-    rejoins = start_with_bob_as_thief(7)
+    party = start_with_bob_as_thief(7)
     _ = bob_unlatches("Cat")
     _ = all_type(names[..7], "vote Dan")
 
-    for connection in ["phone", "tablet"] { _ = send(connection, rejoins["Cat"]) }
+    for connection in ["phone", "tablet"] { _ = send(connection, party.rejoins["Cat"]) }
     expect_no_sign_of_cat()
     since = cut_off("tablet")
     for time in [1s, 60s] {
@@ -1439,40 +1436,40 @@ fn end_without_fay(others: [Text]) -> Text {
 test "whoever is dropped by a start can still get the story, until the next match ends"
     with scenarios {
   with_server(() => {
-    rejoins = start_with_bob_as_thief(7)
+    party = start_with_bob_as_thief(7)
     _ = all_type(names[..7], "sleep")
     others = names[..7].filter(name => name != "Fay")
     farewell = end_without_fay(others)
     _ = send("Ann", "start")
     for name in names[..7] { _ = receive(name) }
 
-    expect come_back("Fay", rejoins) == farewell
+    expect party.come_back("Fay") == farewell
     expect send("Fay", "who") == "Sorry, type \"host NAME\" or \"join ROOM NAME\" first.\n"
-    expect come_back("Fay", rejoins) == farewell
+    expect party.come_back("Fay") == farewell
     for name in others { expect receive(name) == "" }
 
     for _ in 0..3 {
       _ = all_type(others, "sleep")
-      expect come_back("Fay", rejoins) == farewell
+      expect party.come_back("Fay") == farewell
       _ = all_type(others, "vote nobody")
     }
 
-    expect come_back("Fay", rejoins) == no_such_key
+    expect party.come_back("Fay") == no_such_key
   })
 }
 
 test "whoever loses their name to a newcomer gets the story, unlike one who quit the match"
     with scenarios {
   with_server(() => {
-    rejoins = start_with_bob_as_thief(7)
+    party = start_with_bob_as_thief(7)
     _ = all_type(names[..7], "sleep")
     _ = send("Gus", "quit")
     farewell = end_without_fay(names[..5])
-    _ = send("newcomer", "join {word_after(rejoins["Fay"], "rejoin ")} Fay")
+    _ = send("newcomer", "join {party.code} Fay")
 
     _ = receive("phone")
-    expect send("phone", rejoins["Fay"]) == farewell
-    expect send("phone", rejoins["Gus"]) == no_such_key
+    expect send("phone", party.rejoins["Fay"]) == farewell
+    expect send("phone", party.rejoins["Gus"]) == no_such_key
     expect send("newcomer", "say hello") == "<Fay> hello\n"
   })
 }
@@ -1480,7 +1477,7 @@ test "whoever loses their name to a newcomer gets the story, unlike one who quit
 test "between matches, the roles leave out a player who is cut off, as the start does"
     with scenarios {
   with_server(() => {
-    rejoins = gather_with_keys(8)
+    party = gather(8)
     _ = start(8)
     wait(30m)
     close("Hal")
@@ -1488,7 +1485,7 @@ test "between matches, the roles leave out a player who is cut off, as the start
     (heading, seven) = send("Ann", "roles").cut('\n')
     expect heading == "The house's roles for 7 players:" and seven?.contains("Accomplice") == false
 
-    _ = come_back("Hal", rejoins)
+    _ = party.come_back("Hal")
     eight = send("Hal", "roles")
     expect eight.starts_with("The house's roles for 8 players:") and eight.contains("Accomplice")
 
