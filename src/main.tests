@@ -26,9 +26,13 @@ fn word_after(text: Str, marker: Str) -> Text {
   rest.words().first() else panic("nothing after \"{marker}\"")
 }
 
-// The players of one room, in the order that they joined. `rejoins` has the line with which each of
-// them can come back.
-data Party { code: Text = "", players: List<Text> = [], rejoins: Map<Text, Text> = Map() }
+// The players of one room.
+data Party {
+  code: Text = "",
+  players: List<Text> = [],          // They are in the order that they joined.
+  rejoins: Map<Text, Text> = Map(),  // The line with which each can come back.
+  roles: Map<Text, Text> = Map(),    // The role that each was last dealt.
+}
 
 // Opens a room with this many players, who have read all that they were sent.
 fn gather(count: Int) -> Party {
@@ -48,6 +52,53 @@ fn Party.add(edit self, name: Str) {
 }
 
 fn Party.come_back(self, name: Str) -> Text { send(name, @rejoins[name]) }
+
+// Ann types these lines, and then "start". Returns the party with the roles that were dealt.
+fn Party.deal(self, setup: [Str] = []) -> Party {
+  _ = send("Ann", setup.join("\n"))
+  var roles = Map<Text, Text>()
+  for name in @players {
+    roles[name] = word_after(send(name, if name == "Ann" { "start" } else { "" }), "Your role: ")
+  }
+
+  Party { ..self, roles }
+}
+
+const plain_thief = "role Thief culprit unlatch"
+const plain_vet = "role Vet honest guard"
+
+// Opens rooms until a deal makes Bob the Thief, among Stablehands.
+fn bobs_match(count: Int) -> Party {
+  loop {
+    party = gather(count).deal([plain_thief])
+    if party.holder("Thief") == "Bob" { return party }
+    for name in party.players {
+      _ = send(name, "quit")
+      close(name)
+    }
+  }
+}
+
+fn Party.holders(self, role: Str) -> List<Text> { @players.filter(name => @roles[name] == role) }
+
+fn Party.holder(self, role: Str) -> Text {
+  [name] = @holders(role) else panic("there isn't just one {role}")
+  name
+}
+
+fn Party.all_but(self, absent: Str) -> List<Text> { @players.filter(name => name != absent) }
+
+// Everyone tries the line, which is refused for those who are out or have a plan. Returns all that
+// the listener is sent.
+fn Party.finish(self, line: Str, listener: Str = "Ann") -> Text {
+  all_type(@players, line)[@players.find(listener) else panic("no {listener}")]
+}
+
+// Ends the night and the day after it. Returns all that the listener is sent at dusk.
+fn Party.finish_round(self, sent_home: Str = "nobody", listener: Str = "Ann") -> Text {
+  _ = @finish("sleep")
+  @finish("vote {sent_home}", listener)
+}
 
 test "friends in a room hear each other, and another room doesn't" with scenarios {
   with_server(() => {
@@ -129,38 +180,6 @@ test "only the host composes roles, and the next to have joined takes over" with
   })
 }
 
-// Who was dealt each of the house's roles for six.
-data Six {
-  prankster: Text,
-  groom: Text,
-  chatterbox: Text,
-  signwriter: Text,
-  tracker: Text,
-  stablehand: Text,
-}
-
-// Starts a match, and returns each player's role.
-fn start(count: Int) -> List<Text> {
-  _ = receive("Ann")
-  names[..count].map(
-    name => word_after(send(name, if name == "Ann" { "start" } else { "" }), "Your role: ")
-  )
-}
-
-fn start_six() -> Six {
-  roles = start(6)
-  Six {
-    prankster: holder(roles, "Prankster"),
-    groom: holder(roles, "Groom"),
-    chatterbox: holder(roles, "Chatterbox"),
-    signwriter: holder(roles, "Signwriter"),
-    tracker: holder(roles, "Tracker"),
-    stablehand: holder(roles, "Stablehand"),
-  }
-}
-
-fn holder(roles: [Text], role: Str) -> Text { names[roles.find(role) else panic("no {role}")] }
-
 // Sends each player's line in turn, and returns all that each has been sent by the end.
 fn take_turns(moves: [(Text, Text)]) -> List<Text> {
   var heard = moves.map(((name, line)) => send(name, line))
@@ -172,72 +191,79 @@ fn reports_in(text: Str) -> List<Text> {
   text.lines().filter(line => line.starts_with("Report ")).map(line => "{line}")
 }
 
-// The Chatterbox frees the way to the Stablehand's stall, but the Signwriter has moved its sign.
-fn first_night(six: Six) -> List<(Text, Text)> {
+// A night for the house's roles for six. The Chatterbox frees the way to the Stablehand's stall,
+// but the Signwriter has moved its sign.
+fn first_night(party: Party) -> List<(Text, Text)> {
+  prankster = party.holder("Prankster")
+  groom = party.holder("Groom")
+  signwriter = party.holder("Signwriter")
+  hand = party.holder("Stablehand")
   [
-    (six.prankster, "unlatch {six.stablehand}"),
-    (six.groom, "guard {six.stablehand}"),
-    (six.chatterbox, "distract {six.groom}"),
-    (six.signwriter, "swap {six.stablehand} {six.signwriter}"),
-    (six.tracker, "follow {six.prankster}"),
-    (six.stablehand, "sleep"),
+    (prankster, "unlatch {hand}"),
+    (groom, "guard {hand}"),
+    (party.holder("Chatterbox"), "distract {groom}"),
+    (signwriter, "swap {hand} {signwriter}"),
+    (party.holder("Tracker"), "follow {prankster}"),
+    (hand, "sleep"),
   ]
 }
 
-fn first_reports(six: Six) -> List<List<Text>> {
+fn first_reports(party: Party) -> List<List<Text>> {
+  prankster = party.holder("Prankster")
+  groom = party.holder("Groom")
+  signwriter = party.holder("Signwriter")
+  hand = party.holder("Stablehand")
   [
-    ["Report 1: You unlatched the stall marked {six.stablehand}."],
+    ["Report 1: You unlatched the stall marked {hand}."],
     ["Report 1: Someone kept you talking all night, and you got nothing done."],
-    ["Report 1: You chattered all night at the stall marked {six.groom}."],
-    ["Report 1: You swapped the signs of {six.stablehand} and {six.signwriter}."],
-    ["Report 1: Footprints led from the stall marked {six.prankster} to {six.signwriter}'s stall."],
+    ["Report 1: You chattered all night at the stall marked {groom}."],
+    ["Report 1: You swapped the signs of {hand} and {signwriter}."],
+    ["Report 1: Footprints led from the stall marked {prankster} to {signwriter}'s stall."],
     ["Report 1: You slept soundly."],
   ]
 }
 
 test "a match is played from the deal to the verdict, and then another can start" with scenarios {
   with_server(() => {
-    party = gather(6)
-    six = start_six()
+    party = gather(6).deal()
+    prankster = party.holder("Prankster")
+    chatterbox = party.holder("Chatterbox")
+    signwriter = party.holder("Signwriter")
     expect send("Gus", "join {party.code} gus")
       .ends_with("Sorry, that room is in the middle of a match.\n")
     expect send("Ann", "start") == "Sorry, that has to wait until the match is over.\n"
     expect send("Ann", "story") == "Sorry, that has to wait until the match is over.\n"
 
-    heard = take_turns(first_night(six))
-    expect heard.map(text => reports_in(text)) == first_reports(six)
-    expect heard.all(text => text.contains("{six.signwriter}'s pony is loose!"))
+    heard = take_turns(first_night(party))
+    expect heard.map(text => reports_in(text)) == first_reports(party)
+    expect heard.all(text => text.contains("{signwriter}'s pony is loose!"))
 
-    voters = names[..6].filter(name => name != six.signwriter)
-    for text in take_turns(voters.map(name => (name, "vote {six.prankster}"))) {
-      expect text.contains("{six.prankster} is sent home.") and text.contains("honest riders win!")
-      expect text.contains("but was distracted by {six.chatterbox}.")
+    voters = party.all_but(signwriter)
+    for text in take_turns(voters.map(name => (name, "vote {prankster}"))) {
+      expect text.contains("{prankster} is sent home.") and text.contains("honest riders win!")
+      expect text.contains("but was distracted by {chatterbox}.")
     }
 
-    expect receive(six.signwriter).contains(send(six.groom, "story"))
-    expect start(6).count(role => role == "Prankster") == 1
+    expect receive(signwriter).contains(send(party.holder("Groom"), "story"))
+    expect party.deal().holders("Prankster").size == 1
   })
 }
 
 test "everyone gets one report, and the same one, whoever types first" with scenarios {
   with_server(() => {
-    _ = gather(6)
-    six = start_six()
-    moves = first_night(six)
+    party = gather(6).deal()
+    moves = first_night(party)
     var heard = simulate(only: [], () => tasks.map(moves, ((name, line)) => send(name, line)))
     wait(5s)
     for at, (name, _) in moves { heard[at].add(receive(name)) }
-    expect heard.map(text => reports_in(text)) == first_reports(six)
+    expect heard.map(text => reports_in(text)) == first_reports(party)
   })
 }
 
 test "plans and whispers are secret, and those who are out aren't heard" with scenarios {
   with_server(() => {
-    _ = gather(6)
-    _ = send("Ann", "role thief 2 culprit unlatch")
-    roles = start(6)
-    thieves = names[..6].filter(name => roles[names.find(name) else 0] == "Thief")
-    honest = names[..6].filter(name => not thieves.has(name))
+    party = gather(6).deal(["role thief 2 culprit unlatch"])
+    (thieves, honest) = (party.holders("Thief"), party.holders("Stablehand"))
 
     expect send(thieves[0], "whisper you or me?") == "<{thieves[0]}, whispering> you or me?\n"
     expect send(thieves[0], "unlatch {thieves[1]}")
@@ -259,8 +285,7 @@ test "plans and whispers are secret, and those who are out aren't heard" with sc
 
 test "a player who quits isn't waited for" with scenarios {
   with_server(() => {
-    _ = gather(6)
-    _ = start(6)
+    _ = gather(6).deal()
     for name in names[..5] { expect send(name, "sleep") == "Your plan is to sleep.\n" }
     _ = send("Fay", "quit")
     expect reports_in(receive("Ann")) == ["Report 1: You slept soundly."]
@@ -270,16 +295,16 @@ test "a player who quits isn't waited for" with scenarios {
 test "the clock gives a warning, and then ends the night with the plans that are in"
     with scenarios {
   with_server(() => {
-    _ = gather(6)
-    _ = send("Ann", "clock 60 30")
-    six = start_six()
-    _ = send(six.prankster, "unlatch {six.groom}")
+    party = gather(6).deal(["clock 60 30"])
+    groom = party.holder("Groom")
+    tracker = party.holder("Tracker")
+    _ = send(party.holder("Prankster"), "unlatch {groom}")
     wait(50s)
-    expect receive(six.tracker) == "15 seconds are left.\n"
+    expect receive(tracker) == "15 seconds are left.\n"
 
     wait(11s)
-    morning = receive(six.tracker)
-    expect morning.contains("{six.groom}'s pony is loose!")
+    morning = receive(tracker)
+    expect morning.contains("{groom}'s pony is loose!")
     expect reports_in(morning) == ["Report 1: You slept soundly."]
     expect morning.ends_with("It ends in 30 seconds, or when everyone has chosen.\n")
   })
@@ -287,8 +312,7 @@ test "the clock gives a warning, and then ends the night with the plans that are
 
 test "a night that ends early doesn't end again at its deadline" with scenarios {
   with_server(() => {
-    _ = gather(6)
-    _ = take_turns(first_night(start_six()))
+    _ = take_turns(first_night(gather(6).deal()))
     wait(4m)
     expect receive("Ann") == ""
   })
@@ -297,8 +321,7 @@ test "a night that ends early doesn't end again at its deadline" with scenarios 
 test "a match in which nobody does anything is drawn, with one report for each night"
     with scenarios {
   with_server(() => {
-    _ = gather(6)
-    _ = start(6)
+    _ = gather(6).deal()
     wait(30m)
     for name in names[..6] {
       heard = receive(name)
@@ -310,8 +333,7 @@ test "a match in which nobody does anything is drawn, with one report for each n
 
 test "a player who is cut off is waited for, and comes back to just one report" with scenarios {
   with_server(() => {
-    party = gather(6)
-    _ = start(6)
+    party = gather(6).deal()
     close("Fay")
     heard = take_turns(names[..5].map(name => (name, "sleep")))
     expect heard.all(text => text.contains("Fay has been cut off.") and reports_in(text) == [])
@@ -333,8 +355,7 @@ test "a player who is cut off is waited for, and comes back to just one report" 
 
 test "a player whose connection died unnoticed still gets their report" with scenarios {
   with_server(() => {
-    party = gather(6)
-    _ = start(6)
+    party = gather(6).deal()
 
     // Fay never reads this connection again, but it stays open, so the server sends the report.
     wait(121s)
@@ -344,9 +365,8 @@ test "a player whose connection died unnoticed still gets their report" with sce
 
 test "a deserted room is kept for ten minutes" with scenarios {
   with_server(() => {
-    party = gather(6)
-    _ = start(6)
-    for name in names[..6] { close(name) }
+    party = gather(6).deal()
+    for name in party.players { close(name) }
     minutes = each(9, 11)
     wait(1m * minutes)
     expect party.come_back("Fay")
@@ -356,8 +376,7 @@ test "a deserted room is kept for ten minutes" with scenarios {
 
 test "after a match, those who are away can hear the story, or give up their place" with scenarios {
   with_server(() => {
-    party = gather(6)
-    _ = start(6)
+    party = gather(6).deal()
     close("Fay")
     wait(30m)
     _ = receive("Ann")
@@ -385,26 +404,27 @@ test "the host can remove a player, whose key then doesn't work" with scenarios 
 test "the roll call shows who is out and how each has voted, but nothing of the plans"
     with scenarios {
   with_server(() => {
-    _ = gather(6)
-    six = start_six()
-    before = send(six.groom, "who").lines()[..7].join("\n")
-    _ = send(six.prankster, "unlatch {six.stablehand}")
-    expect send(six.groom, "who").starts_with("{before}\nSeconds left: 11")
+    party = gather(6).deal()
+    groom = party.holder("Groom")
+    signwriter = party.holder("Signwriter")
+    tracker = party.holder("Tracker")
+    hand = party.holder("Stablehand")
+    before = send(groom, "who").lines()[..7].join("\n")
+    _ = send(party.holder("Prankster"), "unlatch {hand}")
+    expect send(groom, "who").starts_with("{before}\nSeconds left: 11")
 
-    _ = take_turns(first_night(six)[1..])
-    lines = send(six.groom, "vote {six.tracker}\nwho")
+    _ = take_turns(first_night(party)[1..])
+    lines = send(groom, "vote {tracker}\nwho")
     expect lines.lines()
-      .any(line => line.starts_with("  {six.signwriter} is") and line.ends_with(" out"))
-    expect lines.lines().any(
-      line => line.starts_with("  {six.groom} is") and line.ends_with(" voting for {six.tracker}")
-    )
+      .any(line => line.starts_with("  {signwriter} is") and line.ends_with(" out"))
+    expect lines.lines()
+      .any(line => line.starts_with("  {groom} is") and line.ends_with(" voting for {tracker}"))
   })
 }
 
 test "a flood is slowed, and doesn't cost a player who is away their report" with scenarios {
   with_server(() => {
-    party = gather(6)
-    _ = start(6)
+    party = gather(6).deal()
     close("Fay")
     wait(121s)
     _ = receive("Bob")
@@ -449,14 +469,12 @@ test "a night lasts two minutes and a day five, unless the host says otherwise" 
 
 test "a plan that races the deadline is either in the one report or refused" with scenarios {
   with_server(() => {
-    _ = gather(6)
-    _ = send("Ann", "clock 30 300")
-    six = start_six()
+    party = gather(6).deal(["clock 30 300"])
     wait(26s + 500ms * each(0..8))
     var heard =
-      simulate(only: [], () => tasks.map(first_night(six), ((name, line)) => send(name, line)))
+      simulate(only: [], () => tasks.map(first_night(party), ((name, line)) => send(name, line)))
     wait(10s)
-    for at, (name, line) in first_night(six) {
+    for at, (name, line) in first_night(party) {
       heard[at].add(receive(name))
       [report] = reports_in(heard[at]) else panic("not one report in: {heard[at]}")
       is_late = heard[at].contains("Sorry, ")
@@ -467,8 +485,7 @@ test "a plan that races the deadline is either in the one report or refused" wit
 
 test "a start that's refused drops nobody, and nobody else hears of it" with scenarios {
   with_server(() => {
-    party = gather(6)
-    _ = start(6)
+    party = gather(6).deal()
     close("Fay")
     wait(30m)
     _ = receive("Bob")
@@ -617,28 +634,6 @@ test "however a player spreads their talk, the room hears 40 lines, and then fiv
   })
 }
 
-// Who was dealt what, in a match of six with a Thief and a Vet. Stablehands are in order of name.
-data Yard { thief: Text, vet: Text, hands: List<Text> }
-
-fn holders(roles: [Text], role: Str) -> List<Text> {
-  var found = List<Text>()
-  for at, dealt in roles {
-    if dealt == role { found.push(names[at]) }
-  }
-
-  found
-}
-
-fn start_yard() -> Yard {
-  _ = send("Ann", "role Thief culprit unlatch\nrole Vet honest guard")
-  roles = start(6)
-  Yard {
-    thief: holder(roles, "Thief"),
-    vet: holder(roles, "Vet"),
-    hands: holders(roles, "Stablehand"),
-  }
-}
-
 // Has each of these players type the line, and returns all that each has been sent by the end.
 fn all_type(players: [Text], line: Str) -> List<Text> {
   take_turns(players.map(name => (name, "{line}")))
@@ -647,8 +642,8 @@ fn all_type(players: [Text], line: Str) -> List<Text> {
 test "the first plan stands, whether the last player's comes before a second try or after it"
     with scenarios {
   with_server(() => {
-    _ = gather(6)
-    Yard { thief, vet, hands } = start_yard()
+    party = gather(6).deal([plain_thief, plain_vet])
+    (thief, vet, hands) = (party.holder("Thief"), party.holder("Vet"), party.holders("Stablehand"))
     _ = all_type(hands, "sleep")
 
     var moves: List<(Text, Text)> = [(vet, "guard {hands[0]}"), (vet, "guard {hands[1]}")]
@@ -670,8 +665,8 @@ test "the first plan stands, whether the last player's comes before a second try
 test "a refused line uses nothing up, and a plan is final for one night, even after a rejoin"
     with scenarios {
   with_server(() => {
-    party = gather(6)
-    Yard { thief, vet, hands } = start_yard()
+    party = gather(6).deal([plain_thief, plain_vet])
+    (thief, vet, hands) = (party.holder("Thief"), party.holder("Vet"), party.holders("Stablehand"))
     expect send(vet, "guard Zed") == "Sorry, nobody in this match is called Zed.\n"
     expect send(vet, "watch {hands[0]}") == "Sorry, your role can't watch.\n"
     expect send(vet, "guard {hands[0]}") == "Your plan is to guard {hands[0]}'s stall.\n"
@@ -688,7 +683,7 @@ test "a refused line uses nothing up, and a plan is final for one night, even af
     expect send(vet, "guard {hands[1]}") == refusal
 
     _ = all_type(hands + [thief], "sleep")
-    _ = all_type(names[..6], "vote nobody")
+    _ = all_type(party.players, "vote nobody")
     expect send(vet, "guard {hands[1]}") == "Your plan is to guard {hands[1]}'s stall.\n"
   })
 }
@@ -716,12 +711,10 @@ const stablehand = "Stablehand (honest, no powers)"
 
 test "a culprit who quits goes out at dawn, and only then is unlatching inherited" with scenarios {
   with_server(() => {
-    _ = gather(8)
-    _ = send("Ann", "role Thief culprit unlatch\nrole Mate culprit distract")
-    roles = start(8)
+    party = gather(8).deal([plain_thief, "role Mate culprit distract"])
     (thief, mate, hands) =
-      (holder(roles, "Thief"), holder(roles, "Mate"), holders(roles, "Stablehand"))
-    stayers = names[..8].filter(name => name != thief)
+      (party.holder("Thief"), party.holder("Mate"), party.holders("Stablehand"))
+    stayers = party.all_but(thief)
 
     _ = send(thief, "quit")
     expect send(mate, "unlatch {hands[0]}").ends_with("Sorry, your role can't unlatch.\n")
@@ -739,9 +732,9 @@ test "a culprit who quits goes out at dawn, and only then is unlatching inherite
 
 test "those who quit without voting count for nothing, and go out after the vote" with scenarios {
   with_server(() => {
-    _ = gather(6)
-    Yard { thief, vet, hands } = start_yard()
-    _ = all_type(names[..6], "sleep")
+    party = gather(6).deal([plain_thief, plain_vet])
+    (thief, vet, hands) = (party.holder("Thief"), party.holder("Vet"), party.holders("Stablehand"))
+    _ = all_type(party.players, "sleep")
     for name in reverse hands[..2] { _ = send(name, "quit") }
     _ = send(thief, "vote nobody")
 
@@ -759,8 +752,8 @@ test "those who quit without voting count for nothing, and go out after the vote
 
 test "a quitter's plan stands, and the story tells of it and of their leaving" with scenarios {
   with_server(() => {
-    _ = gather(6)
-    Yard { thief, vet, hands } = start_yard()
+    party = gather(6).deal([plain_thief, plain_vet])
+    (thief, vet, hands) = (party.holder("Thief"), party.holder("Vet"), party.holders("Stablehand"))
     _ = all_type(hands, "sleep")
     _ = send(vet, "guard {hands[0]}\nquit")
 
@@ -784,8 +777,8 @@ test "a quitter's plan stands, and the story tells of it and of their leaving" w
 test "a quitter can still be named, and if they lose their pony they go out that way alone"
     with scenarios {
   with_server(() => {
-    _ = gather(6)
-    Yard { thief, vet, hands } = start_yard()
+    party = gather(6).deal([plain_thief, plain_vet])
+    (thief, vet, hands) = (party.holder("Thief"), party.holder("Vet"), party.holders("Stablehand"))
     _ = all_type(hands, "sleep")
     _ = send(vet, "guard {hands[0]}\nquit")
 
@@ -798,10 +791,8 @@ test "a quitter can still be named, and if they lose their pony they go out that
 
 test "the winner is judged once the quitters have gone out too" with scenarios {
   with_server(() => {
-    _ = gather(6)
-    _ = send("Ann", "role Thief 2 culprit unlatch")
-    roles = start(6)
-    (thieves, hands) = (holders(roles, "Thief"), holders(roles, "Stablehand"))
+    party = gather(6).deal(["role Thief 2 culprit unlatch"])
+    (thieves, hands) = (party.holders("Thief"), party.holders("Stablehand"))
     _ = all_type(hands, "sleep")
     _ = send(thieves[0], "unlatch {hands[0]}\nquit")
 
@@ -814,8 +805,8 @@ test "the winner is judged once the quitters have gone out too" with scenarios {
 
 test "a round in which a quitter goes out isn't a quiet one" with scenarios {
   with_server(() => {
-    _ = gather(6)
-    Yard { thief, vet, hands } = start_yard()
+    party = gather(6).deal([plain_thief, plain_vet])
+    (thief, vet, hands) = (party.holder("Thief"), party.holder("Vet"), party.holders("Stablehand"))
     quits_by_day = each(false, true)
     var players = hands + [thief, vet]
     for round in 1..=6 {
@@ -829,8 +820,8 @@ test "a round in which a quitter goes out isn't a quiet one" with scenarios {
 
 test "second tries and quits that are typed at once change nobody's morning" with scenarios {
   with_server(() => {
-    _ = gather(6)
-    Yard { thief, vet, hands } = start_yard()
+    party = gather(6).deal([plain_thief, plain_vet])
+    (thief, vet, hands) = (party.holder("Thief"), party.holder("Vet"), party.holders("Stablehand"))
     moves: List<(Text, Text)> = [
       (vet, "guard {hands[0]}\nguard {hands[1]}"),
       (thief, "unlatch {hands[1]}\nunlatch {hands[0]}"),
@@ -855,7 +846,7 @@ test "second tries and quits that are typed at once change nobody's morning" wit
 test "limits are shown with their power, and a mistake in them changes nothing" with scenarios {
   with_server(() => {
     _ = gather(6)
-    _ = send("Ann", "role Thief culprit unlatch\nrole Vet honest guard")
+    _ = send("Ann", "{plain_thief}\n{plain_vet}")
     _ = receive("Bob")
     for (powers, reason) in [
       ("uses 2 guard", "\"uses\" has to come after the power that it limits."),
@@ -885,29 +876,6 @@ test "help and powers explain each limit" with scenarios {
   })
 }
 
-// A match with a plain Thief, unless the host's lines say otherwise. `dealt` is in order of name.
-data Match { dealt: List<Text>, hands: List<Text> }
-
-fn start_with(host_lines: Str, count: Int = 6) -> Match {
-  _ = send("Ann", "role Thief culprit unlatch\n{host_lines}")
-  dealt = start(count)
-  Match { dealt, hands: holders(dealt, "Stablehand") }
-}
-
-fn Match.who(self, role: Str) -> Text { holder(@dealt, role) }
-
-// Everyone tries the line, which is refused for those who are out or have a plan. Returns all that
-// the listener is sent.
-fn Match.finish(self, line: Str, listener: Str = "Ann") -> Text {
-  all_type(names[..@dealt.size], line)[names.find(listener) else panic("no {listener}")]
-}
-
-// Ends the night and the day after it. Returns all that the listener is sent at dusk.
-fn Match.finish_round(self, sent_home: Str = "nobody", listener: Str = "Ann") -> Text {
-  _ = @finish("sleep")
-  @finish("vote {sent_home}", listener)
-}
-
 fn sorry_not_tonight(power: Str, reason: Str) -> Text {
   "Sorry, you can't {power} tonight, since {reason}.\n"
 }
@@ -915,35 +883,36 @@ fn sorry_not_tonight(power: Str, reason: Str) -> Text {
 test "a search waits for its first night and runs out, and the next match starts afresh"
     with scenarios {
   with_server(() => {
-    _ = gather(6)
-    _ = send("Ann", "role Thief culprit unlatch\nrole Inspector honest search uses 2 from 2 watch")
+    var party = gather(6)
+    _ = send("Ann", "{plain_thief}\nrole Inspector honest search uses 2 from 2 watch")
     expect send("Ann", "roles")
       .contains("1 x Inspector (honest, search [from 2, uses 2] and watch)\n")
 
     for _ in 0..2 {
-      game = start_with("")
-      (inspector, thief, hands) = (game.who("Inspector"), game.who("Thief"), game.hands)
+      party = party.deal()
+      (inspector, thief, hands) =
+        (party.holder("Inspector"), party.holder("Thief"), party.holders("Stablehand"))
       expect send(inspector, "search {hands[0]}")
         == sorry_not_tonight("search", "it only works from night 2")
       expect (hands + [thief]).all(name => receive(name) == "")
       expect send(inspector, "watch {hands[0]}") == "Your plan is to watch {hands[0]}'s stall.\n"
       expect send(inspector, "search {hands[0]}").ends_with("and that is final.\n")
-      _ = game.finish_round()
+      _ = party.finish_round()
 
       expect send(inspector, "notes").ends_with("\n  Your search has 2 uses left.\n")
       expect send(inspector, "search {hands[0]}") == "Your plan is to search {hands[0]}'s stall.\n"
       expect send(inspector, "notes").ends_with("\n  Your search has 1 use left.\n")
-      _ = game.finish_round(hands[1])
+      _ = party.finish_round(hands[1])
 
       _ = send(inspector, "search {thief}")
-      expect game.finish("sleep", inspector).contains("It belongs to a culprit.")
-      expect game.finish("vote nobody", inspector).contains("""
+      expect party.finish("sleep", inspector).contains("It belongs to a culprit.")
+      expect party.finish("vote nobody", inspector).contains("""
         . Type "watch NAME" or "sleep". A plan is final.
           search [from 2, uses 2]: not tonight, since it has no uses left.
         """)
       expect send(inspector, "search {hands[0]}")
         == sorry_not_tonight("search", "it has no uses left")
-      story = game.finish_round(thief)
+      story = party.finish_round(thief)
       expect story.contains("{inspector} set out to watch {hands[0]}'s stall. ")
       expect story.contains("{inspector} set out to search {hands[0]}'s stall (use 1 of 2). ")
       expect story.contains("{inspector} set out to search {thief}'s stall (use 2 of 2). ")
@@ -953,12 +922,15 @@ test "a search waits for its first night and runs out, and the next match starts
 
 test "a distracted plan is a use, for that player alone, and even after a rejoin" with scenarios {
   with_server(() => {
-    party = gather(6)
-    game = start_with("role Inspector 2 honest search uses 1\nrole Chatterbox honest distract")
-    (inspectors, hand) = (holders(game.dealt, "Inspector"), game.hands[0])
+    party = gather(6).deal([
+      plain_thief,
+      "role Inspector 2 honest search uses 1",
+      "role Chatterbox honest distract",
+    ])
+    (inspectors, hand) = (party.holders("Inspector"), party.holders("Stablehand")[0])
     _ = send(inspectors[0], "search {hand}")
-    _ = send(game.who("Chatterbox"), "distract {inspectors[0]}")
-    _ = game.finish_round()
+    _ = send(party.holder("Chatterbox"), "distract {inspectors[0]}")
+    _ = party.finish_round()
 
     refusal = sorry_not_tonight("search", "it has no uses left")
     expect send(inspectors[0], "search {hand}") == refusal
@@ -968,7 +940,7 @@ test "a distracted plan is a use, for that player alone, and even after a rejoin
     expect send(inspectors[1], "search {hand}")
       .ends_with("Your plan is to search {hand}'s stall.\n")
 
-    dusk = game.finish_round(inspectors[0], hand)
+    dusk = party.finish_round(inspectors[0], hand)
     expect dusk.contains("{inspectors[0]}'s role was Inspector (honest, search [uses 1]).\n")
     expect dusk.count("use") == 1
   })
@@ -976,66 +948,67 @@ test "a distracted plan is a use, for that player alone, and even after a rejoin
 
 test "a guard roams by the name that was typed, and not the stall that was reached" with scenarios {
   with_server(() => {
-    _ = gather(6)
-    game = start_with("role Groom honest guard roams\nrole Signwriter honest swap")
-    (groom, a, b) = (game.who("Groom"), game.hands[0], game.hands[1])
+    party =
+      gather(6).deal([plain_thief, "role Groom honest guard roams", "role Signwriter honest swap"])
+    hands = party.holders("Stablehand")
+    (groom, a, b) = (party.holder("Groom"), hands[0], hands[1])
     _ = send(groom, "guard {a}")
-    _ = send(game.who("Signwriter"), "swap {a} {b}")
-    expect game.finish_round(listener: groom)
+    _ = send(party.holder("Signwriter"), "swap {a} {b}")
+    expect party.finish_round(listener: groom)
       .contains("\n  guard [roams]: ready, but you can't name {a}.\n")
 
     expect send(groom, "guard {a}") == "Sorry, your guard roams, and you named {a} last night.\n"
     expect send(groom, "guard {b}") == "Your plan is to guard {b}'s stall.\n"
-    _ = game.finish_round()
+    _ = party.finish_round()
     expect send(groom, "guard {a}") == "Your plan is to guard {a}'s stall.\n"
   })
 }
 
 test "a thief who was turned away still rests, and is waited for" with scenarios {
   with_server(() => {
-    _ = gather(6)
-    game = start_with("role Thief culprit unlatch rests\nrole Groom honest guard")
-    (thief, groom, hands) = (game.who("Thief"), game.who("Groom"), game.hands)
+    party = gather(6).deal(["role Thief culprit unlatch rests", "role Groom honest guard"])
+    (thief, groom, hands) =
+      (party.holder("Thief"), party.holder("Groom"), party.holders("Stablehand"))
     _ = send(thief, "unlatch {hands[0]}")
     _ = send(groom, "guard {hands[0]}")
-    expect game.finish_round(listener: thief).contains(". Type \"sleep\". A plan is final.\n")
+    expect party.finish_round(listener: thief).contains(". Type \"sleep\". A plan is final.\n")
 
     expect send(thief, "unlatch {hands[1]}")
       == sorry_not_tonight("unlatch", "it rests for a night after each use")
     expect all_type(hands + [groom], "sleep").all(text => text == "Your plan is to sleep.\n")
     expect reports_in(send(thief, "sleep")) == ["Report 2: You slept soundly."]
-    _ = game.finish("vote nobody")
+    _ = party.finish("vote nobody")
 
     _ = send(thief, "unlatch {hands[1]}")
-    expect game.finish("sleep").contains("{hands[1]}'s pony is loose!")
+    expect party.finish("sleep").contains("{hands[1]}'s pony is loose!")
   })
 }
 
 test "unlatching isn't inherited for being used up, and an heir has uses of their own"
     with scenarios {
   with_server(() => {
-    _ = gather(8)
-    game = start_with("role Thief culprit unlatch uses 1\nrole Mate culprit distract", 8)
-    (thief, mate, hands) = (game.who("Thief"), game.who("Mate"), game.hands)
+    party = gather(8).deal(["role Thief culprit unlatch uses 1", "role Mate culprit distract"])
+    (thief, mate, hands) =
+      (party.holder("Thief"), party.holder("Mate"), party.holders("Stablehand"))
     _ = send(thief, "unlatch {hands[0]}")
-    _ = game.finish_round()
+    _ = party.finish_round()
 
     used_up = sorry_not_tonight("unlatch", "it has no uses left")
     expect send(thief, "unlatch {hands[1]}") == used_up
     expect send(mate, "unlatch {hands[1]}") == "Sorry, your role can't unlatch.\n"
     expect not send(mate, "notes").contains(" left.")
-    expect game.finish_round(thief, mate).contains("""
+    expect party.finish_round(thief, mate).contains("""
       . Type "distract NAME" or "unlatch NAME" or "sleep". A plan is final.
         unlatch [uses 1]: ready, with 1 use left.
       """)
 
     _ = send(mate, "unlatch {hands[1]}")
-    expect game.finish("sleep").contains("{hands[1]}'s pony is loose!")
-    _ = game.finish("vote nobody")
+    expect party.finish("sleep").contains("{hands[1]}'s pony is loose!")
+    _ = party.finish("vote nobody")
     expect send(mate, "unlatch {hands[2]}") == used_up
     expect send(mate, "notes").ends_with("\n  Your unlatch has 0 uses left.\n")
 
-    story = game.finish_round(mate)
+    story = party.finish_round(mate)
     expect story.contains("{thief} set out to unlatch {hands[0]}'s stall (use 1 of 1). ")
     expect story.contains("{mate} set out to unlatch {hands[1]}'s stall (use 1 of 1). ")
   })
@@ -1043,13 +1016,13 @@ test "unlatching isn't inherited for being used up, and an heir has uses of thei
 
 test "a swap that roams needs two new names" with scenarios {
   with_server(() => {
-    _ = gather(6)
-    game = start_with("role Signwriter honest swap roams")
-    (signwriter, thief, hands) = (game.who("Signwriter"), game.who("Thief"), game.hands)
+    party = gather(6).deal([plain_thief, "role Signwriter honest swap roams"])
+    (signwriter, thief, hands) =
+      (party.holder("Signwriter"), party.holder("Thief"), party.holders("Stablehand"))
     _ = send(thief, "unlatch {hands[0]}")
-    _ = game.finish_round(hands[1])
+    _ = party.finish_round(hands[1])
     _ = send(signwriter, "swap {thief} {hands[2]}")
-    expect game.finish_round(hands[3], signwriter).contains("""
+    expect party.finish_round(hands[3], signwriter).contains("""
       . Type "sleep". A plan is final.
         swap [roams]: not tonight, since it roams, and too few names are new.
       """)
@@ -1065,19 +1038,17 @@ test "a swap that roams needs two new names" with scenarios {
 
 test "rounds before anyone may unlatch don't count towards a draw" with scenarios {
   with_server(() => {
-    _ = gather(6)
-    game = start_with("role Thief culprit unlatch from 3")
+    party = gather(6).deal(["role Thief culprit unlatch from 3"])
     for day in 1..=5 {
-      expect game.finish_round().contains("it's a draw") == (day == 5)
+      expect party.finish_round().contains("it's a draw") == (day == 5)
     }
   })
 }
 
 test "whoever rejoins isn't offered a use that they have just spent" with scenarios {
   with_server(() => {
-    party = gather(6)
-    game = start_with("role Inspector honest search uses 1")
-    (inspector, thief) = (game.who("Inspector"), game.who("Thief"))
+    party = gather(6).deal([plain_thief, "role Inspector honest search uses 1"])
+    (inspector, thief) = (party.holder("Inspector"), party.holder("Thief"))
     expect send("phone", party.rejoins[inspector])
       .ends_with("\n  search [uses 1]: ready, with 1 use left.\n")
 
@@ -1093,21 +1064,9 @@ test "whoever rejoins isn't offered a use that they have just spent" with scenar
   })
 }
 
-// Opens rooms until a deal makes Bob the Thief.
-fn start_with_bob_as_thief(count: Int = 6) -> Party {
-  loop {
-    party = gather(count)
-    if start_with("", count).who("Thief") == "Bob" { return party }
-    for name in names[..count] {
-      _ = send(name, "quit")
-      close(name)
-    }
-  }
-}
-
 test "whoever rejoins is told which plan stands, or else offered their powers" with scenarios {
   with_server(() => {
-    party = start_with_bob_as_thief()
+    party = bobs_match(6)
     _ = send("Bob", "unlatch Cat")
     for name in ["Bob", "Dan"] { close(name) }
 
@@ -1132,7 +1091,7 @@ const fay_is_kicked = "Ann has kicked Fay, who was cut off.\n"
 test "a kick ends the night that was waiting for that player, whose key then doesn't fit"
     with scenarios {
   with_server(() => {
-    party = start_with_bob_as_thief()
+    party = bobs_match(6)
     since = cut_off("Fay")
     _ = all_type(names[..5], "sleep")
     wait_until(since + 60s)
@@ -1155,7 +1114,7 @@ test "a kick ends the night that was waiting for that player, whose key then doe
 
 test "the count starts afresh after a rejoin, and what remains is rounded up" with scenarios {
   with_server(() => {
-    party = start_with_bob_as_thief()
+    party = bobs_match(6)
     wait_until(cut_off("Fay") + 50s)
     _ = party.come_back("Fay")
     since = cut_off("Fay")
@@ -1173,7 +1132,7 @@ test "the count starts afresh after a rejoin, and what remains is rounded up" wi
 
 test "the count runs on from a night into the day" with scenarios {
   with_server(() => {
-    _ = start_with_bob_as_thief()
+    _ = bobs_match(6)
     left = word_after(send("Ann", "who"), "Seconds left: ").trim_suffix(".").to_int()
     wait(1s * (left else panic("no time")) - 30s)
     since = cut_off("Fay")
@@ -1190,7 +1149,7 @@ test "the count runs on from a night into the day" with scenarios {
 test "a kicked player's plan stands, and they go out as a quitter when the night ends"
     with scenarios {
   with_server(() => {
-    _ = start_with_bob_as_thief()
+    _ = bobs_match(6)
     _ = send("Bob", "unlatch Cat")
     since = cut_off("Bob")
     _ = all_type(["Ann", "Cat", "Eve", "Fay"], "sleep")
@@ -1222,7 +1181,7 @@ test "a kicked player's plan stands, and they go out as a quitter when the night
 test "a kicked player's missing vote counts for nothing, and they go out after the vote"
     with scenarios {
   with_server(() => {
-    _ = start_with_bob_as_thief()
+    _ = bobs_match(6)
     _ = all_type(names[..6], "sleep")
     since = cut_off("Fay")
     _ = all_type(["Ann", "Bob", "Cat"], "vote Dan")
@@ -1241,7 +1200,7 @@ test "a kicked player's missing vote counts for nothing, and they go out after t
 
 test "a kick that's refused says why, changes nothing, and is heard by nobody else" with scenarios {
   with_server(() => {
-    party = start_with_bob_as_thief()
+    party = bobs_match(6)
     wait_until(cut_off("Fay") + 60s)
     for name in names[..5] { _ = receive(name) }
 
@@ -1264,7 +1223,7 @@ test "a kick that's refused says why, changes nothing, and is heard by nobody el
 
 test "a new host can kick the old one" with scenarios {
   with_server(() => {
-    _ = start_with_bob_as_thief()
+    _ = bobs_match(6)
     wait_until(cut_off("Ann") + 60s)
     for name in names[1..6] {
       expect send(name, if name == "Bob" { "kick Ann" } else { "" })
@@ -1281,8 +1240,7 @@ test "help explains a kick during a match" with scenarios {
 
 test "when a kick races a rejoin, just one of them is accepted" with scenarios {
   with_server(() => {
-    party = gather(6)
-    _ = start(6)
+    party = gather(6).deal()
     wait_until(cut_off("Fay") + 60s)
 
     var moves: List<(Text, Text)> = [("Ann", "kick Fay"), ("phone", party.rejoins["Fay"])]
@@ -1341,7 +1299,7 @@ fn hosts_announced(heard: Str) -> List<Text> {
 
 test "while the host is out, the next who is in is the host, and can kick" with scenarios {
   with_server(() => {
-    _ = start_with_bob_as_thief(7)
+    _ = bobs_match(7)
     for heard in bob_unlatches("Ann") {
       (before, after) = heard.cut_text("Ann's pony is loose!")
       expect hosts_announced(before) == [] and hosts_announced(after else "") == ["Bob"]
@@ -1364,7 +1322,7 @@ test "while the host is out, the next who is in is the host, and can kick" with 
 test "with only a player who is out connected, there's no host, but the room stays open"
     with scenarios {
   with_server(() => {
-    party = start_with_bob_as_thief(7)
+    party = bobs_match(7)
     _ = bob_unlatches("Ann")
     dawn = Clock.monotonic()
     close("Ann")
@@ -1389,9 +1347,9 @@ test "with only a player who is out connected, there's no host, but the room sta
 test "only those who are out learn that one of them is cut off or back, and she can't be kicked"
     with scenarios {
   with_server(() => {
-    party = start_with_bob_as_thief(7)
+    party = bobs_match(7)
     _ = bob_unlatches("Cat")
-    _ = all_type(names[..7], "vote Dan")
+    _ = all_type(party.players, "vote Dan")
 
     for connection in ["phone", "tablet"] { _ = send(connection, party.rejoins["Cat"]) }
     expect_no_sign_of_cat()
@@ -1404,7 +1362,7 @@ test "only those who are out learn that one of them is cut off or back, and she 
     expect receive("Dan") == "Cat is back.\nCat is back.\nCat has been cut off.\n"
     expect send("Dan", "who").contains("\n  Cat is cut off and out\n")
 
-    others = names[..7].filter(name => name != "Cat")
+    others = party.all_but("Cat")
     _ = all_type(others, "sleep")
     _ = all_type(others, "vote Bob")
     for name in others { expect send(name, "who").contains("\n  Cat is cut off\n") }
@@ -1436,12 +1394,12 @@ fn end_without_fay(others: [Text]) -> Text {
 test "whoever is dropped by a start can still get the story, until the next match ends"
     with scenarios {
   with_server(() => {
-    party = start_with_bob_as_thief(7)
-    _ = all_type(names[..7], "sleep")
-    others = names[..7].filter(name => name != "Fay")
+    party = bobs_match(7)
+    _ = all_type(party.players, "sleep")
+    others = party.all_but("Fay")
     farewell = end_without_fay(others)
     _ = send("Ann", "start")
-    for name in names[..7] { _ = receive(name) }
+    for name in party.players { _ = receive(name) }
 
     expect party.come_back("Fay") == farewell
     expect send("Fay", "who") == "Sorry, type \"host NAME\" or \"join ROOM NAME\" first.\n"
@@ -1461,8 +1419,8 @@ test "whoever is dropped by a start can still get the story, until the next matc
 test "whoever loses their name to a newcomer gets the story, unlike one who quit the match"
     with scenarios {
   with_server(() => {
-    party = start_with_bob_as_thief(7)
-    _ = all_type(names[..7], "sleep")
+    party = bobs_match(7)
+    _ = all_type(party.players, "sleep")
     _ = send("Gus", "quit")
     farewell = end_without_fay(names[..5])
     _ = send("newcomer", "join {party.code} Fay")
@@ -1477,8 +1435,7 @@ test "whoever loses their name to a newcomer gets the story, unlike one who quit
 test "between matches, the roles leave out a player who is cut off, as the start does"
     with scenarios {
   with_server(() => {
-    party = gather(8)
-    _ = start(8)
+    party = gather(8).deal()
     wait(30m)
     close("Hal")
     _ = receive("Ann")
