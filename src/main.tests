@@ -4,100 +4,14 @@ import sockets
 import tasks
 import server/scenarios { checkpoint, close, send_sigterm, wait, write_bytes }
 import ./help
+import ./scenarios/players {
+  Party, all_type, bobs_match, cut_off, gather, leaving, names, plain_thief, plain_vet, receive,
+  reports_in, send, stablehand, take_turns, type_at_once, wait_until, word_after,
+}
 import ./words { listed }
-
-const names: List<Text> = [
-  "Ann", "Bob", "Cat", "Dan", "Eve", "Fay", "Gus", "Hal", "Ivy", "Jon", "Kit", "Lou", "Max",
-]
 
 fn with_server(scenario: fn()) {
   scenarios.run(main, settings: ["--listen", "127.0.0.1:8090"], scenario)
-}
-
-// Sends a line on the named connection, which stays open, and returns what has arrived.
-fn send(connection: Str, line: Str) -> Text {
-  write_bytes(connection, "{line}\n", 200ms).bytes().utf8_lossy()
-}
-
-fn receive(connection: Str) -> Text { write_bytes(connection, "", 200ms).bytes().utf8_lossy() }
-
-fn word_after(text: Str, marker: Str) -> Text {
-  rest = text.cut_text(marker).1 else panic("no \"{marker}\" in: {text}")
-  rest.words().first() else panic("nothing after \"{marker}\"")
-}
-
-// The players of one room.
-data Party {
-  code: Text = "",
-  players: List<Text> = [],          // They are in the order that they joined.
-  rejoins: Map<Text, Text> = Map(),  // The line with which each can come back.
-  roles: Map<Text, Text> = Map(),    // The role that each was last dealt.
-}
-
-// Opens a room with this many players, who have read all that they were sent.
-fn gather(count: Int) -> Party {
-  var party = Party {}
-  for name in names[..count] { party.add(name) }
-  for name in party.players { _ = receive(name) }
-  party
-}
-
-// The first player opens the room, and the others join it.
-fn Party.add(edit self, name: Str) {
-  entrance = if @players.is_empty() { "host" } else { "join {@code}" }
-  welcome = send(name, "{entrance} {name}")
-  @code = word_after(welcome, "typing: join ")
-  @players.push(name)
-  @rejoins[name] = "rejoin {@code} {word_after(welcome, "rejoin {@code} ")}"
-}
-
-fn Party.come_back(self, name: Str) -> Text { send(name, @rejoins[name]) }
-
-// Ann types these lines, and then "start". Returns the party with the roles that were dealt.
-fn Party.deal(self, setup: [Str] = []) -> Party {
-  _ = send("Ann", setup.join("\n"))
-  var roles = Map<Text, Text>()
-  for name in @players {
-    roles[name] = word_after(send(name, if name == "Ann" { "start" } else { "" }), "Your role: ")
-  }
-
-  Party { ..self, roles }
-}
-
-const plain_thief = "role Thief culprit unlatch"
-const plain_vet = "role Vet honest guard"
-
-// Opens rooms until a deal makes Bob the Thief, among Stablehands.
-fn bobs_match(count: Int) -> Party {
-  loop {
-    party = gather(count).deal([plain_thief])
-    if party.holder("Thief") == "Bob" { return party }
-    for name in party.players {
-      _ = send(name, "quit")
-      close(name)
-    }
-  }
-}
-
-fn Party.holders(self, role: Str) -> List<Text> { @players.filter(name => @roles[name] == role) }
-
-fn Party.holder(self, role: Str) -> Text {
-  [name] = @holders(role) else panic("there isn't just one {role}")
-  name
-}
-
-fn Party.all_but(self, absent: Str) -> List<Text> { @players.filter(name => name != absent) }
-
-// Everyone tries the line, which is refused for those who are out or have a plan. Returns all that
-// the listener is sent.
-fn Party.finish(self, line: Str, listener: Str = "Ann") -> Text {
-  all_type(@players, line)[@players.find(listener) else panic("no {listener}")]
-}
-
-// Ends the night and the day after it. Returns all that the listener is sent at dusk.
-fn Party.finish_round(self, sent_home: Str = "nobody", listener: Str = "Ann") -> Text {
-  _ = @finish("sleep")
-  @finish("vote {sent_home}", listener)
 }
 
 test "friends in a room hear each other, and another room doesn't" with scenarios {
@@ -180,17 +94,6 @@ test "only the host composes roles, and the next to have joined takes over" with
   })
 }
 
-// Sends each player's line in turn, and returns all that each has been sent by the end.
-fn take_turns(moves: [(Text, Text)]) -> List<Text> {
-  var heard = moves.map(((name, line)) => send(name, line))
-  for at, (name, _) in moves { heard[at].add(receive(name)) }
-  heard
-}
-
-fn reports_in(text: Str) -> List<Text> {
-  text.lines().filter(line => line.starts_with("Report ")).map(line => "{line}")
-}
-
 // A night for the house's roles for six. The Chatterbox frees the way to the Stablehand's stall,
 // but the Signwriter has moved its sign.
 fn first_night(party: Party) -> List<(Text, Text)> {
@@ -252,10 +155,7 @@ test "a match is played from the deal to the verdict, and then another can start
 test "everyone gets one report, and the same one, whoever types first" with scenarios {
   with_server(() => {
     party = gather(6).deal()
-    moves = first_night(party)
-    var heard = simulate(only: [], () => tasks.map(moves, ((name, line)) => send(name, line)))
-    wait(5s)
-    for at, (name, _) in moves { heard[at].add(receive(name)) }
+    heard = type_at_once(first_night(party))
     expect heard.map(text => reports_in(text)) == first_reports(party)
   })
 }
@@ -471,11 +371,9 @@ test "a plan that races the deadline is either in the one report or refused" wit
   with_server(() => {
     party = gather(6).deal(["clock 30 300"])
     wait(26s + 500ms * each(0..8))
-    var heard =
-      simulate(only: [], () => tasks.map(first_night(party), ((name, line)) => send(name, line)))
-    wait(10s)
-    for at, (name, line) in first_night(party) {
-      heard[at].add(receive(name))
+    moves = first_night(party)
+    heard = type_at_once(moves, then_wait: 10s)
+    for at, (_, line) in moves {
       [report] = reports_in(heard[at]) else panic("not one report in: {heard[at]}")
       is_late = heard[at].contains("Sorry, ")
       expect report.ends_with("You slept soundly.") == (is_late or line == "sleep")
@@ -634,11 +532,6 @@ test "however a player spreads their talk, the room hears 40 lines, and then fiv
   })
 }
 
-// Has each of these players type the line, and returns all that each has been sent by the end.
-fn all_type(players: [Text], line: Str) -> List<Text> {
-  take_turns(players.map(name => (name, "{line}")))
-}
-
 test "the first plan stands, whether the last player's comes before a second try or after it"
     with scenarios {
   with_server(() => {
@@ -702,12 +595,6 @@ test "players are told that a plan is final, even to sleep, but can change a vot
     expect all_type(names[1..6], "vote nobody")[0].contains(", 1 for Cat (Ann).\n")
   })
 }
-
-fn leaving(name: Str, role: Str) -> Text {
-  "{name} has left the stables, and is out. {name}'s role was {role}.\n"
-}
-
-const stablehand = "Stablehand (honest, no powers)"
 
 test "a culprit who quits goes out at dawn, and only then is unlatching inherited" with scenarios {
   with_server(() => {
@@ -831,9 +718,7 @@ test "second tries and quits that are typed at once change nobody's morning" wit
       (hands[3], "sleep"),
     ]
 
-    var heard = simulate(only: [], () => tasks.map(moves, ((name, line)) => send(name, line)))
-    wait(5s)
-    for at, (name, _) in moves { heard[at].add(receive(name)) }
+    heard = type_at_once(moves)
     expect heard[..3].all(text => text.count("Sorry, ") == 1)
     expect heard[0].contains(
       "{hands[1]}'s pony is loose! {hands[1]} runs after it, and is out. {hands[1]}'s role was {stablehand}.\n"
@@ -1077,15 +962,6 @@ test "whoever rejoins is told which plan stands, or else offered their powers" w
   })
 }
 
-// Closes the player's connection, and returns when that was.
-fn cut_off(name: Str) -> MonotonicTime {
-  since = Clock.monotonic()
-  close(name)
-  since
-}
-
-fn wait_until(time: MonotonicTime) { wait(time - Clock.monotonic()) }
-
 const fay_is_kicked = "Ann has kicked Fay, who was cut off.\n"
 
 test "a kick ends the night that was waiting for that player, whose key then doesn't fit"
@@ -1245,10 +1121,7 @@ test "when a kick races a rejoin, just one of them is accepted" with scenarios {
 
     var moves: List<(Text, Text)> = [("Ann", "kick Fay"), ("phone", party.rejoins["Fay"])]
     if each(false, true) { moves.reverse() }
-    var heard = simulate(only: [], () => tasks.map(moves, ((name, line)) => send(name, line)))
-    wait(5s)
-    for at, (name, _) in moves { heard[at].add(receive(name)) }
-    replies = heard.join("")
+    replies = type_at_once(moves).join("")
 
     is_kicked = replies.contains(fay_is_kicked)
     expect replies.contains("Sorry, that key doesn't fit.") == is_kicked
@@ -1286,21 +1159,14 @@ test "however a player gets in, their connection ends within 75 silent seconds, 
   })
 }
 
-// Plays the first night of a match of seven. Returns all that each player is sent.
-fn bob_unlatches(victim: Str) -> List<Text> {
-  take_turns(
-    names[..7].map(name => (name, if name == "Bob" { "unlatch {victim}" } else { "sleep" }))
-  )
-}
-
 fn hosts_announced(heard: Str) -> List<Text> {
   heard.lines().filter_map(line => "{try line.strip_suffix(" is now the host.")}")
 }
 
 test "while the host is out, the next who is in is the host, and can kick" with scenarios {
   with_server(() => {
-    _ = bobs_match(7)
-    for heard in bob_unlatches("Ann") {
+    party = bobs_match(7)
+    for heard in party.bob_unlatches("Ann") {
       (before, after) = heard.cut_text("Ann's pony is loose!")
       expect hosts_announced(before) == [] and hosts_announced(after else "") == ["Bob"]
     }
@@ -1323,7 +1189,7 @@ test "with only a player who is out connected, there's no host, but the room sta
     with scenarios {
   with_server(() => {
     party = bobs_match(7)
-    _ = bob_unlatches("Ann")
+    _ = party.bob_unlatches("Ann")
     dawn = Clock.monotonic()
     close("Ann")
     _ = party.come_back("Ann")
@@ -1348,7 +1214,7 @@ test "only those who are out learn that one of them is cut off or back, and she 
     with scenarios {
   with_server(() => {
     party = bobs_match(7)
-    _ = bob_unlatches("Cat")
+    _ = party.bob_unlatches("Cat")
     _ = all_type(party.players, "vote Dan")
 
     for connection in ["phone", "tablet"] { _ = send(connection, party.rejoins["Cat"]) }
