@@ -1,66 +1,14 @@
-// These tests run the real main on a simulated network and clock, so a wait takes no time and a
-// race can be repeated. Each player's connection has the player's name.
+// The listener and its connections. What players see is tested by subject, in scenarios/.
 import sockets
-import tasks
-import server/scenarios { checkpoint, close, send_sigterm, wait, write_bytes }
-import ./help
+import server/scenarios { checkpoint, close, send_sigterm, wait }
+import ./words { listed }
 import ./scenarios/players {
   Party, all_type, bobs_match, cut_off, gather, leaving, names, plain_thief, plain_vet, receive,
   reports_in, send, stablehand, take_turns, type_at_once, wait_until, word_after,
 }
-import ./words { listed }
 
-fn with_server(scenario: fn()) {
+pub fn with_server(scenario: fn()) {
   scenarios.run(main, settings: ["--listen", "127.0.0.1:8090"], scenario)
-}
-
-test "friends in a room hear each other, and another room doesn't" with scenarios {
-  with_server(() => {
-    _ = gather(2)
-    _ = send("Zed", "host zed")
-    expect send("Ann", "say Who left the gate open?") == "<Ann> Who left the gate open?\n"
-    expect receive("Bob") == "<Ann> Who left the gate open?\n"
-    expect receive("Zed") == ""
-
-    expect send("Bob", "quit") == "Goodbye.\n"
-    expect receive("Ann") == "Bob has left.\n"
-  })
-}
-
-test "a mistake is explained, and the connection stays open" with scenarios {
-  with_server(() => {
-    party = gather(1)
-    _ = receive("Bob")
-    expect send("Bob", "join nowhere bob") == "Sorry, there is no such room.\n"
-    expect send("Bob", "join {party.code} ANN") == "Sorry, that name is taken.\n"
-    expect send(each("Ann", "Bob"), "x".repeat(501))
-      == "Sorry, a line can have at most 500 bytes.\n"
-    expect send("Ann", "") == ""
-    expect send("Ann", "say hi") == "<Ann> hi\n"
-    expect send("Bob", "join {party.code} bob").starts_with("Welcome, Bob.")
-  })
-}
-
-test "of two who reach for the last place at once, one gets it" with scenarios {
-  with_server(() => {
-    party = gather(11)
-    for name in names[11..] { _ = receive(name) }
-    replies = simulate(only: [], () => tasks.map(names[11..], name => {
-      write_bytes(name, "join {party.code} {name}\n", 5s).bytes().utf8_lossy()
-    }))
-
-    expect replies.count(reply => reply.starts_with("Welcome")) == 1
-    expect replies.has("Sorry, that room is full.\n")
-  })
-}
-
-test "a room closes when its last member goes" with scenarios {
-  with_server(() => {
-    party = gather(1)
-    close("Ann")
-    _ = receive("Bob")
-    expect send("Bob", "join {party.code} bob") == "Sorry, there is no such room.\n"
-  })
 }
 
 test "a shutdown says goodbye, and doesn't wait for an idle player" with scenarios {
@@ -70,27 +18,6 @@ test "a shutdown says goodbye, and doesn't wait for an idle player" with scenari
     send_sigterm()
     expect receive("Ann") == "The server is shutting down. Goodbye.\n"
     expect since.exit_codes() == [0]
-  })
-}
-
-test "only the host composes roles, and the next to have joined takes over" with scenarios {
-  with_server(() => {
-    _ = gather(3)
-    expect send("Bob", "roles").starts_with("The house's roles for 6 players:\n  1 x Chatterbox")
-    expect send("Bob", "role thief culprit unlatch") == "Sorry, only the host, Ann, can do that.\n"
-    _ = send("Ann", "role thief 2 culprit unlatch swap\nrole dog honest guard\ndrop dog\nquit")
-    expect send("Cat", "roles") == """
-      The host has composed 2 x Thief (culprit, unlatch and swap).
-      The host has composed 1 x Dog (honest, guard).
-      The host has dropped the Dog.
-      Ann has left.
-      Bob is now the host.
-      The host's roles for 6 players:
-        4 x Stablehand (honest, no powers)
-        2 x Thief (culprit, unlatch and swap)
-
-      """
-    expect send("Bob", "drop thief").ends_with("The host has dropped the Thief.\n")
   })
 }
 
@@ -263,17 +190,6 @@ test "a player whose connection died unnoticed still gets their report" with sce
   })
 }
 
-test "a deserted room is kept for ten minutes" with scenarios {
-  with_server(() => {
-    party = gather(6).deal()
-    for name in party.players { close(name) }
-    minutes = each(9, 11)
-    wait(1m * minutes)
-    expect party.come_back("Fay")
-      .contains(if minutes == 9 { "Fay is back." } else { "no such room" })
-  })
-}
-
 test "after a match, those who are away can hear the story, or give up their place" with scenarios {
   with_server(() => {
     party = gather(6).deal()
@@ -322,34 +238,6 @@ test "the roll call shows who is out and how each has voted, but nothing of the 
   })
 }
 
-test "a flood is slowed, and doesn't cost a player who is away their report" with scenarios {
-  with_server(() => {
-    party = gather(6).deal()
-    close("Fay")
-    wait(121s)
-    _ = receive("Bob")
-    _ = send("Ann", List.filled(60, "say {"neigh ".repeat(80)}").join("\n"))
-    early = receive("Bob").count("<Ann>")
-    expect 40 <= early < 45
-    wait(5s)
-    expect early + receive("Bob").count("<Ann>") == 60
-
-    wait(7m)
-    missed = party.come_back("Fay")
-    expect missed.contains("Some talk was skipped")
-    expect reports_in(missed) == ["Report 1: You slept soundly.", "Report 2: You slept soundly."]
-  })
-}
-
-test "one address can't open all the rooms" with scenarios {
-  with_server(() => {
-    for number in 0..20 { expect send("host-{number}", "host ann").contains("Welcome") }
-    expect send("late", "host ann").ends_with("Sorry, your address has too many rooms open.\n")
-    _ = send("host-0", "quit")
-    expect send("late", "host ann").contains("Welcome")
-  })
-}
-
 test "a web page can't post commands" with scenarios {
   with_server(() => {
     party = gather(1)
@@ -381,36 +269,6 @@ test "a plan that races the deadline is either in the one report or refused" wit
   })
 }
 
-test "a start that's refused drops nobody, and nobody else hears of it" with scenarios {
-  with_server(() => {
-    party = gather(6).deal()
-    close("Fay")
-    wait(30m)
-    _ = receive("Bob")
-    expect send("Ann", "start").ends_with("and there are 5.\n")
-    expect receive("Bob") == ""
-    expect party.come_back("Fay").contains("Fay is back.")
-  })
-}
-
-test "someone who is cut off before their first match loses their place" with scenarios {
-  with_server(() => {
-    var party = gather(1)
-    party.add("Fay")
-    close("Fay")
-    expect receive("Ann") == "Fay has joined.\nFay has left.\n"
-    expect party.come_back("Fay").ends_with("Sorry, that key doesn't fit.\n")
-  })
-}
-
-test "help is there before and after joining, and the powers are explained" with scenarios {
-  with_server(() => {
-    expect send("Zed", "help").ends_with("{help.commands}\n")
-    _ = gather(1)
-    expect send("Ann", "help\npowers") == "{help.commands}\n{help.powers}\n"
-  })
-}
-
 test "a client that isn't in a room is dropped after ten silent minutes" with scenarios {
   with_server(() => {
     _ = receive("Zed")
@@ -418,117 +276,6 @@ test "a client that isn't in a room is dropped after ten silent minutes" with sc
     expect receive("Zed") == ""
     wait(1m)
     expect receive("Zed") == "You were silent for too long. Goodbye.\n"
-  })
-}
-
-test "guessing at rooms is slowed to five tries a second" with scenarios {
-  with_server(() => {
-    early = send("Zed", List.filled(200, "join nowhere zed").join("\n")).count("Sorry")
-    wait(10s)
-    expect 40 <= early < 45 and 50 <= receive("Zed").count("Sorry") < 55
-  })
-}
-
-test "a member's lines are slowed even if they are too long" with scenarios {
-  with_server(() => {
-    _ = gather(1)
-    expect send("Ann", List.filled(100, "x".repeat(501)).join("\n")).count("Sorry") < 45
-  })
-}
-
-type Noise = blank | too_long | not_utf8 | unknown | refused | accepted
-
-fn Noise.line(self) -> List<u8> {
-  match self {
-    :blank => concat([" \n"])
-    :too_long => concat(["x".repeat(501), "\n"])
-    :not_utf8 => [0xff, '\n']
-    :unknown => concat(["neigh\n"])
-    :refused => concat(["kick zed\n"])
-    :accepted => concat(["say hi\n"])
-  }
-}
-
-test "any ninety lines take ten seconds, in a room or out of one" (noise: [Noise; 3], is_in: Bool)
-    with scenarios {
-  with_server(() => {
-    if is_in { _ = gather(1) } else { _ = receive("Ann") }
-    wait(1m)
-    lines = List.filled_by(90, at => noise[at % 3].line()).join([])
-    _ = write_bytes("Ann", lines + concat(["quit\n"]), 200ms)
-    wait(9s)
-    expect not receive("Ann").contains("Goodbye.")
-    wait(2s)
-    expect receive("Ann").ends_with("Goodbye.\n")
-  })
-}
-
-test "new connections don't buy more guesses at rooms" with scenarios {
-  with_server(() => {
-    guesses = List.filled(30, "join nowhere zed").join("\n")
-    replies = List.filled_by(30, number => send("guess-{number}", guesses))
-    expect replies.sum(reply => reply.count("no such room")) < 550
-  })
-}
-
-test "rejoining doesn't buy another burst of talk" with scenarios {
-  with_server(() => {
-    var party = gather(1)
-    party.add("Fay")
-    talk = List.filled(30, "say neigh").join("\n")
-    for number in 0..10 { _ = send("phone-{number}", "{party.rejoins["Fay"]}\n{talk}") }
-    expect receive("Ann").count("<Fay>") < 60
-  })
-}
-
-type LinesEach = Int where 10 <= it <= 60
-type Knock = no_room | wrong_key | taken_name
-
-test "however an address spreads its tries, it gets 500, and then five a second" (
-  knock: Knock,
-  lines_each: LinesEach,
-  hangs_up: Bool,
-) with scenarios {
-  with_server(() => {
-    party = gather(1)
-    (line, answer) = match knock {
-      :no_room => ("join nowhere zed", "no such room")
-      :wrong_key => ("rejoin {party.code} 0", "doesn't fit")
-      :taken_name => ("join {party.code} ann", "is taken")
-    }
-
-    began = Clock.monotonic()
-    var answered = 0
-    for number in 0..900 / min(lines_each, 40) {
-      answered += send("guess-{number}", List.filled(lines_each, line).join("\n")).count(answer)
-      if hangs_up { close("guess-{number}") }
-    }
-
-    expect 400 <= answered <= 500 + 5 * ((Clock.monotonic() - began).seconds() + 1)
-
-    // Friends at that address aren't shut out for long.
-    wait(20s)
-    expect send("Bob", "join {party.code} bob").contains("Welcome, Bob.")
-  })
-}
-
-test "however a player spreads their talk, the room hears 40 lines, and then five a second" (
-  lines_each: LinesEach,
-  pauses: [Bool; 8],
-) with scenarios {
-  with_server(() => {
-    began = Clock.monotonic()
-    var party = gather(1)
-    party.add("Fay")
-    talk = List.filled(lines_each, "say neigh").join("\n")
-    _ = send("Fay", talk)
-    for number, pauses_first in pauses {
-      if pauses_first { wait(1s) }
-      _ = send("phone-{number}", "{party.rejoins["Fay"]}\n{talk}")
-    }
-
-    heard = receive("Ann").count("<Fay>")
-    expect 10 <= heard <= 40 + 5 * ((Clock.monotonic() - began).seconds() + 1)
   })
 }
 
@@ -1159,57 +906,6 @@ test "however a player gets in, their connection ends within 75 silent seconds, 
   })
 }
 
-fn hosts_announced(heard: Str) -> List<Text> {
-  heard.lines().filter_map(line => "{try line.strip_suffix(" is now the host.")}")
-}
-
-test "while the host is out, the next who is in is the host, and can kick" with scenarios {
-  with_server(() => {
-    party = bobs_match(7)
-    for heard in party.bob_unlatches("Ann") {
-      (before, after) = heard.cut_text("Ann's pony is loose!")
-      expect hosts_announced(before) == [] and hosts_announced(after else "") == ["Bob"]
-    }
-
-    wait_until(cut_off("Fay") + 60s)
-    expect send("Ann", "kick Fay")
-      == "Fay has been cut off.\nSorry, only the host, Bob, can do that.\n"
-    expect send("Bob", "kick Fay")
-      == "Fay has been cut off.\nBob has kicked Fay, who was cut off.\n"
-
-    for heard in all_type(["Bob", "Cat", "Dan", "Eve", "Gus"], "vote Bob") + [receive("Ann")] {
-      expect heard.contains("the honest riders win!") and hosts_announced(heard) == ["Ann"]
-    }
-
-    expect send("Ann", "start").contains("The match begins, with Ann, Bob, Cat, Dan, Eve and Gus.")
-  })
-}
-
-test "with only a player who is out connected, there's no host, but the room stays open"
-    with scenarios {
-  with_server(() => {
-    party = bobs_match(7)
-    _ = party.bob_unlatches("Ann")
-    dawn = Clock.monotonic()
-    close("Ann")
-    _ = party.come_back("Ann")
-    for name in names[1..7] { expect receive(name) == "" }
-
-    for name in names[1..7] { close(name) }
-    _ = receive("Ann")
-
-    refusal = "Sorry, there is no host until someone who is in comes back.\n"
-    expect not send("Ann", "who").contains("host")
-    expect send("Ann", "start") == refusal
-    wait(60s)
-    expect send("Ann", "kick Bob") == refusal
-
-    wait_until(dawn + 11m)
-    expect party.come_back("Dan").contains("Dan is back.\nDan is now the host.\n")
-    expect receive("Ann").ends_with("Dan is back.\nDan is now the host.\n")
-  })
-}
-
 test "only those who are out learn that one of them is cut off or back, and she can't be kicked"
     with scenarios {
   with_server(() => {
@@ -1295,25 +991,5 @@ test "whoever loses their name to a newcomer gets the story, unlike one who quit
     expect send("phone", party.rejoins["Fay"]) == farewell
     expect send("phone", party.rejoins["Gus"]) == no_such_key
     expect send("newcomer", "say hello") == "<Fay> hello\n"
-  })
-}
-
-test "between matches, the roles leave out a player who is cut off, as the start does"
-    with scenarios {
-  with_server(() => {
-    party = gather(8).deal()
-    wait(30m)
-    close("Hal")
-    _ = receive("Ann")
-    (heading, seven) = send("Ann", "roles").cut('\n')
-    expect heading == "The house's roles for 7 players:" and seven?.contains("Accomplice") == false
-
-    _ = party.come_back("Hal")
-    eight = send("Hal", "roles")
-    expect eight.starts_with("The house's roles for 8 players:") and eight.contains("Accomplice")
-
-    close("Hal")
-    _ = receive("Ann")
-    expect send("Ann", "start").contains("The roles in this match:\n{seven else ""}Your role: ")
   })
 }
