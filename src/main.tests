@@ -1,9 +1,8 @@
 // The listener and its connections. What players see is tested by subject, in scenarios/.
 import sockets
 import server/scenarios { checkpoint, close, send_sigterm, wait }
-import ./words { listed }
 import ./scenarios/players {
-  Party, all_type, bobs_match, cut_off, gather, leaving, names, plain_thief, plain_vet, receive,
+  all_type, bobs_match, cut_off, gather, leaving, names, plain_thief, plain_vet, receive,
   reports_in, send, stablehand, take_turns, type_at_once, wait_until, word_after,
 }
 
@@ -18,143 +17,6 @@ test "a shutdown says goodbye, and doesn't wait for an idle player" with scenari
     send_sigterm()
     expect receive("Ann") == "The server is shutting down. Goodbye.\n"
     expect since.exit_codes() == [0]
-  })
-}
-
-// A night for the house's roles for six. The Chatterbox frees the way to the Stablehand's stall,
-// but the Signwriter has moved its sign.
-fn first_night(party: Party) -> List<(Text, Text)> {
-  prankster = party.holder("Prankster")
-  groom = party.holder("Groom")
-  signwriter = party.holder("Signwriter")
-  hand = party.holder("Stablehand")
-  [
-    (prankster, "unlatch {hand}"),
-    (groom, "guard {hand}"),
-    (party.holder("Chatterbox"), "distract {groom}"),
-    (signwriter, "swap {hand} {signwriter}"),
-    (party.holder("Tracker"), "follow {prankster}"),
-    (hand, "sleep"),
-  ]
-}
-
-fn first_reports(party: Party) -> List<List<Text>> {
-  prankster = party.holder("Prankster")
-  groom = party.holder("Groom")
-  signwriter = party.holder("Signwriter")
-  hand = party.holder("Stablehand")
-  [
-    ["Report 1: You unlatched the stall marked {hand}."],
-    ["Report 1: Someone kept you talking all night, and you got nothing done."],
-    ["Report 1: You chattered all night at the stall marked {groom}."],
-    ["Report 1: You swapped the signs of {hand} and {signwriter}."],
-    ["Report 1: Footprints led from the stall marked {prankster} to {signwriter}'s stall."],
-    ["Report 1: You slept soundly."],
-  ]
-}
-
-test "a match is played from the deal to the verdict, and then another can start" with scenarios {
-  with_server(() => {
-    party = gather(6).deal()
-    prankster = party.holder("Prankster")
-    chatterbox = party.holder("Chatterbox")
-    signwriter = party.holder("Signwriter")
-    expect send("Gus", "join {party.code} gus")
-      .ends_with("Sorry, that room is in the middle of a match.\n")
-    expect send("Ann", "start") == "Sorry, that has to wait until the match is over.\n"
-    expect send("Ann", "story") == "Sorry, that has to wait until the match is over.\n"
-
-    heard = take_turns(first_night(party))
-    expect heard.map(text => reports_in(text)) == first_reports(party)
-    expect heard.all(text => text.contains("{signwriter}'s pony is loose!"))
-
-    voters = party.all_but(signwriter)
-    for text in take_turns(voters.map(name => (name, "vote {prankster}"))) {
-      expect text.contains("{prankster} is sent home.") and text.contains("honest riders win!")
-      expect text.contains("but was distracted by {chatterbox}.")
-    }
-
-    expect receive(signwriter).contains(send(party.holder("Groom"), "story"))
-    expect party.deal().holders("Prankster").size == 1
-  })
-}
-
-test "everyone gets one report, and the same one, whoever types first" with scenarios {
-  with_server(() => {
-    party = gather(6).deal()
-    heard = type_at_once(first_night(party))
-    expect heard.map(text => reports_in(text)) == first_reports(party)
-  })
-}
-
-test "plans and whispers are secret, and those who are out aren't heard" with scenarios {
-  with_server(() => {
-    party = gather(6).deal(["role thief 2 culprit unlatch"])
-    (thieves, honest) = (party.holders("Thief"), party.holders("Stablehand"))
-
-    expect send(thieves[0], "whisper you or me?") == "<{thieves[0]}, whispering> you or me?\n"
-    expect send(thieves[0], "unlatch {thieves[1]}")
-      == "Your plan is to unlatch {thieves[1]}'s stall.\n"
-    expect receive(thieves[1]) == "<{thieves[0]}, whispering> you or me?\n"
-    expect send(honest[0], "whisper hi") == "Sorry, only culprits who are still in can whisper.\n"
-    expect send(honest[1], "say hi") == "Sorry, the stables are quiet until morning.\n"
-    expect honest.all(name => receive(name) == "")
-
-    _ = take_turns((honest + [thieves[1]]).map(name => (name, "sleep")))
-    _ = receive(thieves[0])
-    expect send(thieves[0], "whisper oops") == "<{thieves[0]}, whispering> oops\n"
-    expect send(thieves[1], "say traitor!") == "<{thieves[1]}, out> traitor!\n"
-    expect send(thieves[1], "whisper hi") == "Sorry, only culprits who are still in can whisper.\n"
-    expect send(thieves[1], "vote {thieves[0]}") == "Sorry, you are out of the match.\n"
-    expect (honest + [thieves[0]]).all(name => receive(name) == "")
-  })
-}
-
-test "a player who quits isn't waited for" with scenarios {
-  with_server(() => {
-    _ = gather(6).deal()
-    for name in names[..5] { expect send(name, "sleep") == "Your plan is to sleep.\n" }
-    _ = send("Fay", "quit")
-    expect reports_in(receive("Ann")) == ["Report 1: You slept soundly."]
-  })
-}
-
-test "the clock gives a warning, and then ends the night with the plans that are in"
-    with scenarios {
-  with_server(() => {
-    party = gather(6).deal(["clock 60 30"])
-    groom = party.holder("Groom")
-    tracker = party.holder("Tracker")
-    _ = send(party.holder("Prankster"), "unlatch {groom}")
-    wait(50s)
-    expect receive(tracker) == "15 seconds are left.\n"
-
-    wait(11s)
-    morning = receive(tracker)
-    expect morning.contains("{groom}'s pony is loose!")
-    expect reports_in(morning) == ["Report 1: You slept soundly."]
-    expect morning.ends_with("It ends in 30 seconds, or when everyone has chosen.\n")
-  })
-}
-
-test "a night that ends early doesn't end again at its deadline" with scenarios {
-  with_server(() => {
-    _ = take_turns(first_night(gather(6).deal()))
-    wait(4m)
-    expect receive("Ann") == ""
-  })
-}
-
-test "a match in which nobody does anything is drawn, with one report for each night"
-    with scenarios {
-  with_server(() => {
-    _ = gather(6).deal()
-    wait(30m)
-    for name in names[..6] {
-      heard = receive(name)
-      expect reports_in(heard) == [1, 2, 3].map(number => "Report {number}: You slept soundly.")
-      expect heard.contains("it's a draw")
-    }
   })
 }
 
@@ -217,55 +79,11 @@ test "the host can remove a player, whose key then doesn't work" with scenarios 
   })
 }
 
-test "the roll call shows who is out and how each has voted, but nothing of the plans"
-    with scenarios {
-  with_server(() => {
-    party = gather(6).deal()
-    groom = party.holder("Groom")
-    signwriter = party.holder("Signwriter")
-    tracker = party.holder("Tracker")
-    hand = party.holder("Stablehand")
-    before = send(groom, "who").lines()[..7].join("\n")
-    _ = send(party.holder("Prankster"), "unlatch {hand}")
-    expect send(groom, "who").starts_with("{before}\nSeconds left: 11")
-
-    _ = take_turns(first_night(party)[1..])
-    lines = send(groom, "vote {tracker}\nwho")
-    expect lines.lines()
-      .any(line => line.starts_with("  {signwriter} is") and line.ends_with(" out"))
-    expect lines.lines()
-      .any(line => line.starts_with("  {groom} is") and line.ends_with(" voting for {tracker}"))
-  })
-}
-
 test "a web page can't post commands" with scenarios {
   with_server(() => {
     party = gather(1)
     _ = send("browser", "POST / HTTP/1.1\r\nHost: localhost\r\n\r\njoin {party.code} spy")
     expect receive("Ann") == ""
-  })
-}
-
-test "a night lasts two minutes and a day five, unless the host says otherwise" with scenarios {
-  with_server(() => {
-    _ = gather(6)
-    expect send("Ann", "start").ends_with("It ends in 120 seconds, or when everyone has chosen.\n")
-    wait(121s)
-    expect receive("Ann").ends_with("It ends in 300 seconds, or when everyone has chosen.\n")
-  })
-}
-
-test "a plan that races the deadline is either in the one report or refused" with scenarios {
-  with_server(() => {
-    party = gather(6).deal(["clock 30 300"])
-    wait(26s + 500ms * each(0..8))
-    moves = first_night(party)
-    heard = type_at_once(moves, then_wait: 10s)
-    for at, (_, line) in moves {
-      [report] = reports_in(heard[at]) else panic("not one report in: {heard[at]}")
-      is_late = heard[at].contains("Sorry, ")
-      expect report.ends_with("You slept soundly.") == (is_late or line == "sleep")
-    }
   })
 }
 
@@ -276,202 +94,6 @@ test "a client that isn't in a room is dropped after ten silent minutes" with sc
     expect receive("Zed") == ""
     wait(1m)
     expect receive("Zed") == "You were silent for too long. Goodbye.\n"
-  })
-}
-
-test "the first plan stands, whether the last player's comes before a second try or after it"
-    with scenarios {
-  with_server(() => {
-    party = gather(6).deal([plain_thief, plain_vet])
-    (thief, vet, hands) = (party.holder("Thief"), party.holder("Vet"), party.holders("Stablehand"))
-    _ = all_type(hands, "sleep")
-
-    var moves: List<(Text, Text)> = [(vet, "guard {hands[0]}"), (vet, "guard {hands[1]}")]
-    moves.insert(each(0, 1, 2), (thief, "unlatch {hands[1]}"))
-    var heard = ""
-    for (name, line) in moves {
-      reply = send(name, line)
-      expect reply.contains("Sorry, ") == (line == "guard {hands[1]}")
-      if name == vet { heard.add(reply) }
-    }
-
-    heard.add(receive(vet))
-    expect heard.contains("{hands[1]}'s pony is loose!")
-    expect reports_in(heard)
-      == ["Report 1: You guarded the stall marked {hands[0]}. Nobody tried the latch."]
-  })
-}
-
-test "a refused line uses nothing up, and a plan is final for one night, even after a rejoin"
-    with scenarios {
-  with_server(() => {
-    party = gather(6).deal([plain_thief, plain_vet])
-    (thief, vet, hands) = (party.holder("Thief"), party.holder("Vet"), party.holders("Stablehand"))
-    expect send(vet, "guard Zed") == "Sorry, nobody in this match is called Zed.\n"
-    expect send(vet, "watch {hands[0]}") == "Sorry, your role can't watch.\n"
-    expect send(vet, "guard {hands[0]}") == "Your plan is to guard {hands[0]}'s stall.\n"
-
-    refusal = "Sorry, your plan is to guard {hands[0]}'s stall, and that is final.\n"
-    for line in ["sleep", "guard {hands[0]}", "guard Zed", "watch {hands[0]}"] {
-      expect send(vet, line) == refusal
-    }
-
-    expect (hands + [thief]).all(name => receive(name) == "")
-
-    close(vet)
-    _ = party.come_back(vet)
-    expect send(vet, "guard {hands[1]}") == refusal
-
-    _ = all_type(hands + [thief], "sleep")
-    _ = all_type(party.players, "vote nobody")
-    expect send(vet, "guard {hands[1]}") == "Your plan is to guard {hands[1]}'s stall.\n"
-  })
-}
-
-test "players are told that a plan is final, even to sleep, but can change a vote" with scenarios {
-  with_server(() => {
-    _ = gather(6)
-    expect send("Ann", "help").contains("plan for the night, which is final")
-    expect send("Ann", "start").contains("\"sleep\". A plan is final.\n")
-    _ = send("Ann", "sleep")
-    expect send("Ann", "sleep") == "Sorry, your plan is to sleep, and that is final.\n"
-
-    _ = all_type(names[1..6], "sleep")
-    _ = send("Ann", "vote Bob")
-    expect send("Ann", "vote Cat") == "Ann votes for Cat.\n"
-    expect all_type(names[1..6], "vote nobody")[0].contains(", 1 for Cat (Ann).\n")
-  })
-}
-
-test "a culprit who quits goes out at dawn, and only then is unlatching inherited" with scenarios {
-  with_server(() => {
-    party = gather(8).deal([plain_thief, "role Mate culprit distract"])
-    (thief, mate, hands) =
-      (party.holder("Thief"), party.holder("Mate"), party.holders("Stablehand"))
-    stayers = party.all_but(thief)
-
-    _ = send(thief, "quit")
-    expect send(mate, "unlatch {hands[0]}").ends_with("Sorry, your role can't unlatch.\n")
-    expect all_type(hands, "sleep\nwho\nnotes").all(text => not text.contains("Thief"))
-
-    dawn = send(mate, "sleep")
-    expect dawn.contains(leaving(thief, "Thief (culprit, unlatch)"))
-    expect dawn.contains("Day 1, with {listed(stayers)}.")
-
-    _ = all_type(stayers, "vote nobody")
-    _ = send(mate, "unlatch {hands[0]}")
-    expect all_type(hands, "sleep")[1].contains("{hands[0]}'s pony is loose!")
-  })
-}
-
-test "those who quit without voting count for nothing, and go out after the vote" with scenarios {
-  with_server(() => {
-    party = gather(6).deal([plain_thief, plain_vet])
-    (thief, vet, hands) = (party.holder("Thief"), party.holder("Vet"), party.holders("Stablehand"))
-    _ = all_type(party.players, "sleep")
-    for name in reverse hands[..2] { _ = send(name, "quit") }
-    _ = send(thief, "vote nobody")
-
-    voters = (hands[2..] + [vet]).sorted()
-    dusk = "Votes: 3 for {thief} ({listed(voters)}), 1 for nobody ({thief}).\n"
-      + "{thief} is sent home. {thief}'s role was Thief (culprit, unlatch).\n"
-      + leaving(hands[0], stablehand)
-      + leaving(hands[1], stablehand)
-    for text in all_type(voters, "vote {thief}") {
-      expect text.contains("{dusk}\nThe match is over. No culprit is left")
-      expect text.contains("Day 1:\n  {dusk.lines().join("\n  ")}\n")
-    }
-  })
-}
-
-test "a quitter's plan stands, and the story tells of it and of their leaving" with scenarios {
-  with_server(() => {
-    party = gather(6).deal([plain_thief, plain_vet])
-    (thief, vet, hands) = (party.holder("Thief"), party.holder("Vet"), party.holders("Stablehand"))
-    _ = all_type(hands, "sleep")
-    _ = send(vet, "guard {hands[0]}\nquit")
-
-    departure = leaving(vet, "Vet (honest, guard)")
-    dawn = send(thief, "unlatch {hands[0]}")
-    expect dawn.contains("every pony is in its stall.\n{departure}")
-    expect reports_in(dawn)
-      == ["Report 1: The stall marked {hands[0]} had a guard, so you crept away."]
-
-    _ = all_type(hands + [thief], "vote {thief}")
-    expect send(thief, "story").contains("""
-      Night 1, as it really happened:
-        {vet} set out to guard {hands[0]}'s stall. That saved {hands[0]}'s pony.
-        {thief} set out to unlatch {hands[0]}'s stall. It was guarded by {vet}.
-        {listed(hands)} slept.
-        {departure}Day 1:
-      """)
-  })
-}
-
-test "a quitter can still be named, and if they lose their pony they go out that way alone"
-    with scenarios {
-  with_server(() => {
-    party = gather(6).deal([plain_thief, plain_vet])
-    (thief, vet, hands) = (party.holder("Thief"), party.holder("Vet"), party.holders("Stablehand"))
-    _ = all_type(hands, "sleep")
-    _ = send(vet, "guard {hands[0]}\nquit")
-
-    dawn = send(thief, "unlatch {vet}")
-    expect dawn.contains("Your plan is to unlatch {vet}'s stall.\n")
-    expect dawn.contains("{vet}'s pony is loose!") and dawn.count("{vet}'s role was") == 1
-    expect not all_type(hands + [thief], "vote {thief}")[0].contains("has left the stables")
-  })
-}
-
-test "the winner is judged once the quitters have gone out too" with scenarios {
-  with_server(() => {
-    party = gather(6).deal(["role Thief 2 culprit unlatch"])
-    (thieves, hands) = (party.holders("Thief"), party.holders("Stablehand"))
-    _ = all_type(hands, "sleep")
-    _ = send(thieves[0], "unlatch {hands[0]}\nquit")
-
-    dawn = send(thieves[1], "unlatch {hands[1]}")
-    expect hands[..2].all(name => dawn.contains("{name}'s pony is loose!"))
-    expect dawn.contains(leaving(thieves[0], "Thief (culprit, unlatch)"))
-    expect dawn.contains("Day 1, with {listed((hands[2..] + [thieves[1]]).sorted())}.")
-  })
-}
-
-test "a round in which a quitter goes out isn't a quiet one" with scenarios {
-  with_server(() => {
-    party = gather(6).deal([plain_thief, plain_vet])
-    (thief, vet, hands) = (party.holder("Thief"), party.holder("Vet"), party.holders("Stablehand"))
-    quits_by_day = each(false, true)
-    var players = hands + [thief, vet]
-    for round in 1..=6 {
-      if round == 3 and not quits_by_day { _ = send(players.remove(0), "quit") }
-      _ = all_type(players, "sleep")
-      if round == 3 and quits_by_day { _ = send(players.remove(0), "quit") }
-      expect all_type(players, "vote nobody")[0].contains("it's a draw") == (round == 6)
-    }
-  })
-}
-
-test "second tries and quits that are typed at once change nobody's morning" with scenarios {
-  with_server(() => {
-    party = gather(6).deal([plain_thief, plain_vet])
-    (thief, vet, hands) = (party.holder("Thief"), party.holder("Vet"), party.holders("Stablehand"))
-    moves: List<(Text, Text)> = [
-      (vet, "guard {hands[0]}\nguard {hands[1]}"),
-      (thief, "unlatch {hands[1]}\nunlatch {hands[0]}"),
-      (hands[0], "sleep\nsleep"),
-      (hands[1], "quit"),
-      (hands[2], "quit"),
-      (hands[3], "sleep"),
-    ]
-
-    heard = type_at_once(moves)
-    expect heard[..3].all(text => text.count("Sorry, ") == 1)
-    expect heard[0].contains(
-      "{hands[1]}'s pony is loose! {hands[1]} runs after it, and is out. {hands[1]}'s role was {stablehand}.\n"
-        + leaving(hands[2], stablehand)
-        + "Report 1: You guarded the stall marked {hands[0]}. Nobody tried the latch.\n"
-    )
   })
 }
 
