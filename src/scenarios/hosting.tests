@@ -1,7 +1,9 @@
 // Who the host is, and how they set up and start a match.
 import server/scenarios { close, wait }
 import ../main { with_server }
-import ./players { all_type, bobs_match, cut_off, gather, names, receive, send, wait_until }
+import ./players {
+  all_type, bobs_match, cut_off, gather, honest_win, names, plain_thief, receive, send, wait_until,
+}
 
 fn hosts_announced(heard: Str) -> List<Text> {
   heard.lines().filter_map(line => "{try line.strip_suffix(" is now the host.")}")
@@ -25,6 +27,43 @@ test "only the host composes roles, and the next to have joined takes over" with
 
       """
     expect send("Bob", "drop thief").ends_with("The host has dropped the Thief.\n")
+  })
+}
+
+test "the host can only drop a role of their own, and the house's are back once none is left"
+    with scenarios {
+  with_server(() => {
+    party = gather(7)
+    expect send("Ann", "drop Groom") == "Sorry, the host has made no such role.\n"
+    expect send("Ann", "role Stablehand honest guard")
+      == "Sorry, that name is kept for those with no other role.\n"
+    expect party.players.all(name => receive(name) == "")
+
+    _ = send("Ann", "role Vet honest guard\ndrop Vet")
+    expect send("Ann", "roles").starts_with("The house's roles for 7 players:\n")
+  })
+}
+
+test "the roles and the clock outlast the match, and the host who set them" with scenarios {
+  with_server(() => {
+    waiting = gather(7)
+    clock = "A night now lasts up to 45 seconds, and a day 90.\n"
+    expect send("Ann", "{plain_thief}\nclock 45 90").ends_with(clock)
+    expect waiting.all_but("Ann").all(name => receive(name).ends_with(clock))
+    party = waiting.deal()
+    _ = party.finish_round(party.holder("Thief"))
+    _ = send("Ann", "quit")
+
+    opening = send("Bob", "start")
+    expect opening.contains("""
+      The roles in this match:
+        5 x Stablehand (honest, no powers)
+        1 x Thief (culprit, unlatch)
+      Your role:
+      """)
+    expect opening.ends_with("It ends in 45 seconds, or when everyone has chosen.\n")
+    expect all_type(party.all_but("Ann"), "sleep")[0]
+      .ends_with("It ends in 90 seconds, or when everyone has chosen.\n")
   })
 }
 
@@ -79,6 +118,38 @@ test "while the host is out, the next who is in is the host, and can kick" with 
     }
 
     expect send("Ann", "start").contains("The match begins, with Ann, Bob, Cat, Dan, Eve and Gus.")
+  })
+}
+
+test "a new host is announced after the news, and before the prompt or the verdict" with scenarios {
+  with_server(() => {
+    party = bobs_match(7)
+    for heard in party.bob_unlatches("Ann")[2..] {
+      expect heard.contains("Report 1: You slept soundly.\nBob is now the host.\n\nDay 1, with ")
+    }
+
+    dusk = "Bob is sent home. Bob's role was Thief (culprit, unlatch).\n"
+    for heard in all_type(party.all_but("Ann"), "vote Bob") {
+      expect heard.contains("{dusk}Ann is now the host.\n\n{honest_win}")
+    }
+  })
+}
+
+test "when the host's quit ends the match, the new host is announced once, before the tally"
+    with scenarios {
+  with_server(() => {
+    _ = bobs_match(7).bob_unlatches("Dan")
+    _ = all_type(["Bob", "Cat", "Eve", "Fay", "Gus"], "vote Bob")
+    _ = send("Ann", "quit")
+
+    heard = receive("Cat")
+    expect heard.starts_with("""
+      Ann has left.
+      Bob is now the host.
+
+      Votes: 5 for Bob (Bob, Cat, Eve, Fay and Gus).
+      """)
+    expect heard.contains(honest_win) and hosts_announced(heard) == ["Bob"]
   })
 }
 

@@ -2,8 +2,8 @@
 import server/scenarios { wait }
 import ../main { with_server }
 import ./players {
-  all_type, bobs_match, cut_off, gather, leaving, names, receive, send, stablehand, type_at_once,
-  wait_until, word_after,
+  all_type, bobs_match, cut_off, gather, leaving, names, receive, seconds_left, send, stablehand,
+  type_at_once, wait_until,
 }
 
 const fay_is_kicked = "Ann has kicked Fay, who was cut off.\n"
@@ -117,8 +117,7 @@ test "the count starts afresh after a rejoin, and what remains is rounded up" wi
 test "the count runs on from a night into the day" with scenarios {
   with_server(() => {
     _ = bobs_match(6)
-    left = word_after(send("Ann", "who"), "Seconds left: ").trim_suffix(".").to_int()
-    wait(1s * (left else panic("no time")) - 30s)
+    wait(1s * seconds_left(send("Ann", "who")) - 30s)
     since = cut_off("Fay")
     wait_until(since + 32s)
     expect receive("Ann").contains("\nDay 1, with Ann, Bob, Cat, Dan, Eve and Fay.")

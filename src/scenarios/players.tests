@@ -11,6 +11,7 @@ pub const plain_thief = "role Thief culprit unlatch"
 pub const plain_vet = "role Vet honest guard"
 
 pub const stablehand = "Stablehand (honest, no powers)"
+pub const honest_win = "The match is over. No culprit is left, so the honest riders win!\n"
 
 // Sends a line on the named connection, which stays open, and returns what has arrived.
 pub fn send(connection: Str, line: Str) -> Text {
@@ -55,6 +56,10 @@ pub fn word_after(text: Str, marker: Str) -> Text {
 
 pub fn reports_in(text: Str) -> List<Text> {
   text.lines().filter(line => line.starts_with("Report ")).map(line => "{line}")
+}
+
+pub fn seconds_left(roll_call: Str) -> Int {
+  word_after(roll_call, "Seconds left: ").trim_suffix(".").to_int() else panic("no time")
 }
 
 pub fn leaving(name: Str, role: Str) -> Text {

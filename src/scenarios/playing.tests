@@ -2,8 +2,8 @@
 import server/scenarios { close, wait }
 import ../main { with_server }
 import ./players {
-  Party, all_type, gather, names, plain_thief, plain_vet, receive, reports_in, send, take_turns,
-  type_at_once,
+  Party, all_type, gather, names, plain_thief, plain_vet, receive, reports_in, seconds_left, send,
+  take_turns, type_at_once,
 }
 
 // A night for the house's roles for six. The Chatterbox frees the way to the Stablehand's stall,
@@ -190,6 +190,21 @@ test "the roll call shows who is out and how each has voted, but nothing of the 
       .any(line => line.starts_with("  {signwriter} is") and line.ends_with(" out"))
     expect lines.lines()
       .any(line => line.starts_with("  {groom} is") and line.ends_with(" voting for {tracker}"))
+  })
+}
+
+test "after the warning, the roll call still has the votes, who is cut off and the time left"
+    with scenarios {
+  with_server(() => {
+    _ = gather(7).deal(["clock 30 30"]).finish("sleep")
+    _ = take_turns([("Ann", "vote Cat"), ("Fay", "vote nobody")])
+    close("Fay")
+    while not receive("Dan").contains("15 seconds are left.") {}
+
+    roll_call = send("Dan", "who")
+    expect roll_call.contains("\n  Ann is the host and voting for Cat\n")
+    expect roll_call.contains("\n  Fay is cut off and voting for nobody\n")
+    expect 13 <= seconds_left(roll_call) <= 15
   })
 }
 

@@ -2,22 +2,30 @@
 import server/scenarios { close, wait }
 import ../main { with_server }
 import ./players {
-  all_type, bobs_match, cut_off, gather, names, plain_thief, receive, reports_in, send, take_turns,
-  wait_until,
+  all_type, bobs_match, cut_off, gather, honest_win, names, plain_thief, receive, reports_in, send,
+  take_turns, wait_until,
 }
 
 const no_such_key = "Sorry, that key doesn't fit.\n"
 
-// Fay votes for Bob and is cut off, and the others end the match. Returns what her rejoin should
-// get once she has lost her place.
+// Takes the story from what a player heard as the honest won.
+fn story_in(heard: Str) -> Text {
+  rest = heard.cut_text("{honest_win}\n").1 else panic("no verdict")
+  story = rest.cut_text("\nThe host can type").0
+  expect story.contains("Night 1, as it really happened:")
+  story
+}
+
+// What a key should get if it has lost its place since the match that had this story.
+fn farewell_with(story: Str) -> Text {
+  "{honest_win}\n{story}Sorry, you no longer have a place in that room.\n"
+}
+
+// Fay votes for Bob and is cut off, and the others end the match. Returns its story.
 fn end_without_fay(others: [Text]) -> Text {
   _ = send("Fay", "vote Bob")
   close("Fay")
-  heard = all_type(others, "vote Bob")[0]
-  verdict = "The match is over. No culprit is left, so the honest riders win!\n"
-  story = (heard.cut_text(verdict).1 else panic("no verdict")).cut_text("\nThe host can type").0
-  expect story.contains("Night 1, as it really happened:")
-  "{verdict}{story}Sorry, you no longer have a place in that room.\n"
+  story_in(all_type(others, "vote Bob")[0])
 }
 
 fn expect_no_sign_of_cat() {
@@ -138,7 +146,7 @@ test "whoever is dropped by a start can still get the story, until the next matc
     party = bobs_match(7)
     _ = all_type(party.players, "sleep")
     others = party.all_but("Fay")
-    farewell = end_without_fay(others)
+    farewell = farewell_with(end_without_fay(others))
     _ = send("Ann", "start")
     for name in party.players { _ = receive(name) }
 
@@ -163,12 +171,44 @@ test "whoever loses their name to a newcomer gets the story, unlike one who quit
     party = bobs_match(7)
     _ = all_type(party.players, "sleep")
     _ = send("Gus", "quit")
-    farewell = end_without_fay(names[..5])
+    farewell = farewell_with(end_without_fay(names[..5]))
     _ = send("newcomer", "join {party.code} Fay")
 
     _ = receive("phone")
     expect send("phone", party.rejoins["Fay"]) == farewell
     expect send("phone", party.rejoins["Gus"]) == no_such_key
     expect send("newcomer", "say hello") == "<Fay> hello\n"
+  })
+}
+
+test "a host who kicks herself after a match can still get its story" with scenarios {
+  with_server(() => {
+    party = bobs_match(7)
+    story = story_in(party.finish_round("Bob"))
+    expect send("Ann", "kick Ann")
+      == "This connection no longer has a place in the room. Goodbye.\n"
+    for name in party.all_but("Ann") {
+      expect receive(name) == "Ann has left.\nBob is now the host.\n"
+    }
+
+    _ = receive("phone")
+    expect send("phone", party.rejoins["Ann"]) == farewell_with(story)
+  })
+}
+
+test "a newcomer to a full room replaces the earliest to have joined of those who are cut off"
+    with scenarios {
+  with_server(() => {
+    var party = bobs_match(12)
+    story = story_in(party.finish_round("Bob"))
+    for name in ["Fay", "Cat"] {
+      close(name)
+      expect receive("Ann") == "{name} has been cut off.\n"
+    }
+
+    party.add("Max")
+    expect receive("Ann") == "Cat has left.\nMax has joined.\n"
+    expect send("Max", "story") == story
+    expect party.come_back("Fay").contains("Fay is back.\n")
   })
 }

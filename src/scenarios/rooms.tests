@@ -82,3 +82,16 @@ test "help is there before and after joining, and the powers are explained" with
     expect send("Ann", "help\npowers") == "{help.commands}\n{help.powers}\n"
   })
 }
+
+test "before any match there is nothing to play and no story, and nobody else hears that"
+    with scenarios {
+  with_server(() => {
+    party = gather(7)
+    for line in ["sleep", "vote Cat", "whisper hi"] {
+      expect send("Bob", line) == "Sorry, no match is being played.\n"
+    }
+
+    expect send("Bob", "story") == "Sorry, no match has been played here yet.\n"
+    expect party.players.all(name => receive(name) == "")
+  })
+}
