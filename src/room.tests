@@ -8,7 +8,16 @@ import ./words { Refusal }
 
 const names: List<Text> = ["Ann", "Bob", "Cat", "Dan", "Eve", "Fay", "Gus"]
 
+// A player, by their place in `names`. That is their session and their seat too.
 type Who = Int where 0 <= it < 7
+
+const ann: Who = 0
+const bob: Who = 1
+const cat: Who = 2
+const dan: Who = 3
+const eve: Who = 4
+const fay: Who = 5
+const gus: Who = 6
 
 type Step =
   | visit(Who, Errand, Who)
@@ -49,7 +58,7 @@ fn Scene.new(joining: [Who], roles: [Role]) -> Scene {
 }
 
 fn Scene.deliver(edit self) {
-  for who in 0..names.size { @heard[who].add(@room.take_outbox(Session(who)) else "") }
+  for who in everyone { @heard[who].add(@room.take_outbox(Session(who)) else "") }
 }
 
 fn Scene.is_in(self, who: Who) -> Bool { (@room.game else panic("no match")).players[who].is_in }
@@ -64,7 +73,7 @@ fn Scene.take_step(edit self, step: Step) {
     :swap(who, first, second) => @send(who, :play(:plan(:swap(names[first], names[second]))))
     :vote(who, chosen) => @send(who, :play(:vote(names[chosen])))
     :all_vote(chosen) => {
-      for who in 0..names.size { @send(who, :play(:vote(names[chosen]))) }
+      for who in everyone { @send(who, :play(:vote(names[chosen]))) }
     }
     :talk(who) => {
       @send(who, :say("hello"))
@@ -90,12 +99,12 @@ fn Scene.take_step(edit self, step: Step) {
   @deliver()
 }
 
-const everyone: List<Who> = [0, 1, 2, 3, 4, 5, 6]
+const everyone: List<Who> = [ann, bob, cat, dan, eve, fay, gus]
 
 test "whatever happens, each player who stays gets one report a night, and then the story" (
   steps: List<Step>,
 ) {
-  var scene = Scene(everyone, all_powerful([0, 3]))
+  var scene = Scene(everyone, all_powerful([ann, dan]))
   for step in steps { scene.take_step(step) }
   while scene.room.is_playing() { scene.take_step(:run_out_of_time) }
   for who in everyone { scene.take_step(:come_back(who)) }
@@ -154,7 +163,7 @@ test "the order of joining and of typing changes nothing that anyone is told, bu
 
   heard = [(everyone, everyone), (everyone, shuffled), (shuffled, shuffled)].map(
     ((joining, typing)) => {
-      var scene = Scene(joining, all_powerful([0, 3]))
+      var scene = Scene(joining, all_powerful([ann, dan]))
       for who in typing {
         (errand, first, second) = moves[who]
         scene.take_step(
@@ -179,7 +188,7 @@ fn without_new_hosts(heard: Str) -> Text {
 
 // Each player types a few plans, of which some are refused. Returns what each is told at dawn.
 fn dawn_after_tries(tries: [List<Command>], edit rng: random.Rng) -> List<List<Text>> {
-  var scene = Scene(jumbled, all_powerful([0, 3])), typed = [0; 7]
+  var scene = Scene(jumbled, all_powerful([ann, dan])), typed = [0; 7]
   var turns = everyone.flat_map(who => List.filled(tries[who].size, who))
   rng.shuffle(edit turns)
   for who in turns {
@@ -221,11 +230,12 @@ test "however the plans are interleaved, second tries included, the morning is t
 // and nobody stirs. No pony gets out and nobody is sent home, so Gus shouldn't be able to tell
 // which.
 test "a bystander learns nothing of the roles, the plans or the findings" (steps: List<Step>) {
-  var busy = Scene(everyone, all_powerful([0, 1])), quiet = Scene(everyone, all_powerful([2, 3]))
+  var busy = Scene(everyone, all_powerful([ann, bob]))
+  var quiet = Scene(everyone, all_powerful([cat, dan]))
   for step in steps {
     match step {
-      :visit(who, errand, _) if who != 6 and errand != :unlatch => busy.take_step(step)
-      :swap(who, _, _) if who != 6 => busy.take_step(step)
+      :visit(who, errand, _) if who != gus and errand != :unlatch => busy.take_step(step)
+      :swap(who, _, _) if who != gus => busy.take_step(step)
       :talk(_) | :look_around(_) | :run_out_of_time => {
         busy.take_step(step)
         quiet.take_step(step)
@@ -234,15 +244,15 @@ test "a bystander learns nothing of the roles, the plans or the findings" (steps
     }
 
     if not busy.room.is_playing() { return }
-    expect busy.heard[6] == quiet.heard[6]
+    expect busy.heard[gus] == quiet.heard[gus]
   }
 }
 
 test "a member who has stopped reading is dropped at the next start" {
   var room = Room("code", 0)
   for who in everyone { room.join(names[who], Session(who)) }
-  room.tell(6, "x".repeat(max_backlog_size))
-  room.obey(Session(0), :set_up(:start))
+  room.tell(gus, "x".repeat(max_backlog_size))
+  room.obey(Session(ann), :set_up(:start))
   expect room.game?.names() == names[..6]
 }
 
@@ -250,7 +260,7 @@ test "a member who has stopped reading is dropped at the next start" {
 fn distinct_roles() -> List<Role> {
   List.filled_by(names.size, who => Role {
     name: "{Power.all[who].name}er",
-    side: if who == 0 { :culprit } else { :honest },
+    side: if who == ann { :culprit } else { :honest },
     powers: [Power.all[who]],
   })
 }
@@ -263,22 +273,22 @@ fn Scene.replies_to(edit self, step: Step) -> List<Text> {
 }
 
 // Nobody's place in the order of joining is their seat.
-const jumbled: List<Who> = [3, 0, 6, 1, 5, 2, 4]
+const jumbled: List<Who> = [dan, ann, gus, bob, fay, cat, eve]
 
 test "notes are the asker's own, and go to nobody else" {
   var scene = Scene(jumbled, distinct_roles())
-  scene.take_step(:visit(1, :guard, 2))
-  scene.take_step(:visit(6, :search, 0))
+  scene.take_step(:visit(bob, :guard, cat))
+  scene.take_step(:visit(gus, :search, ann))
   scene.take_step(:run_out_of_time)
 
   (who, notes) = each(
-    (0, "(culprit, unlatch). You work alone.\n  Report 1: You slept soundly."),
+    (ann, "(culprit, unlatch). You work alone.\n  Report 1: You slept soundly."),
     (
-      1,
+      bob,
       "(honest, guard). Find the culprits, and vote them home.\n  Report 1: You guarded the stall marked Cat. Nobody tried the latch.",
     ),
     (
-      6,
+      gus,
       "(honest, search). Find the culprits, and vote them home.\n  Report 1: You searched the stall marked Ann. It belongs to a culprit.",
     ),
   )
@@ -290,7 +300,7 @@ test "notes are the asker's own, and go to nobody else" {
 
 test "whoever comes back at night is offered their own powers" {
   var scene = Scene(jumbled, distinct_roles())
-  who = each(0, 1, 2, 4, 5, 6)
+  who = each(ann, bob, cat, eve, fay, gus)
   scene.take_step(:cut_off(who))
   for other, reply in scene.replies_to(:come_back(who)) {
     offers = reply.lines().filter_map(line => line.cut_text(". Type ").1)
@@ -304,78 +314,80 @@ test "whoever comes back at night is offered their own powers" {
 }
 
 test "someone who is out can't be named, in a plan or a vote" {
-  var scene = Scene(everyone, all_powerful([0]))
-  scene.take_step(:visit(0, :unlatch, 6))
+  var scene = Scene(everyone, all_powerful([ann]))
+  scene.take_step(:visit(ann, :unlatch, gus))
   scene.take_step(:run_out_of_time)
-  expect scene.replies_to(:vote(1, 6))[1] == "Gus is out of the match.\n"
+  expect scene.replies_to(:vote(bob, gus))[bob] == "Gus is out of the match.\n"
 
   scene.take_step(:run_out_of_time)
-  step: Step = each(Step.visit(1, :guard, 6), :swap(1, 6, 2), :swap(1, 2, 6))
-  expect scene.replies_to(step)[1] == "Gus is out of the match.\n"
+  step: Step = each(Step.visit(bob, :guard, gus), :swap(bob, gus, cat), :swap(bob, cat, gus))
+  expect scene.replies_to(step)[bob] == "Gus is out of the match.\n"
 }
 
 test "a plan stands after its player quits, and they go out at dawn" {
-  var scene = Scene(everyone, all_powerful([0, 3]))
-  scene.take_step(:visit(0, :unlatch, 6))
-  scene.take_step(:quit(0))
-  expect scene.replies_to(:run_out_of_time)[1].contains("Gus's pony is loose!")
-  expect scene.heard[1].contains("Day 1, with Bob, Cat, Dan, Eve and Fay.")
+  var scene = Scene(everyone, all_powerful([ann, dan]))
+  scene.take_step(:visit(ann, :unlatch, gus))
+  scene.take_step(:quit(ann))
+  expect scene.replies_to(:run_out_of_time)[bob].contains("Gus's pony is loose!")
+  expect scene.heard[bob].contains("Day 1, with Bob, Cat, Dan, Eve and Fay.")
 }
 
 test "being cut off, or quitting when out or after the match, takes nobody out" {
-  var scene = Scene(everyone, all_powerful([0]))
-  scene.take_step(:visit(0, :unlatch, 6))
+  var scene = Scene(everyone, all_powerful([ann]))
+  scene.take_step(:visit(ann, :unlatch, gus))
   scene.take_step(:run_out_of_time)
-  scene.take_step(:cut_off(5))
-  expect scene.replies_to(:quit(6))[1] == "Gus has left.\n"
+  scene.take_step(:cut_off(fay))
+  expect scene.replies_to(:quit(gus))[bob] == "Gus has left.\n"
   while scene.room.is_playing() { scene.take_step(:run_out_of_time) }
-  expect scene.heard[1].contains("Day 4, with Ann, Bob, Cat, Dan, Eve and Fay.")
-  expect not scene.heard[1].contains("Night 5") and not scene.heard[1].contains("left the stables")
+  expect scene.heard[bob].contains("Day 4, with Ann, Bob, Cat, Dan, Eve and Fay.")
+  expect not scene.heard[bob].contains("Night 5")
+    and not scene.heard[bob].contains("left the stables")
 
   told = scene.room.last_story()
-  expect scene.replies_to(:quit(4))[1] == "Eve has left.\n"
+  expect scene.replies_to(:quit(eve))[bob] == "Eve has left.\n"
   expect scene.room.last_story() == told
 }
 
 test "a change of plan is refused, whether it comes before the last plan or after it" {
-  var scene = Scene(everyone, all_powerful([0]))
-  scene.take_step(:visit(0, :unlatch, 5))
-  for who in 1..6 { scene.send(who, :play(:plan(:sleep))) }
+  var scene = Scene(everyone, all_powerful([ann]))
+  scene.take_step(:visit(ann, :unlatch, fay))
+  for who in bob..=fay { scene.send(who, :play(:plan(:sleep))) }
 
   is_in_time = each(true, false)
-  change = Step.visit(0, :unlatch, 4)
-  last = Step.visit(6, :watch, 6)
+  change = Step.visit(ann, :unlatch, eve)
+  last = Step.visit(gus, :watch, gus)
   for step in if is_in_time { [change, last] } else { [last, change] } { scene.take_step(step) }
-  expect scene.heard[0].contains("to unlatch Fay's stall, and that is final.") == is_in_time
-  expect scene.heard[0].contains("that has to wait for the night.") == not is_in_time
-  expect scene.heard[0].contains("Report 1: You unlatched the stall marked Fay.")
+  expect scene.heard[ann].contains("to unlatch Fay's stall, and that is final.") == is_in_time
+  expect scene.heard[ann].contains("that has to wait for the night.") == not is_in_time
+  expect scene.heard[ann].contains("Report 1: You unlatched the stall marked Fay.")
 }
 
 test "nobody inherits unlatching from a culprit who quit, until they go out" {
   var scene = Scene(everyone, mixed_roles)
-  scene.take_step(:quit(0))
-  expect scene.replies_to(:visit(1, :unlatch, 6))[1] == "your role can't unlatch.\n"
+  scene.take_step(:quit(ann))
+  expect scene.replies_to(:visit(bob, :unlatch, gus))[bob] == "your role can't unlatch.\n"
 
   for _ in 0..2 { scene.take_step(:run_out_of_time) }
-  expect scene.replies_to(:visit(1, :unlatch, 6))[1] == "Your plan is to unlatch Gus's stall.\n"
+  expect scene.replies_to(:visit(bob, :unlatch, gus))[bob]
+    == "Your plan is to unlatch Gus's stall.\n"
 }
 
 test "once all who are in have quit, those who are out hear the rest without waiting" {
-  var scene = Scene(everyone, all_powerful([0]))
-  scene.take_step(:visit(0, :unlatch, 6))
+  var scene = Scene(everyone, all_powerful([ann]))
+  scene.take_step(:visit(ann, :unlatch, gus))
   quits_by_day = each(true, false)
   if quits_by_day { scene.take_step(:run_out_of_time) }
-  for who in 0..6 { scene.take_step(:quit(who)) }
+  for who in ann..=fay { scene.take_step(:quit(who)) }
   if not quits_by_day { scene.take_step(:run_out_of_time) }
-  expect scene.heard[6].contains("the honest riders win!")
+  expect scene.heard[gus].contains("the honest riders win!")
 }
 
 test "when missing votes keep someone in, the tally says so" {
-  var scene = Scene(everyone, all_powerful([0]))
+  var scene = Scene(everyone, all_powerful([ann]))
   scene.take_step(:run_out_of_time)
-  for who in 3..7 { scene.take_step(:cut_off(who)) }
-  scene.take_step(:all_vote(0))
-  expect scene.replies_to(:run_out_of_time)[1].contains("""
+  for who in dan..=gus { scene.take_step(:cut_off(who)) }
+  scene.take_step(:all_vote(ann))
+  expect scene.replies_to(:run_out_of_time)[bob].contains("""
     Votes: 3 for Ann (Ann, Bob and Cat).
     Dan, Eve, Fay and Gus didn't vote, which counts as 4 for nobody.
     Nobody is sent home.
@@ -383,38 +395,38 @@ test "when missing votes keep someone in, the tally says so" {
 }
 
 test "the day's result reaches a player whose talk is being skipped" {
-  var scene = Scene(everyone, all_powerful([0]))
+  var scene = Scene(everyone, all_powerful([ann]))
   scene.take_step(:run_out_of_time)
-  scene.take_step(:cut_off(6))
-  for _ in 0..40 { scene.send(1, :say("x".repeat(490))) }
-  scene.take_step(:all_vote(5))
+  scene.take_step(:cut_off(gus))
+  for _ in 0..40 { scene.send(bob, :say("x".repeat(490))) }
+  scene.take_step(:all_vote(fay))
   scene.take_step(:run_out_of_time)
-  missed = scene.replies_to(:come_back(6))[6]
+  missed = scene.replies_to(:come_back(gus))[gus]
   expect missed.contains("Some talk was skipped") and missed.contains("Fay is sent home.")
 }
 
 test "during a match the roles are those that were dealt, and the host's setup has to wait" {
-  var scene = Scene(everyone, all_powerful([0]))
-  expect scene.replies_to(:look_around(1))[1].contains("The roles in this match:\n  6 x Rider")
+  var scene = Scene(everyone, all_powerful([ann]))
+  expect scene.replies_to(:look_around(bob))[bob].contains("The roles in this match:\n  6 x Rider")
 
   setup = each(Setup.start, :clock(30s, 30s), :drop("Thief"), :define(mixed_roles[0], 1))
-  expect scene.room.obey(Session(0), :set_up(setup)) fails Refusal {
+  expect scene.room.obey(Session(ann), :set_up(setup)) fails Refusal {
     reason: "that has to wait until the match is over.",
   }
 }
 
 test "a host who comes back is the host again" {
-  var scene = Scene(everyone, all_powerful([0]))
-  expect scene.replies_to(:cut_off(0))[2] == "Ann has been cut off.\nBob is now the host.\n"
-  expect scene.replies_to(:come_back(0))[2] == "Ann is back.\nAnn is now the host.\n"
+  var scene = Scene(everyone, all_powerful([ann]))
+  expect scene.replies_to(:cut_off(ann))[cat] == "Ann has been cut off.\nBob is now the host.\n"
+  expect scene.replies_to(:come_back(ann))[cat] == "Ann is back.\nAnn is now the host.\n"
 }
 
 test "after a match, a newcomer only takes the name or the place of someone who is away" {
-  var scene = Scene(everyone, all_powerful([0]))
+  var scene = Scene(everyone, all_powerful([ann]))
   while scene.room.is_playing() { scene.take_step(:run_out_of_time) }
   expect scene.room.join("Bob", Session(99)) fails Refusal { reason: "that name is taken." }
 
-  scene.take_step(:cut_off(1))
+  scene.take_step(:cut_off(bob))
   for at, name in ["Hal", "Ivy", "Jon", "Kit", "Lou"] { scene.room.join(name, Session(7 + at)) }
   expect scene.room.members.any(member => member.name == "Bob")
   scene.room.join("Max", Session(12))
@@ -423,9 +435,9 @@ test "after a match, a newcomer only takes the name or the place of someone who 
 }
 
 test "someone who takes over a name doesn't get its notes" {
-  var scene = Scene(everyone, all_powerful([0]))
+  var scene = Scene(everyone, all_powerful([ann]))
   while scene.room.is_playing() { scene.take_step(:run_out_of_time) }
-  scene.take_step(:cut_off(1))
+  scene.take_step(:cut_off(bob))
   scene.room.join("Bob", Session(99))
   expect scene.room.obey(Session(99), :notes) fails Refusal {
     reason: "you haven't played here yet.",
@@ -437,7 +449,7 @@ test "neither a key nor a deal can be guessed from an earlier room" {
   for _ in 0..20 {
     var room = Room("code", 0)
     for who in everyone { room.join(names[who], Session(who)) }
-    room.obey(Session(0), :set_up(:start))
+    room.obey(Session(ann), :set_up(:start))
     for member in room.members { keys.add(member.key) }
     deals.add((room.game else panic("no match")).players.map(player => player.role))
   }
@@ -500,7 +512,7 @@ fn any_step(who: Who, edit rng: random.Rng) -> Step {
     30..=31 => :cut_off(who)
     32..=35 => :come_back(who)
     36 => :quit(who)
-    37..=40 => :kick(rng.below(2), who)
+    37..=40 => :kick([ann, bob][rng.below(2)], who)
     41..=42 => :wait_a_minute
     else => :run_out_of_time
   }
@@ -566,15 +578,15 @@ test "twin matches often stay alike after someone has gone out" {
 test "a quitter goes out as that night or day ends, and nobody goes out for nothing, or twice" (
   seed: Int,
 ) {
-  var rng = random.new(seed), scene = Scene(jumbled, all_powerful([0, 3]))
+  var rng = random.new(seed), scene = Scene(jumbled, all_powerful([ann, dan]))
   var still_in = names, quitters = Set<Text>()
   while scene.room.is_playing() {
     who = anyone(edit rng)
     step: Step = if rng.below(15) == 0 { :quit(who) } else { any_step(who, edit rng) }
-    if step is :quit(6) | :cut_off(6) | :come_back(6) { continue }
+    if who == gus and step is :quit(_) | :cut_off(_) | :come_back(_) { continue }
     if step is :quit(_) and scene.room.find(Session(who)) is not none { quitters.add(names[who]) }
 
-    heard = scene.replies_to(step)[6]
+    heard = scene.replies_to(step)[gus]
     if heard.contains(" has kicked {names[who]}, ") { quitters.add(names[who]) }
     if not (heard.contains("It ends in ") or heard.contains("The match is over.")) {
       expect not heard.contains("'s role was ")
@@ -609,7 +621,9 @@ type FewChoices = nobody | bob | cat
 data Voter { choice: FewChoices?, quits: Bool }
 
 test "a quitter's vote stands, and their missing vote counts for nothing" (voters: [Voter; 6]) {
-  var scene = Scene(jumbled, all_powerful([0])), counted = List<FewChoices>(), silent = List<Text>()
+  var scene = Scene(jumbled, all_powerful([ann]))
+  var counted = List<FewChoices>()
+  var silent = List<Text>()
   scene.take_step(:run_out_of_time)
   for who, voter in voters {
     if voter.choice is some(choice) {
@@ -623,11 +637,11 @@ test "a quitter's vote stands, and their missing vote counts for nothing" (voter
     if voter.quits { scene.take_step(:quit(who)) }
   }
 
-  scene.take_step(:vote(6, 1))
+  scene.take_step(:vote(gus, bob))
   counted.push(:bob)
   if not silent.is_empty() { scene.take_step(:run_out_of_time) }
 
-  heard = scene.heard[6]
+  heard = scene.heard[gus]
   expect heard.contains(" didn't vote") == not silent.is_empty()
   expect silent.is_empty()
     or heard.contains("\n{listed(silent)} didn't vote, which counts as {silent.size} for nobody.")
@@ -803,7 +817,7 @@ fn marks_in(story: Str) -> List<Text> {
 // Players are often cut off and kicked, and the waits often add up to just about 60 seconds. Who is
 // away, and for how long, is kept here apart from the room. Returns how many kicks were accepted.
 fn play_with_kicks(seed: Int) -> Int {
-  var rng = random.new(seed), scene = Scene(jumbled, all_powerful([0, 3]))
+  var rng = random.new(seed), scene = Scene(jumbled, all_powerful([ann, dan]))
   var present = jumbled, away_ms = Map<Who, Int>(), kicks = 0
   while scene.room.is_playing() {
     connected = present.filter(who => not away_ms.has(who))
@@ -901,22 +915,22 @@ test "matches with kicks often have one that's accepted" {
 }
 
 test "a player who is out can't be kicked, and nobody goes out twice" {
-  var scene = Scene(everyone, all_powerful([3]))
-  scene.take_step(:visit(3, :unlatch, 5))
-  for step in [Step.run_out_of_time, :all_vote(6), :cut_off(6), :wait_a_minute] {
+  var scene = Scene(everyone, all_powerful([dan]))
+  scene.take_step(:visit(dan, :unlatch, fay))
+  for step in [Step.run_out_of_time, :all_vote(gus), :cut_off(gus), :wait_a_minute] {
     scene.take_step(step)
   }
 
-  expect scene.replies_to(:kick(0, 6)) == ["Gus is already out.\n", "", "", "", "", "", ""]
-  expect not scene.replies_to(:run_out_of_time)[1].contains("Gus")
+  expect scene.replies_to(:kick(ann, gus)) == ["Gus is already out.\n", "", "", "", "", "", ""]
+  expect not scene.replies_to(:run_out_of_time)[bob].contains("Gus")
 }
 
 test "between matches, a kick needs no wait and is told as a departure" {
-  var scene = Scene(everyone, all_powerful([0]))
+  var scene = Scene(everyone, all_powerful([ann]))
   while scene.room.is_playing() { scene.take_step(:run_out_of_time) }
-  if each(false, true) { scene.take_step(:cut_off(6)) }
-  scene.room.obey(Session(0), :set_up(:kick("Gus")))
-  expect scene.room.take_outbox(Session(1)) == "Gus has left.\n"
+  if each(false, true) { scene.take_step(:cut_off(gus)) }
+  scene.room.obey(Session(ann), :set_up(:kick("Gus")))
+  expect scene.room.take_outbox(Session(bob)) == "Gus has left.\n"
 }
 
 // Takes a step in a room that plays match after match, with players who come and go in between.
@@ -954,7 +968,7 @@ fn Scene.rightful_host(self) -> Text? {
 test "whoever comes, goes or goes out, the right player is the host, and each change is told once" (
   seed: Int,
 ) {
-  var rng = random.new(seed), scene = Scene(jumbled, all_powerful([0, 3]))
+  var rng = random.new(seed), scene = Scene(jumbled, all_powerful([ann, dan]))
   for _ in 0..300 {
     before = scene.rightful_host()
     listeners = everyone.filter(who => scene.room.find(Session(who)) is not none)
@@ -981,7 +995,7 @@ test "whoever comes, goes or goes out, the right player is the host, and each ch
 }
 
 test "a newcomer to a room whose members are all away is announced as the host" {
-  var scene = Scene(everyone, all_powerful([0]))
+  var scene = Scene(everyone, all_powerful([ann]))
   while scene.room.is_playing() { scene.take_step(:run_out_of_time) }
   for who in everyone { scene.take_step(:cut_off(who)) }
   scene.room.join("Hal", Session(7))
@@ -991,8 +1005,8 @@ test "a newcomer to a room whose members are all away is announced as the host" 
 // In one match, those who are out do all that they can, short of quitting. In its twin they do
 // nothing.
 test "those who are in can't tell what those who are out are doing" (seed: Int) {
-  var rng = random.new(seed), busy = Scene(jumbled, all_powerful([0, 3]))
-  busy.take_step(:visit(6, :unlatch, rng.below(6)))
+  var rng = random.new(seed), busy = Scene(jumbled, all_powerful([ann, dan]))
+  busy.take_step(:visit(gus, :unlatch, rng.below(6)))
   var quiet = copy busy
   while busy.room.is_playing() {
     expect busy.room.game == quiet.room.game and busy.room.alarm == quiet.room.alarm
@@ -1016,7 +1030,7 @@ test "those who are in can't tell what those who are out are doing" (seed: Int) 
 // Tries every key that has lost its place, in whatever way, as matches come and go. Returns how
 // many tries got a story.
 fn try_lost_keys(seed: Int) -> Int {
-  var rng = random.new(seed), scene = Scene(jumbled, all_powerful([0, 3]))
+  var rng = random.new(seed), scene = Scene(jumbled, all_powerful([ann, dan]))
   var issued = Set<Text>(), finishers = List<Text>(), ending = "", stories = 0
   for _ in 0..300 {
     for member in scene.room.members { issued.add(member.key) }
@@ -1075,8 +1089,8 @@ test "whoever is away or behind, the roles that are shown are those that a start
 ) {
   var room = Room("code", 0)
   for at, name in names + ["Hal", "Ivy", "Jon", "Kit", "Lou"] { room.join(name, Session(at)) }
-  if is_composed { room.obey(Session(0), :set_up(:define(mixed_roles[0], 2))) }
-  room.obey(Session(0), :set_up(:start))
+  if is_composed { room.obey(Session(ann), :set_up(:define(mixed_roles[0], 2))) }
+  room.obey(Session(ann), :set_up(:start))
   while room.is_playing() { room.tick(Clock.monotonic() + 2h) }
   for edit member in room.members { _ = member.outbox.drain() }
 
@@ -1090,16 +1104,16 @@ test "whoever is away or behind, the roles that are shown are those that a start
     if standings[at - 6] is :swamped { room.tell(at, "x".repeat(space)) }
   }
 
-  room.obey(Session(0), :roles)
-  shown = room.take_outbox(Session(0)) else panic("no place")
-  room.obey(Session(0), :set_up(:start))
+  room.obey(Session(ann), :roles)
+  shown = room.take_outbox(Session(ann)) else panic("no place")
+  room.obey(Session(ann), :set_up(:start))
   dealt = (room.game else panic("no match")).players.map(player => player.role)
   expect shown.ends_with(" roles for {dealt.size} players:\n{cast.describe_all(dealt)}\n")
 }
 
 test "the roles are for at least six, however many are away" {
-  var scene = Scene(everyone, all_powerful([0]))
+  var scene = Scene(everyone, all_powerful([ann]))
   while scene.room.is_playing() { scene.take_step(:run_out_of_time) }
-  for who in each(1..7)..7 { scene.take_step(:cut_off(who)) }
-  expect scene.replies_to(:look_around(0))[0].contains("The house's roles for 6 players:")
+  for who in each(bob..=gus)..=gus { scene.take_step(:cut_off(who)) }
+  expect scene.replies_to(:look_around(ann))[ann].contains("The house's roles for 6 players:")
 }
