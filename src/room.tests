@@ -19,6 +19,30 @@ const eve: Who = 4
 const fay: Who = 5
 const gus: Who = 6
 
+const everyone: List<Who> = [ann, bob, cat, dan, eve, fay, gus]
+
+// Nobody's place in the order of joining is their seat.
+const jumbled: List<Who> = [dan, ann, gus, bob, fay, cat, eve]
+
+const mixed_roles: List<Role> = [
+  Role { name: "Thief", side: :culprit, powers: [:unlatch, :swap] },
+  Role { name: "Mole", side: :culprit, powers: [:distract, :follow] },
+  Role { name: "Vet", side: :honest, powers: [:guard, :watch] },
+  Role { name: "Inspector", side: :honest, powers: [:search] },
+  Role { name: "Joker", side: :honest, powers: [:swap, :distract] },
+  Role { name: "Tracker", side: :honest, powers: [:follow] },
+  Role { name: "Rider", side: :honest },
+]
+
+// Gives everyone every power.
+fn all_powerful(culprits: [Who]) -> List<Role> {
+  List.filled_by(names.size, who => Role {
+    name: if culprits.has(who) { "Thief" } else { "Rider" },
+    side: if culprits.has(who) { :culprit } else { :honest },
+    powers: copy Power.all,
+  })
+}
+
 type Step =
   | visit(Who, Errand, Who)
   | swap(Who, Who, Who)
@@ -34,21 +58,34 @@ type Step =
   | wait_a_minute
   | run_out_of_time
 
-// Gives everyone every power.
-fn all_powerful(culprits: [Who]) -> List<Role> {
-  List.filled_by(names.size, who => Role {
-    name: if culprits.has(who) { "Thief" } else { "Rider" },
-    side: if culprits.has(who) { :culprit } else { :honest },
-    powers: copy Power.all,
-  })
+fn Step.intent(self) -> Intent {
+  match self {
+    :visit(_, errand, sign) => :visit(errand, names[sign])
+    :swap(_, first, second) => :swap(names[first], names[second])
+    else => panic("that step isn't a plan")
+  }
+}
+
+fn room_with(joining: [Who]) -> Room {
+  var room = Room("code", 0)
+  for who in joining { room.join(names[who], Session(who)) }
+  room
+}
+
+fn Room.latest_game(self) -> read Game { @game else panic("no match") }
+
+// Returns none if the start is refused.
+fn Room.after_start(self, session: Session) -> Room? {
+  var draft = copy self
+  draft.obey(session, :set_up(:start)) catch _ { return none }
+  draft
 }
 
 // A match, with all that each player has been sent.
 type Scene { room: Room, heard: List<Text> }
 
 fn Scene.new(joining: [Who], roles: [Role]) -> Scene {
-  var room = Room("code", 0)
-  for who in joining { room.join(names[who], Session(who)) }
+  var room = room_with(joining)
   for edit member in room.members { _ = member.outbox.drain() }
   room.begin(Game(room.members.map(member => member.name), roles))
 
@@ -61,7 +98,7 @@ fn Scene.deliver(edit self) {
   for who in everyone { @heard[who].add(@room.take_outbox(Session(who)) else "") }
 }
 
-fn Scene.is_in(self, who: Who) -> Bool { (@room.game else panic("no match")).players[who].is_in }
+fn Scene.is_in(self, who: Who) -> Bool { @room.latest_game().players[who].is_in }
 
 fn Scene.send(edit self, who: Who, command: Command) {
   @room.obey(Session(who), command) catch refused { @heard[who].add("{refused.reason}\n") }
@@ -69,8 +106,7 @@ fn Scene.send(edit self, who: Who, command: Command) {
 
 fn Scene.take_step(edit self, step: Step) {
   match step {
-    :visit(who, errand, sign) => @send(who, :play(:plan(:visit(errand, names[sign]))))
-    :swap(who, first, second) => @send(who, :play(:plan(:swap(names[first], names[second]))))
+    :visit(who, _, _) | :swap(who, _, _) => @send(who, :play(:plan(step.intent())))
     :vote(who, chosen) => @send(who, :play(:vote(names[chosen])))
     :all_vote(chosen) => {
       for who in everyone { @send(who, :play(:vote(names[chosen]))) }
@@ -99,17 +135,87 @@ fn Scene.take_step(edit self, step: Step) {
   @deliver()
 }
 
-const everyone: List<Who> = [ann, bob, cat, dan, eve, fay, gus]
+// Returns just what the step causes each player to be sent.
+fn Scene.replies_to(edit self, step: Step) -> List<Text> {
+  @heard = List.filled(names.size, "")
+  @take_step(step)
+  @heard
+}
+
+fn Scene.play_to_the_end(edit self) {
+  while @room.is_playing() { @take_step(:run_out_of_time) }
+}
+
+fn anyone(edit rng: random.Rng) -> Who { rng.below(names.size) }
+
+fn any_plan(who: Who, powers: [Power], edit rng: random.Rng) -> Step {
+  power = rng.choice(powers) else Power.watch
+  first = anyone(edit rng)
+  if power == :swap { :swap(who, first, anyone(edit rng)) } else { :visit(who, power, first) }
+}
+
+fn any_step(who: Who, edit rng: random.Rng) -> Step {
+  match rng.below(46) {
+    0..=7 => any_plan(who, Power.all, edit rng)
+    8..=13 => :vote(who, anyone(edit rng))
+    14 => :all_vote(who)
+    15..=19 => :talk(who)
+    20..=24 => :look_around(who)
+    25..=29 => :read_notes(who)
+    30..=31 => :cut_off(who)
+    32..=35 => :come_back(who)
+    36 => :quit(who)
+    37..=40 => :kick([ann, bob][rng.below(2)], who)
+    41..=42 => :wait_a_minute
+    else => :run_out_of_time
+  }
+}
+
+// Small numbers are likelier to matter in a match, so the larger ones are rare.
+fn any_limits(edit rng: random.Rng) -> Limits {
+  spread = if rng.below(8) == 0 { 8 } else { 2 }
+  Limits {
+    from: if rng.below(3) == 0 { 2 + rng.below(spread) } else { none },
+    uses: if rng.below(2) == 0 { 1 + rng.below(spread + 1) } else { none },
+    rests: rng.below(3) == 0,
+    roams: rng.below(2) == 0,
+  }
+}
+
+fn with_any_limits(roles: [Role], edit rng: random.Rng) -> List<Role> {
+  var limited = copy roles
+  for edit role in limited {
+    for power in role.powers { role.limits.push((power, any_limits(edit rng))) }
+  }
+
+  limited
+}
+
+// Takes a step in a room that plays match after match, with players who come and go in between.
+// Returns just what that causes each player to be sent.
+fn Scene.wander(edit self, edit rng: random.Rng) -> List<Text> {
+  who = anyone(edit rng)
+  if rng.below(12) == 0 { return @replies_to(:cut_off(who)) }
+  if @room.is_playing() or rng.below(3) == 0 { return @replies_to(any_step(who, edit rng)) }
+
+  if @room.find(Session(who)) is none {
+    @room.join(names[who], Session(who))
+  } else if @room.after_start(Session(who)) is some(started) {
+    @room = started
+  }
+
+  everyone.map(other => @room.take_outbox(Session(other)) else "")
+}
 
 test "whatever happens, each player who stays gets one report a night, and then the story" (
   steps: List<Step>,
 ) {
   var scene = Scene(everyone, all_powerful([ann, dan]))
   for step in steps { scene.take_step(step) }
-  while scene.room.is_playing() { scene.take_step(:run_out_of_time) }
+  scene.play_to_the_end()
   for who in everyone { scene.take_step(:come_back(who)) }
 
-  nights = (scene.room.game else panic("no match")).rounds.size
+  nights = scene.room.latest_game().rounds.size
   for member in scene.room.members {
     heard = scene.heard[member.own_seat()]
     reports = heard.lines().filter(line => line.starts_with("Report "))
@@ -128,9 +234,9 @@ test "whatever was lost on the way, whoever rejoins learns where the match stand
 ) {
   var scene = Scene(jumbled, mixed_roles)
   for step in steps { scene.take_step(step) }
-  while plays_to_the_end and scene.room.is_playing() { scene.take_step(:run_out_of_time) }
+  if plays_to_the_end { scene.play_to_the_end() }
 
-  game = copy (scene.room.game else panic("no match"))
+  game = copy scene.room.latest_game()
   sent = copy scene.heard
   for who in scene.room.members.map(member => member.own_seat()) {
     heard = scene.replies_to(:come_back(who))[who]
@@ -187,12 +293,12 @@ fn without_new_hosts(heard: Str) -> Text {
 }
 
 // Each player types a few plans, of which some are refused. Returns what each is told at dawn.
-fn dawn_after_tries(tries: [List<Command>], edit rng: random.Rng) -> List<List<Text>> {
+fn dawn_after_tries(tries: [List<Intent>], edit rng: random.Rng) -> List<List<Text>> {
   var scene = Scene(jumbled, all_powerful([ann, dan])), typed = [0; 7]
   var turns = everyone.flat_map(who => List.filled(tries[who].size, who))
   rng.shuffle(edit turns)
   for who in turns {
-    scene.send(who, tries[who][typed[who]])
+    scene.send(who, :play(:plan(tries[who][typed[who]])))
     typed[who] += 1
   }
 
@@ -205,20 +311,23 @@ fn dawn_after_tries(tries: [List<Command>], edit rng: random.Rng) -> List<List<T
   })
 }
 
-fn any_try(edit rng: random.Rng) -> Command {
-  name = if rng.below(8) == 0 { "Zed" } else { names[anyone(edit rng)] }
-  power = rng.choice(Power.all) else panic("no powers")
-  if rng.below(6) == 0 { return :play(:plan(:sleep)) }
-  if power == :swap { return :play(:plan(:swap(name, names[anyone(edit rng)]))) }
-  :play(:plan(:visit(power, name)))
+// Mostly this is any plan, but it may also be sleep, or name someone who isn't in the match.
+fn any_try(who: Who, edit rng: random.Rng) -> Intent {
+  if rng.below(6) == 0 { return :sleep }
+  names_a_stranger = rng.below(8) == 0
+  match any_plan(who, Power.all, edit rng).intent() {
+    :visit(errand, _) if names_a_stranger => :visit(errand, "Zed")
+    :swap(_, second) if names_a_stranger => :swap("Zed", second)
+    intent => intent
+  }
 }
 
 test "however the plans are interleaved, second tries included, the morning is the same" (
   seed: Int,
 ) {
-  var rng = random.new(seed), tries = List.filled(names.size, List<Command>())
-  for edit own in tries {
-    for _ in 0..=rng.below(3) { own.push(any_try(edit rng)) }
+  var rng = random.new(seed), tries = List.filled(names.size, List<Intent>())
+  for who in everyone {
+    for _ in 0..=rng.below(3) { tries[who].push(any_try(who, edit rng)) }
   }
 
   first = dawn_after_tries(tries, edit rng)
@@ -249,8 +358,7 @@ test "a bystander learns nothing of the roles, the plans or the findings" (steps
 }
 
 test "a member who has stopped reading is dropped at the next start" {
-  var room = Room("code", 0)
-  for who in everyone { room.join(names[who], Session(who)) }
+  var room = room_with(everyone)
   room.tell(gus, "x".repeat(max_backlog_size))
   room.obey(Session(ann), :set_up(:start))
   expect room.game?.names() == names[..6]
@@ -264,16 +372,6 @@ fn distinct_roles() -> List<Role> {
     powers: [Power.all[who]],
   })
 }
-
-// Returns just what the step causes each player to be sent.
-fn Scene.replies_to(edit self, step: Step) -> List<Text> {
-  @heard = List.filled(names.size, "")
-  @take_step(step)
-  @heard
-}
-
-// Nobody's place in the order of joining is their seat.
-const jumbled: List<Who> = [dan, ann, gus, bob, fay, cat, eve]
 
 test "notes are the asker's own, and go to nobody else" {
   var scene = Scene(jumbled, distinct_roles())
@@ -338,7 +436,7 @@ test "being cut off, or quitting when out or after the match, takes nobody out" 
   scene.take_step(:run_out_of_time)
   scene.take_step(:cut_off(fay))
   expect scene.replies_to(:quit(gus))[bob] == "Gus has left.\n"
-  while scene.room.is_playing() { scene.take_step(:run_out_of_time) }
+  scene.play_to_the_end()
   expect scene.heard[bob].contains("Day 4, with Ann, Bob, Cat, Dan, Eve and Fay.")
   expect not scene.heard[bob].contains("Night 5")
     and not scene.heard[bob].contains("left the stables")
@@ -423,7 +521,7 @@ test "a host who comes back is the host again" {
 
 test "after a match, a newcomer only takes the name or the place of someone who is away" {
   var scene = Scene(everyone, all_powerful([ann]))
-  while scene.room.is_playing() { scene.take_step(:run_out_of_time) }
+  scene.play_to_the_end()
   expect scene.room.join("Bob", Session(99)) fails Refusal { reason: "that name is taken." }
 
   scene.take_step(:cut_off(bob))
@@ -436,7 +534,7 @@ test "after a match, a newcomer only takes the name or the place of someone who 
 
 test "someone who takes over a name doesn't get its notes" {
   var scene = Scene(everyone, all_powerful([ann]))
-  while scene.room.is_playing() { scene.take_step(:run_out_of_time) }
+  scene.play_to_the_end()
   scene.take_step(:cut_off(bob))
   scene.room.join("Bob", Session(99))
   expect scene.room.obey(Session(99), :notes) fails Refusal {
@@ -447,26 +545,15 @@ test "someone who takes over a name doesn't get its notes" {
 test "neither a key nor a deal can be guessed from an earlier room" {
   var keys = Set<Text>(), deals = Set<List<Role>>()
   for _ in 0..20 {
-    var room = Room("code", 0)
-    for who in everyone { room.join(names[who], Session(who)) }
+    var room = room_with(everyone)
     room.obey(Session(ann), :set_up(:start))
     for member in room.members { keys.add(member.key) }
-    deals.add((room.game else panic("no match")).players.map(player => player.role))
+    deals.add(room.latest_game().players.map(player => player.role))
   }
 
   expect keys.size == 140 and keys.all(key => key.size == 32)
   expect deals.size >= 15
 }
-
-const mixed_roles: List<Role> = [
-  Role { name: "Thief", side: :culprit, powers: [:unlatch, :swap] },
-  Role { name: "Mole", side: :culprit, powers: [:distract, :follow] },
-  Role { name: "Vet", side: :honest, powers: [:guard, :watch] },
-  Role { name: "Inspector", side: :honest, powers: [:search] },
-  Role { name: "Joker", side: :honest, powers: [:swap, :distract] },
-  Role { name: "Tracker", side: :honest, powers: [:follow] },
-  Role { name: "Rider", side: :honest },
-]
 
 // All that the rules let one player know of a match that is still on, besides what people say.
 data Knowledge {
@@ -490,31 +577,6 @@ fn Scene.knowledge(self, who: Who) -> Knowledge? {
     rounds: game.rounds.map(round => {
       (round.night.opened_stalls(), morning.report_for(round.night, game.sides(), who), round.day)
     }),
-  }
-}
-
-fn anyone(edit rng: random.Rng) -> Who { rng.below(names.size) }
-
-fn any_plan(who: Who, powers: [Power], edit rng: random.Rng) -> Step {
-  power = rng.choice(powers) else Power.watch
-  first = anyone(edit rng)
-  if power == :swap { :swap(who, first, anyone(edit rng)) } else { :visit(who, power, first) }
-}
-
-fn any_step(who: Who, edit rng: random.Rng) -> Step {
-  match rng.below(46) {
-    0..=7 => any_plan(who, Power.all, edit rng)
-    8..=13 => :vote(who, anyone(edit rng))
-    14 => :all_vote(who)
-    15..=19 => :talk(who)
-    20..=24 => :look_around(who)
-    25..=29 => :read_notes(who)
-    30..=31 => :cut_off(who)
-    32..=35 => :come_back(who)
-    36 => :quit(who)
-    37..=40 => :kick([ann, bob][rng.below(2)], who)
-    41..=42 => :wait_a_minute
-    else => :run_out_of_time
   }
 }
 
@@ -653,26 +715,6 @@ test "a quitter's vote stands, and their missing vote counts for nothing" (voter
   }
 }
 
-// Small numbers are likelier to matter in a match, so the larger ones are rare.
-fn any_limits(edit rng: random.Rng) -> Limits {
-  spread = if rng.below(8) == 0 { 8 } else { 2 }
-  Limits {
-    from: if rng.below(3) == 0 { 2 + rng.below(spread) } else { none },
-    uses: if rng.below(2) == 0 { 1 + rng.below(spread + 1) } else { none },
-    rests: rng.below(3) == 0,
-    roams: rng.below(2) == 0,
-  }
-}
-
-fn with_any_limits(roles: [Role], edit rng: random.Rng) -> List<Role> {
-  var limited = copy roles
-  for edit role in limited {
-    for power in role.powers { role.limits.push((power, any_limits(edit rng))) }
-  }
-
-  limited
-}
-
 test "with limits too, nobody is sent anything that depends on what they may not know" (seed: Int) {
   var rng = random.new(seed)
   _ = play_twin_matches(seed, with_any_limits(mixed_roles, edit rng))
@@ -793,7 +835,7 @@ test "whatever the limits, the plans, prompts, notes, draw and story agree with 
     if rng.below(3) == 0 { scene.take_step(:all_vote(anyone(edit rng))) }
     if scene.room.game?.phase == :day { scene.take_step(:run_out_of_time) }
 
-    game = scene.room.game else panic("no match")
+    game = scene.room.latest_game()
     ledger.still_in = everyone.filter(who => game.players[who].is_in)
     does_count = ledger.still_in == began_with and first_nights.any(first => first <= night)
     quiet_rounds = if does_count { quiet_rounds + 1 } else { 0 }
@@ -927,33 +969,10 @@ test "a player who is out can't be kicked, and nobody goes out twice" {
 
 test "between matches, a kick needs no wait and is told as a departure" {
   var scene = Scene(everyone, all_powerful([ann]))
-  while scene.room.is_playing() { scene.take_step(:run_out_of_time) }
+  scene.play_to_the_end()
   if each(false, true) { scene.take_step(:cut_off(gus)) }
   scene.room.obey(Session(ann), :set_up(:kick("Gus")))
   expect scene.room.take_outbox(Session(bob)) == "Gus has left.\n"
-}
-
-// Takes a step in a room that plays match after match, with players who come and go in between.
-// Returns just what that causes each player to be sent.
-fn Scene.wander(edit self, edit rng: random.Rng) -> List<Text> {
-  who = anyone(edit rng)
-  if rng.below(12) == 0 { return @replies_to(:cut_off(who)) }
-  if @room.is_playing() or rng.below(3) == 0 { return @replies_to(any_step(who, edit rng)) }
-
-  if @room.find(Session(who)) is none {
-    @room.join(names[who], Session(who))
-  } else if @room.after_start(Session(who)) is some(started) {
-    @room = started
-  }
-
-  everyone.map(other => @room.take_outbox(Session(other)) else "")
-}
-
-// Returns none if the start is refused.
-fn Room.after_start(self, session: Session) -> Room? {
-  var draft = copy self
-  draft.obey(session, :set_up(:start)) catch _ { return none }
-  draft
 }
 
 fn Scene.rightful_host(self) -> Text? {
@@ -996,7 +1015,7 @@ test "whoever comes, goes or goes out, the right player is the host, and each ch
 
 test "a newcomer to a room whose members are all away is announced as the host" {
   var scene = Scene(everyone, all_powerful([ann]))
-  while scene.room.is_playing() { scene.take_step(:run_out_of_time) }
+  scene.play_to_the_end()
   for who in everyone { scene.take_step(:cut_off(who)) }
   scene.room.join("Hal", Session(7))
   expect scene.room.take_outbox(Session(7))?.count("Hal is now the host.\n") == 1
@@ -1107,13 +1126,13 @@ test "whoever is away or behind, the roles that are shown are those that a start
   room.obey(Session(ann), :roles)
   shown = room.take_outbox(Session(ann)) else panic("no place")
   room.obey(Session(ann), :set_up(:start))
-  dealt = (room.game else panic("no match")).players.map(player => player.role)
+  dealt = room.latest_game().players.map(player => player.role)
   expect shown.ends_with(" roles for {dealt.size} players:\n{cast.describe_all(dealt)}\n")
 }
 
 test "the roles are for at least six, however many are away" {
   var scene = Scene(everyone, all_powerful([ann]))
-  while scene.room.is_playing() { scene.take_step(:run_out_of_time) }
+  scene.play_to_the_end()
   for who in each(bob..=gus)..=gus { scene.take_step(:cut_off(who)) }
   expect scene.replies_to(:look_around(ann))[ann].contains("The house's roles for 6 players:")
 }
