@@ -1,5 +1,5 @@
 // A room is a group of friends, with the lines that each has yet to be sent.
-part room_play, room_secrets
+part room_play, room_rules, room_secrets
 
 import codec
 import random
@@ -108,10 +108,6 @@ fn Room.host(self) -> Text? {
   }
 
   @members.first_where(member => not member.is_away() and not @is_onlooker(member))?.name
-}
-
-spec fn has_a_say(room: Room, member: Member) -> Bool {
-  member.session is not none and not (room.is_playing() and is_out(room, member))
 }
 
 fn Room.find(self, session: Session) -> Int? {
@@ -347,23 +343,6 @@ fn Room.set_up(edit self, at: Int, setup: Setup) {
     :drop(role_name) => {
       @cast.remove(role_name)
       @mention("The host has dropped the {role_name}.")
-    }
-  }
-}
-
-spec fn is_kick_of(command: Command, member: Member) -> Bool {
-  command is :set_up(:kick(name)) and name == member.name
-}
-
-spec fn has_been_away_a_minute(member: Member, now: MonotonicTime) -> Bool {
-  member.session is none and now - member.cut_off_at >= 60s
-}
-
-// Whoever is away was away before, and since the same moment.
-spec fn keeps_time_away(before: [Member], after: [Member]) -> Bool {
-  every member in after {
-    member.session is not none or any was in before {
-      was.name == member.name and was.session is none and was.cut_off_at == member.cut_off_at
     }
   }
 }

@@ -6,8 +6,6 @@ fn Room.running_game(self) -> read Game? {
   if game.phase is :over(_) { none } else { game }
 }
 
-spec fn Room.nights(self) -> Int { @game?.rounds.size else 0 }
-
 fn Room.is_playing(self) -> Bool { @running_game() is not none }
 
 // Returns true if the member is out of a match that is still on.
@@ -87,11 +85,6 @@ fn plan_of(game: Game, intent: Intent) -> Plan {
   }
 }
 
-spec fn Room.has_someone_to_wait_for(self) -> Bool {
-  @game is some(game)
-    and any member in @members { member.seat is some(seat) and has_a_move_to_make(game, seat) }
-}
-
 // Those who are away are waited for until the deadline, but those who have quit aren't.
 fn Room.advance_if_ready(edit self) {
   claim if not (old self).is_playing() { identical(self, old self) }
@@ -111,14 +104,6 @@ fn Room.advance_if_ready(edit self) {
         and (old @game?.phase != :night or @nights() > (old self).nights()))
 
     @advance()
-  }
-}
-
-// Each player who is in is still a member, who may be cut off but hasn't quit.
-spec fn has_no_empty_seat(room: Room) -> Bool {
-  game = room.game else return true
-  every player in game.players {
-    not player.is_in or any member in room.members { member.name == player.name }
   }
 }
 
@@ -201,13 +186,6 @@ fn closing(game: Game) -> Text {
   proved require game.phase is :over(_)
 
   "\n{story.tell(game)}\n\nThe host can type \"start\" to play again."
-}
-
-// If the match is over, its story is the last thing that each member was told.
-spec fn has_told_any_story(room: Room) -> Bool {
-  game = room.game else return true
-  game.phase is not :over(_)
-    or every member in room.members { member.outbox.text.ends_with(closing(game) + "\n") }
 }
 
 fn Room.start_clock(edit self, length: Duration) {
