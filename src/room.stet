@@ -1,5 +1,6 @@
-// A room is a group of friends, with the lines that each has yet to be sent.
-part room_play, room_rules, room_secrets
+// A room is a group of friends, with the lines that each has yet to be sent. This file has their
+// coming and going, their talk and their questions.
+part room_host, room_play, room_rules, room_secrets, room_story
 
 import codec
 import random
@@ -16,10 +17,7 @@ import ./story
 import ./vote { Ballot }
 import ./words { listed, refusal }
 
-const warning_time = 15s
-const min_time_away = 60s  // A player can only be kicked from a match once cut off for this long.
 const max_deserted_time = 10m
-const max_backlog_size = 256 << 10  // This is more than the longest match has to tell.
 
 // Identifies one connection, and is never used for another.
 pub type Session = distinct Int
@@ -37,19 +35,7 @@ type Member {
 
 fn Member.is_away(self) -> Bool { @session is none }
 
-// Dropping these members at each start keeps news from piling up over many matches.
-fn Member.is_out_of_touch(self) -> Bool { @is_away() or @outbox.text.size > max_backlog_size }
-
 fn Member.tell(edit self, text: Str) { @outbox.add_news(text) }
-
-// Each night and day has a warning, and then a deadline.
-type Alarm { at: MonotonicTime, is_warning: Bool }
-
-// A match's verdict and story, and the keys of those who had a place when it ended.
-type Epilogue { text: Text, keys: List<Text> }
-
-// The answer to a key that has lost its place since the last match ended.
-pub data LostPlace { epilogue: Text }
 
 pub type Room {
   code: Text,
@@ -98,16 +84,8 @@ pub fn Room.should_close(self, now: MonotonicTime) -> Bool {
     or (@members.all(member => member.is_away()) and now - @last_disconnect >= max_deserted_time)
 }
 
-// The host is the earliest to have joined, of those who are connected and, during a match, in.
-fn Room.host(self) -> Text? {
-  // The host's commands never rest with someone who can't use them, while someone else could.
-  claim if result is some(host) {
-    any member in @members { member.name == host and has_a_say(self, member) }
-  } else {
-    every member in @members { not has_a_say(self, member) }
-  }
-
-  @members.first_where(member => not member.is_away() and not @is_onlooker(member))?.name
+pub fn Room.is_due(self, now: MonotonicTime) -> Bool {
+  @should_close(now) or (@alarm is some(alarm) and alarm.at <= now)
 }
 
 fn Room.find(self, session: Session) -> Int? {
@@ -125,6 +103,15 @@ fn Room.tell_everyone(edit self, text: Str) {
 // Like tell_everyone, for what a player can cause again and again.
 fn Room.mention(edit self, text: Str) {
   for edit member in @members { member.outbox.add_chatter(text) }
+}
+
+fn Room.mention_to(edit self, should_hear: fn(Player) -> Bool, text: Str) {
+  claim unheard_except(old self, self, should_hear)
+
+  game = @game else panic("there are no players to tell")
+  for edit member in @members {
+    if should_hear(game.players[member.own_seat()]) { member.outbox.add_chatter(text) }
+  }
 }
 
 pub fn Room.join(edit self, name: Str, session: Session) {
@@ -252,13 +239,6 @@ fn Room.remove(edit self, at: Int, kicker: Text? = none) {
   @advance_if_ready()
 }
 
-fn Room.announce_new_host(edit self, old_host: Text?) {
-  claim only_adds_lines(old self, self)
-  claim if has_no_empty_seat(old self) { has_no_empty_seat(self) }
-
-  if @host() is some(host) and host != old_host { @mention("{host} is now the host.") }
-}
-
 // Carries out a member's command. If it's refused, the caller has to drop this draft of the room.
 pub fn Room.obey(edit self, session: Session, command: Command) {
   spec sender = (old @members).first_where(member => member.session == session)
@@ -320,63 +300,40 @@ pub fn Room.obey(edit self, session: Session, command: Command) {
   }
 }
 
-fn Room.set_up(edit self, at: Int, setup: Setup) {
-  host = @host() else fail refusal("there is no host until someone who is in comes back.")
-  if @members[at].name != host { fail refusal("only the host, {host}, can do that.") }
-
-  if @is_playing() and setup is not :kick(_) {
-    fail refusal("that has to wait until the match is over.")
+// Those who are out can only be heard by each other, since they may know too much.
+fn Room.say(edit self, at: Int, text: Str) {
+  require 0 <= at < @members.size
+  claim if (old self).is_playing() and is_out(old self, (old @members)[at]) {
+    unheard_except(old self, self, player => not player.is_in)
   }
 
-  match setup {
-    :start => @start()
-    :define(role, count) => {
-      @cast.define(role, count)
-      @mention("The host has composed {count} x {role.describe()}.")
-    }
-    :clock(night, day) => {
-      @night_length = night
-      @day_length = day
-      @mention("A night now lasts up to {night.seconds()} seconds, and a day {day.seconds()}.")
-    }
-    :kick(name) => @kick(host, name, Clock.monotonic())
-    :drop(role_name) => {
-      @cast.remove(role_name)
-      @mention("The host has dropped the {role_name}.")
-    }
+  name = @members[at].name
+  game = @running_game() else return @mention("<{name}> {text}")
+  if game.players[@members[at].own_seat()].is_in {
+    if game.phase is :night { fail refusal("the stables are quiet until morning.") }
+    return @mention("<{name}> {text}")
   }
+
+  @mention_to(player => not player.is_in, "<{name}, out> {text}")
 }
 
-fn Room.kick(edit self, host: Str, name: Str, now: MonotonicTime) {
-  claim if fails { identical(self, old self) }
-  claim every was in old @members {
-    (any member in @members { member.name == was.name }) == not (succeeds and was.name == name)
+fn Room.whisper(edit self, at: Int, text: Str) {
+  require 0 <= at < @members.size
+  claim unheard_except(old self, self, player => player.is_in and player.role.side == :culprit)
+  claim if is_out(old self, (old @members)[at]) { identical(self, old self) }
+
+  game = @running_game() else fail refusal("no match is being played.")
+  speaker = game.players[@members[at].own_seat()]
+  if not speaker.is_culprit_in_play() {
+    fail refusal("only culprits who are still in can whisper.")
   }
 
-  claim if (old self).is_playing() {
-    succeeds == any was in old @members {
-      was.name == name and not is_out(old self, was) and has_been_away_a_minute(was, now)
-    }
-  }
+  @mention_to(Player.is_culprit_in_play, "<{speaker.name}, whispering> {text}")
+}
 
-  at = @members.find_where(member => member.name == name)
-    else fail refusal("nobody here is called {name}.")
-  if not @is_playing() { return @remove(at) }
-
-  // Being out comes first, since the other refusals would tell whether that player is connected.
-  target = @members[at]
-  if @is_onlooker(target) { fail refusal("{name} is already out.") }
-  if not target.is_away() {
-    fail refusal("{name} is connected, so can't be kicked from a match.")
-  }
-
-  left = min_time_away - (now - target.cut_off_at)
-  if left > 0s {
-    remaining = left.round_up(1s).seconds().with_noun("second remains", "seconds remain")
-    fail refusal("it's too soon to kick {name}: {remaining}.")
-  }
-
-  @remove(at, kicker: host)
+fn Room.tell_notes(edit self, at: Int) {
+  if @members[at].seat is none { fail refusal("you haven't played here yet.") }
+  @members[at].tell_notes(@game else panic("a seat is in a match"))
 }
 
 // It doesn't say who has handed in a plan, since a quick answer can betray a role with no powers.

@@ -1,5 +1,11 @@
-// A room while a match is on: it passes the players' moves to the game, and tells them the news.
+// A room while a match is on: it passes the players' moves to the game, keeps the clock and tells
+// everyone the news.
 part of room
+
+const warning_time = 15s
+
+// Each night and day has a warning, and then a deadline.
+type Alarm { at: MonotonicTime, is_warning: Bool }
 
 fn Room.running_game(self) -> read Game? {
   game = try @game
@@ -15,20 +21,6 @@ fn Room.is_onlooker(self, member: Member) -> Bool {
 
 // Nobody can join during a match, so every member has a seat in it.
 fn Member.own_seat(self) -> Seat { @seat else panic("a member has no seat in the match") }
-
-// Returns the names of the members whom a start would keep now.
-fn Room.next_players(self) -> List<Text> {
-  @members.filter_map(member => if member.is_out_of_touch() { none } else { member.name })
-}
-
-fn Room.start(edit self) {
-  // This is settled first, since the news of one who is dropped adds to the others' backlogs.
-  kept = @next_players()
-  while @members.find_where(member => not kept.has(member.name)) is some(at) { @remove(at) }
-
-  var rng = random.new(Random.bytes(8).load_le64(0))
-  @begin(Game(@members.map(member => member.name), @cast.deal(@members.size, edit rng)))
-}
 
 fn Room.begin(edit self, take game: Game) {
   proved require every member in @members {
@@ -182,19 +174,9 @@ fn Room.announce_phase(edit self) {
   }
 }
 
-fn closing(game: Game) -> Text {
-  proved require game.phase is :over(_)
-
-  "\n{story.tell(game)}\n\nThe host can type \"start\" to play again."
-}
-
 fn Room.start_clock(edit self, length: Duration) {
   @alarm = Alarm { at: Clock.monotonic() + length - warning_time, is_warning: true }
   @tell_everyone("It ends in {length.seconds()} seconds, or when everyone has chosen.")
-}
-
-pub fn Room.is_due(self, now: MonotonicTime) -> Bool {
-  @should_close(now) or (@alarm is some(alarm) and alarm.at <= now)
 }
 
 pub fn Room.tick(edit self, now: MonotonicTime) {
@@ -212,55 +194,4 @@ pub fn Room.tick(edit self, now: MonotonicTime) {
 
   @advance()
   @advance_if_ready()
-}
-
-fn Room.tell_notes(edit self, at: Int) {
-  if @members[at].seat is none { fail refusal("you haven't played here yet.") }
-  @members[at].tell_notes(@game else panic("a seat is in a match"))
-}
-
-fn Room.last_story(self) -> Text {
-  game = @game else fail refusal("no match has been played here yet.")
-  if game.phase is not :over(_) { fail refusal("that has to wait until the match is over.") }
-  story.tell(game)
-}
-
-// Those who are out can only be heard by each other, since they may know too much.
-fn Room.say(edit self, at: Int, text: Str) {
-  require 0 <= at < @members.size
-  claim if (old self).is_playing() and is_out(old self, (old @members)[at]) {
-    unheard_except(old self, self, player => not player.is_in)
-  }
-
-  name = @members[at].name
-  game = @running_game() else return @mention("<{name}> {text}")
-  if game.players[@members[at].own_seat()].is_in {
-    if game.phase is :night { fail refusal("the stables are quiet until morning.") }
-    return @mention("<{name}> {text}")
-  }
-
-  @mention_to(player => not player.is_in, "<{name}, out> {text}")
-}
-
-fn Room.whisper(edit self, at: Int, text: Str) {
-  require 0 <= at < @members.size
-  claim unheard_except(old self, self, player => player.is_in and player.role.side == :culprit)
-  claim if is_out(old self, (old @members)[at]) { identical(self, old self) }
-
-  game = @running_game() else fail refusal("no match is being played.")
-  speaker = game.players[@members[at].own_seat()]
-  if not speaker.is_culprit_in_play() {
-    fail refusal("only culprits who are still in can whisper.")
-  }
-
-  @mention_to(Player.is_culprit_in_play, "<{speaker.name}, whispering> {text}")
-}
-
-fn Room.mention_to(edit self, should_hear: fn(Player) -> Bool, text: Str) {
-  claim unheard_except(old self, self, should_hear)
-
-  game = @game else panic("there are no players to tell")
-  for edit member in @members {
-    if should_hear(game.players[member.own_seat()]) { member.outbox.add_chatter(text) }
-  }
 }
