@@ -74,6 +74,11 @@ fn room_with(joining: [Who]) -> Room {
 
 fn Room.latest_game(self) -> read Game { @game else panic("no match") }
 
+// Lets the time run out on every night and day that's left.
+fn Room.play_to_the_end(edit self) {
+  while @is_playing() { @tick(Clock.monotonic() + 2h) }
+}
+
 // Returns none if the start is refused.
 fn Room.after_start(self, session: Session) -> Room? {
   var draft = copy self
@@ -143,7 +148,8 @@ fn Scene.replies_to(edit self, step: Step) -> List<Text> {
 }
 
 fn Scene.play_to_the_end(edit self) {
-  while @room.is_playing() { @take_step(:run_out_of_time) }
+  @room.play_to_the_end()
+  @deliver()
 }
 
 fn anyone(edit rng: random.Rng) -> Who { rng.below(names.size) }
@@ -1110,7 +1116,7 @@ test "whoever is away or behind, the roles that are shown are those that a start
   for at, name in names + ["Hal", "Ivy", "Jon", "Kit", "Lou"] { room.join(name, Session(at)) }
   if is_composed { room.obey(Session(ann), :set_up(:define(mixed_roles[0], 2))) }
   room.obey(Session(ann), :set_up(:start))
-  while room.is_playing() { room.tick(Clock.monotonic() + 2h) }
+  room.play_to_the_end()
   for edit member in room.members { _ = member.outbox.drain() }
 
   for at in 6..12 {
