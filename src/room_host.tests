@@ -1,4 +1,5 @@
 import tasks
+import ./words { Refusal }
 
 fn Scene.rightful_host(self) -> Text? {
   var candidates = @room.members.filter(member => member.session is not none)
@@ -57,7 +58,7 @@ test "during a match the roles are those that were dealt, and the host's setup h
   expect scene.replies_to(:look_around(bob))[bob].contains("The roles in this match:\n  6 x Rider")
 
   setup = each(Setup.start, :clock(30s, 30s), :drop("Thief"), :define(mixed_roles[0], 1))
-  expect scene.room.obey(Session(ann), :set_up(setup)) fails words.Refusal {
+  expect scene.room.obey(Session(ann), :set_up(setup)) fails Refusal {
     reason: "that has to wait until the match is over.",
   }
 }

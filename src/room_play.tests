@@ -1,4 +1,6 @@
-import ./limits
+import ./cast { Role, Side }
+import ./limits { Limits }
+import ./night { Errand, Power }
 
 test "whatever happens, each player who stays gets one report a night, and then the story" (
   steps: List<Step>,
@@ -50,7 +52,7 @@ fn without_new_hosts(heard: Str) -> Text {
 }
 
 test "the order of joining and of typing changes nothing that anyone is told, but who is host" (
-  moves: [(night.Errand, Who, Who); 7],
+  moves: [(Errand, Who, Who); 7],
   seed: u32,
 ) {
   var shuffled = everyone, rng = random.new(seed)
@@ -81,7 +83,7 @@ test "the order of joining and of typing changes nothing that anyone is told, bu
 fn any_try(who: Who, edit rng: random.Rng) -> Intent {
   if rng.below(6) == 0 { return :sleep }
   names_a_stranger = rng.below(8) == 0
-  match any_plan(who, night.Power.all, edit rng).intent() {
+  match any_plan(who, Power.all, edit rng).intent() {
     :visit(errand, _) if names_a_stranger => :visit(errand, "Zed")
     :swap(_, second) if names_a_stranger => :swap("Zed", second)
     intent => intent
@@ -267,14 +269,14 @@ test "a quitter's vote stands, and their missing vote counts for nothing" (voter
 }
 
 // A plan that a player was told had been accepted.
-data Use { who: Who, night: Int, power: night.Power, signs: List<Who> }
+data Use { who: Who, night: Int, power: Power, signs: List<Who> }
 
 // The rules for limits, as a player would follow them with a pencil. It shares no code with the
 // match.
-type Ledger { roles: List<cast.Role>, still_in: List<Who> = everyone, uses: List<Use> = [] }
+type Ledger { roles: List<Role>, still_in: List<Who> = everyone, uses: List<Use> = [] }
 
 // Returns none if the player doesn't hold the power.
-fn Ledger.limits(self, who: Who, power: night.Power) -> limits.Limits? {
+fn Ledger.limits(self, who: Who, power: Power) -> Limits? {
   culprits = everyone.filter(other => @roles[other].side == :culprit)
   dealt = culprits.filter(other => @roles[other].powers.has(:unlatch))
   is_heir = power == :unlatch
@@ -284,7 +286,7 @@ fn Ledger.limits(self, who: Who, power: night.Power) -> limits.Limits? {
   try role.limits.first_where(entry => entry.0 == power)?.1
 }
 
-fn Ledger.uses_of(self, who: Who, power: night.Power) -> List<Use> {
+fn Ledger.uses_of(self, who: Who, power: Power) -> List<Use> {
   @uses.filter(earlier => earlier.who == who and earlier.power == power)
 }
 
@@ -303,7 +305,7 @@ fn Ledger.allows(self, wanted: Use) -> Bool {
 }
 
 // Returns every plan with this power that names players who are in, whether it's allowed or not.
-fn Ledger.tries(self, who: Who, night: Int, power: night.Power) -> List<Use> {
+fn Ledger.tries(self, who: Who, night: Int, power: Power) -> List<Use> {
   @still_in.flat_map(first => {
     if power != :swap { return [Use { who, night, power, signs: [first] }] }
     @still_in.map(second => Use { who, night, power, signs: [first, second] })
@@ -319,12 +321,12 @@ fn Scene.take_limited_turn(
   edit rng: random.Rng,
 ) {
   prompt = @replies_to(:come_back(who))[who]
-  for power in night.Power.all {
+  for power in Power.all {
     expect prompt.contains("\"{power.name} NAME")
       == ledger.tries(who, night, power).any(wanted => ledger.allows(wanted))
   }
 
-  held = night.Power.all.filter(power => ledger.limits(who, power) is not none)
+  held = Power.all.filter(power => ledger.limits(who, power) is not none)
   for _ in 0..rng.below(4) {
     power = rng.choice(held + [:unlatch]) else panic("no powers")
     wanted = rng.choice(ledger.tries(who, night, power)) else panic("nobody is in")
@@ -341,7 +343,7 @@ fn Scene.take_limited_turn(
   }
 
   notes = @replies_to(:read_notes(who))[who]
-  for power in night.Power.all {
+  for power in Power.all {
     expect notes.contains("Your {power.name} has ") == (ledger.limits(who, power)?.uses is not none)
     most = ledger.limits(who, power)?.uses else continue
     expect notes.contains("Your {power.name} has {most - ledger.uses_of(who, power).size} use")
@@ -362,11 +364,7 @@ test "whatever the limits, the plans, prompts, notes, draw and story agree with 
   seed: Int,
 ) {
   var rng = random.new(seed), roles = mixed_roles
-  roles[5] = cast.Role {
-    name: "Burglar",
-    side: each(cast.Side.honest, :culprit),
-    powers: [:unlatch],
-  }
+  roles[5] = Role { name: "Burglar", side: each(Side.honest, :culprit), powers: [:unlatch] }
 
   rng.shuffle(edit roles)
   var ledger = Ledger { roles: with_any_limits(roles, edit rng) }

@@ -1,11 +1,14 @@
-import ./morning
+import ./cast { Role, Side }
+import ./game { Day, Phase }
+import ./morning { Report }
+import ./night { Power }
 
 // Everyone has a role of their own, so that one player's secrets can't pass for another's.
-fn distinct_roles() -> List<cast.Role> {
-  List.filled_by(names.size, who => cast.Role {
-    name: "{night.Power.all[who].name}er",
+fn distinct_roles() -> List<Role> {
+  List.filled_by(names.size, who => Role {
+    name: "{Power.all[who].name}er",
     side: if who == ann { :culprit } else { :honest },
-    powers: [night.Power.all[who]],
+    powers: [Power.all[who]],
   })
 }
 
@@ -40,7 +43,7 @@ test "whoever comes back at night is offered their own powers" {
     offers = reply.lines().filter_map(line => line.cut_text(". Type ").1)
     expect offers.join("\n")
       == if other == who {
-        "\"{night.Power.all[who].name} NAME\" or \"sleep\". A plan is final."
+        "\"{Power.all[who].name} NAME\" or \"sleep\". A plan is final."
       } else {
         ""
       }
@@ -106,7 +109,7 @@ test "a bystander learns nothing of the roles, the plans or the findings" (steps
 // nothing.
 test "those who are in can't tell what those who are out are doing" (seed: Int) {
   var rng = random.new(seed), busy = Scene(jumbled, all_powerful([ann, dan]))
-  busy.take_step(:visit(gus, :unlatch, rng.below(6)))
+  busy.take_step(:visit(gus, :unlatch, rng.below(gus)))
   var quiet = copy busy
   while busy.room.is_playing() {
     expect busy.room.game == quiet.room.game and busy.room.alarm == quiet.room.alarm
@@ -129,12 +132,12 @@ test "those who are in can't tell what those who are out are doing" (seed: Int) 
 
 // All that the rules let one player know of a match that is still on, besides what people say.
 data Knowledge {
-  phase: game.Phase,
-  role: cast.Role,
-  powers: List<night.Power>,
-  sides: List<cast.Side>,
+  phase: Phase,
+  role: Role,
+  powers: List<Power>,
+  sides: List<Side>,
   unmasked: List<Player>,
-  rounds: List<(List<Seat>, morning.Report, game.Day?)>,
+  rounds: List<(List<Seat>, Report, Day?)>,
 }
 
 fn Scene.knowledge(self, who: Who) -> Knowledge? {
@@ -155,7 +158,7 @@ fn Scene.knowledge(self, who: Who) -> Knowledge? {
 // Plays two matches side by side, in which two players have traded roles and some have other plans.
 // For as long as the rules let a player know nothing that tells the two apart, they have to be sent
 // the very same lines. Returns the phases in which that was checked after someone had gone out.
-fn play_twin_matches(seed: Int, cast: [cast.Role] = mixed_roles) -> Set<game.Phase> {
+fn play_twin_matches(seed: Int, cast: [Role] = mixed_roles) -> Set<Phase> {
   var rng = random.new(seed), joining = everyone, roles = copy cast
   rng.shuffle(edit joining)
   rng.shuffle(edit roles)
@@ -163,7 +166,7 @@ fn play_twin_matches(seed: Int, cast: [cast.Role] = mixed_roles) -> Set<game.Pha
   traded.swap(anyone(edit rng), anyone(edit rng))
 
   var real = Scene(joining, roles), twin = Scene(joining, traded)
-  var in_the_dark = everyone, late_phases = Set<game.Phase>()
+  var in_the_dark = everyone, late_phases = Set<Phase>()
   while not in_the_dark.is_empty() {
     in_the_dark.retain(who => real.knowledge(who) is some(known) and twin.knowledge(who) == known)
     for who in in_the_dark {

@@ -1,7 +1,9 @@
+import ./words { Refusal }
+
 fn Room.refusal_of(edit self, key: Str) -> Text? {
   @rejoin(key, Session(99)) catch refused {
     return match refused {
-      words.Refusal(plain) => plain.reason
+      Refusal(plain) => plain.reason
       LostPlace(lost) => lost.epilogue
     }
   }
