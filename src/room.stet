@@ -25,7 +25,7 @@ pub type Session = distinct Int
 type Member {
   name: Text,
   key: Text,           // The secret that lets them rejoin.
-  session: Session?,   // It's none while they are away, and their outbox waits for them.
+  session: Session?,   // It's none while they are cut off, and their outbox waits for them.
   seat: Seat? = none,  // Their seat in the latest match.
   outbox: Outbox = Outbox(),
 
@@ -33,7 +33,7 @@ type Member {
   cut_off_at: MonotonicTime = MonotonicTime.distant_future(),
 }
 
-fn Member.is_away(self) -> Bool { @session is none }
+fn Member.is_cut_off(self) -> Bool { @session is none }
 
 fn Member.tell(edit self, text: Str) { @outbox.add_news(text) }
 
@@ -46,7 +46,9 @@ pub type Room {
   night_length: Duration = 2m,
   day_length: Duration = 5m,
   alarm: Alarm? = none,  // It's set while a match is on.
-  last_disconnect: MonotonicTime = MonotonicTime.distant_past(),
+
+  // When a member last left or was cut off. A room with nobody connected is deserted from then.
+  last_parting: MonotonicTime = MonotonicTime.distant_past(),
 
   // It's of the last match that ended, and is frozen since every change copies the room.
   epilogue: Frozen<Epilogue>? = none,
@@ -70,7 +72,7 @@ pub type Room {
   // What is waiting for a member stays there until it's taken. `join` has its own claim.
   claim every method except [take_outbox, join] { loses_no_news(old @members, @members) }
   // Only being cut off starts the count towards a kick, and nothing else moves it.
-  claim every method except [disconnect] { keeps_time_away(old @members, @members) }
+  claim every method except [cut_off] { keeps_time_cut_off(old @members, @members) }
 
 pub fn Room.new(code: Str, opener: u64) -> Room { Room { code, opener } }
 
@@ -81,7 +83,7 @@ pub fn Room.should_close(self, now: MonotonicTime) -> Bool {
   }
 
   @members.is_empty()
-    or (@members.all(member => member.is_away()) and now - @last_disconnect >= max_deserted_time)
+    or (@members.all(member => member.is_cut_off()) and now - @last_parting >= max_deserted_time)
 }
 
 pub fn Room.is_due(self, now: MonotonicTime) -> Bool {
@@ -123,12 +125,12 @@ pub fn Room.join(edit self, name: Str, session: Session) {
   // Whoever opens a room is its host from the start, which needs no announcement.
   old_host: Text? = if @members.is_empty() { name } else { @host() }
 
-  // Between matches, someone who is away gives up their name or their place if it's wanted.
-  if @members.find_where(member => member.is_away() and member.name == name) is some(at) {
+  // Between matches, someone who is cut off gives up their name or their place if it's wanted.
+  if @members.find_where(member => member.is_cut_off() and member.name == name) is some(at) {
     @remove(at)
   }
 
-  if @members.size == max_seats and @members.find_where(member => member.is_away()) is some(at) {
+  if @members.size == max_seats and @members.find_where(member => member.is_cut_off()) is some(at) {
     @remove(at)
   }
 
@@ -176,7 +178,7 @@ pub fn Room.rejoin(edit self, key: Str, session: Session) {
 }
 
 // Someone who has a seat keeps it, so that they can come back to the match or to its story.
-pub fn Room.disconnect(edit self, session: Session) {
+pub fn Room.cut_off(edit self, session: Session) {
   claim if (old self).is_playing() { identical(@game, old @game) }  // Being cut off isn't quitting.
 
   // Someone who is out can't signal by hanging up.
@@ -187,12 +189,12 @@ pub fn Room.disconnect(edit self, session: Session) {
 
   // The count towards a kick starts now for this member, and runs on for any other.
   claim every member in @members {
-    not member.is_away() or any was in old @members {
+    not member.is_cut_off() or any was in old @members {
       was.name == member.name
         and if was.session == session {
           any Clock.monotonic() returned now { member.cut_off_at == now }
         } else {
-          was.is_away() and member.cut_off_at == was.cut_off_at
+          was.is_cut_off() and member.cut_off_at == was.cut_off_at
         }
     }
   }
@@ -202,8 +204,8 @@ pub fn Room.disconnect(edit self, session: Session) {
 
   old_host = @host()
   @members[at].session = none
-  @last_disconnect = Clock.monotonic()
-  @members[at].cut_off_at = @last_disconnect
+  @last_parting = Clock.monotonic()
+  @members[at].cut_off_at = @last_parting
   @mention_connection(at, "has been cut off", old_host)
 }
 
@@ -229,7 +231,7 @@ fn Room.remove(edit self, at: Int, kicker: Text? = none) {
   was_playing = @is_playing()
   member = @members.remove(at)
   if was_playing and edit @game is some(game) { game.quit(member.name) }
-  @last_disconnect = Clock.monotonic()
+  @last_parting = Clock.monotonic()
   @mention(match kicker {
     some(host) => "{host} has kicked {member.name}, who was cut off."
     none => "{member.name} has left."
@@ -279,7 +281,7 @@ pub fn Room.obey(edit self, session: Session, command: Command) {
     every was in old @members {
       if is_kick_of(command, was) {
         not is_out(old self, was)
-          and any Clock.monotonic() returned now { has_been_away_a_minute(was, now) }
+          and any Clock.monotonic() returned now { has_been_cut_off_a_minute(was, now) }
       }
     }
   }
@@ -343,7 +345,7 @@ fn Room.roll_call(self, asker: Member) -> Text {
     var facts = List<Text>()
     if @host() == member.name { facts.push("the host") }
     may_know_connection = @is_onlooker(asker) or not @is_onlooker(member)
-    if may_know_connection and member.is_away() { facts.push("cut off") }
+    if may_know_connection and member.is_cut_off() { facts.push("cut off") }
     if @running_game() is some(game) {
       seat = member.own_seat()
       if not game.players[seat].is_in { facts.push("out") }

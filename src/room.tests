@@ -124,7 +124,7 @@ fn Scene.take_step(edit self, step: Step) {
       for command in [Command.who, :roles, :story] { @send(who, command) }
     }
     :read_notes(who) => @send(who, :notes)
-    :cut_off(who) => @room.disconnect(Session(who))
+    :cut_off(who) => @room.cut_off(Session(who))
     :come_back(who) => {
       member = @room.members.first_where(member => member.name == names[who]) else return
       @room.rejoin(member.key, Session(who))
@@ -213,7 +213,7 @@ fn Scene.wander(edit self, edit rng: random.Rng) -> List<Text> {
   everyone.map(other => @room.take_outbox(Session(other)) else "")
 }
 
-test "after a match, a newcomer only takes the name or the place of someone who is away" {
+test "after a match, a newcomer only takes the name or the place of someone who is cut off" {
   var scene = Scene(everyone, all_powerful([ann]))
   scene.play_to_the_end()
   expect scene.room.join("Bob", Session(99)) fails Refusal { reason: "that name is taken." }

@@ -1,7 +1,9 @@
 // Who a room's host is, and what only they can do: set a match up, start it and kick a player.
 part of room
 
-const min_time_away = 60s  // A player can only be kicked from a match once cut off for this long.
+// A player can only be kicked from a match once cut off for this long.
+const min_time_cut_off = 60s
+
 const max_backlog_size = 256 << 10  // This is more than the longest match has to tell.
 
 // The host is the earliest to have joined, of those who are connected and, during a match, in.
@@ -13,7 +15,7 @@ fn Room.host(self) -> Text? {
     every member in @members { not has_a_say(self, member) }
   }
 
-  @members.first_where(member => not member.is_away() and not @is_onlooker(member))?.name
+  @members.first_where(member => not member.is_cut_off() and not @is_onlooker(member))?.name
 }
 
 fn Room.announce_new_host(edit self, old_host: Text?) {
@@ -50,12 +52,14 @@ fn Room.set_up(edit self, at: Int, setup: Setup) {
   }
 }
 
-// Dropping these members at each start keeps news from piling up over many matches.
-fn Member.is_out_of_touch(self) -> Bool { @is_away() or @outbox.text.size > max_backlog_size }
+// A start drops every other member, which keeps news from piling up over many matches.
+fn Member.can_be_dealt_in(self) -> Bool {
+  not @is_cut_off() and @outbox.text.size <= max_backlog_size
+}
 
 // Returns the names of the members whom a start would keep now.
 fn Room.next_players(self) -> List<Text> {
-  @members.filter_map(member => if member.is_out_of_touch() { none } else { member.name })
+  @members.filter_map(member => if member.can_be_dealt_in() { member.name } else { none })
 }
 
 fn Room.start(edit self) {
@@ -75,7 +79,7 @@ fn Room.kick(edit self, host: Str, name: Str, now: MonotonicTime) {
 
   claim if (old self).is_playing() {
     succeeds == any was in old @members {
-      was.name == name and not is_out(old self, was) and has_been_away_a_minute(was, now)
+      was.name == name and not is_out(old self, was) and has_been_cut_off_a_minute(was, now)
     }
   }
 
@@ -86,11 +90,11 @@ fn Room.kick(edit self, host: Str, name: Str, now: MonotonicTime) {
   // Being out comes first, since the other refusals would tell whether that player is connected.
   target = @members[at]
   if @is_onlooker(target) { fail refusal("{name} is already out.") }
-  if not target.is_away() {
+  if not target.is_cut_off() {
     fail refusal("{name} is connected, so can't be kicked from a match.")
   }
 
-  left = min_time_away - (now - target.cut_off_at)
+  left = min_time_cut_off - (now - target.cut_off_at)
   if left > 0s {
     remaining = left.round_up(1s).seconds().with_noun("second remains", "seconds remain")
     fail refusal("it's too soon to kick {name}: {remaining}.")

@@ -45,7 +45,7 @@ test "a host who comes back is the host again" {
   expect scene.replies_to(:come_back(ann))[cat] == "Ann is back.\nAnn is now the host.\n"
 }
 
-test "a newcomer to a room whose members are all away is announced as the host" {
+test "a newcomer to a room whose members are all cut off is announced as the host" {
   var scene = Scene(everyone, all_powerful([ann]))
   scene.play_to_the_end()
   for who in everyone { scene.take_step(:cut_off(who)) }
@@ -71,9 +71,9 @@ test "a member who has stopped reading is dropped at the next start" {
 }
 
 // A member who is `nearly_swamped` has as much waiting as they can without losing their place.
-type Standing = here | away | nearly_swamped | swamped
+type Standing = connected | cut_off | nearly_swamped | swamped
 
-test "whoever is away or behind, the roles that are shown are those that a start deals" (
+test "whoever is cut off or behind, the roles that are shown are those that a start deals" (
   standings: [Standing; 6],
   is_composed: Bool,
 ) {
@@ -85,7 +85,7 @@ test "whoever is away or behind, the roles that are shown are those that a start
   for edit member in room.members { _ = member.outbox.drain() }
 
   for at in 6..12 {
-    if standings[at - 6] is :away { room.disconnect(Session(at)) }
+    if standings[at - 6] is :cut_off { room.cut_off(Session(at)) }
   }
 
   for at in 6..12 {
@@ -101,7 +101,7 @@ test "whoever is away or behind, the roles that are shown are those that a start
   expect shown.ends_with(" roles for {dealt.size} players:\n{cast.describe_all(dealt)}\n")
 }
 
-test "the roles are for at least six, however many are away" {
+test "the roles are for at least six, however many are cut off" {
   var scene = Scene(everyone, all_powerful([ann]))
   scene.play_to_the_end()
   for who in each(bob..=gus)..=gus { scene.take_step(:cut_off(who)) }
@@ -134,13 +134,13 @@ fn Scene.kick_refusal(
   host: Who?,
   who: Who,
   is_present: Bool,
-  away_ms: Int?,
+  cut_off_ms: Int?,
 ) -> Text? {
   chief = host else return "there is no host until someone who is in comes back."
   if sender != chief { return "only the host, {names[chief]}, can do that." }
   if not is_present { return "nobody here is called {names[who]}." }
   if not @is_in(who) { return "{names[who]} is already out." }
-  ms = away_ms else return "{names[who]} is connected, so can't be kicked from a match."
+  ms = cut_off_ms else return "{names[who]} is connected, so can't be kicked from a match."
   seconds = 60 - ms / 1000
   if seconds == 1 {
     return "it's too soon to kick {names[who]}: 1 second remains."
@@ -169,12 +169,13 @@ fn Scene.kick_like_a_quit(edit self, host: Who, who: Who) {
 }
 
 // Players are often cut off and kicked, and the waits often add up to just about 60 seconds. Who is
-// away, and for how long, is kept here apart from the room. Returns how many kicks were accepted.
+// cut off, and for how long, is kept here apart from the room. Returns how many kicks were
+// accepted.
 fn play_with_kicks(seed: Int) -> Int {
   var rng = random.new(seed), scene = Scene(jumbled, all_powerful([ann, dan]))
-  var present = jumbled, away_ms = Map<Who, Int>(), kicks = 0
+  var present = jumbled, cut_off_ms = Map<Who, Int>(), kicks = 0
   while scene.room.is_playing() {
-    connected = present.filter(who => not away_ms.has(who))
+    connected = present.filter(who => not cut_off_ms.has(who))
     if connected.is_empty() { return kicks }
     host = connected.first_where(who => scene.is_in(who))
     who = anyone(edit rng)
@@ -183,7 +184,7 @@ fn play_with_kicks(seed: Int) -> Int {
       1..=2 => {
         ms = rng.choice([1, 999, 30_000, 59_000, 59_999, 60_000]) else panic("no waits")
         _ = tasks.sleep(1ms * ms)
-        for gone in away_ms.keys() { away_ms[gone] += ms }
+        for gone in cut_off_ms.keys() { cut_off_ms[gone] += ms }
         continue
       }
       3..=5 => :kick(host else connected[0], who)
@@ -192,11 +193,11 @@ fn play_with_kicks(seed: Int) -> Int {
 
     match step {
       :wait_a_minute => continue
-      :cut_off(_) => _ = away_ms.get_or_insert(who, 0)
-      :come_back(_) => _ = away_ms.swap_remove(who)
-      :quit(_) if not away_ms.has(who) => present.retain(other => other != who)
-      :kick(sender, _) if present.has(sender) and not away_ms.has(sender) => {
-        if scene.kick_refusal(sender, host, who, present.has(who), away_ms.get(who))
+      :cut_off(_) => _ = cut_off_ms.get_or_insert(who, 0)
+      :come_back(_) => _ = cut_off_ms.swap_remove(who)
+      :quit(_) if not cut_off_ms.has(who) => present.retain(other => other != who)
+      :kick(sender, _) if present.has(sender) and not cut_off_ms.has(sender) => {
+        if scene.kick_refusal(sender, host, who, present.has(who), cut_off_ms.get(who))
             is some(reason) {
           before = copy scene.room
           expect scene.replies_to(step)

@@ -77,7 +77,7 @@ fn plan_of(game: Game, intent: Intent) -> Plan {
   }
 }
 
-// Those who are away are waited for until the deadline, but those who have quit aren't.
+// Those who are cut off are waited for until the deadline, but those who have quit aren't.
 fn Room.advance_if_ready(edit self) {
   claim if not (old self).is_playing() { identical(self, old self) }
   claim if old @game?.phase == :night and @game?.rounds.size == old @game?.rounds.size {
@@ -125,7 +125,8 @@ fn Room.end_night(edit self) {
 
   claim has_no_empty_seat(self)
 
-  // One night ends, and each member, whether here or away, is sent its news and one report of it.
+  // One night ends, and each member, whether connected or cut off, is sent its news and one report
+  // of it.
   claim @game is some(game) and old @game is some(was) and game.rounds.size == was.rounds.size + 1
   claim @members.size == old @members.size and every member in @members { member.seat is not none }
   claim if @game is some(game) {

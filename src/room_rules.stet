@@ -45,12 +45,12 @@ spec fn is_kick_of(command: Command, member: Member) -> Bool {
   command is :set_up(:kick(name)) and name == member.name
 }
 
-spec fn has_been_away_a_minute(member: Member, now: MonotonicTime) -> Bool {
+spec fn has_been_cut_off_a_minute(member: Member, now: MonotonicTime) -> Bool {
   member.session is none and now - member.cut_off_at >= 60s
 }
 
-// Whoever is away was away before, and since the same moment.
-spec fn keeps_time_away(before: [Member], after: [Member]) -> Bool {
+// Whoever is cut off was cut off before, and since the same moment.
+spec fn keeps_time_cut_off(before: [Member], after: [Member]) -> Bool {
   every member in after {
     member.session is not none or any was in before {
       was.name == member.name and was.session is none and was.cut_off_at == member.cut_off_at
@@ -101,11 +101,7 @@ spec fn unheard_except(before: Room, after: Room, may_hear: fn(Player) -> Bool) 
 
 // Nothing has changed, except the connections and the outboxes of those who are out.
 spec fn leaves_no_trace(before: Room, after: Room) -> Bool {
-  identical(after, Room {
-    ..before,
-    members: after.members,
-    last_disconnect: after.last_disconnect,
-  })
+  identical(after, Room { ..before, members: after.members, last_parting: after.last_parting })
     and after.members.size == before.members.size
     and every at, was in before.members {
       member = after.members[at]

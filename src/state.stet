@@ -98,9 +98,7 @@ pub fn obey(place: Place, command: Command) {
   change_room(place.code, room => room.obey(place.session, command))
 }
 
-pub fn disconnect(place: Place) {
-  change_room(place.code, room => room.disconnect(place.session))
-}
+pub fn cut_off(place: Place) { change_room(place.code, room => room.cut_off(place.session)) }
 
 // Ends the nights and days that have run out of time. A panic closes only the room that it's in.
 pub fn keep_time() {

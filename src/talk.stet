@@ -42,7 +42,7 @@ pub const options: listener.Options = listener.Options {
 }
 
 // However the connection ends, even in a panic, its Visit is dropped, and the room is told.
-unique type Visit { place: Place } cleanup state.disconnect(place)
+unique type Visit { place: Place } cleanup state.cut_off(place)
 
 pub fn handle_connection(edit connection: listener.Connection) {
   connection.send(greeting)

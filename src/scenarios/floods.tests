@@ -19,7 +19,7 @@ fn Noise.line(self) -> List<u8> {
 type LinesEach = Int where 10 <= it <= 60
 type Knock = no_room | wrong_key | taken_name
 
-test "a flood is slowed, and doesn't cost a player who is away their report" with scenarios {
+test "a flood is slowed, and doesn't cost a player who is cut off their report" with scenarios {
   with_server(() => {
     party = gather(6).deal()
     close("Fay")

@@ -125,7 +125,8 @@ test "only those who are out learn that one of them is cut off or back, and she 
   })
 }
 
-test "after a match, those who are away can hear the story, or give up their place" with scenarios {
+test "after a match, those who are cut off can hear the story, or give up their place"
+    with scenarios {
   with_server(() => {
     party = gather(6).deal()
     close("Fay")
