@@ -250,7 +250,7 @@ pub fn Room.obey(edit self, session: Session, command: Command) {
     only_sender_heard(old self, self, session)
   }
 
-  claim if command is :play(:plan(_)) and @game?.rounds.size == old @game?.rounds.size {
+  claim if command is :play(:plan(_)) and @nights() == (old self).nights() {
     only_sender_heard(old self, self, session)
   }
 
@@ -310,13 +310,12 @@ fn Room.say(edit self, at: Int, text: Str) {
   }
 
   name = @members[at].name
-  game = @running_game() else return @mention("<{name}> {text}")
-  if game.players[@members[at].own_seat()].is_in {
-    if game.phase is :night { fail refusal("the stables are quiet until morning.") }
-    return @mention("<{name}> {text}")
+  if @is_onlooker(@members[at]) {
+    return @mention_to(player => not player.is_in, "<{name}, out> {text}")
   }
 
-  @mention_to(player => not player.is_in, "<{name}, out> {text}")
+  if @game?.phase == :night { fail refusal("the stables are quiet until morning.") }
+  @mention("<{name}> {text}")
 }
 
 fn Room.whisper(edit self, at: Int, text: Str) {
@@ -346,12 +345,9 @@ fn Room.roll_call(self, asker: Member) -> Text {
     if @host() == member.name { facts.push("the host") }
     may_know_connection = @is_onlooker(asker) or not @is_onlooker(member)
     if may_know_connection and member.is_cut_off() { facts.push("cut off") }
-    if @running_game() is some(game) {
-      seat = member.own_seat()
-      if not game.players[seat].is_in { facts.push("out") }
-      if game.ballots[seat] is some(ballot) {
-        facts.push("voting for {narrator.choice(game.names(), ballot)}")
-      }
+    if @is_onlooker(member) { facts.push("out") }
+    if @running_game() is some(game) and game.ballots[member.own_seat()] is some(ballot) {
+      facts.push("voting for {narrator.choice(game.names(), ballot)}")
     }
 
     lines.push(

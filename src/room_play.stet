@@ -44,7 +44,7 @@ fn Room.begin(edit self, take game: Game) {
 fn Room.play(edit self, at: Int, move: Move) {
   require 0 <= at < @members.size
   claim if is_out(old self, (old @members)[at]) { fails and identical(self, old self) }
-  claim if move is :plan(_) and @game?.rounds.size == old @game?.rounds.size {
+  claim if move is :plan(_) and @nights() == (old self).nights() {
     @members.size == old @members.size
       and every other, was in old @members { other == at or @members[other].outbox == was.outbox }
   }
@@ -80,7 +80,7 @@ fn plan_of(game: Game, intent: Intent) -> Plan {
 // Those who are cut off are waited for until the deadline, but those who have quit aren't.
 fn Room.advance_if_ready(edit self) {
   claim if not (old self).is_playing() { identical(self, old self) }
-  claim if old @game?.phase == :night and @game?.rounds.size == old @game?.rounds.size {
+  claim if old @game?.phase == :night and @nights() == (old self).nights() {
     identical(self, old self)
   }
 
@@ -127,7 +127,7 @@ fn Room.end_night(edit self) {
 
   // One night ends, and each member, whether connected or cut off, is sent its news and one report
   // of it.
-  claim @game is some(game) and old @game is some(was) and game.rounds.size == was.rounds.size + 1
+  claim @nights() == (old self).nights() + 1
   claim @members.size == old @members.size and every member in @members { member.seat is not none }
   claim if @game is some(game) {
     every at, member in @members {
