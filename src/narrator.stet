@@ -33,7 +33,7 @@ fn other_culprits(names: [Text], sides: [Side], seat: Seat) -> List<Text> {
     .map(other => names[other])
 }
 
-fn names_at(names: [Text], chosen: [Seat]) -> Text { listed(chosen.map(seat => names[seat])) }
+pub fn names_at(names: [Text], chosen: [Seat]) -> Text { listed(chosen.map(seat => names[seat])) }
 
 fn usage(power: Power) -> Text {
   if power == :swap { "\"swap NAME NAME\"" } else { "\"{power.name} NAME\"" }

@@ -2,7 +2,7 @@
 import ./game { Game }
 import ./limits
 import ./morning
-import ./narrator
+import ./narrator { names_at }
 import ./night { Errand, Night, depends_on }
 import ./order { Seat }
 import ./words { listed }
@@ -23,14 +23,10 @@ pub fn tell(game: Game) -> Text {
   lines.join("\n")
 }
 
-fn names_of(game: Game, seats: [Seat]) -> Text {
-  listed(seats.map(seat => game.players[seat].name))
-}
-
 // Words a player's plan in the round at this index, and says which of their uses it was.
-fn aim_of(game: Game, at: Int, seat: Seat) -> Text {
+fn aim_of(game: Game, names: [Text], at: Int, seat: Seat) -> Text {
   plan = game.rounds[at].night.plans[seat]
-  aim = "{game.players[seat].name} set out to {plan.describe(game.names())}"
+  aim = "{names[seat]} set out to {plan.describe(names)}"
   power = plan.power() else return aim
   most = game.limits_of(seat, power).uses else return aim
   "{aim} (use {limits.times_used(power, game.past_plans(seat)[..at + 1])} of {most})"
@@ -39,44 +35,47 @@ fn aim_of(game: Game, at: Int, seat: Seat) -> Text {
 fn explain_night(game: Game, at: Int) -> List<Text> {
   round = game.rounds[at]
   night = round.night
+  names = game.names()
   var lines = List<Text>()
   for seat in night.sequence {
-    aim = aim_of(game, at, seat)
+    aim = aim_of(game, names, at, seat)
     match night.outcomes[seat] {
       :slept => {}
       :tangled => {
         circle = night.sequence.filter(other => night.order.share_a_circle(seat, other))
-        if circle[0] == seat { lines.append(explain_circle(game, at, circle)) }
+        if circle[0] == seat { lines.append(explain_circle(game, names, at, circle)) }
       }
       :distracted => {
         talkers = night.doers(:distract, seat)
-        lines.push("{aim}, but was distracted by {names_of(game, talkers)}.")
+        lines.push("{aim}, but was distracted by {names_at(names, talkers)}.")
       }
       :swapped => lines.push("{aim}, and did.")
       :arrived(stall) | :turned_away(stall) => {
-        lines.push("{aim}{detour(game, night, seat, stall)}. {result_at(game, night, seat, stall)}")
+        lines.push(
+          "{aim}{detour(names, night, seat, stall)}. {result_at(game, names, night, seat, stall)}"
+        )
       }
     }
   }
 
   sleepers = round.seats_in_play.filter(seat => night.outcomes[seat] is :slept)
-  if not sleepers.is_empty() { lines.push("{names_of(game, sleepers)} slept.") }
+  if not sleepers.is_empty() { lines.push("{names_at(names, sleepers)} slept.") }
   for seat in round.quitters { lines.push(narrator.departure(game.players[seat])) }
   lines
 }
 
-fn explain_circle(game: Game, at: Int, circle: [Seat]) -> List<Text> {
+fn explain_circle(game: Game, names: [Text], at: Int, circle: [Seat]) -> List<Text> {
   night = game.rounds[at].night
   var lines: List<Text> = [
-    "{names_of(game, circle)} depended on each other in a circle, and failed:",
+    "{names_at(names, circle)} depended on each other in a circle, and failed:",
   ]
   for seat in circle {
     threats = circle.filter(other => depends_on(night.plans, seat, other)).map(other => {
       verb = if night.plans[other] is :swap(_, _) { "redirect" } else { "block" }
-      "{game.players[other].name} could {verb}"
+      "{names[other]} could {verb}"
     })
 
-    lines.push("  {aim_of(game, at, seat)}, which {listed(threats)}.")
+    lines.push("  {aim_of(game, names, at, seat)}, which {listed(threats)}.")
   }
 
   lines
@@ -88,20 +87,20 @@ fn errand_of(night: Night, seat: Seat) -> (Errand, Seat) {
 }
 
 // Says why an errand ended at this stall, if that isn't the one that it was meant for.
-fn detour(game: Game, night: Night, seat: Seat, stall: Seat) -> Text {
+fn detour(names: [Text], night: Night, seat: Seat, stall: Seat) -> Text {
   (_, sign) = errand_of(night, seat)
   if sign == stall { return "" }
   swappers = night.sequence.filter(
     other => night.outcomes[other] is :swapped and night.plans[other].moves(sign) == stall
   )
-  ", but the swap by {names_of(game, swappers)} led to {game.players[stall].name}'s stall"
+  ", but the swap by {names_at(names, swappers)} led to {names[stall]}'s stall"
 }
 
-fn result_at(game: Game, night: Night, seat: Seat, stall: Seat) -> Text {
+fn result_at(game: Game, names: [Text], night: Night, seat: Seat, stall: Seat) -> Text {
   (errand, _) = errand_of(night, seat)
-  owner = game.players[stall].name
+  owner = names[stall]
   if night.outcomes[seat] is :turned_away(_) {
-    return "It was guarded by {names_of(game, night.doers(:guard, stall))}."
+    return "It was guarded by {names_at(names, night.doers(:guard, stall))}."
   }
 
   match errand {
@@ -116,7 +115,7 @@ fn result_at(game: Game, night: Night, seat: Seat, stall: Seat) -> Text {
     }
     else => {
       report = morning.report_for(night, game.sides(), seat)
-      "The report said: \"{report.describe(game.names())}\""
+      "The report said: \"{report.describe(names)}\""
     }
   }
 }
