@@ -23,6 +23,7 @@ fn Room.is_onlooker(self, member: Member) -> Bool {
 fn Member.own_seat(self) -> Seat { @seat else panic("a member has no seat in the match") }
 
 fn Room.begin(edit self, take game: Game) {
+  proved require game.phase is :night
   proved require every member in @members {
     any player in game.players { player.name == member.name }
   }
@@ -117,7 +118,7 @@ fn Room.advance(edit self) {
   }
 
   @announce_new_host(old_host)
-  @announce_phase()
+  if @is_playing() { @announce_phase() } else { @end_match() }
 }
 
 fn Room.end_night(edit self) {
@@ -148,11 +149,11 @@ fn Room.end_night(edit self) {
   }
 }
 
+// Prompts each member for the night or the day that has begun, and starts its clock.
 fn Room.announce_phase(edit self) {
-  proved require every member in @members { member.seat is not none }
+  proved require @is_playing() and every member in @members { member.seat is not none }
   claim identical(@game, old @game)
   claim if has_no_empty_seat(old self) { has_no_empty_seat(self) }
-  claim has_told_any_story(self)
 
   game = @game else panic("there is no match to announce")
   for edit member in @members {
@@ -160,19 +161,7 @@ fn Room.announce_phase(edit self) {
     member.prompt(game)
   }
 
-  match game.phase {
-    :night => @start_clock(@night_length)
-    :day => @start_clock(@day_length)
-    :over(ending) => {
-      @alarm = none
-      @epilogue = Frozen.of(Epilogue {
-        text: "{narrator.verdict(ending)}\n\n{story.tell(game)}",
-        keys: @members.map(member => member.key),
-      })
-
-      @tell_everyone(closing(game))
-    }
-  }
+  @start_clock(if game.phase is :night { @night_length } else { @day_length })
 }
 
 fn Room.start_clock(edit self, length: Duration) {

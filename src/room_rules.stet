@@ -34,11 +34,12 @@ spec fn has_no_empty_seat(room: Room) -> Bool {
   }
 }
 
-// If the match is over, its story is the last thing that each member was told.
+// If the match is over, each member was last told its story, and how to play again.
 spec fn has_told_any_story(room: Room) -> Bool {
   game = room.game else return true
-  game.phase is not :over(_)
-    or every member in room.members { member.outbox.text.ends_with(closing(game) + "\n") }
+  game.phase is not :over(_) or every member in room.members {
+    member.outbox.text.ends_with("\n{story.tell(game)}\n\n{invitation}\n")
+  }
 }
 
 spec fn is_kick_of(command: Command, member: Member) -> Bool {
