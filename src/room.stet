@@ -127,11 +127,11 @@ pub fn Room.join(edit self, name: Str, session: Session) {
 
   // Between matches, someone who is cut off gives up their name or their place if it's wanted.
   if @members.find_where(member => member.is_cut_off() and member.name == name) is some(at) {
-    @remove(at)
+    @leave(at)
   }
 
   if @members.size == max_seats and @members.find_where(member => member.is_cut_off()) is some(at) {
-    @remove(at)
+    @leave(at)
   }
 
   if @members.any(member => member.name == name) { fail refusal("that name is taken.") }
@@ -200,7 +200,7 @@ pub fn Room.cut_off(edit self, session: Session) {
   }
 
   at = @find(session) else return
-  if @members[at].seat is none { return @remove(at) }
+  if @members[at].seat is none { return @leave(at) }
 
   old_host = @host()
   @members[at].session = none
@@ -223,8 +223,10 @@ fn Room.mention_connection(edit self, at: Int, change: Str, old_host: Text?) {
   @announce_new_host(old_host)
 }
 
+fn Room.leave(edit self, at: Int) { @remove(at, "{@members[at].name} has left.") }
+
 // During a match, only a quit or a kick gets here, and they differ only in what the room hears.
-fn Room.remove(edit self, at: Int, kicker: Text? = none) {
+fn Room.remove(edit self, at: Int, news: Str) {
   claim if not (old self).is_playing() { not @is_playing() }
 
   old_host = @host()
@@ -232,11 +234,7 @@ fn Room.remove(edit self, at: Int, kicker: Text? = none) {
   member = @members.remove(at)
   if was_playing and edit @game is some(game) { game.quit(member.name) }
   @last_parting = Clock.monotonic()
-  @mention(match kicker {
-    some(host) => "{host} has kicked {member.name}, who was cut off."
-    none => "{member.name} has left."
-  })
-
+  @mention(news)
   @announce_new_host(old_host)
   @advance_if_ready()
 }
@@ -296,7 +294,7 @@ pub fn Room.obey(edit self, session: Session, command: Command) {
     :story => @tell(at, @last_story())
     :powers => @tell(at, help.powers)
     :help => @tell(at, help.commands)
-    :quit => @remove(at)
+    :quit => @leave(at)
     :set_up(setup) => @set_up(at, setup)
     :play(move) => @play(at, move)
   }

@@ -65,7 +65,7 @@ fn Room.next_players(self) -> List<Text> {
 fn Room.start(edit self) {
   // This is settled first, since the news of one who is dropped adds to the others' backlogs.
   kept = @next_players()
-  while @members.find_where(member => not kept.has(member.name)) is some(at) { @remove(at) }
+  while @members.find_where(member => not kept.has(member.name)) is some(at) { @leave(at) }
 
   var rng = random.new(Random.bytes(8).load_le64(0))
   @begin(Game(@members.map(member => member.name), @cast.deal(@members.size, edit rng)))
@@ -85,7 +85,7 @@ fn Room.kick(edit self, host: Str, name: Str, now: MonotonicTime) {
 
   at = @members.find_where(member => member.name == name)
     else fail refusal("nobody here is called {name}.")
-  if not @is_playing() { return @remove(at) }
+  if not @is_playing() { return @leave(at) }
 
   // Being out comes first, since the other refusals would tell whether that player is connected.
   target = @members[at]
@@ -100,5 +100,5 @@ fn Room.kick(edit self, host: Str, name: Str, now: MonotonicTime) {
     fail refusal("it's too soon to kick {name}: {remaining}.")
   }
 
-  @remove(at, kicker: host)
+  @remove(at, "{host} has kicked {name}, who was cut off.")
 }
