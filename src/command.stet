@@ -10,12 +10,10 @@ const min_phase_seconds = 30
 const max_phase_seconds = 3600
 
 // What a client may send before it's in a room.
-pub type Entrance =
-  | host(name: Text)
-  | join(code: Text, name: Text)
-  | rejoin(code: Text, key: Text)
-  | help
-  | quit
+pub type Entrance = knock(Knock) | help | quit
+
+// A try to get into a room.
+pub type Knock = host(name: Text) | join(code: Text, name: Text) | rejoin(code: Text, key: Text)
 
 // What a member of a room may send.
 pub type Command =
@@ -68,9 +66,9 @@ fn parse_name(word: Str) -> Text {
 pub fn parse_entrance(line: [u8]) -> Entrance {
   lowered = printable(line).lower_ascii()
   match lowered.words().list() {
-    ["host", name] => :host(parse_name(name))
-    ["join", code, name] => :join(code, parse_name(name))
-    ["rejoin", code, key] => :rejoin(code, key)
+    ["host", name] => :knock(:host(parse_name(name)))
+    ["join", code, name] => :knock(:join(code, parse_name(name)))
+    ["rejoin", code, key] => :knock(:rejoin(code, key))
     ["help"] => :help
     ["quit"] => :quit
     else => fail refusal("type \"host NAME\" or \"join ROOM NAME\" first.")

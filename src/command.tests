@@ -2,8 +2,8 @@ import random
 import ./limits { FirstNight, UseCount }
 import ./words { Refusal }
 
-expect parse_entrance("  HOST aNN ") == :host("Ann")
-expect parse_entrance("join ABCDE bob") == :join("abcde", "Bob")
+expect parse_entrance("  HOST aNN ") == :knock(:host("Ann"))
+expect parse_entrance("join ABCDE bob") == :knock(:join("abcde", "Bob"))
 expect parse("Say  Not  ME, señor") == :say("Not  ME, señor")
 
 test "a name is a few plain letters" {

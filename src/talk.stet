@@ -5,7 +5,7 @@ import sockets { SocketOption, Sockets }
 import tasks
 import server/listener
 import server/rate
-import ./command
+import ./command { Knock }
 import ./help
 import ./room { LostPlace }
 import ./state { Place }
@@ -64,6 +64,23 @@ fn set_tcp_timers(socket: net.Conn) {
 // Reads lines until one gets the player into a room. Returns none if they quit.
 fn enter(edit connection: listener.Connection, edit allowance: Bucket) -> Visit? {
   loop {
+    line = next_line(edit connection, edit allowance)
+    {
+      match command.parse_entrance(line) {
+        :knock(knock) => return Visit { place: admit(edit connection, edit allowance, knock) }
+        :help => connection.send("{help.commands}\n")
+        :quit => return none
+      }
+    } catch Refusal(refusal) {
+      apologize(edit connection, refusal.reason)
+    }
+  }
+}
+
+// Returns the next line, from a client outside any room, that is neither blank nor too long.
+fn next_line(edit connection: listener.Connection, edit allowance: Bucket) -> List<u8> {
+  loop {
+    // Only a line ends this wait, unlike the one in `play`, so each can be counted in advance.
     keep_pace(edit connection, edit allowance)
     connection.mark_idle()
     line = connection.read_line(max_line_size) catch :too_long {
@@ -71,34 +88,28 @@ fn enter(edit connection: listener.Connection, edit allowance: Bucket) -> Visit?
       continue
     }
 
-    if line.trim().is_empty() { continue }
-    place = {
-      entrance = command.parse_entrance(line)
-      if entrance is not :help | :quit { count_try(connection.source()) }
-      match entrance {
-        :host(name) => state.host(name, connection.source())
-        :join(code, name) => state.join(code, name)
-        :rejoin(code, key) => {
-          regained = state.rejoin(code, key) catch LostPlace(lost) {
-            connection.send("{lost.epilogue}\n")
-            fail words.refusal("you no longer have a place in that room.")
-          }
+    if not line.trim().is_empty() { return line }
+  }
+}
 
-          use_up(edit allowance)  // Otherwise rejoining would be a way to get another burst.
-          regained
-        }
-        :help => {
-          connection.send("{help.commands}\n")
-          continue
-        }
-        :quit => return none
-      }
-    } catch Refusal(refusal) {
-      apologize(edit connection, refusal.reason)
-      continue
+fn admit(edit connection: listener.Connection, edit allowance: Bucket, knock: Knock) -> Place {
+  count_try(connection.source())
+  match knock {
+    :host(name) => state.host(name, connection.source())
+    :join(code, name) => state.join(code, name)
+    :rejoin(code, key) => {
+      place = rejoin(edit connection, code, key)
+      use_up(edit allowance)  // Otherwise rejoining would be a way to get another burst.
+      place
     }
+  }
+}
 
-    return Visit { place }
+// A key that has lost its place since the last match is sent that match's story, and then refused.
+fn rejoin(edit connection: listener.Connection, code: Str, key: Str) -> Place {
+  state.rejoin(code, key) catch LostPlace(lost) {
+    connection.send("{lost.epilogue}\n")
+    fail words.refusal("you no longer have a place in that room.")
   }
 }
 
@@ -112,6 +123,8 @@ fn play(edit connection: listener.Connection, edit allowance: Bucket, place: Pla
   while state.take_outbox(place) is some(text) {
     connection.send(text)
     connection.mark_idle()
+
+    // News ends this wait too, and mustn't use up the allowance, so a line counts once it has come.
     arrived = connection.read_line_or(
       max_line_size,
       state.changes_to(place.code),
