@@ -41,6 +41,7 @@ pub type Room {
   code: Text,
   pub readonly opener: u64,    // Stands for the address that it was opened from.
   members: List<Member> = [],  // They are in the order that they joined.
+  known_host: Text?,           // Who was the host when announce_new_host last looked.
   cast: Cast = Cast(),
   game: Game? = none,  // The latest match, which may be over.
   night_length: Duration = 2m,
@@ -74,7 +75,10 @@ pub type Room {
   // Only being cut off starts the count towards a kick, and nothing else moves it.
   claim every method except [cut_off] { keeps_time_cut_off(old @members, @members) }
 
-pub fn Room.new(code: Str, opener: u64) -> Room { Room { code, opener } }
+// Whoever opens a room has yet to join it, but needs no telling that they are its host.
+pub fn Room.new(code: Str, opener: u64, host: Str) -> Room {
+  Room { code, opener, known_host: host }
+}
 
 pub fn Room.should_close(self, now: MonotonicTime) -> Bool {
   // A room never closes on someone who is connected, even if they are out.
@@ -122,9 +126,6 @@ pub fn Room.join(edit self, name: Str, session: Session) {
 
   if @is_playing() { fail refusal("that room is in the middle of a match.") }
 
-  // Whoever opens a room is its host from the start, which needs no announcement.
-  old_host: Text? = if @members.is_empty() { name } else { @host() }
-
   // Between matches, someone who is cut off gives up their name or their place if it's wanted.
   if @members.find_where(member => member.is_cut_off() and member.name == name) is some(at) {
     @leave(at)
@@ -142,7 +143,7 @@ pub fn Room.join(edit self, name: Str, session: Session) {
   member.tell("Welcome, {name}. Friends can come in by typing: join {@code} NAME")
   member.tell("Keep this secret, in case you're cut off in a match: rejoin {@code} {member.key}")
   @members.push(member)
-  @announce_new_host(old_host)
+  @announce_new_host()
 }
 
 // This also takes the place of a connection that the server hasn't yet found to be dead.
@@ -169,9 +170,8 @@ pub fn Room.rejoin(edit self, key: Str, session: Session) {
     fail refusal("that key doesn't fit.")
   }
 
-  old_host = @host()
   @members[at].session = session
-  @mention_connection(at, "is back", old_host)
+  @mention_connection(at, "is back")
   if @members[at].seat is not none {
     @members[at].catch_up(@game else panic("a seat is in a match"))
   }
@@ -202,15 +202,14 @@ pub fn Room.cut_off(edit self, session: Session) {
   at = @find(session) else return
   if @members[at].seat is none { return @leave(at) }
 
-  old_host = @host()
   @members[at].session = none
   @last_parting = Clock.monotonic()
   @members[at].cut_off_at = @last_parting
-  @mention_connection(at, "has been cut off", old_host)
+  @mention_connection(at, "has been cut off")
 }
 
 // Someone who is out could signal by hanging up and rejoining, so those who are in aren't told.
-fn Room.mention_connection(edit self, at: Int, change: Str, old_host: Text?) {
+fn Room.mention_connection(edit self, at: Int, change: Str) {
   require 0 <= at < @members.size
   claim only_adds_lines(old self, self)
   claim if (old self).is_playing() and is_out(old self, (old @members)[at]) {
@@ -220,7 +219,7 @@ fn Room.mention_connection(edit self, at: Int, change: Str, old_host: Text?) {
   text = "{@members[at].name} {change}."
   if @is_onlooker(@members[at]) { return @mention_to(player => not player.is_in, text) }
   @mention(text)
-  @announce_new_host(old_host)
+  @announce_new_host()
 }
 
 fn Room.leave(edit self, at: Int) { @remove(at, "{@members[at].name} has left.") }
@@ -229,13 +228,12 @@ fn Room.leave(edit self, at: Int) { @remove(at, "{@members[at].name} has left.")
 fn Room.remove(edit self, at: Int, news: Str) {
   claim if not (old self).is_playing() { not @is_playing() }
 
-  old_host = @host()
   was_playing = @is_playing()
   member = @members.remove(at)
   if was_playing and edit @game is some(game) { game.quit(member.name) }
   @last_parting = Clock.monotonic()
   @mention(news)
-  @announce_new_host(old_host)
+  @announce_new_host()
   @advance_if_ready()
 }
 

@@ -67,7 +67,7 @@ fn Step.intent(self) -> Intent {
 }
 
 fn room_with(joining: [Who]) -> Room {
-  var room = Room("code", 0)
+  var room = Room("code", 0, host: names[joining[0]])
   for who in joining { room.join(names[who], Session(who)) }
   room
 }

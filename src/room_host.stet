@@ -18,11 +18,14 @@ fn Room.host(self) -> Text? {
   @members.first_where(member => not member.is_cut_off() and not @is_onlooker(member))?.name
 }
 
-fn Room.announce_new_host(edit self, old_host: Text?) {
+// Call this after anything that could change who the host is.
+fn Room.announce_new_host(edit self) {
   claim only_adds_lines(old self, self)
   claim if has_no_empty_seat(old self) { has_no_empty_seat(self) }
 
-  if @host() is some(host) and host != old_host { @mention("{host} is now the host.") }
+  host = @host()
+  if host is some(name) and name != @known_host { @mention("{name} is now the host.") }
+  @known_host = host
 }
 
 fn Room.set_up(edit self, at: Int, setup: Setup) {

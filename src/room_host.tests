@@ -77,7 +77,7 @@ test "whoever is cut off or behind, the roles that are shown are those that a st
   standings: [Standing; 6],
   is_composed: Bool,
 ) {
-  var room = Room("code", 0)
+  var room = Room("code", 0, host: "Ann")
   for at, name in names + ["Hal", "Ivy", "Jon", "Kit", "Lou"] { room.join(name, Session(at)) }
   if is_composed { room.obey(Session(ann), :set_up(:define(mixed_roles[0], 2))) }
   room.obey(Session(ann), :set_up(:start))

@@ -106,7 +106,6 @@ fn Room.advance(edit self) {
   claim @nights() == (old self).nights() + if old @game?.phase == :night { 1 } else { 0 }
   claim has_told_any_story(self)
 
-  old_host = @host()
   edit game = @game else panic("there is no match to advance")
   match game.phase {
     :night => @end_night()
@@ -117,7 +116,7 @@ fn Room.advance(edit self) {
     :over(_) => panic("the match is already over")
   }
 
-  @announce_new_host(old_host)
+  @announce_new_host()
   if @is_playing() { @announce_phase() } else { @end_match() }
 }
 

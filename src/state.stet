@@ -65,7 +65,7 @@ pub fn host(name: Str, opener: u64) -> Place {
     }
 
     code = state.unused_code()
-    state.rooms.put(code, Room(code, opener))
+    state.rooms.put(code, Room(code, opener, host: name))
     state.admit(edit tx, code, (room, session) => room.join(name, session))
   })
 }
