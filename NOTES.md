@@ -26,8 +26,6 @@
 These are the ones that neither SPEC.md nor README.md gives.
 
 ### Roles and limits
-- A match starts with a night. It needs a culprit who can unlatch, even with limits, and culprits must be
-  fewer than half.
 - If every culprit who was dealt `unlatch` is out, the first of the other culprits by name inherits it.
   One who is in still holds it, even if a limit stops them. An heir has the limits of the first culprit by
   name who was dealt it, and only the heir's own plans count against them.
@@ -42,9 +40,6 @@ These are the ones that neither SPEC.md nor README.md gives.
   who can use no power is still waited for until they `sleep`.
 
 ### Nights and days
-- A night lasts up to 120 seconds and a day 300, unless the host sets 30 to 3600. Either ends as soon as
-  everyone who is in has chosen. A missing plan is sleep.
-- Players who are in can't `say` anything at night. Those who are out are heard only by each other.
 - You can only name players who are still in, and yourself only to swap, to watch or in a vote. A swap can
   still send you to your own stall, where you can let your own pony out, but not distract yourself.
 - A plan or a kick that's refused changes nothing, and nobody else hears it. A second plan is refused even

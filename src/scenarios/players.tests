@@ -95,6 +95,14 @@ pub fn Party.come_back(self, name: Str) -> Text { send(name, @rejoins[name]) }
 
 pub fn Party.all_but(self, absent: Str) -> List<Text> { @players.filter(name => name != absent) }
 
+// Everyone quits and hangs up, so that the same players can gather again.
+pub fn Party.break_up(self) {
+  for name in @players {
+    _ = send(name, "quit")
+    close(name)
+  }
+}
+
 // Ann types these lines, and then "start". Returns the party with the roles that were dealt.
 pub fn Party.deal(self, setup: [Str] = []) -> Party {
   _ = send("Ann", setup.join("\n"))
@@ -132,10 +140,7 @@ pub fn bobs_match(count: Int) -> Party {
   loop {
     party = gather(count).deal([plain_thief])
     if party.holder("Thief") == "Bob" { return party }
-    for name in party.players {
-      _ = send(name, "quit")
-      close(name)
-    }
+    party.break_up()
   }
 }
 

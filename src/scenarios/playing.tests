@@ -38,6 +38,36 @@ fn first_reports(party: Party) -> List<List<Text>> {
   ]
 }
 
+test "README.md's example reaches its first morning, whoever is the Thief" with scenarios {
+  with_server(() => {
+    var thieves = Set<Text>()
+    while thieves.size < 6 {
+      party = gather(6)
+        .deal(["role Thief culprit unlatch distract watch", "role Rider 5 honest distract watch"])
+      thieves.add(party.holder("Thief"))
+      heard = take_turns([
+        ("Ann", "distract Bob"),
+        ("Bob", "distract Ann"),
+        ("Cat", "watch Eve"),
+        ("Dan", "watch Eve"),
+        ("Eve", "sleep"),
+        ("Fay", "sleep"),
+      ])
+
+      expect heard[..2].all(text => text.contains("Report 1: Your plan got tangled"))
+      expect heard[2].ends_with("""
+        The sun is up, and every pony is in its stall.
+        Report 1: You watched the stall marked Eve, and saw Dan.
+
+        Day 1, with Ann, Bob, Cat, Dan, Eve and Fay. Debate with "say", then "vote NAME" or "vote nobody".
+        It ends in 300 seconds, or when everyone has chosen.
+
+        """)
+      party.break_up()
+    }
+  })
+}
+
 test "a match is played from the deal to the verdict, and then another can start" with scenarios {
   with_server(() => {
     party = gather(6).deal()
