@@ -53,7 +53,7 @@ These are the ones that neither SPEC.md nor README.md gives.
 - A distracted or tangled action leaves no footprints. An intruder who was turned away does, and a swap
   leaves them at both stalls. A guard hears that someone tried the latch, but not who. The report of a
   player who was out says so.
-- The tally names the players whose missing votes counted for `nobody`, so it leaves out any quitter's.
+- The tally names the players who didn't vote, unless they have quit.
 - If the last culprit and the last honest player go out together, the honest win.
 - The first round that counts towards a draw goes by the roles that were dealt, in or out. Later quiet
   rounds count, even if no uses are left.

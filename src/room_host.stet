@@ -55,7 +55,7 @@ fn Room.set_up(edit self, at: Int, setup: Setup) {
   }
 }
 
-// A start drops every other member, which keeps news from piling up over many matches.
+// A start drops those who can't be, which keeps news from piling up over many matches.
 fn Member.can_be_dealt_in(self) -> Bool {
   not @is_cut_off() and @outbox.text.size <= max_backlog_size
 }
